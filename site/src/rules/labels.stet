@@ -1,0 +1,77 @@
+// Finds the speaker's label at the start of a line, in the forms that people and transcription
+// tools write.
+import unicode
+
+const max_label_words = 5
+const time_characters = ascii_set("0123456789:.,")
+const sentence_marks = ascii_set("?!\";")
+
+pub data Labeled { label: Text, words: Text }
+
+// The line may only look labeled, as "The thing is: it rained" does. That's for the caller to
+// judge, since it takes the whole transcript to tell.
+pub fn read(line: Str) -> Labeled? {
+  plain = without_leading_time(line)
+  if read_voice_tag(plain) is some(found) { return found }
+  if read_before_colon(plain) is some(found) { return found }
+  read_heading(plain)
+}
+
+// Reads "<v Ana>Hello</v>", from a file of captions.
+fn read_voice_tag(line: Str) -> Labeled? {
+  (label, rest) = (try line.strip_prefix("<v ")).cut('>')
+  labeled(label, (try rest).replace("</v>", ""))
+}
+
+// Reads "Ana: Hello", "**Ana:** Hello" and "Ana (12:03): Hello".
+fn read_before_colon(line: Str) -> Labeled? {
+  if line.cut_text("：") is (label, some(words)) and labeled(label, words) is some(found) {
+    return found
+  }
+
+  colon = try find_label_colon(line)
+  (label, words) = (line[..colon], line[colon + 1..])
+  labeled(without_trailing_time(label.replace("**", "")), words.strip_prefix("**") else words)
+}
+
+// Reads "Ana  12:03", whose words follow on the next line.
+fn read_heading(line: Str) -> Labeled? {
+  label = without_trailing_time(line)
+  if label.size == line.size or line.ends_with(".") { return none }
+  labeled(label, "")
+}
+
+fn labeled(label: Str, words: Str) -> Labeled? {
+  name = unicode.trim(label)
+  if name.is_empty() or name.words().list().size > max_label_words { return none }
+  if name.find_in(sentence_marks) is not none or name.has(':') { return none }
+  Labeled { label: name, words: unicode.trim(words) }
+}
+
+// The first colon that isn't part of a time or a web address.
+fn find_label_colon(line: Str) -> Int? {
+  for at in 1..line.size {
+    if line[at] != ':' { continue }
+    next = line.bytes.get(at + 1) else return at
+    if next != '/' and not (line[at - 1].is_digit() and next.is_digit()) { return at }
+  }
+
+  none
+}
+
+// Whether a word is a time stamp, such as 12:03, (12:03) or [00:12:03.5].
+pub fn is_time(word: Str) -> Bool {
+  opened = word.strip_prefix("[") else word.strip_prefix("(") else word
+  bare = opened.strip_suffix("]") else opened.strip_suffix(")") else opened
+  bare.size >= 4 and bare.has(':') and bare.skip(0, time_characters) == bare.size
+}
+
+fn without_leading_time(line: Str) -> Str {
+  (first, rest) = line.cut(' ')
+  if is_time(first) { (rest else "").trim() } else { line }
+}
+
+fn without_trailing_time(line: Str) -> Text {
+  (start, last) = line.trim().cut_last(' ')
+  if is_time(last else "") { start.trim() } else { line }
+}

@@ -1,0 +1,95 @@
+// Divides a pasted transcript into turns. A label that's missed would give the interviewer's words
+// to a participant, so a doubtful line starts a turn of its own.
+import json { Json }
+import unicode
+import ./labels { Labeled }
+
+// The speaker of whatever comes before the first label, such as a title.
+pub const no_speaker = "Unlabeled"
+
+// What one speaker said before another spoke. `speaker` is their label in the transcript.
+pub data Turn { speaker: Text, text: Text }
+pub Turn is Json
+
+pub fn parse(pasted: Str) -> List<Turn> {
+  lines = spoken_lines(pasted)
+  speakers = find_speakers(lines)
+  var turns = List<Turn>(), speaker: Text = no_speaker, gap = " "
+  for line in lines.flat_map(whole => split_before_labels(whole, speakers.values())) {
+    var words = copy line
+    if read_label(line, speakers) is some(found) { (speaker, words) = (found.label, found.words) }
+    if words.is_empty() {
+      gap = "\n"
+      continue
+    }
+
+    add_words(edit turns, speaker, gap, words)
+    gap = " "
+  }
+
+  turns
+}
+
+fn add_words(edit turns: List<Turn>, speaker: Str, gap: Str, words: Str) {
+  if turns.last()?.speaker == speaker {
+    turns[turns.size - 1].text.add("{gap}{words}")
+  } else {
+    turns.push(Turn { speaker, text: words })
+  }
+}
+
+// The lines, with single spaces, and without the numbers and times that a file of captions has.
+fn spoken_lines(pasted: Str) -> List<Text> {
+  plain = pasted.replace("\r\n", "\n").replace("\r", "\n").replace("\u{a0}", " ")
+  lines = plain.lines().map(line => unicode.trim(line).words().list().join(" "))
+  var spoken = List<Text>()
+  for index, line in lines {
+    names_cue = is_cue_time(lines.get(index + 1) else "") and not line.has(' ')
+    if not (names_cue or is_cue_time(line) or labels.is_time(line) or line == "WEBVTT") {
+      spoken.push(line)
+    }
+  }
+
+  spoken
+}
+
+fn is_cue_time(line: Str) -> Bool { line.contains(" --> ") and labels.is_time(line.cut(' ').0) }
+
+// Each speaker's label as it's first spelled, by a key that ignores case. A label has to read like
+// a name, or else come twice.
+fn find_speakers(lines: [Text]) -> Map<Text, Text> {
+  found = lines.filter_map(line => labels.read(line)?.label)
+  var speakers = Map<Text, Text>()
+  for label in Set.of(found) {
+    if reads_like_name(label) or found.count(other => other == label) > 1 {
+      _ = speakers.get_or_insert(unicode.name_key(label), label)
+    }
+  }
+
+  speakers
+}
+
+fn reads_like_name(label: Str) -> Bool {
+  (_, some(last_word)) = label.cut_last(' ') else return true
+  last_word.bytes.first() is not some('a'..='z')
+}
+
+// A speaker's label also counts if it has a line to itself, with no colon.
+fn read_label(line: Str, speakers: Map<Text, Text>) -> Labeled? {
+  found = labels.read(line) else Labeled { label: line, words: "" }
+  Labeled { label: try speakers.get(unicode.name_key(found.label)), words: found.words }
+}
+
+// Text that's copied from a PDF can lose its line breaks, so a speaker's label also counts just
+// after the end of a sentence.
+fn split_before_labels(line: Str, speakers: [Text]) -> List<Text> {
+  var broken: Text = line
+  for speaker in speakers {
+    if not line.contains(" {speaker}:") { continue }
+    for mark in [".", "?", "!", "…", "]", ")", "\"", "”", "—"] {
+      broken = broken.replace("{mark} {speaker}:", "{mark}\n{speaker}:")
+    }
+  }
+
+  broken.split('\n').list().filter(part => not labels.is_time(part)).map(part => "{part}")
+}

@@ -1,0 +1,74 @@
+// An interview is its turns, and what each of its speakers counts as.
+import json { Json }
+import ./transcript { Turn, no_speaker }
+
+pub type InterviewId = distinct Int
+
+// A participant is known by name, so someone who's interviewed twice is still one person. Headers
+// and passers-by are `left_out`.
+pub type Role = interviewer | participant(Text) | left_out
+
+pub data Interview { title: Text, turns: List<Turn>, roles: Map<Text, Role> }
+pub Interview is Json
+
+// Whose evidence a speaker's words are, if they're anyone's.
+pub fn Interview.participant(self, speaker: Str) -> Text? {
+  claim every name: Text {
+    (result == name) == (@roles.get(speaker) == :participant(name))
+  }
+
+  if @roles.get(speaker) is some(:participant(name)) { name } else { none }
+}
+
+pub fn Interview.participants(self) -> List<Text> {
+  Set.of(@turns.filter_map(turn => @participant(turn.speaker))).into_list()
+}
+
+const interviewer_labels: List<Text> = [
+  "interviewer", "int", "i", "q", "question", "moderator", "facilitator", "researcher", "me",
+]
+
+const nameless_labels: List<Text> = [
+  "participant", "p", "respondent", "r", "interviewee", "a", "answer",
+]
+
+// A first guess, for the researcher to correct.
+pub fn guess_roles(title: Str, turns: [Turn]) -> Map<Text, Role> {
+  speakers = Set.of(turns.map(turn => turn.speaker)).into_list()
+  regulars = find_regulars(speakers, turns)
+  var interviewers = speakers.filter(speaker => sounds_like_interviewer(speaker, turns))
+  if regulars.size > 1 and not regulars.any(speaker => interviewers.has(speaker)) {
+    interviewers.push(regulars[0])
+  }
+
+  answering = regulars.filter(speaker => not interviewers.has(speaker))
+  var roles = Map.of(speakers, speaker => (speaker, Role.left_out))
+  for speaker in interviewers { roles[speaker] = :interviewer }
+  for speaker in answering {
+    roles[speaker] = :participant(guess_name(speaker, title, is_alone: answering.size == 1))
+  }
+
+  roles
+}
+
+// A label that comes just once in a real conversation is likelier a header, such as "Date", or a
+// stray colon in a question, than a person.
+fn find_regulars(speakers: [Text], turns: [Turn]) -> List<Text> {
+  labeled = speakers.filter(speaker => speaker != no_speaker)
+  recurring = labeled.filter(speaker => turns.count(turn => turn.speaker == speaker) > 1)
+  if recurring.size > 1 { recurring } else { labeled }
+}
+
+fn sounds_like_interviewer(speaker: Str, turns: [Turn]) -> Bool {
+  said = turns.filter(turn => turn.speaker == speaker)
+  questions = said.count(turn => turn.text.ends_with("?") or turn.text.ends_with("？"))
+  interviewer_labels.has(speaker.cut(' ').0.lower_ascii()) or questions * 2 > said.size
+}
+
+// Every transcript may call its participant "P" or "Speaker 2", and they mustn't all be counted as
+// one person.
+pub fn guess_name(speaker: Str, title: Str, is_alone: Bool = true) -> Text {
+  label = speaker.lower_ascii()
+  if not (nameless_labels.has(label) or label.starts_with("speaker")) { return speaker }
+  if is_alone { title } else { "{title} ({speaker})" }
+}

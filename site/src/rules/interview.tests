@@ -1,0 +1,35 @@
+import ./transcript
+
+fn guessed(pasted: Str) -> Text {
+  roles = guess_roles("Tuesday", transcript.parse(pasted.replace("|", "\n")))
+  roles.map((speaker, role) => "{speaker}={describe(role)}").join(" ")
+}
+
+fn describe(role: Role) -> Text {
+  match role {
+    :interviewer => "asks"
+    :participant(name) => name
+    :left_out => "out"
+  }
+}
+
+test guessed {
+  ""                                    => ""
+  "Some prose."                         => "Unlabeled=out"
+  "Ana: A diary."                       => "Ana=Ana"
+  "Ana: Hello.|INTERVIEWER 2: Tell me." => "Ana=Ana INTERVIEWER 2=asks"
+  "Ana: Hello.|Sam: Why?|Ana: Rent.|Sam: Only that?" => "Ana=Ana Sam=asks"
+  "Sam: Tell me.|Ana: Rent.|Sam: Go on.|Ana: Bills." => "Sam=asks Ana=Ana"
+  "Q: Why?|A: Rent."                    => "Q=asks A=Tuesday"
+  "Date: 3 May|I: Why?|P7: Rent.|I: And?|P7: Bills." => "Date=out I=asks P7=P7"
+}
+
+test "an interviewer who's named in a header isn't taken for a participant" {
+  pasted = "Interviewer: Sam Lee|Sam: Tell me.|Ana: Rent.|Sam: Go on.|Ana: Bills."
+  expect guessed(pasted) == "Interviewer=asks Sam=asks Ana=Ana"
+}
+
+test "two nameless participants are told apart" {
+  expect guessed("I: Why?|Speaker 2: Rent.|Speaker 3: Bills.")
+    == "I=asks Speaker 2=Tuesday (Speaker 2) Speaker 3=Tuesday (Speaker 3)"
+}

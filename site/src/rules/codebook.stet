@@ -1,0 +1,174 @@
+// The tree of codes, and the memos that are written on them.
+import json { Json }
+import unicode
+
+pub type CodeId = distinct Int
+
+pub table Color | hue: Int {
+  blue          | 250
+  orange        | 55
+  green         | 150
+  pink          | 350
+  violet        | 300
+  teal          | 195
+  gold          | 95
+  red           | 25
+}
+
+// `origin` names the code that the memo was first written on, if that's been merged away.
+pub data Memo { text: Text, origin: Text? = none }
+
+// Siblings are listed by `rank`.
+pub data Code { name: Text, parent: CodeId?, rank: Int, color: Color, memos: List<Memo> = [] }
+
+pub type NameError = blank | taken
+
+pub type Codebook { pub readonly codes: Map<CodeId, Code>, next_id: Int }
+  claim every id, _ in @codes { Int(id) < @next_id }
+  // No code is left under one that has gone.
+  claim every _, code in @codes {
+    if code.parent is some(parent) { @codes.has(parent) }
+  }
+
+pub Codebook is Json
+
+pub fn Codebook.new() -> Codebook { Codebook { codes: Map(), next_id: 1 } }
+
+// The code, then its parent, and so on to the top of the tree.
+pub fn Codebook.lineage(self, id: CodeId) -> List<CodeId> {
+  claim result.first() == id
+  claim every i in 1..result.size { @codes.get(result[i - 1])?.parent == result[i] }
+  claim every code in result {
+    if @codes.get(code)?.parent is some(parent) { result.has(parent) }
+  }
+
+  var line: List<CodeId> = [id]
+  while @codes.get(line[line.size - 1])?.parent is some(parent) and not line.has(parent) {
+    line.push(parent)
+  }
+
+  line
+}
+
+pub fn Codebook.is_within(self, id: CodeId, theme: CodeId) -> Bool { @lineage(id).has(theme) }
+
+pub fn Codebook.find(self, name: Str) -> CodeId? {
+  wanted = unicode.name_key(name)
+  @codes.keys().first_where(id => unicode.name_key(@codes[id].name) == wanted)
+}
+
+// Names are unique in the whole tree, since a margin or a table shows a code by its name alone.
+pub fn Codebook.name_error(self, name: Str, renamed: CodeId? = none) -> NameError? {
+  if unicode.trim(name).is_empty() { return :blank }
+  if @find(name) is some(holder) and holder != renamed { :taken } else { none }
+}
+
+pub fn Codebook.add(edit self, name: Str, parent: CodeId? = none) -> CodeId {
+  require if parent is some(above) { @codes.has(above) } else { true }
+  claim every id, code in old @codes { @codes.get(id) == code }
+  claim if succeeds { not (old @codes).has(result) and @codes.has(result) }
+  claim if fails { identical(self, old self) }
+
+  if @name_error(name) is some(error) { fail error }
+  id = CodeId(@next_id)
+  @codes[id] = Code {
+    name: unicode.trim(name),
+    parent,
+    rank: @last_rank() + 1,
+    color: @rarest_color(),
+  }
+
+  @next_id += 1
+  id
+}
+
+fn Codebook.last_rank(self) -> Int { @codes.map((_, code) => code.rank).max() else 0 }
+
+fn Codebook.rarest_color(self) -> Color {
+  Color.all.min_by(color => @codes.count((_, code) => code.parent is none and code.color == color))
+    else panic("there are colors")
+}
+
+pub fn Codebook.rename(edit self, id: CodeId, name: Str) {
+  if @name_error(name, renamed: id) is some(error) { fail error }
+  @codes[id].name = unicode.trim(name)
+}
+
+pub fn Codebook.recolor(edit self, id: CodeId, color: Color) { @codes[id].color = color }
+
+pub fn Codebook.set_memos(edit self, id: CodeId, memos: [Memo]) { @codes[id].memos = memos }
+
+// Puts a code under `parent`, just ahead of its sibling `before` or else last. Returns false if
+// that would put it inside itself.
+pub fn Codebook.move(edit self, id: CodeId, parent: CodeId?, before: CodeId? = none) -> Bool {
+  claim every code: CodeId { @codes.has(code) == (old @codes).has(code) }
+
+  if parent is some(above) and (not @codes.has(above) or @is_within(above, id)) { return false }
+  rank = if before is some(next) { @codes[next].rank } else { @last_rank() + 1 }
+  for _, edit code in @codes {
+    if code.rank >= rank { code.rank += 1 }
+  }
+
+  @codes[id].parent = parent
+  @codes[id].rank = rank
+  true
+}
+
+// Removes `source`, and gives its memos and its children to `target`.
+pub fn Codebook.merge(edit self, source: CodeId, target: CodeId) {
+  require source != target and @codes.has(source) and @codes.has(target)
+  claim every id: CodeId { @codes.has(id) == ((old @codes).has(id) and id != source) }
+  claim @codes[target].memos.map(memo => memo.text)
+    == (old @codes[target].memos + old @codes[source].memos).map(memo => memo.text)
+  claim every id, code in @codes { id == target or code.memos == (old @codes)[id].memos }
+
+  gone = copy @codes[source]
+
+  // A target that's inside the source has to step out first, or it would end up inside itself.
+  if @is_within(target, source) {
+    edit heir = @codes[target]
+    (heir.parent, heir.rank, heir.color) = (gone.parent, gone.rank, gone.color)
+  }
+
+  @codes[target].memos.append(gone.memos.map(memo => Memo {
+    ..memo,
+    origin: memo.origin else gone.name,
+  }))
+
+  @retire(source, target)
+}
+
+// Removes a code with its memos. Its children move up a level.
+pub fn Codebook.remove(edit self, id: CodeId) { @retire(id, @codes[id].parent) }
+
+fn Codebook.retire(edit self, gone: CodeId, heir: CodeId?) {
+  require if heir is some(id) { id != gone and @codes.has(id) } else { true }
+
+  for _, edit code in @codes {
+    if code.parent == gone { code.parent = heir }
+  }
+
+  @codes.swap_remove(gone)
+}
+
+pub fn Codebook.children(self, parent: CodeId?) -> List<CodeId> {
+  @codes.keys().filter(id => @codes[id].parent == parent).sorted_by(id => @codes[id].rank)
+}
+
+// The codes under `parent`, at any depth, in the order that the tree shows them.
+pub fn Codebook.outline(self, parent: CodeId? = none) -> List<CodeId> {
+  var ids = List<CodeId>()
+  for child in @children(parent) {
+    ids.push(child)
+    ids.append(@outline(parent: child))
+  }
+
+  ids
+}
+
+// A code is drawn in the color of the theme at the top of its branch.
+pub fn Codebook.color(self, id: CodeId) -> Color { @codes[@lineage(id).last() else id].color }
+
+pub fn Codebook.path(self, id: CodeId) -> Text {
+  @lineage(id).reversed().map(step => @codes[step].name).join(" › ")
+}

@@ -139,7 +139,11 @@ pub fn Codebook.merge(edit self, source: CodeId, target: CodeId) {
 }
 
 // Removes a code with its memos. Its children move up a level.
-pub fn Codebook.remove(edit self, id: CodeId) { @retire(id, @codes[id].parent) }
+pub fn Codebook.remove(edit self, id: CodeId) {
+  claim every code: CodeId { @codes.has(code) == ((old @codes).has(code) and code != id) }
+
+  @retire(id, @codes[id].parent)
+}
 
 fn Codebook.retire(edit self, gone: CodeId, heir: CodeId?) {
   require if heir is some(id) { id != gone and @codes.has(id) } else { true }

@@ -1,0 +1,44 @@
+// Places in a transcript.
+import json { Json }
+import ./interview { InterviewId }
+
+// `offset` counts bytes from the start of the turn's text.
+pub data Point { turn: Size, offset: Size }
+
+// A passage is known by where it is, so selecting the same words again finds the same passage. It
+// may run over several turns, whoever spoke them.
+pub data Passage { interview: InterviewId, start: Point, end: Point }
+pub Passage is Json
+
+// Some bytes of one turn.
+pub data Span { start: Size, end: Size } where start < end
+
+pub fn Passage.order(self) -> (Int, Int, Int, Int, Int) {
+  (Int(@interview), @start.turn, @start.offset, @end.turn, @end.offset)
+}
+
+pub spec fn Passage.covers(self, turn: Int, offset: Int) -> Bool {
+  (@start.turn < turn or (@start.turn == turn and @start.offset <= offset))
+    and (turn < @end.turn or (turn == @end.turn and offset < @end.offset))
+}
+
+// The part of a turn, which has `size` bytes, that's in the passage.
+pub fn Passage.span_in(self, turn: Int, size: Size) -> Span? {
+  claim every offset: Int {
+    (result is some(span) and span.start <= offset < span.end)
+      == (0 <= offset < size and @covers(turn, offset))
+  }
+
+  if not @start.turn <= turn <= @end.turn { return none }
+  start = if turn == @start.turn { @start.offset } else { 0 }
+  end = if turn == @end.turn { min(@end.offset, size) } else { size }
+  if start < end { Span { start, end } } else { none }
+}
+
+pub fn Span.overlaps(self, other: Span) -> Bool { @start < other.end and other.start < @end }
+
+// An offset inside a character, which only a damaged backup could have, goes back to its start.
+pub fn Span.cut_from(self, text: Str) -> Text {
+  head = text.first_bytes(@end)
+  head[head.first_bytes(@start).size..]
+}

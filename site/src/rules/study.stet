@@ -1,0 +1,137 @@
+// A study is all of a researcher's work. Only the methods here can change one.
+import json { Json }
+import unicode
+import ./codebook { CodeId, Codebook, Color, Memo }
+import ./interview { Interview, InterviewId, Role }
+import ./passage { Passage }
+
+// What the researcher has attached to a passage.
+pub data Coding { codes: Set<CodeId> = Set(), memo: Text = "" }
+
+fn Coding.is_empty(self) -> Bool { @codes.is_empty() and @memo.is_empty() }
+
+pub type Study {
+  pub title: Text,
+  pub readonly interviews: Map<InterviewId, Interview>,
+  pub readonly codebook: Codebook,
+  pub readonly codings: Map<Passage, Coding>,
+  next_interview: Int,
+}
+  claim every id, _ in @interviews { Int(id) < @next_interview }
+  // No passage points at an interview or a code that has gone.
+  claim every passage, _ in @codings { @interviews.has(passage.interview) }
+  claim every _, coding in @codings {
+    every code in coding.codes { @codebook.codes.has(code) }
+  }
+
+pub Study is Json
+
+pub fn Study.new(title: Str) -> Study {
+  Study { title, interviews: Map(), codebook: Codebook(), codings: Map(), next_interview: 1 }
+}
+
+pub fn Study.has_code(self, passage: Passage, code: CodeId) -> Bool {
+  @codings.get(passage) is some(coding) and coding.codes.has(code)
+}
+
+// The passages that have this very code, and not just one of its children, in reading order.
+pub fn Study.passages_with(self, code: CodeId) -> List<Passage> {
+  @codings.keys().filter(passage => @has_code(passage, code)).sorted_by(passage => passage.order())
+}
+
+pub fn Study.participants(self) -> List<Text> {
+  var names = Set<Text>()
+  for _, interview in @interviews { names.extend(interview.participants()) }
+  names.into_list()
+}
+
+// The participant of another interview who has this name, however it's capitalized.
+pub fn Study.namesake(self, name: Str, apart_from: InterviewId?) -> Text? {
+  wanted = unicode.name_key(name)
+  for id, interview in @interviews {
+    if id == apart_from { continue }
+    for _, role in interview.roles {
+      if role is :participant(known) and unicode.name_key(known) == wanted { return known }
+    }
+  }
+
+  none
+}
+
+fn Study.with_known_names(self, id: InterviewId, take roles: Map<Text, Role>) -> Map<Text, Role> {
+  for _, edit role in roles {
+    if role is :participant(name) {
+      role = :participant(@namesake(name, id) else unicode.trim(name))
+    }
+  }
+
+  roles
+}
+
+pub fn Study.add_interview(edit self, take interview: Interview) -> InterviewId {
+  id = InterviewId(@next_interview)
+  interview.roles = @with_known_names(id, interview.roles)
+  @interviews[id] = interview
+  @next_interview += 1
+  id
+}
+
+pub fn Study.describe_interview(edit self, id: InterviewId, title: Str, roles: Map<Text, Role>) {
+  known = @with_known_names(id, roles)
+  @interviews[id].title = title
+  @interviews[id].roles = known
+}
+
+// Corrects a turn that the transcript gave to the wrong speaker.
+pub fn Study.set_speaker(edit self, id: InterviewId, turn: Int, speaker: Str) {
+  @interviews[id].turns[turn].speaker = speaker
+}
+
+pub fn Study.remove_interview(edit self, id: InterviewId) {
+  @codings.retain((passage, _) => passage.interview != id)
+  @interviews.retain((other, _) => other != id)
+}
+
+// A passage is forgotten once it has neither a code nor a memo.
+pub fn Study.set_coding(edit self, passage: Passage, take coding: Coding) {
+  require @interviews.has(passage.interview)
+  require every code in coding.codes { @codebook.codes.has(code) }
+
+  // Coding a passage changes no other, even one that it overlaps.
+  claim every other: Passage {
+    other == passage or @codings.get(other) == (old @codings).get(other)
+  }
+
+  if coding.is_empty() { @codings.swap_remove(passage) } else { @codings[passage] = coding }
+}
+
+pub fn Study.add_code(edit self, name: Str, parent: CodeId? = none) -> CodeId {
+  @codebook.add(name, parent: parent)
+}
+
+// Returns the last code of a path such as "Money > Rent", and makes those that are missing.
+pub fn Study.find_or_add_code(edit self, path: Str) -> CodeId? {
+  var last: CodeId? = none
+  for name in path.split('>') {
+    last = @codebook.find(name) else (@add_code(name, parent: last) catch _ { continue })
+  }
+
+  last
+}
+
+pub fn Study.rename_code(edit self, id: CodeId, name: Str) { @codebook.rename(id, name) }
+
+pub fn Study.recolor_code(edit self, id: CodeId, color: Color) { @codebook.recolor(id, color) }
+
+pub fn Study.set_memos(edit self, id: CodeId, memos: [Memo]) { @codebook.set_memos(id, memos) }
+
+pub fn Study.move_code(edit self, id: CodeId, parent: CodeId?, before: CodeId? = none) {
+  _ = @codebook.move(id, parent, before: before)
+}
+
+// A passage that has a memo outlasts its last code.
+pub fn Study.remove_code(edit self, id: CodeId) {
+  for _, edit coding in @codings { coding.codes.swap_remove(id) }
+  @codings.retain((_, coding) => not coding.is_empty())
+  @codebook.remove(id)
+}

@@ -1,0 +1,33 @@
+import ./fixture { between, code, paste, small_study }
+
+test "someone who's interviewed twice is one participant" {
+  var study = small_study()
+  _ = paste(edit study, "Ana again", "I: And now?\nANA: Better.")
+  expect study.participants() == ["Ana", "Bo", "Cy"]
+}
+
+test "a path makes only the codes that are missing" {
+  var study = small_study()
+  deposit = try study.find_or_add_code("money >rent> > Deposit")
+  expect study.codebook.path(deposit) == "Money › Rent › Deposit"
+  expect study.codebook.codes.size == 6
+  expect study.find_or_add_code(" > ") is none
+}
+
+test "removing a code keeps a passage that has a memo, and forgets one that has nothing left" {
+  var study = small_study()
+  study.remove_code(code(study, "Rent"))
+  expect study.codings.size == 5
+  expect study.codings[between(study, InterviewId(1), "The rent", "high")]
+    == Coding { memo: "Said with a sigh" }
+}
+
+test "removing an interview takes only its own passages" {
+  var study = small_study()
+  study.remove_interview(InterviewId(1))
+  expect study.codings.size == 2 and study.participants() == ["Bo", "Cy"]
+}
+
+test "a study reads back from its JSON" {
+  expect json.try_decode<Study>(json.encode(small_study())) == small_study()
+}

@@ -10,6 +10,16 @@ pub data Coding { codes: Set<CodeId> = Set(), memo: Text = "" }
 
 fn Coding.is_empty(self) -> Bool { @codes.is_empty() and @memo.is_empty() }
 
+fn Coding.swap(edit self, from: CodeId, to: CodeId) {
+  claim @memo == old @memo
+  claim every code: CodeId {
+    @codes.has(code)
+      == (code != from and (old @codes).has(code) or code == to and (old @codes).has(from))
+  }
+
+  if @codes.swap_remove(from) { @codes.add(to) }
+}
+
 pub type Study {
   pub title: Text,
   pub readonly interviews: Map<InterviewId, Interview>,
@@ -134,4 +144,65 @@ pub fn Study.remove_code(edit self, id: CodeId) {
   for _, edit coding in @codings { coding.codes.swap_remove(id) }
   @codings.retain((_, coding) => not coding.is_empty())
   @codebook.remove(id)
+}
+
+pub fn Study.merge_codes(edit self, source: CodeId, target: CodeId) {
+  require source != target and @codebook.codes.has(source) and @codebook.codes.has(target)
+
+  // Every passage is still there, with its memo.
+  claim every passage, was in old @codings { @codings.get(passage)?.memo == was.memo }
+
+  // The target has just the passages that either code had, and other codes keep theirs.
+  claim every passage: Passage {
+    @has_code(passage, target) == old (@has_code(passage, source) or @has_code(passage, target))
+  }
+
+  claim every passage: Passage {
+    every code: CodeId {
+      code == source
+        or code == target
+        or @has_code(passage, code) == (old self).has_code(passage, code)
+    }
+  }
+
+  // The target has the memos of both, and other codes keep theirs.
+  claim @codebook.codes[target].memos.map(memo => memo.text)
+    == (old @codebook.codes[target].memos + old @codebook.codes[source].memos).map(
+      memo => memo.text
+    )
+  claim every id, was in old @codebook.codes {
+    id == source or id == target or @codebook.codes.get(id)?.memos == was.memos
+  }
+
+  claim not @codebook.codes.has(source) and identical(@interviews, old @interviews)
+
+  for _, edit coding in @codings { coding.swap(source, target) }
+  @codebook.merge(source, target)
+}
+
+// Moves some of a code's passages to a new code, which is one pile of a split.
+pub fn Study.split_off(
+  edit self,
+  source: CodeId,
+  pile: [Passage],
+  name: Str,
+  parent: CodeId?,
+) -> CodeId {
+  claim if fails { identical(self, old self) }
+  claim every passage, was in old @codings { @codings.get(passage)?.memo == was.memo }
+
+  // Each of the source's passages ends up with exactly one of the two codes.
+  claim if succeeds {
+    every passage, was in old @codings {
+      @has_code(passage, result) == (was.codes.has(source) and pile.has(passage))
+        and @has_code(passage, source) == (was.codes.has(source) and not pile.has(passage))
+    }
+  }
+
+  added = @add_code(name, parent: parent)
+  for passage, edit coding in @codings {
+    if pile.has(passage) { coding.swap(source, added) }
+  }
+
+  added
 }

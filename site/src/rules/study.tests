@@ -1,4 +1,4 @@
-import ./fixture { between, code, paste, small_study }
+import ./fixture { between, code, paste, small_study, tag }
 
 test "someone who's interviewed twice is one participant" {
   var study = small_study()
@@ -30,4 +30,22 @@ test "removing an interview takes only its own passages" {
 
 test "a study reads back from its JSON" {
   expect json.try_decode<Study>(json.encode(small_study())) == small_study()
+}
+
+test "a passage that had both merged codes has the target once, and keeps its memo" {
+  var study = small_study()
+  tag(edit study, InterviewId(1), "The rent", "high", "Bills", memo: "Both")
+  study.merge_codes(code(study, "Rent"), code(study, "Bills"))
+  expect study.passages_with(code(study, "Bills")).size == 3
+  expect study.codings[between(study, InterviewId(1), "The rent", "high")]
+    == Coding { codes: Set.of([code(study, "Bills")]), memo: "Both" }
+}
+
+test "merging a pile back undoes a split" {
+  var study = small_study()
+  rent = code(study, "Rent")
+  pile = study.split_off(rent, study.passages_with(rent)[1..], "Landlords", rent)
+  expect study.passages_with(pile) == [between(study, InterviewId(2), "My landlord", "more.")]
+  study.merge_codes(pile, rent)
+  expect study.codings == small_study().codings
 }

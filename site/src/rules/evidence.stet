@@ -1,0 +1,142 @@
+// Turns passages into evidence. Every count, overlap and export is made from these excerpts, so
+// this is the one place where the interviewer's words are left out.
+import ./codebook { CodeId, Codebook }
+import ./interview { Interview }
+import ./passage { Passage, Span }
+import ./study { Study }
+
+// What a participant said in one turn of a passage. `themes` has the passage's codes and all the
+// codes above those.
+pub data Excerpt {
+  passage: Passage,
+  turn: Int,
+  span: Span,
+  participant: Text,
+  text: Text,
+  themes: Set<CodeId>,
+}
+
+// The words are cut from the passage's part of a turn, and that participant spoke the turn.
+spec fn is_own_words(excerpt: Excerpt, interview: Interview) -> Bool {
+  interview.turns.get(excerpt.turn) is some(turn)
+    and interview.roles.get(turn.speaker) == :participant(excerpt.participant)
+    and excerpt.passage.span_in(excerpt.turn, turn.text.size) == excerpt.span
+    and excerpt.text == excerpt.span.cut_from(turn.text)
+}
+
+spec fn reaches_participant(passage: Passage, interview: Interview, index: Int) -> Bool {
+  interview.turns.get(index) is some(turn)
+    and interview.roles.get(turn.speaker) is some(:participant(_))
+    and passage.span_in(index, turn.text.size) is not none
+}
+
+pub fn excerpts(study: Study) -> List<Excerpt> {
+  claim every excerpt in result {
+    study.interviews.get(excerpt.passage.interview) is some(interview)
+      and is_own_words(excerpt, interview)
+  }
+
+  // An excerpt counts toward its passage's codes and those above them.
+  claim every excerpt in result {
+    study.codings.get(excerpt.passage) is some(coding)
+      and identical(excerpt.themes, themes_of(study.codebook, coding.codes))
+  }
+
+  // Nothing that a participant said in a passage is left out.
+  claim every passage, _ in study.codings {
+    every turn: Int {
+      if reaches_participant(passage, study.interviews[passage.interview], turn) {
+        any excerpt in result { excerpt.passage == passage and excerpt.turn == turn }
+      }
+    }
+  }
+
+  var found = List<Excerpt>()
+  for passage, coding in study.codings {
+    themes = themes_of(study.codebook, coding.codes)
+    found.append(excerpts_of(study.interviews[passage.interview], passage, themes))
+  }
+
+  found
+}
+
+pub fn excerpts_of(interview: Interview, passage: Passage, themes: Set<CodeId>) -> List<Excerpt> {
+  claim every excerpt in result {
+    is_own_words(excerpt, interview)
+      and excerpt.passage == passage
+      and identical(excerpt.themes, themes)
+  }
+
+  claim every turn: Int {
+    if reaches_participant(passage, interview, turn) {
+      any excerpt in result { excerpt.turn == turn }
+    }
+  }
+
+  var found = List<Excerpt>()
+  for turn, said in interview.turns {
+    span = passage.span_in(turn, said.text.size) else continue
+    participant = interview.participant(said.speaker) else continue
+    found.push(Excerpt { passage, turn, span, participant, text: span.cut_from(said.text), themes })
+  }
+
+  found
+}
+
+fn themes_of(codebook: Codebook, codes: Set<CodeId>) -> Set<CodeId> {
+  claim every theme: CodeId {
+    result.has(theme) == any code in codes { codebook.is_within(code, theme) }
+  }
+
+  // Whatever counts for a child counts for its parent.
+  claim every theme in result {
+    if codebook.codes.get(theme)?.parent is some(parent) { result.has(parent) }
+  }
+
+  var themes = Set<CodeId>()
+  for code in codes { themes.extend(codebook.lineage(code)) }
+  themes
+}
+
+// Who raised a theme, by that code or by any code under it.
+pub fn participants(evidence: [Excerpt], theme: CodeId) -> List<Text> {
+  claim every name: Text {
+    result.has(name)
+      == any excerpt in evidence { excerpt.participant == name and excerpt.themes.has(theme) }
+  }
+
+  // Nobody is counted twice.
+  claim every later in 0..result.size {
+    every earlier in 0..later { result[earlier] != result[later] }
+  }
+
+  var names = List<Text>()
+  for excerpt in evidence {
+    if excerpt.themes.has(theme) { names.push_unique(excerpt.participant) }
+  }
+
+  names
+}
+
+// All that one participant said in a passage. "[…]" stands where someone else spoke.
+pub data Quote { key passage: Passage, key participant: Text, text: Text }
+
+// The quotes that these excerpts make up, in reading order.
+pub fn quotes(evidence: [Excerpt]) -> List<Quote> {
+  var parts = Map<(Passage, Text), List<Text>>()
+  for excerpt in evidence {
+    parts.get_or_insert((excerpt.passage, excerpt.participant), []).push(excerpt.text)
+  }
+
+  parts
+    .map(((passage, participant), texts) => Quote {
+      passage,
+      participant,
+      text: texts.join(" […] "),
+    })
+    .sorted_by(quote => quote.passage.order())
+}
+
+pub fn quotes_for(evidence: [Excerpt], theme: CodeId) -> List<Quote> {
+  quotes(evidence.filter(excerpt => excerpt.themes.has(theme)))
+}

@@ -59,6 +59,8 @@ fn add_passage(edit study: Study, interview: InterviewId, line: Str) {
   end.offset += last.size
   names = fields[1].split(',').list().filter(name => not name.is_blank())
   codes = Set.of(names.map(name => code_named(study, name)))
+
+  // allow(slow-guard): a passage has only a few codes.
   study.set_coding(Passage { interview, start, end }, Coding { codes, memo: fields.get(2) else "" })
 }
 

@@ -1,0 +1,43 @@
+// The study that's open, which is saved in the browser after every change.
+import storage
+import extra/undo
+import ../rules/evidence
+import ../rules/study { Study }
+import ../sample/sample
+
+pub const sample_study = sample.night_shifts()
+
+var history = undo.History<Study>.new(max_steps: 100)
+
+// Another tab's work would be erased by going back to a version from before it.
+live saved = storage.slot("study", sample_study, area: :unsent, on.outside_change: @history.clear())
+
+pub live current = @saved.value
+pub live codebook = @current.codebook
+pub live excerpts = evidence.excerpts(@current)
+pub live participants = @current.participants()
+
+pub live can_undo = @history.can_undo()
+pub live can_redo = @history.can_redo()
+
+// Makes a change as one step of Undo. If it fails partway, the study stays as it was.
+pub fn change<R: Owned, E>(make_change: fn(edit Study) -> R fails E) -> R fails E {
+  var next = copy @current
+  outcome = make_change(edit next)
+  if next != @current {
+    @history.record(@current)
+    @saved.set(next)
+  }
+
+  outcome
+}
+
+pub fn step_back() {
+  var earlier = copy @current
+  if @history.undo(edit earlier) { @saved.set(earlier) }
+}
+
+pub fn step_forward() {
+  var later = copy @current
+  if @history.redo(edit later) { @saved.set(later) }
+}

@@ -1,0 +1,14 @@
+.reader { height: 100%; padding: 0 1.25rem; overflow: auto; container-type: inline-size; }
+.turn { margin-bottom: 1.1rem; }
+.turn.uncounted { margin-bottom: 0.5rem; color: var(--muted-foreground); }
+.turn.uncounted :global(.words) { font-style: italic; }
+.speaker { font-size: 0.72rem; font-weight: 650; letter-spacing: 0.07em; text-transform: uppercase; }
+
+/* A passage passes through these words without counting them. */
+.turn.uncounted :global(.stripe) { border-bottom-style: dotted; background: none; }
+
+article { display: flow-root; }
+
+@container (min-width: 36rem) {
+  .turn { margin-inline-end: 11rem; }
+}

@@ -8,6 +8,7 @@
   --font-serif: "Iowan Old Style", Charter, "Sitka Text", Georgia, "Liberation Serif", serif;
   --desktop: light-dark(#f3eee5, #171513);
   --paper: light-dark(#fffdf9, #221f1c);
+  --highlighter: light-dark(#ffe9a0, #5c4a12);
   --panel: light-dark(#faf7f1, #1c1a17);
 }
 
@@ -31,3 +32,6 @@
 .sheet-of-paper h2 { font: 600 1.75rem/1.2 var(--font-serif); overflow-wrap: anywhere; }
 
 .code-chip { display: inline-block; max-width: 100%; padding: 0.1rem 0.45rem; border-inline-start: 3px solid var(--code-line); border-radius: 3px; font: 550 0.78rem/1.35 var(--font-sans); overflow-wrap: anywhere; color: var(--code-ink); background: var(--code-tint); }
+.dot { display: inline-block; flex: none; width: 0.6rem; height: 0.6rem; border-radius: 50%; background: var(--code-line); }
+
+.floating-panel.passage-editor { width: min(21rem, 100vw - 1rem); padding: 0.75rem; box-shadow: 0 12px 40px -8px #0005; }

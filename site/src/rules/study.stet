@@ -8,7 +8,7 @@ import ./passage { Passage }
 // What the researcher has attached to a passage.
 pub data Coding { codes: Set<CodeId> = Set(), memo: Text = "" }
 
-fn Coding.is_empty(self) -> Bool { @codes.is_empty() and @memo.is_empty() }
+pub fn Coding.is_empty(self) -> Bool { @codes.is_empty() and @memo.is_empty() }
 
 fn Coding.swap(edit self, from: CodeId, to: CodeId) {
   claim @memo == old @memo
@@ -113,6 +113,24 @@ pub fn Study.set_coding(edit self, passage: Passage, take coding: Coding) {
   }
 
   if coding.is_empty() { @codings.swap_remove(passage) } else { @codings[passage] = coding }
+}
+
+pub fn Study.coding_of(self, passage: Passage) -> Coding { @codings.get(passage) else Coding {} }
+
+pub fn Study.set_code(edit self, passage: Passage, code: CodeId, is_on: Bool) {
+  var coding = @coding_of(passage)
+  if is_on { coding.codes.add(code) } else { coding.codes.swap_remove(code) }
+
+  // allow(slow-guard): a passage has only a few codes.
+  @set_coding(passage, coding)
+}
+
+pub fn Study.set_memo(edit self, passage: Passage, memo: Str) {
+  // allow(slow-guard): a passage has only a few codes.
+  @set_coding(passage, Coding {
+    ..@coding_of(passage),
+    memo: if memo.is_blank() { "" } else { memo },
+  })
 }
 
 pub fn Study.add_code(edit self, name: Str, parent: CodeId? = none) -> CodeId {

@@ -8,11 +8,15 @@
 }
 .stripe.uncoded { border-bottom-color: var(--input); background: none; }
 
+.run:has(.stripe) { cursor: pointer; }
+.run.lit, .words ::selection { background: var(--highlighter); }
+
 .margin-note { display: inline-flex; flex-wrap: wrap; gap: 3px; margin-inline-end: 0.3rem; text-align: start; white-space: normal; user-select: none; }
 .memo { display: none; }
 
 /* Where there's room, a note floats into the margin beside its passage's first line. */
 @container (min-width: 36rem) {
   .margin-note { float: inline-end; clear: inline-end; width: 10.25rem; margin-block: 0.4rem 0; margin-inline: 0 -11.75rem; }
+  .memo-sign { display: none; }
   .memo { display: -webkit-box; width: 100%; overflow: hidden; font: italic 0.76rem/1.35 var(--font-sans); color: var(--muted-foreground); -webkit-box-orient: vertical; -webkit-line-clamp: 3; }
 }

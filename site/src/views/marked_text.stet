@@ -1,11 +1,16 @@
 // A turn's words, with an underline for each code and a note in the margin for each passage.
-import ../rules/marking { Mark, Stripe }
+import icons { Icon }
+import ../rules/marking { Mark, Run, Stripe }
 import ../rules/passage { Passage, Point }
 import ../rules/study { Coding }
 import ../state/desk
+import ../state/editing
 import ./code_chip { CodeChip }
 
 pub data Note { key passage: Passage, coding: Coding }
+
+// The passage whose note is under the pointer.
+var pointed_at: Passage? = none
 
 pub view MarkedText(turn: Size, text: Str, notes: [Note]) {
   <p class="words">
@@ -13,11 +18,24 @@ pub view MarkedText(turn: Size, text: Str, notes: [Note]) {
       for note in notes if note.passage.start == (Point { turn, offset: run.start }) {
         <MarginNote note={note}/>
       }
-      <span class="run">
-        <Underlined text={run.text} stripes={run.stripes}/>
-      </span>
+      <Words turn={turn} run={run}/>
     }
   </p>
+}
+
+view Words(turn: Size, run: Run) {
+  live is_open = run.stripes.any(stripe => stripe.mark.passage == editing.open)
+  live is_lit = run.stripes.any(stripe => stripe.mark.passage == @pointed_at)
+  live end = Point { turn, offset: run.start + run.text.size }
+
+  <span
+    class="run"
+    class.lit={@is_open or @is_lit}
+    class.ends-open={@is_open and editing.open?.end == @end}
+    on.click={if run.innermost() is some(mark) { editing.begin(mark.passage) }}
+  >
+    <Underlined text={run.text} stripes={run.stripes}/>
+  </span>
 }
 
 fn marks_in(turn: Size, size: Size, notes: [Note]) -> List<Mark> {
@@ -53,8 +71,17 @@ pub view Underlined(text: Str, stripes: [Stripe]) {
 }
 
 view MarginNote(note: Note) {
-  <span class="margin-note">
+  if note.coding.is_empty() { return }
+  <button
+    class="plain margin-note"
+    on.click={editing.begin(note.passage)}
+    on.pointerenter={@pointed_at = note.passage}
+    on.pointerleave={@pointed_at = none}
+  >
     for code in note.coding.codes { <CodeChip id={code}/> }
-    if not note.coding.memo.is_empty() { <span class="memo">{note.coding.memo}</span> }
-  </span>
+    if not note.coding.memo.is_empty() {
+      <span class="memo-sign" role="img" aria-label="Memo"><Icon name={icons.sticky_note}/></span>
+      <span class="memo">{note.coding.memo}</span>
+    }
+  </button>
 }

@@ -2,7 +2,6 @@
 .turn { margin-bottom: 1.1rem; }
 .turn.uncounted { margin-bottom: 0.5rem; color: var(--muted-foreground); }
 .turn.uncounted :global(.words) { font-style: italic; }
-.speaker { font-size: 0.72rem; font-weight: 650; letter-spacing: 0.07em; text-transform: uppercase; }
 
 /* A passage passes through these words without counting them. */
 .turn.uncounted :global(.stripe) { border-bottom-style: dotted; background: none; }

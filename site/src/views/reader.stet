@@ -2,12 +2,13 @@
 import ../rules/interview { InterviewId }
 import ../state/desk
 import ./marked_text { MarkedText, Note }
+import ./passage_editor { PassageEditor }
+import ./speaker_menu { SpeakerMenu }
+import ../state/editing
+import ../rules/study { Coding }
 
 pub view Reader(id: InterviewId) {
-  live notes = desk.current.codings
-    .filter((passage, _) => passage.interview == id)
-    .map((passage, coding) => Note { passage, coding })
-    .sorted_by(note => note.passage.order())
+  live notes = notes_on(id)
 
   shown = desk.current.interviews.get(id) else return
 
@@ -22,7 +23,7 @@ pub view Reader(id: InterviewId) {
       for index, turn in shown.turns key index {
         participant = shown.participant(turn.speaker)
         <div class="turn" id="turn-{index}" class.uncounted={participant is none}>
-          <span class="speaker">{participant else turn.speaker}</span>
+          <SpeakerMenu id={id} within={shown} turn={index}/>
           <MarkedText
             turn={index}
             text={turn.text}
@@ -31,5 +32,13 @@ pub view Reader(id: InterviewId) {
         </div>
       }
     </article>
+    if editing.open is some(open) { <PassageEditor within={shown} open={open} key={open}/> }
   </div>
+}
+
+// A new selection gets a note too, so that it stays marked while it's being coded.
+fn notes_on(id: InterviewId) -> List<Note> {
+  var codings = desk.current.codings.filter((passage, _) => passage.interview == id)
+  if editing.open is some(open) { _ = codings.get_or_insert(open, Coding {}) }
+  codings.map((passage, coding) => Note { passage, coding }).sorted_by(note => note.passage.order())
 }

@@ -1,0 +1,72 @@
+// Finds a code by typing, or makes a new one.
+import icons { Icon }
+import text_search
+import widgets/combobox
+import ../rules/codebook { CodeId, Codebook }
+import ../state/desk
+import ./code_chip { hue_of }
+
+type Choice = existing(CodeId) | new(Text)
+
+pub view CodePicker(checked: [CodeId], on.toggle: CodeId, on.create: Text) {
+  var typed = ""
+  live choices = choices_for(desk.codebook, @typed)
+
+  fn pick(choice: Choice) {
+    match choice {
+      :existing(id) => on.toggle(id)
+      :new(path) => on.create(path)
+    }
+
+    @typed = ""
+  }
+
+  <div class="code-picker">
+    <combobox.Combobox
+      id="code-picker"
+      aria-label="Find or make a code"
+      placeholder="Find or make a code"
+      autofocus
+      mode={:always_open}
+      text={@typed}
+      options={@choices}
+      checked={checked.map(id => Choice.existing(id))}
+      on.input={@typed = value}
+      on.pick={pick(value)}
+    >
+      view row(choice) {
+        match choice {
+          :existing(id) => <CodeRow id={id} is_in_tree={@typed.is_blank()}/>
+          :new(path) => { <Icon name={icons.plus}/> <span>"New code “{path}”"</span> }
+        }
+      }
+    </combobox.Combobox>
+    <small>"Type “Theme > Code” to make one inside another."</small>
+  </div>
+}
+
+view CodeRow(id: CodeId, is_in_tree: Bool) {
+  code = desk.codebook.codes.get(id) else return
+  depth = if is_in_tree { desk.codebook.lineage(id).size - 1 } else { 0 }
+
+  <span class="dot" style.--hue={hue_of(id)} style.margin-inline-start="{depth}rem"></span>
+  <span>
+    if is_in_tree { {code.name} } else { {desk.codebook.path(id)} }
+  </span>
+}
+
+// Enter picks the first choice, so that's the code with exactly this name, if there is one.
+fn choices_for(codebook: Codebook, typed: Str) -> List<Choice> {
+  if typed.is_blank() { return codebook.outline().map(id => Choice.existing(id)) }
+  names = typed.split('>').list().map(name => "{name.trim()}").filter(name => not name.is_empty())
+  last = names.last() else return []
+  exact = codebook.find(last)
+  var choices = codebook.outline()
+    .filter(
+      id => id == exact or (names.size == 1 and text_search.contains(codebook.codes[id].name, last))
+    )
+    .sorted_by(id => id != exact)
+    .map(id => Choice.existing(id))
+  if exact is none { choices.push(:new(names.join(" > "))) }
+  choices
+}

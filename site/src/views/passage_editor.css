@@ -1,0 +1,6 @@
+section { --gap: 0.5rem; }
+.credit { margin: 0; font-size: 0.82rem; }
+.applied { --gap: 0.25rem; }
+.applied :global(svg) { width: 0.8rem; height: 0.8rem; margin-inline-start: 0.25rem; }
+textarea { min-height: 2.2rem; max-height: 7rem; }
+footer { display: flex; justify-content: space-between; }

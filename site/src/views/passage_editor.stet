@@ -1,0 +1,84 @@
+// The box that opens under a passage, for its codes and its memo.
+import icons { Icon }
+import widgets/floating
+import ../rules/evidence
+import ../rules/interview { Interview }
+import ../rules/passage { Passage }
+import ../state/editing
+import ./code_chip { CodeChip }
+import ./code_picker { CodePicker }
+import ../state/desk
+
+pub view PassageEditor(within: Interview, open: Passage) {
+  // The press goes on to the page, so it can also begin the next selection.
+  task close_at_press_outside {
+    await Window.wait_for_press_outside("#passage-editor")
+    editing.finish()
+  }
+
+  <floating.Panel
+    id="passage-editor"
+    anchor={:element(".run.ends-open")}
+    placement={floating.Placement { gap: 14, align: :end }}
+    popup_class="passage-editor"
+    on.placed={Window.focus("code-picker")}
+  >
+    <section
+      class="stack"
+      role="dialog"
+      aria-label="Code this passage"
+      on.keydown.escape={editing.finish()}
+    >
+      <Credit within={within} open={open}/>
+      if not editing.coding.codes.is_empty() { <AppliedCodes/> }
+      <CodePicker
+        checked={editing.coding.codes.keys()}
+        on.toggle={editing.toggle(value)}
+        on.create={editing.add_new_code(value)}
+      />
+      <textarea
+        aria-label="Memo on this passage"
+        placeholder="Write a memo on this passage"
+        value={editing.memo}
+        on.input={editing.type_memo(value)}
+        on.blur={editing.save_memo()}
+      ></textarea>
+      <footer>
+        <button
+          class="ghost small"
+          disabled={not desk.current.codings.has(open)}
+          on.click={editing.remove()}
+        >
+          <Icon name={icons.eraser}/>"Remove passage"
+        </button>
+        <button class="primary small" on.click={editing.finish()}>"Done"</button>
+      </footer>
+    </section>
+  </floating.Panel>
+}
+
+// Says whose evidence the passage is, and what it leaves out.
+view Credit(within: Interview, open: Passage) {
+  counted = evidence.excerpts_of(within, open, Set())
+  names = Set.of(counted.map(excerpt => excerpt.participant)).keys()
+
+  <p class="credit" class.warning={names.is_empty()}>
+    if names.is_empty() {
+      "No participant said this, so it won’t be counted or quoted."
+    } else {
+      "Counts for " <strong>{names.join(" and ")}</strong> "."
+      if counted.size <= open.end.turn - open.start.turn { " The words in italics are left out." }
+    }
+  </p>
+}
+
+view AppliedCodes() {
+  <div class="row applied">
+    for id in editing.coding.codes {
+      code = desk.codebook.codes.get(id) else continue
+      <button class="plain" aria-label="Take off {code.name}" on.click={editing.toggle(id)}>
+        <CodeChip id={id}><Icon name={icons.x}/></CodeChip>
+      </button>
+    }
+  </div>
+}

@@ -1,0 +1,66 @@
+import test_tabs { BrowserTab, css, role, wait }
+import ../browsing { open_small_study }
+
+with test_tabs
+
+const picker = "Find or make a code"
+const memo = "Memo on this passage"
+
+fn margin(tab: BrowserTab) -> List<Text> { tab.texts(css(".margin-note .code-chip")) }
+
+fn open_note(tab: BrowserTab, code: Str) { tab.click(css(".margin-note", showing: code)) }
+
+test "a whole turn gets a new nested code, which Undo takes back" {
+  tab = open_small_study()
+  tab.click("Cy at work")
+  tab.click("Cy, turn 2")
+  tab.click("Code this whole turn")
+  expect tab.is_focused(picker)
+  tab.type(picker, "Mood>Calm")
+  expect tab.texts(role(:option)) == ["New code “Mood > Calm”"]
+  tab.press("enter")
+  tab.press("escape")
+  expect margin(tab) == ["Calm"] and tab.texts(css(".stripe")) == ["None at all."]
+  tab.click("Undo")
+  expect margin(tab).is_empty()
+  tab.click("Redo")
+  tab.reload()
+  expect margin(tab) == ["Calm"]
+}
+
+test "a passage gains and loses codes" {
+  tab = open_small_study()
+  open_note(tab, "Bills")
+  tab.type(picker, "rent")
+  expect tab.texts(role(:option)) == ["Money › Rent"]
+  tab.press("enter")
+  tab.click("Take off Bills")
+  expect margin(tab) == ["Rent", "Rent", "Sleep", "Loneliness"]
+  tab.click("Remove passage")
+  expect margin(tab) == ["Rent", "Sleep", "Loneliness"]
+}
+
+test "the editor says whose evidence a passage is" {
+  tab = open_small_study()
+  open_note(tab, "Bills")
+  expect tab.texts(css(".credit")) == ["Counts for Ana."]
+  tab.click("Done")
+  open_note(tab, "Sleep")
+  expect tab.texts(css(".credit")) == ["Counts for Ana. The words in italics are left out."]
+  tab.click("Done")
+  open_note(tab, "Loneliness")
+  expect tab.has_text(css(".credit"), "No participant said this")
+  expect tab.is_disabled("Undo")
+}
+
+test "a memo is kept however the typing is interrupted" {
+  tab = open_small_study()
+  tab.click("Bo by phone")
+  open_note(tab, "Sleep")
+  tab.type(memo, "Unlike Ana")
+  each(tab.press("escape"), tab.back(), tab.click("Cy at work"), wait(1s), wait(0s))
+  tab.reload()
+  tab.click("Bo by phone")
+  open_note(tab, "Sleep")
+  expect tab.value(memo) == "Unlike Ana"
+}

@@ -1,0 +1,31 @@
+// The name above a turn. Its menu is also the way to code without a pointer.
+import icons { Icon }
+import widgets/menus
+import ../rules/interview { Interview, InterviewId }
+import ../rules/passage { Passage, Point }
+import ../state/desk
+import ../state/editing
+
+pub view SpeakerMenu(id: InterviewId, within: Interview, turn: Size) {
+  said = within.turns.get(turn) else return
+  name = within.participant(said.speaker) else said.speaker
+  whole = Passage {
+    interview: id,
+    start: Point { turn, offset: 0 },
+    end: Point { turn, offset: said.text.size },
+  }
+
+  <menus.Menu class="plain speaker" aria-label="{name}, turn {turn + 1}">
+    view label() { {name} <Icon name={icons.chevron_down}/> }
+    <menus.MenuItem on.click={editing.begin(whole)}>"Code this whole turn"</menus.MenuItem>
+    <hr/>
+    for speaker, _ in within.roles {
+      <menus.RadioItem
+        checked={speaker == said.speaker}
+        on.click={desk.change((edit study) => study.set_speaker(id, turn, speaker))}
+      >
+        "Said by {speaker}"
+      </menus.RadioItem>
+    }
+  </menus.Menu>
+}

@@ -34,4 +34,4 @@
 .code-chip { display: inline-block; max-width: 100%; padding: 0.1rem 0.45rem; border-inline-start: 3px solid var(--code-line); border-radius: 3px; font: 550 0.78rem/1.35 var(--font-sans); overflow-wrap: anywhere; color: var(--code-ink); background: var(--code-tint); }
 .dot { display: inline-block; flex: none; width: 0.6rem; height: 0.6rem; border-radius: 50%; background: var(--code-line); }
 
-.floating-panel.passage-editor { width: min(21rem, 100vw - 1rem); padding: 0.75rem; box-shadow: 0 12px 40px -8px #0005; }
+.floating-panel.passage-editor { padding: 0.75rem; overflow: auto; border: 1px solid var(--border); border-radius: 10px; background: var(--popover); box-shadow: 0 12px 40px -8px #0005; }

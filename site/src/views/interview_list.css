@@ -1,5 +1,5 @@
 ul { display: grid; gap: 2px; margin: 0; padding: 0; list-style: none; }
-li button { display: grid; gap: 0.15rem; width: 100%; padding: 0.55rem 0.6rem 0.7rem; border-radius: 6px; text-align: start; }
+li button { display: grid; grid-template-columns: 100%; gap: 0.15rem; width: 100%; padding: 0.55rem 0.6rem 0.7rem; border-radius: 6px; text-align: start; }
 li button:hover { background: var(--secondary); }
 li button[aria-current] { background: var(--paper); box-shadow: 0 0 0 1px var(--border), 0 2px 6px -3px #0004; }
 strong { font-weight: 600; overflow-wrap: anywhere; }

@@ -9,9 +9,9 @@
 .stripe.uncoded { border-bottom-color: var(--input); background: none; }
 
 .run:has(.stripe) { cursor: pointer; }
-.run.lit, .words ::selection { background: var(--highlighter); }
+.run.lit, .words ::selection { color: var(--foreground); background: var(--highlighter); }
 
-.margin-note { display: inline-flex; flex-wrap: wrap; gap: 3px; margin-inline-end: 0.3rem; text-align: start; white-space: normal; user-select: none; }
+.margin-note { display: inline-flex; flex-wrap: wrap; gap: 3px; justify-content: start; margin-inline-end: 0.3rem; text-align: start; white-space: normal; user-select: none; }
 .memo { display: none; }
 
 /* Where there's room, a note floats into the margin beside its passage's first line. */

@@ -5,6 +5,7 @@ import ../rules/passage { Passage, Point }
 import ../rules/study { Coding }
 import ../state/desk
 import ../state/editing
+import ../state/selection
 import ./code_chip { CodeChip }
 
 pub data Note { key passage: Passage, coding: Coding }
@@ -30,9 +31,13 @@ view Words(turn: Size, run: Run) {
 
   <span
     class="run"
+    data-turn={turn}
+    data-start={run.start}
     class.lit={@is_open or @is_lit}
     class.ends-open={@is_open and editing.open?.end == @end}
-    on.click={if run.innermost() is some(mark) { editing.begin(mark.passage) }}
+    on.click={
+      if selection.is_empty() and run.innermost() is some(mark) { editing.begin(mark.passage) }
+    }
   >
     <Underlined text={run.text} stripes={run.stripes}/>
   </span>

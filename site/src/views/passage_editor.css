@@ -1,4 +1,4 @@
-section { --gap: 0.5rem; }
+section { --gap: 0.5rem; width: min(19.5rem, 100vw - 2.5rem); }
 .credit { margin: 0; font-size: 0.82rem; }
 .applied { --gap: 0.25rem; }
 .applied :global(svg) { width: 0.8rem; height: 0.8rem; margin-inline-start: 0.25rem; }

@@ -19,13 +19,13 @@ pub view PassageEditor(within: Interview, open: Passage) {
   <floating.Panel
     id="passage-editor"
     anchor={:element(".run.ends-open")}
-    placement={floating.Placement { gap: 14, align: :end }}
+    placement={floating.Placement { gap: 14 }}
     popup_class="passage-editor"
     on.placed={Window.focus("code-picker")}
   >
     <section
       class="stack"
-      role="dialog"
+      role="group"
       aria-label="Code this passage"
       on.keydown.escape={editing.finish()}
     >

@@ -5,6 +5,7 @@ import ./marked_text { MarkedText, Note }
 import ./passage_editor { PassageEditor }
 import ./speaker_menu { SpeakerMenu }
 import ../state/editing
+import ../state/selection
 import ../rules/study { Coding }
 
 pub view Reader(id: InterviewId) {
@@ -12,7 +13,11 @@ pub view Reader(id: InterviewId) {
 
   shown = desk.current.interviews.get(id) else return
 
-  <div class="reader">
+  <div
+    class="reader"
+    on.mount={selection.listen()}
+    on.pointerdown={if event.button == 0 and not event.touch { selection.press_mouse() }}
+  >
     <article class="sheet-of-paper">
       <header>
         <hgroup>
@@ -32,6 +37,15 @@ pub view Reader(id: InterviewId) {
         </div>
       }
     </article>
+    if selection.selected is some(words) and words.interview == id {
+      <button
+        class="primary code-selection"
+        on.mousedown.prevent={}
+        on.click={selection.begin_coding(words)}
+      >
+        "Code the selection"
+      </button>
+    }
     if editing.open is some(open) { <PassageEditor within={shown} open={open} key={open}/> }
   </div>
 }

@@ -1,0 +1,42 @@
+// Tidies a rough selection, so that a quote never starts or ends halfway through a word.
+import ./passage { Passage, Point, Span }
+import ./transcript { Turn }
+
+// Returns none if nothing but space was selected.
+pub fn to_whole_words(rough: Passage, turns: [Turn]) -> Passage? {
+  var start: Point? = none, end: Point? = none
+  for turn, said in turns {
+    selected = rough.span_in(turn, said.text.size) else continue
+    for word in words(said.text) {
+      if not word.overlaps(selected) { continue }
+      if start is none { start = Point { turn, offset: word.start } }
+      end = Point { turn, offset: word.end }
+    }
+  }
+
+  Passage { interview: rough.interview, start: try start, end: try end }
+}
+
+// A word keeps its punctuation.
+fn words(text: Str) -> List<Span> {
+  var found = List<Span>(), at = 0, is_in_word = false
+  for character in text.chars {
+    end = at + character.utf8_size()
+    continues_word = not character.is_space() and not stands_alone(character)
+    if continues_word and is_in_word {
+      found[found.size - 1].end = end
+    } else if not character.is_space() {
+      found.push(Span { start: at, end })
+    }
+
+    (at, is_in_word) = (end, continues_word)
+  }
+
+  found
+}
+
+// A dash joins two words with no space. Thai, Lao, Chinese and Japanese have no spaces at all, so a
+// selection in those is left as it was made.
+fn stands_alone(character: Char) -> Bool {
+  character is '—' | '\u{e00}'..='\u{eff}' | '\u{3000}'..='\u{9fff}' | '\u{ff00}'..='\u{ffef}'
+}

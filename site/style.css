@@ -35,3 +35,7 @@
 .dot { display: inline-block; flex: none; width: 0.6rem; height: 0.6rem; border-radius: 50%; background: var(--code-line); }
 
 .floating-panel.passage-editor { padding: 0.75rem; overflow: auto; border: 1px solid var(--border); border-radius: 10px; background: var(--popover); box-shadow: 0 12px 40px -8px #0005; }
+
+dialog.roomy { width: min(44rem, 100vw - 1.5rem); max-width: none; }
+dialog form { max-width: none; }
+dialog footer .aside { margin-inline-end: auto; }

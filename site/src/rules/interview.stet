@@ -1,5 +1,6 @@
 // An interview is its turns, and what each of its speakers counts as.
 import json { Json }
+import unicode
 import ./transcript { Turn, no_speaker }
 
 pub type InterviewId = distinct Int
@@ -22,6 +23,15 @@ pub fn Interview.participant(self, speaker: Str) -> Text? {
 
 pub fn Interview.participants(self) -> List<Text> {
   Set.of(@turns.filter_map(turn => @participant(turn.speaker))).into_list()
+}
+
+// What has to be put right before the interview can be saved.
+pub fn Interview.problem(self) -> Text? {
+  names = @participants()
+  if @title.is_blank() { return "Give the interview a title." }
+  if names.is_empty() { return "Choose at least one participant." }
+  if names.any(name => unicode.trim(name).is_empty()) { return "Give each participant a name." }
+  none
 }
 
 const interviewer_labels: List<Text> = [

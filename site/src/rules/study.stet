@@ -78,6 +78,9 @@ fn Study.with_known_names(self, id: InterviewId, take roles: Map<Text, Role>) ->
   roles
 }
 
+// Numbers aren't used twice, since a nameless participant is called after the title.
+pub fn Study.next_title(self) -> Text { "Interview {@next_interview}" }
+
 pub fn Study.add_interview(edit self, take interview: Interview) -> InterviewId {
   id = InterviewId(@next_interview)
   interview.roles = @with_known_names(id, interview.roles)

@@ -1,12 +1,19 @@
+import icons { Icon }
 import ../rules/interview { Interview, InterviewId }
 import ../rules/passage { Point }
 import ../state/desk
 import ../state/place
+import ./paste_dialog
 import ./code_chip { hue_of }
 
 pub view InterviewList() {
   <nav class="sidebar" aria-label="Interviews">
-    <header><h2>"Interviews"</h2></header>
+    <header>
+      <h2>"Interviews"</h2>
+      <button class="small" aria-label="Add a transcript" on.click={paste_dialog.open()}>
+        <Icon name={icons.plus}/>"Add"
+      </button>
+    </header>
     <ul class="interviews">
       for id, it in desk.current.interviews {
         <li>

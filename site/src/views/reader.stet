@@ -1,6 +1,8 @@
 // One transcript, as a sheet of paper.
+import icons { Icon }
 import ../rules/interview { InterviewId }
 import ../state/desk
+import ./interview_dialog { InterviewDialog }
 import ./marked_text { MarkedText, Note }
 import ./passage_editor { PassageEditor }
 import ./speaker_menu { SpeakerMenu }
@@ -9,6 +11,7 @@ import ../state/selection
 import ../rules/study { Coding }
 
 pub view Reader(id: InterviewId) {
+  var is_describing = false
   live notes = notes_on(id)
 
   shown = desk.current.interviews.get(id) else return
@@ -24,6 +27,9 @@ pub view Reader(id: InterviewId) {
           <h2>{shown.title}</h2>
           <p>"Select any words to code them. Click an underline to change it."</p>
         </hgroup>
+        <button class="ghost" on.click={@is_describing = true}>
+          <Icon name={icons.pencil}/>"Edit"
+        </button>
       </header>
       for index, turn in shown.turns key index {
         participant = shown.participant(turn.speaker)
@@ -48,6 +54,9 @@ pub view Reader(id: InterviewId) {
     }
     if editing.open is some(open) { <PassageEditor within={shown} open={open} key={open}/> }
   </div>
+  if @is_describing {
+    <InterviewDialog id={id} saved={shown} on.close={@is_describing = false}/>
+  }
 }
 
 // A new selection gets a note too, so that it stays marked while it's being coded.

@@ -1,6 +1,7 @@
 import extra/panes { Pane, Panes }
 import ../state/place
 import ./interview_list { InterviewList }
+import ./paste_dialog { PasteDialog }
 import ./reader { Reader }
 
 const layout = [
@@ -13,8 +14,19 @@ pub view TranscriptsScreen() {
     view pane(index) {
       match index {
         0 => <InterviewList/>
-        else => if place.interview_id is some(id) { <Reader id={id} key={id}/> }
+        else => if place.interview_id is some(id) { <Reader id={id} key={id}/> } else { <Welcome/> }
       }
     }
   </Panes>
+  <PasteDialog/>
+}
+
+view Welcome() {
+  <div class="empty">
+    <h2>"Start with an interview"</h2>
+    <p>
+      "Paste what was said, then select passages and give them codes. It all stays in this browser."
+    </p>
+    <button class="primary" on.click={paste_dialog.open()}>"Paste a transcript"</button>
+  </div>
 }

@@ -1,0 +1,1 @@
+textarea { height: 12rem; field-sizing: fixed; }

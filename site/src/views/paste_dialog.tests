@@ -1,0 +1,52 @@
+import test_tabs { css }
+import ../browsing { open_small_study, open_study }
+import ../rules/study { Study }
+
+with test_tabs
+
+const field = "textarea"
+
+test "a pasted transcript is added once its speakers are right" {
+  tab = open_study(Study("Empty"))
+  tab.click("Paste a transcript")
+  tab.paste(css(field), "Only prose.")
+  expect tab.has_text(css(".alert"), "No speakers") and tab.is_disabled("Add interview")
+  tab.type(css(field), "Di: Rent.\nSam: Go on.")
+  tab.type("Role of Sam", "Interviewer")
+  expect tab.is_disabled("Add interview")
+  tab.type("Role of Di", "Participant")
+  tab.type("Name of Di", " ")
+  expect tab.is_disabled("Add interview")
+  tab.type("Name of Di", "Dinah")
+  tab.press("escape")
+  tab.click("Paste a transcript")
+  tab.click("Add interview")
+  expect tab.texts(css(".reader h2")) == ["Interview 1"]
+  expect tab.texts(css(".speaker")) == ["Dinah", "Sam"]
+  expect tab.texts(css(".uncounted .words")) == ["Go on."]
+}
+
+test "a file fills the form, and a name that's already known is pointed out" {
+  tab = open_small_study()
+  tab.click("Add a transcript")
+  tab.add_file("Follow-up.txt", "text/plain", "I: And now?\nANA: Better.".bytes)
+  tab.drop_files(css(field), ["Follow-up.txt"])
+  expect tab.value("Title") == "Follow-up"
+  expect tab.has_text(css(".namesake"), "the same person as the Ana")
+}
+
+test "an interview's speakers can be corrected, and it can be deleted and brought back" {
+  tab = open_small_study()
+  tab.click("Ana, turn 4")
+  tab.click("Said by Interviewer")
+  tab.click("Edit")
+  tab.type("Name of Ana", "P1")
+  tab.click("Save")
+  expect tab.texts(css(".speaker")) == ["Interviewer", "P1", "Interviewer", "Interviewer"]
+  tab.click("Edit")
+  tab.click("Delete interview")
+  tab.click("Delete")
+  expect tab.texts(css(".interviews strong")) == ["Bo by phone", "Cy at work"]
+  tab.click("Undo")
+  expect tab.texts(css(".interviews small")) == ["4 passages", "2 passages", "0 passages"]
+}

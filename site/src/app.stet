@@ -3,6 +3,7 @@ import widgets/tabs
 import widgets/toasts
 import widgets/tooltips
 import ./state/place
+import ./views/themes_screen { ThemesScreen }
 import ./views/top_bar { TopBar }
 import ./views/transcripts_screen { TranscriptsScreen }
 
@@ -13,6 +14,7 @@ view Page() {
       <tabs.Panel id="screens" class="screen">
         match place.screen {
           :transcripts => <TranscriptsScreen/>
+          :themes => <ThemesScreen/>
         }
       </tabs.Panel>
     </main>

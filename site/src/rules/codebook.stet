@@ -84,7 +84,7 @@ pub fn Codebook.add(edit self, name: Str, parent: CodeId? = none) -> CodeId {
 
 fn Codebook.last_rank(self) -> Int { @codes.map((_, code) => code.rank).max() else 0 }
 
-fn Codebook.rarest_color(self) -> Color {
+pub fn Codebook.rarest_color(self) -> Color {
   Color.all.min_by(color => @codes.count((_, code) => code.parent is none and code.color == color))
     else panic("there are colors")
 }

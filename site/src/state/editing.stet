@@ -19,6 +19,11 @@ pub fn begin(passage: Passage) {
   @chosen = passage
 }
 
+pub fn show_in_transcript(passage: Passage) {
+  begin(passage)
+  place.show_interview(passage.interview)
+}
+
 pub fn finish() {
   save_memo()
   @chosen = none

@@ -6,6 +6,7 @@ import ./desk
 
 pub table Screen | label: Str {
   transcripts    | "Transcripts"
+  themes         | "Themes"
 }
 
 pub live screen = Screen.from_name(router.query("screen") else "") else :transcripts
@@ -29,3 +30,5 @@ fn go(screen: Screen, interview_number: Int, code_number: Int) {
 pub fn show(screen: Screen) { go(screen, number("interview"), number("code")) }
 
 pub fn show_interview(id: InterviewId) { go(:transcripts, Int(id), number("code")) }
+
+pub fn show_code(id: CodeId) { go(:themes, number("interview"), Int(id)) }

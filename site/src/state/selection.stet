@@ -39,6 +39,13 @@ pub fn begin_coding(passage: Passage) {
   editing.begin(passage)
 }
 
+// A passage that's reached from another screen may be anywhere in a long transcript.
+pub fn scroll_to_open_passage() {
+  run = document.query_selector(".run.ends-open") else return
+  box = run.get_bounding_client_rect()
+  if box.bottom < 0.0 or box.bottom > F64(Window.size().1) { run.scroll_into_view(block: :center) }
+}
+
 pub fn is_empty() -> Bool { document.get_selection()?.is_collapsed else true }
 
 // A selection may start or end on a speaker's name or in the margin, so this goes by the runs of

@@ -5,11 +5,17 @@ import ../rules/evidence
 import ../rules/interview { Interview }
 import ../rules/passage { Passage }
 import ../state/editing
+import ../state/selection
 import ./code_chip { CodeChip }
 import ./code_picker { CodePicker }
 import ../state/desk
 
 pub view PassageEditor(within: Interview, open: Passage) {
+  task bring_into_view {
+    await next_draw()
+    selection.scroll_to_open_passage()
+  }
+
   // The press goes on to the page, so it can also begin the next selection.
   task close_at_press_outside {
     await Window.wait_for_press_outside("#passage-editor")

@@ -1,4 +1,4 @@
-.reader { height: 100%; padding: 0 1.25rem; overflow: auto; container-type: inline-size; }
+.reader { container-type: inline-size; }
 .turn { margin-bottom: 1.1rem; }
 .turn.uncounted { margin-bottom: 0.5rem; color: var(--muted-foreground); }
 .turn.uncounted :global(.words) { font-style: italic; }

@@ -17,7 +17,7 @@ pub view Reader(id: InterviewId) {
   shown = desk.current.interviews.get(id) else return
 
   <div
-    class="reader"
+    class="reader scroller"
     on.mount={selection.listen()}
     on.pointerdown={if event.button == 0 and not event.touch { selection.press_mouse() }}
   >

@@ -1,5 +1,6 @@
 import extra/panes { Pane, Panes }
 import ../state/place
+import ./code_tree { CodeTree }
 import ./interview_list { InterviewList }
 import ./paste_dialog { PasteDialog }
 import ./reader { Reader }
@@ -7,6 +8,7 @@ import ./reader { Reader }
 const layout = [
   Pane { label: "Interviews", size: 240, least: 180, most: 420, collapses: true },
   Pane { label: "Transcript", least: 320 },
+  Pane { label: "Codes", size: 260, least: 200, most: 480, collapses: true },
 ]
 
 pub view TranscriptsScreen() {
@@ -14,6 +16,7 @@ pub view TranscriptsScreen() {
     view pane(index) {
       match index {
         0 => <InterviewList/>
+        2 => <CodeTree selected={none} on.select={place.show_code(value)}/>
         else => if place.interview_id is some(id) { <Reader id={id} key={id}/> } else { <Welcome/> }
       }
     }

@@ -1,0 +1,86 @@
+// One theme: who raised it, and what they said.
+import icons { Icon }
+import widgets/dialog
+import widgets/menus
+import ../rules/codebook { CodeId }
+import ../rules/evidence
+import ../state/desk
+import ./code_chip { hue_of }
+import ./code_dialog { CodeDialog }
+import ./quote_card { QuotesByParticipant }
+
+type Job = editing
+
+pub view ThemeSheet(id: CodeId) {
+  live quotes = evidence.quotes_for(desk.excerpts, id)
+
+  code = desk.codebook.codes.get(id) else return
+
+  <div class="scroller" style.--hue={hue_of(id)}>
+    <article class="sheet-of-paper theme">
+      <header>
+        <hgroup>
+          <p class="eyebrow">
+            if code.parent is some(parent) { {desk.codebook.path(parent)} } else { "Main theme" }
+          </p>
+          <h2>{code.name}</h2>
+        </hgroup>
+        <Tools id={id}/>
+      </header>
+      <Reach id={id} quote_count={@quotes.size}/>
+      <h3 class="eyebrow">"Quotes"</h3>
+      if @quotes.is_empty() {
+        <p class="muted">"No participant’s words have this code yet."</p>
+      }
+      <QuotesByParticipant quotes={@quotes}/>
+    </article>
+  </div>
+}
+
+view Reach(id: CodeId, quote_count: Int) {
+  raised_by = evidence.participants(desk.excerpts, id)
+
+  <p class="reach">
+    "Raised by "
+    <strong>
+      "{raised_by.size} of {desk.participants.size.with_noun("participant", "participants")}"
+    </strong>
+    ", in {quote_count.with_noun("quote", "quotes")}."
+  </p>
+  <ul class="roll" aria-hidden="true">
+    for name in desk.participants { <li class.raised={raised_by.has(name)}>{name}</li> }
+  </ul>
+}
+
+view Tools(id: CodeId) {
+  var job: Job? = none
+
+  <div class="row tools">
+    <menus.Menu class="ghost icon" aria-label="More">
+      view label() { <Icon name={icons.ellipsis}/> }
+      <menus.MenuItem on.click={@job = :editing}>"Rename or move"</menus.MenuItem>
+      <menus.MenuItem on.click={delete(id)}>"Delete code"</menus.MenuItem>
+    </menus.Menu>
+  </div>
+  match @job {
+    some(:editing) => <CodeDialog id={id} on.close={@job = none}/>
+    none => {}
+  }
+}
+
+action delete(id: CodeId) {
+  skip if running
+
+  code = copy desk.codebook.codes[id]
+  passages = desk.current.passages_with(id).size.with_noun("passage", "passages")
+  detail =
+    "It comes off {passages}, and its own memos are deleted. Any codes inside it move up a level."
+  if await dialog.confirm(
+    "Delete “{code.name}”?",
+    detail: detail,
+    accept: "Delete",
+    is_destructive: true,
+  ) and desk.codebook.codes.has(id) {
+    desk.change((edit study) => study.remove_code(id))
+  }
+}

@@ -96,7 +96,13 @@ pub fn Codebook.rename(edit self, id: CodeId, name: Str) {
 
 pub fn Codebook.recolor(edit self, id: CodeId, color: Color) { @codes[id].color = color }
 
-pub fn Codebook.set_memos(edit self, id: CodeId, memos: [Memo]) { @codes[id].memos = memos }
+// Replaces the memo at `index`, or adds one if there's none there.
+pub fn Codebook.write_memo(edit self, id: CodeId, index: Int, text: Str) {
+  edit memos = @codes[id].memos
+  if 0 <= index < memos.size { memos[index].text = text } else { memos.push(Memo { text }) }
+}
+
+pub fn Codebook.remove_memo(edit self, id: CodeId, index: Int) { @codes[id].memos.remove(index) }
 
 // Puts a code under `parent`, just ahead of its sibling `before` or else last. Returns false if
 // that would put it inside itself.

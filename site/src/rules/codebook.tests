@@ -34,8 +34,8 @@ test "a branch has the color of its top" {
 
 test "a merge hands over children and memos, which remember where they were written" {
   var book = small_tree()
-  book.set_memos(book.id("Rent"), [Memo { text: "Ask again" }])
-  book.set_memos(book.id("Sleep"), [Memo { text: "Ask again" }])
+  book.write_memo(book.id("Rent"), 0, "Ask again")
+  book.write_memo(book.id("Sleep"), 0, "Ask again")
   book.merge(book.id("Rent"), book.id("Sleep"))
   expect book.paths() == "Money, Sleep, Sleep › Arrears"
   book.merge(book.id("Sleep"), book.id("Money"))

@@ -1,7 +1,7 @@
 // A study is all of a researcher's work. Only the methods here can change one.
 import json { Json }
 import unicode
-import ./codebook { CodeId, Codebook, Color, Memo }
+import ./codebook { CodeId, Codebook, Color }
 import ./interview { Interview, InterviewId, Role }
 import ./passage { Passage }
 
@@ -154,7 +154,11 @@ pub fn Study.rename_code(edit self, id: CodeId, name: Str) { @codebook.rename(id
 
 pub fn Study.recolor_code(edit self, id: CodeId, color: Color) { @codebook.recolor(id, color) }
 
-pub fn Study.set_memos(edit self, id: CodeId, memos: [Memo]) { @codebook.set_memos(id, memos) }
+pub fn Study.write_memo(edit self, id: CodeId, index: Int, text: Str) {
+  @codebook.write_memo(id, index, text)
+}
+
+pub fn Study.remove_memo(edit self, id: CodeId, index: Int) { @codebook.remove_memo(id, index) }
 
 pub fn Study.move_code(edit self, id: CodeId, parent: CodeId?, before: CodeId? = none) {
   _ = @codebook.move(id, parent, before: before)

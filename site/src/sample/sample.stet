@@ -1,6 +1,6 @@
 // An invented study, so that there's something to explore on a first visit. In interviews.txt, each
 // interview has a title, its transcript, and then a line for each passage.
-import ../rules/codebook { CodeId, Memo }
+import ../rules/codebook { CodeId }
 import ../rules/interview { Interview, InterviewId, guess_roles }
 import ../rules/passage { Passage, Point }
 import ../rules/study { Coding, Study }
@@ -34,7 +34,7 @@ pub fn night_shifts() -> Study {
     for child in children { _ = study.find_or_add_code("{theme} > {child}") }
   }
 
-  for (name, text) in memos { study.set_memos(code_named(study, name), [Memo { text }]) }
+  for (name, text) in memos { study.write_memo(code_named(study, name), 0, text) }
   for section in interviews.split_text("# ") {
     if not section.is_empty() { add_interview(edit study, section) }
   }

@@ -6,6 +6,7 @@ import ../rules/interview { Interview }
 import ../rules/passage { Passage }
 import ../state/editing
 import ../state/selection
+import ./memo_field { MemoField }
 import ./code_chip { CodeChip }
 import ./code_picker { CodePicker }
 import ../state/desk
@@ -42,13 +43,12 @@ pub view PassageEditor(within: Interview, open: Passage) {
         on.toggle={editing.toggle(value)}
         on.create={editing.add_new_code(value)}
       />
-      <textarea
+      <MemoField
         aria-label="Memo on this passage"
         placeholder="Write a memo on this passage"
-        value={editing.memo}
-        on.input={editing.type_memo(value)}
-        on.blur={editing.save_memo()}
-      ></textarea>
+        subject={:passage(open)}
+        saved={editing.coding.memo}
+      />
       <footer>
         <button
           class="ghost small"

@@ -7,6 +7,7 @@ import ../rules/evidence
 import ../state/desk
 import ./code_chip { hue_of }
 import ./code_dialog { CodeDialog }
+import ./memo_field { CodeMemos }
 import ./quote_card { QuotesByParticipant }
 
 type Job = editing
@@ -28,6 +29,7 @@ pub view ThemeSheet(id: CodeId) {
         <Tools id={id}/>
       </header>
       <Reach id={id} quote_count={@quotes.size}/>
+      <CodeMemos id={id} saved={code.memos}/>
       <h3 class="eyebrow">"Quotes"</h3>
       if @quotes.is_empty() {
         <p class="muted">"No participant’s words have this code yet."</p>

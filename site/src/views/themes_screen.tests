@@ -58,3 +58,17 @@ test "deleting a parent leaves its children" {
   tab.click("Delete")
   expect tree_rows(tab) == ["Rent 2", "Bills 1", "Sleep 2", "Loneliness 0"]
 }
+
+test "a code's memo stays with that code" {
+  tab = open_small_study(screen: "themes")
+  tab.click("Add a memo")
+  expect tab.is_focused("Memo 1")
+  tab.type("Memo 1", "First")
+  tab.click("Add a memo")
+  tab.type("Memo 2", "Second")
+  tab.click("Delete memo 1")
+  pick_theme(tab, "Sleep")
+  expect tab.count(css(".slip")) == 0
+  tab.back()
+  expect tab.count(css(".slip")) == 1 and tab.value("Memo 1") == "Second"
+}

@@ -8,9 +8,10 @@ import ../state/desk
 import ./code_chip { hue_of }
 import ./code_dialog { CodeDialog }
 import ./memo_field { CodeMemos }
+import ./merge_dialog { MergeDialog }
 import ./quote_card { QuotesByParticipant }
 
-type Job = editing
+type Job = editing | merging
 
 pub view ThemeSheet(id: CodeId) {
   live quotes = evidence.quotes_for(desk.excerpts, id)
@@ -26,7 +27,7 @@ pub view ThemeSheet(id: CodeId) {
           </p>
           <h2>{code.name}</h2>
         </hgroup>
-        <Tools id={id}/>
+        <Tools id={id} name={code.name}/>
       </header>
       <Reach id={id} quote_count={@quotes.size}/>
       <CodeMemos id={id} saved={code.memos}/>
@@ -54,10 +55,11 @@ view Reach(id: CodeId, quote_count: Int) {
   </ul>
 }
 
-view Tools(id: CodeId) {
+view Tools(id: CodeId, name: Str) {
   var job: Job? = none
 
   <div class="row tools">
+    <button on.click={@job = :merging}><Icon name={icons.merge}/>"Merge"</button>
     <menus.Menu class="ghost icon" aria-label="More">
       view label() { <Icon name={icons.ellipsis}/> }
       <menus.MenuItem on.click={@job = :editing}>"Rename or move"</menus.MenuItem>
@@ -66,6 +68,7 @@ view Tools(id: CodeId) {
   </div>
   match @job {
     some(:editing) => <CodeDialog id={id} on.close={@job = none}/>
+    some(:merging) => <MergeDialog source={id} name={name} on.close={@job = none}/>
     none => {}
   }
 }

@@ -9,9 +9,10 @@ import ./code_chip { hue_of }
 import ./code_dialog { CodeDialog }
 import ./memo_field { CodeMemos }
 import ./merge_dialog { MergeDialog }
+import ./split_dialog { SplitDialog }
 import ./quote_card { QuotesByParticipant }
 
-type Job = editing | merging
+type Job = editing | merging | splitting
 
 pub view ThemeSheet(id: CodeId) {
   live quotes = evidence.quotes_for(desk.excerpts, id)
@@ -57,9 +58,11 @@ view Reach(id: CodeId, quote_count: Int) {
 
 view Tools(id: CodeId, name: Str) {
   var job: Job? = none
+  live has_passages = not desk.current.passages_with(id).is_empty()
 
   <div class="row tools">
     <button on.click={@job = :merging}><Icon name={icons.merge}/>"Merge"</button>
+    if @has_passages { <button on.click={@job = :splitting}><Icon name={icons.split}/>"Split"</button> }
     <menus.Menu class="ghost icon" aria-label="More">
       view label() { <Icon name={icons.ellipsis}/> }
       <menus.MenuItem on.click={@job = :editing}>"Rename or move"</menus.MenuItem>
@@ -69,6 +72,7 @@ view Tools(id: CodeId, name: Str) {
   match @job {
     some(:editing) => <CodeDialog id={id} on.close={@job = none}/>
     some(:merging) => <MergeDialog source={id} name={name} on.close={@job = none}/>
+    some(:splitting) => <SplitDialog source={id} name={name} on.close={@job = none}/>
     none => {}
   }
 }

@@ -16,6 +16,7 @@ pub view SplitDialog(source: CodeId, name: Str, on.close) {
     Pile {},
   ]
   var is_nested = true
+  live labels = List.filled_by(@piles.size, index => pile_label(index, @piles[index]))
   live lists = @piles.map(pile => pile.passages)
   live board = sortable.board(
     @lists,
@@ -71,14 +72,9 @@ pub view SplitDialog(source: CodeId, name: Str, on.close) {
       for index, pile in @piles key index {
         <section class="pile">
           <PileHeading index={index} name={edit @piles[index].name} size={pile.passages.size}/>
-          <sortable.Column board={@board} index={index} label={pile_label(index)} class="cards">
+          <sortable.Column board={@board} index={index} label={@labels[index]} class="cards">
             view row(card) {
-              <Card
-                card={card}
-                pile={index}
-                pile_count={@piles.size}
-                on.send={move(card, value, 0)}
-              />
+              <Card card={card} pile={index} labels={@labels} on.send={move(card, value, 0)}/>
             }
           </sortable.Column>
         </section>
@@ -113,7 +109,7 @@ view PileHeading(index: Int, edit name: Text, size: Int) {
   </div>
 }
 
-view Card(card: Passage, pile: Int, pile_count: Int, on.send: Int) {
+view Card(card: Passage, pile: Int, labels: [Text], on.send: Int) {
   live quotes = quotes_in(card)
 
   <div class="passage-card">
@@ -122,15 +118,15 @@ view Card(card: Passage, pile: Int, pile_count: Int, on.send: Int) {
     }
     if @quotes.is_empty() { <p class="muted">{spoken_name(card)}</p> }
     <div class="row senders">
-      for other in 0..pile_count if other != pile {
-        <button class="small" on.click={on.send(other)}>{pile_label(other)}</button>
+      for other, label in labels if other != pile key other {
+        <button class="small" on.click={on.send(other)}>{label}</button>
       }
     </div>
   </div>
 }
 
-fn pile_label(index: Int) -> Text {
-  if index == 0 { "Unsorted" } else { "Pile {index}" }
+fn pile_label(index: Int, pile: Pile) -> Text {
+  if pile.name.is_blank() { "Pile {index}" } else { pile.name }
 }
 
 fn quotes_in(card: Passage) -> List<Quote> {

@@ -10,6 +10,7 @@ import ./code_dialog { CodeDialog }
 import ./memo_field { CodeMemos }
 import ./merge_dialog { MergeDialog }
 import ./split_dialog { SplitDialog }
+import ./export_items { ExportItems }
 import ./quote_card { QuotesByParticipant }
 
 type Job = editing | merging | splitting
@@ -63,6 +64,10 @@ view Tools(id: CodeId, name: Str) {
   <div class="row tools">
     <button on.click={@job = :merging}><Icon name={icons.merge}/>"Merge"</button>
     if @has_passages { <button on.click={@job = :splitting}><Icon name={icons.split}/>"Split"</button> }
+    <menus.Menu>
+      view label() { <Icon name={icons.download}/> "Export" }
+      <ExportItems themes={[id]} name={name}/>
+    </menus.Menu>
     <menus.Menu class="ghost icon" aria-label="More">
       view label() { <Icon name={icons.ellipsis}/> }
       <menus.MenuItem on.click={@job = :editing}>"Rename or move"</menus.MenuItem>

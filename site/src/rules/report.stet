@@ -1,0 +1,65 @@
+// Writes themes and their quotes as files for other programs.
+import csv
+import ./codebook { CodeId }
+import ./evidence { Excerpt, Quote }
+import ./study { Study }
+
+pub fn markdown(study: Study, themes: [CodeId]) -> Text {
+  excerpts = evidence.excerpts(study)
+  var blocks: List<Text> = ["# {escape(study.title)}"]
+  for theme in themes { blocks.append(theme_blocks(study, excerpts, theme)) }
+  blocks.join("\n\n") + "\n"
+}
+
+fn theme_blocks(study: Study, excerpts: [Excerpt], theme: CodeId) -> List<Text> {
+  everyone = study.participants().size.with_noun("participant", "participants")
+  var blocks: List<Text> = [
+    "## {escape(study.codebook.path(theme))}",
+    "Raised by {evidence.participants(excerpts, theme).size} of {everyone}.",
+  ]
+  for memo in study.codebook.codes[theme].memos {
+    if not memo.text.is_blank() { blocks.push("*Memo:* {escape(memo.text)}") }
+  }
+
+  for quote in evidence.quotes_for(excerpts, theme) {
+    blocks.push(quote_block(study, quote))
+    memo = study.codings[quote.passage].memo
+    if not memo.is_empty() { blocks.push("*Memo:* {escape(memo)}") }
+  }
+
+  blocks
+}
+
+fn quote_block(study: Study, quote: Quote) -> Text {
+  source = study.interviews[quote.passage.interview].title
+  lines = "{quote.text}\n— {quote.participant} ({source})"
+  lines.lines().map(line => "> {escape(line)}").join("\n>\n")
+}
+
+// Transcribers write things like <laughs> and *sighs*, which Markdown would hide or restyle.
+fn escape(text: Str) -> Text {
+  var escaped: Text = text
+  for mark in ["\\", "<", "*", "_", "`", "#"] { escaped = escaped.replace(mark, "\\{mark}") }
+  escaped.replace("](", "]\\(")
+}
+
+// Has one row for each quote, even if it belongs to several of the themes.
+pub fn quotes_csv(study: Study, themes: [CodeId]) -> Text {
+  wanted = Set.of(themes)
+  var rows: List<List<Text>> = [["Participant", "Interview", "Quote", "Codes", "Memo"]]
+  for quote in evidence.quotes(evidence.excerpts(study).filter(it => it.themes.has_any(wanted))) {
+    coding = study.codings[quote.passage]
+    source = study.interviews[quote.passage.interview].title
+    codes = coding.codes.map(id => study.codebook.path(id)).join("; ")
+    rows.push([quote.participant, source, quote.text, codes, coding.memo])
+  }
+
+  spreadsheet(rows)
+}
+
+// Excel needs the byte order mark to read the file as UTF-8.
+fn spreadsheet(rows: [List<Text>]) -> Text {
+  var writer = csv.Writer.for_people(',')
+  for row in rows { writer.write_row(row) }
+  "\u{feff}{writer.take_text()}"
+}

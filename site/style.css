@@ -44,3 +44,11 @@
 dialog.roomy { width: min(44rem, 100vw - 1.5rem); max-width: none; }
 dialog form { max-width: none; }
 dialog footer .aside { margin-inline-end: auto; }
+
+.matrix { --row-background: var(--paper); min-height: 0; border: 0; background: none; }
+
+/* A long data table gives its columns one width, but these have to be as narrow as their squares. */
+.matrix table { min-width: 0 !important; table-layout: auto !important; }
+.matrix tbody :is(td, th) { height: auto; padding-block: 1px; border: 0; }
+.matrix thead th { vertical-align: bottom; background: var(--paper); }
+.matrix td.square { padding: 1px; }

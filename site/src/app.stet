@@ -4,6 +4,7 @@ import widgets/toasts
 import widgets/tooltips
 import ./state/place
 import ./views/themes_screen { ThemesScreen }
+import ./views/participants_screen { ParticipantsScreen }
 import ./views/top_bar { TopBar }
 import ./views/transcripts_screen { TranscriptsScreen }
 
@@ -15,6 +16,7 @@ view Page() {
         match place.screen {
           :transcripts => <TranscriptsScreen/>
           :themes => <ThemesScreen/>
+          :participants => <ParticipantsScreen/>
         }
       </tabs.Panel>
     </main>

@@ -3,6 +3,7 @@ import csv
 import ./codebook { CodeId }
 import ./evidence { Excerpt, Quote }
 import ./study { Study }
+import ./tally { Tally }
 
 pub fn markdown(study: Study, themes: [CodeId]) -> Text {
   excerpts = evidence.excerpts(study)
@@ -52,6 +53,19 @@ pub fn quotes_csv(study: Study, themes: [CodeId]) -> Text {
     source = study.interviews[quote.passage.interview].title
     codes = coding.codes.map(id => study.codebook.path(id)).join("; ")
     rows.push([quote.participant, source, quote.text, codes, coding.memo])
+  }
+
+  spreadsheet(rows)
+}
+
+pub fn counts_csv(study: Study) -> Text {
+  (excerpts, names) = (evidence.excerpts(study), study.participants())
+  headings: List<Text> = ["Theme", "People", "Quotes"]
+  var rows: List<List<Text>> = [headings + names]
+  for theme in study.codebook.outline() {
+    counted = Tally(excerpts, theme)
+    totals: List<Text> = [study.codebook.path(theme), "{counted.participants}", "{counted.quotes}"]
+    rows.push(totals + names.map(name => "{counted.quotes_from(name)}"))
   }
 
   spreadsheet(rows)

@@ -7,6 +7,7 @@ import ./desk
 pub table Screen | label: Str {
   transcripts    | "Transcripts"
   themes         | "Themes"
+  participants | "Participants"
 }
 
 pub live screen = Screen.from_name(router.query("screen") else "") else :transcripts

@@ -5,6 +5,7 @@ import widgets/tooltips
 import ./state/place
 import ./views/themes_screen { ThemesScreen }
 import ./views/participants_screen { ParticipantsScreen }
+import ./views/overlaps_screen { OverlapsScreen }
 import ./views/top_bar { TopBar }
 import ./views/transcripts_screen { TranscriptsScreen }
 
@@ -16,6 +17,7 @@ view Page() {
         match place.screen {
           :transcripts => <TranscriptsScreen/>
           :themes => <ThemesScreen/>
+          :overlaps => <OverlapsScreen/>
           :participants => <ParticipantsScreen/>
         }
       </tabs.Panel>

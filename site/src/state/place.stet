@@ -7,6 +7,7 @@ import ./desk
 pub table Screen | label: Str {
   transcripts    | "Transcripts"
   themes         | "Themes"
+  overlaps | "Overlaps"
   participants | "Participants"
 }
 

@@ -19,7 +19,7 @@
   --code-ink: light-dark(oklch(0.4 0.11 var(--hue)), oklch(0.88 0.07 var(--hue)));
 }
 
-.desk { display: grid; grid-template: auto minmax(0, 1fr) / minmax(0, 1fr); height: 100dvh; background: var(--desktop); }
+.desk { display: grid; grid-template: auto auto minmax(0, 1fr) / minmax(0, 1fr); height: 100dvh; background: var(--desktop); }
 .screen { height: 100%; margin: 0; padding: 0; }
 
 .sidebar { display: flex; flex-direction: column; gap: 0.6rem; height: 100%; padding: 0.9rem 0.75rem; overflow: auto; background: var(--panel); }

@@ -1,4 +1,5 @@
 import widgets/dialog
+import widgets/shortcuts
 import widgets/tabs
 import widgets/toasts
 import widgets/tooltips
@@ -6,12 +7,32 @@ import ./state/place
 import ./views/themes_screen { ThemesScreen }
 import ./views/participants_screen { ParticipantsScreen }
 import ./views/overlaps_screen { OverlapsScreen }
+import ./state/desk
+import ./views/banner { Banner }
 import ./views/top_bar { TopBar }
 import ./views/transcripts_screen { TranscriptsScreen }
 
+type Step = undo | redo
+
+const commands = [
+  shortcuts.Command { id: Step.undo, label: "Undo", keys: "mod+z" },
+  shortcuts.Command { id: Step.redo, label: "Redo", keys: "mod+shift+z" },
+]
+
 view Page() {
-  <div class="desk">
+  var listener = shortcuts.Listener()
+
+  fn press(key: KeyEvent) {
+    match @listener.press(key, commands) {
+      some(:undo) => desk.step_back()
+      some(:redo) => desk.step_forward()
+      none => {}
+    }
+  }
+
+  <div class="desk" on.keydown={press(event)}>
     <TopBar/>
+    <Banner/>
     <main>
       <tabs.Panel id="screens" class="screen">
         match place.screen {

@@ -14,7 +14,9 @@ pub fn problem(codebook: Codebook, piles: [Pile]) -> Text? {
     match codebook.name_error(pile.name) {
       some(:blank) => return "Name each pile that has passages."
       some(:taken) => return "There’s already a code called “{pile.name.trim()}”."
-      none => if not names.add(unicode.name_key(pile.name)) { return "Two piles have the same name." }
+      none => if not names.add(unicode.name_key(pile.name)) {
+        return "Two piles have the same name."
+      }
     }
   }
 
@@ -25,6 +27,8 @@ pub fn problem(codebook: Codebook, piles: [Pile]) -> Text? {
 pub fn split(edit study: Study, source: CodeId, piles: [Pile], is_nested: Bool) {
   parent: CodeId? = if is_nested { source } else { study.codebook.codes[source].parent }
   for pile in piles {
-    if not pile.passages.is_empty() { _ = study.split_off(source, pile.passages, pile.name, parent) }
+    if not pile.passages.is_empty() {
+      _ = study.split_off(source, pile.passages, pile.name, parent)
+    }
   }
 }

@@ -10,7 +10,10 @@ pub live themes = if @is_main_only { desk.codebook.children(none) } else { desk.
 pub live answers = overlap.answers(desk.excerpts)
 
 live all_strengths = overlap.strengths(desk.codebook, @answers, @closeness)
-pub live strengths = @all_strengths.filter((pair, _) => @themes.has(pair.first) and @themes.has(pair.second))
+
+pub live strengths =
+  @all_strengths.filter((pair, _) => @themes.has(pair.first) and @themes.has(pair.second))
+
 pub live most_answers = @strengths.map((_, strength) => strength.answers).max() else 0
 
 pub live ranked = @strengths.keys().sorted_by(pair => rank(pair))

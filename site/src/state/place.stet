@@ -7,8 +7,8 @@ import ./desk
 pub table Screen | label: Str {
   transcripts    | "Transcripts"
   themes         | "Themes"
-  overlaps | "Overlaps"
-  participants | "Participants"
+  overlaps       | "Overlaps"
+  participants   | "Participants"
 }
 
 pub live screen = Screen.from_name(router.query("screen") else "") else :transcripts

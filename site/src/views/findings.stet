@@ -37,7 +37,13 @@ pub fn reveal_details() {
 pub view ThemeCell(id: CodeId, is_indented: Bool = true) {
   code = desk.codebook.codes.get(id) else return
   depth = if is_indented { desk.codebook.lineage(id).size - 1 } else { 0 }
-  <button class="plain theme-cell" class.top={code.parent is none} style.margin-inline-start="{depth}rem" on.click={place.show_code(id)}>
+
+  <button
+    class="plain theme-cell"
+    class.top={code.parent is none}
+    style.margin-inline-start="{depth}rem"
+    on.click={place.show_code(id)}
+  >
     <span class="dot" style.--hue={hue_of(id)}></span>
     <span class="theme-name">{code.name}</span>
   </button>
@@ -52,6 +58,14 @@ pub view HeatCell(count: Int, most: Int, hue: Int, is_chosen: Bool, ...button) {
   if count == 0 {
     <span class="nothing">"·"</span>
   } else {
-    <button class="plain heat" style.--hue={hue} style.--heat="{count * 100 / max(most, 1)}%" aria-pressed={is_chosen} ...>{count}</button>
+    <button
+      class="plain heat"
+      style.--hue={hue}
+      style.--heat="{count * 100 / max(most, 1)}%"
+      aria-pressed={is_chosen}
+      ...
+    >
+      {count}
+    </button>
   }
 }

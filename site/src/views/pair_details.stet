@@ -11,7 +11,11 @@ const listed_pairs = 5
 
 pub view PairDetails() {
   <h2>"Most widely shared"</h2>
-  if pairs.ranked.is_empty() { <p class="muted">"No two themes meet yet. They will once passages with different codes overlap."</p> }
+  if pairs.ranked.is_empty() {
+    <p class="muted">
+      "No two themes meet yet. They will once passages with different codes overlap."
+    </p>
+  }
   <ol class="ranking">
     for pair in pairs.ranked[..min(listed_pairs, pairs.ranked.size)] key pair {
       <li>
@@ -32,8 +36,11 @@ view PairName(pair: Pair) {
 view Meetings(pair: Pair) {
   strength = pairs.strengths.get(pair) else return
   people = strength.participants.size.with_noun("participant", "participants")
+
   <h3><PairName pair={pair}/></h3>
-  <p class="muted strength">"Together in {strength.answers.with_noun("answer", "answers")}, from {people}."</p>
+  <p class="muted strength">
+    "Together in {strength.answers.with_noun("answer", "answers")}, from {people}."
+  </p>
   for answer in pairs.answers if answer.joins(pair.first, pair.second, pairs.closeness) {
     <Meeting answer={answer} pair={pair}/>
   }
@@ -43,10 +50,15 @@ view Meetings(pair: Pair) {
 view Meeting(answer: Answer, pair: Pair) {
   said = desk.current.interviews.get(answer.interview)?.turns.get(answer.turn) else return
   marks = marks_for(answer, pair)
+
   <figure class="quote">
     <blockquote>
       for run in marking.runs(said.text, marks) {
-        if run.stripes.is_empty() and not run.text.is_blank() { " … " } else { <Underlined text={run.text} stripes={run.stripes}/> }
+        if run.stripes.is_empty() and not run.text.is_blank() {
+          " … "
+        } else {
+          <Underlined text={run.text} stripes={run.stripes}/>
+        }
       }
     </blockquote>
     <figcaption>
@@ -61,7 +73,11 @@ fn marks_for(answer: Answer, pair: Pair) -> List<Mark> {
   for theme in [pair.first, pair.second] {
     for excerpt in answer.excerpts {
       if not excerpt.themes.has(theme) { continue }
-      marks.push(Mark { passage: excerpt.passage, span: excerpt.span, color: desk.codebook.color(theme) })
+      marks.push(Mark {
+        passage: excerpt.passage,
+        span: excerpt.span,
+        color: desk.codebook.color(theme),
+      })
     }
   }
 

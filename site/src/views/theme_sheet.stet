@@ -63,7 +63,9 @@ view Tools(id: CodeId, name: Str) {
 
   <div class="row tools">
     <button on.click={@job = :merging}><Icon name={icons.merge}/>"Merge"</button>
-    if @has_passages { <button on.click={@job = :splitting}><Icon name={icons.split}/>"Split"</button> }
+    if @has_passages {
+      <button on.click={@job = :splitting}><Icon name={icons.split}/>"Split"</button>
+    }
     <menus.Menu>
       view label() { <Icon name={icons.download}/> "Export" }
       <ExportItems themes={[id]} name={name}/>

@@ -2,6 +2,7 @@ import icons { Icon }
 import widgets/tabs
 import ../state/desk
 import ../state/place { Screen }
+import ./study_menu { StudyMenu }
 
 pub view TopBar() {
   <header class="top-bar">
@@ -34,6 +35,7 @@ pub view TopBar() {
       >
         <Icon name={icons.redo_2}/>
       </button>
+      <StudyMenu/>
     </div>
   </header>
 }

@@ -1,0 +1,13 @@
+import ./fixture { small_study }
+
+test "a backup reads back, unless it's damaged" {
+  text = write(small_study())
+  expect read(text) == small_study()
+  (part, damaged) = each(
+    (`"title"`, `"name"`),
+    (`"codes":[2]`, `"codes":[99]`),
+    (`"interview":2`, `"interview":99`),
+    (`"name":"Money"`, `"name":"Money","parent":2`),
+  )
+  expect read(text.replace(part, damaged)) is none
+}

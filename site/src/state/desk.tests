@@ -1,0 +1,48 @@
+import test_tabs { BrowserTab, css, open_tab }
+import ../browsing { open_study, tree_rows }
+
+with test_tabs
+
+fn add_code(tab: BrowserTab, name: Str) {
+  tab.click("New code")
+  tab.type("Name", name)
+  tab.click("Save")
+}
+
+test "two tabs that work at once keep each other's changes" {
+  first = open_study(Study("Shared"))
+  second = open_tab("/")
+  add_code(first, "One")
+  first.click("New code")
+  first.type("Name", "Three")
+  add_code(second, "Two")
+  first.click("Save")
+  expect tree_rows(second) == ["One 0", "Two 0", "Three 0"]
+  for _ in 0..3 { first.press("ctrl+z") }
+  expect tree_rows(second) == ["One 0", "Two 0"]
+  first.press("ctrl+shift+z")
+  expect tree_rows(second).size == 3
+}
+
+test "work that can't be saved stays on the page, and goes in a backup" {
+  tab = open_study(Study("Full"))
+  tab.set_storage_full(true)
+  add_code(tab, "One")
+  add_code(tab, "Two")
+  expect tree_rows(tab) == ["One 0", "Two 0"]
+  tab.click("Download a backup now")
+  expect tab.downloads()[0].text().contains("Two")
+  tab.set_storage_full(false)
+  add_code(tab, "Three")
+  tab.reload()
+  expect tree_rows(tab).size == 3
+}
+
+test "a saved study that can't be read is reported, and set aside" {
+  tab = open_tab("/")
+  tab.store(:unsent, "study", "damaged")
+  tab.reload()
+  expect tab.has_text(css(".banner"), "can’t be read")
+  add_code(tab, "One")
+  expect tab.stored(:unsent, "study.unread") == "damaged"
+}

@@ -1,0 +1,42 @@
+import test_tabs { css, open_tab }
+import ../browsing { open_small_study, tree_rows }
+
+with test_tabs
+
+const file_input = "input[type=file]"
+
+test "the sample gives way to an empty study, which stays after a reload" {
+  tab = open_tab("/")
+  tab.click("Start your own study")
+  tab.type("Title", "Commuters")
+  tab.press("enter")
+  tab.reload()
+  expect tab.is_visible("Commuters") and tab.is_visible("Start with an interview")
+  expect not tab.is_visible("Start your own study")
+}
+
+test "a backup opens in another browser, where a wrong file changes nothing" {
+  tab = open_small_study()
+  tab.click("Study menu")
+  tab.click("Download a backup")
+  other = open_tab("/", browser: "laptop")
+  other.add_file("notes.json", "application/json", "[]".bytes)
+  other.add_file("Worries.json", "application/json", tab.downloads()[0].body)
+  other.click("Start your own study")
+  other.type(css(file_input), "notes.json")
+  expect other.has_text(css(".alert"), "isn’t a backup") and other.count(css(".interviews li")) == 6
+  other.type(css(file_input), "Worries.json")
+  expect tree_rows(other) == tree_rows(tab)
+}
+
+test "the whole study's export has every theme, under its new title" {
+  tab = open_small_study()
+  tab.click("Study menu")
+  tab.click("Rename study")
+  tab.type("Title", "Cares")
+  tab.click("Save")
+  tab.click("Study menu")
+  tab.click("Download quotes as Markdown")
+  expect tab.downloads()[0].text().lines().filter(line => line.starts_with("#"))
+    == ["# Cares", "## Money", "## Money › Rent", "## Money › Bills", "## Sleep", "## Loneliness"]
+}

@@ -24,6 +24,7 @@ pub view MarkedText(turn: Size, text: Str, notes: [Note]) {
   </p>
 }
 
+// A click here is only a shortcut. The keys reach the same passage by its note in the margin.
 view Words(turn: Size, run: Run) {
   live is_open = run.stripes.any(stripe => stripe.mark.passage == editing.open)
   live is_lit = run.stripes.any(stripe => stripe.mark.passage == @pointed_at)
@@ -31,6 +32,7 @@ view Words(turn: Size, run: Run) {
 
   <span
     class="run"
+    role="presentation"
     data-turn={turn}
     data-start={run.start}
     class.lit={@is_open or @is_lit}

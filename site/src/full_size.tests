@@ -1,0 +1,46 @@
+// A dozen interviews of an hour each, with 1,200 passages under 60 codes.
+import test_tabs { css }
+import ./browsing { open_study, tree_rows }
+import ./rules/fixture { paste }
+import ./rules/passage { Passage, Point }
+import ./rules/study { Study }
+
+pub fn large_study() -> Study {
+  var study = Study("Large")
+  answer = "It’s hard to say, but the rent went up. ".repeat(13)
+  for person in 0..12 {
+    interview =
+      paste(edit study, "Visit {person}", "I: And then?\nP{person}: {answer}\n".repeat(100))
+    for n in 0..100 {
+      (turn, offset) = (n / 2 * 4 + 1, n % 2 * 84)
+      passage = Passage {
+        interview,
+        start: Point { turn, offset },
+        end: Point { turn, offset: offset + 125 },
+      }
+
+      leaf = (n + person) % 50
+      code = study.find_or_add_code("Theme {leaf % 10} > Code {leaf}") else panic("it isn't blank")
+      study.set_code(passage, code, true)
+    }
+  }
+
+  study
+}
+
+test "every screen works on a study of full size" with test_tabs {
+  set_time_limit(3m)
+  tab = open_study(large_study())
+  expect tree_rows(tab)[0] == "Theme 0 12"
+  tab.click("P0, turn 4")
+  tab.click("Code this whole turn")
+  tab.type("Find or make a code", "Code 0")
+  tab.press("enter")
+  tab.click("Done")
+  tab.click("Themes")
+  expect tab.texts(css(".reach")) == ["Raised by 12 of 12 participants, in 121 quotes."]
+  tab.click("Overlaps")
+  expect tab.texts(css(".strength")) == ["Together in 60 answers, from 6 participants."]
+  tab.click("Participants")
+  expect tab.is_visible("P0 on Theme 0: 11")
+}

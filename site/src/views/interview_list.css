@@ -6,3 +6,4 @@ strong { font-weight: 600; overflow-wrap: anywhere; }
 small { color: var(--muted-foreground); }
 .barcode { width: 100%; height: 6px; margin-top: 0.2rem; border-radius: 2px; background: var(--accent); }
 .barcode rect { fill: var(--code-line); opacity: 0.75; }
+input { flex: none; width: 100%; }

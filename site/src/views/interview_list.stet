@@ -4,9 +4,12 @@ import ../rules/passage { Point }
 import ../state/desk
 import ../state/place
 import ./paste_dialog
+import ./search_results { SearchResults }
 import ./code_chip { hue_of }
 
 pub view InterviewList() {
+  var phrase = ""
+
   <nav class="sidebar" aria-label="Interviews">
     <header>
       <h2>"Interviews"</h2>
@@ -14,27 +17,32 @@ pub view InterviewList() {
         <Icon name={icons.plus}/>"Add"
       </button>
     </header>
-    <ul class="interviews">
-      for id, it in desk.current.interviews {
-        <li>
-          <button
-            class="plain"
-            aria-label={it.title}
-            aria-current={if id == place.interview_id { "true" }}
-            on.click={place.show_interview(id)}
-          >
-            <strong>{it.title}</strong>
-            <small>
-              {desk.current.codings
-                .count((coded, _) => coded.interview == id)
-                .with_noun("passage", "passages")}
-            </small>
-            <Barcode id={id} whole={it}/>
-          </button>
-        </li>
-      }
-    </ul>
+    <input type="search" aria-label="Search what participants said" placeholder="Search what they said" value={edit @phrase}/>
+    if @phrase.trim().size < 2 { <Interviews/> } else { <SearchResults phrase={@phrase.trim()}/> }
   </nav>
+}
+
+view Interviews() {
+  <ul class="interviews">
+    for id, it in desk.current.interviews {
+      <li>
+        <button
+          class="plain"
+          aria-label={it.title}
+          aria-current={if id == place.interview_id { "true" }}
+          on.click={place.show_interview(id)}
+        >
+          <strong>{it.title}</strong>
+          <small>
+            {desk.current.codings
+              .count((coded, _) => coded.interview == id)
+              .with_noun("passage", "passages")}
+          </small>
+          <Barcode id={id} whole={it}/>
+        </button>
+      </li>
+    }
+  </ul>
 }
 
 // The interview from start to end, colored where it's coded.

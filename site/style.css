@@ -21,6 +21,8 @@
 
 .desk { display: grid; grid-template: auto auto minmax(0, 1fr) / minmax(0, 1fr); height: 100dvh; background: var(--desktop); }
 .screen { height: 100%; margin: 0; padding: 0; }
+.screen .empty { padding-block: 22vh; }
+.screen .empty h2 { font: 600 1.75rem/1.2 var(--font-serif); }
 
 .sidebar { display: flex; flex-direction: column; gap: 0.6rem; height: 100%; padding: 0.9rem 0.75rem; overflow: auto; background: var(--panel); }
 .sidebar > header { display: flex; align-items: center; justify-content: space-between; min-height: 2rem; padding-inline-start: 0.5rem; }
@@ -52,3 +54,15 @@ dialog footer .aside { margin-inline-end: auto; }
 .matrix tbody :is(td, th) { height: auto; padding-block: 1px; border: 0; }
 .matrix thead th { vertical-align: bottom; background: var(--paper); }
 .matrix td.square { padding: 1px; }
+
+/* On a narrow screen the panes stack, and the whole page scrolls. */
+@media (max-width: 56rem) {
+  .desk { display: block; height: auto; min-height: 100dvh; }
+  .side-by-side { display: block !important; height: auto; }
+  .side-by-side > * { width: auto !important; min-width: 0 !important; max-width: none !important; }
+  .side-by-side > [role="separator"] { display: none; }
+  .sidebar:not(.details) { max-height: 17rem; border-block: 1px solid var(--border); }
+  .scroller { padding: 0 0.5rem; }
+  .sheet-of-paper { margin-block: 0.6rem; padding: 1.1rem 1rem; }
+  .matrix { max-height: 80dvh; }
+}

@@ -28,3 +28,13 @@ test "the list shows where each interview is coded, and Back returns to the last
   tab.back()
   expect tab.texts(css(".reader h2")) == ["Ana at home"]
 }
+
+test "every screen fits a phone" {
+  tab = open_tab("/")
+  tab.resize(390, 800)
+  for screen in ["Themes", "Overlaps", "Participants", "Transcripts"] {
+    tab.click(css("[role=tab]", text: screen))
+    expect not tab.overflows_horizontally(css("html"))
+    expect tab.bounding_box(css(".sheet-of-paper")).width > 350.0
+  }
+}

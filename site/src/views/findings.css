@@ -13,3 +13,7 @@
 .square-header span { display: inline-block; max-inline-size: 7.5rem; overflow: hidden; text-overflow: ellipsis; vertical-align: bottom; }
 .upright { width: 2.75rem; }
 .upright span { writing-mode: vertical-rl; rotate: 180deg; }
+
+@media (max-width: 56rem) {
+  .findings { max-height: none; padding: 1rem; }
+}

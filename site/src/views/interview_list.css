@@ -7,3 +7,8 @@ small { color: var(--muted-foreground); }
 .barcode { width: 100%; height: 6px; margin-top: 0.2rem; border-radius: 2px; background: var(--accent); }
 .barcode rect { fill: var(--code-line); opacity: 0.75; }
 input { flex: none; width: 100%; }
+
+@media (max-width: 56rem) {
+  ul { flex: none; grid-auto-columns: 11.5rem; grid-auto-flow: column; padding: 2px; overflow-x: auto; }
+  strong { overflow: hidden; white-space: nowrap; text-overflow: ellipsis; }
+}

@@ -11,3 +11,10 @@ h1 {
 .top-bar :global([role="tablist"]) { align-self: stretch; border: 0; box-shadow: none; }
 .top-bar :global([role="tab"]) { height: auto; min-height: 2.5rem; }
 .tools { --gap: 0.25rem; flex-wrap: nowrap; margin-inline-start: auto; }
+
+@media (max-width: 56rem) {
+  .top-bar { gap: 0; padding: 0 0.25rem 0 0.9rem; }
+  h1 { font-size: 1rem; }
+  .tools { --gap: 0; }
+  .top-bar :global([role="tablist"]) { order: 1; width: 100%; }
+}

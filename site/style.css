@@ -41,7 +41,7 @@
 .quote blockquote { margin: 0; padding: 0; border: 0; font: 1.08rem/1.55 var(--font-serif); white-space: pre-wrap; overflow-wrap: anywhere; color: var(--foreground); }
 .quote figcaption { display: flex; flex-wrap: wrap; gap: 0.25rem; align-items: center; margin-top: 0.45rem; }
 
-.floating-panel.passage-editor { padding: 0.75rem; overflow: auto; border: 1px solid var(--border); border-radius: 10px; background: var(--popover); box-shadow: 0 12px 40px -8px #0005; }
+.floating-panel.passage-editor { padding: 0.75rem; overflow: auto; border: 1px solid var(--border); border-radius: 10px; color: var(--foreground); background: var(--popover); box-shadow: 0 12px 40px -8px #0005; }
 
 dialog.roomy { width: min(44rem, 100vw - 1.5rem); max-width: none; }
 dialog form { max-width: none; }

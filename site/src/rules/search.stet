@@ -12,7 +12,11 @@ pub fn sentences_with(within: Study, phrase: Str) -> List<Quote> {
       participant = whole.participant(said.speaker) else continue
       for span in matching_sentences(said.text, phrase) {
         (start, end) = (Point { turn, offset: span.start }, Point { turn, offset: span.end })
-        found.push(Quote { passage: Passage { interview, start, end }, participant, text: span.cut_from(said.text) })
+        found.push(Quote {
+          passage: Passage { interview, start, end },
+          participant,
+          text: span.cut_from(said.text),
+        })
       }
     }
   }

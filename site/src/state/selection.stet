@@ -1,5 +1,6 @@
 // Reads the browser's selection as a passage of the transcript that's showing.
 import browser
+import page
 import ../rules/passage { Passage, Point }
 import ../rules/snapping
 import ./desk
@@ -41,9 +42,10 @@ pub fn begin_coding(passage: Passage) {
 
 // A passage that's reached from another screen may be anywhere in a long transcript.
 pub fn scroll_to_open_passage() {
-  run = document.query_selector(".run.ends-open") else return
-  box = run.get_bounding_client_rect()
-  if box.bottom < 0.0 or box.bottom > F64(Window.size().1) { run.scroll_into_view(block: :center) }
+  line = document.query_selector("#open-line") else return
+  box = line.get_bounding_client_rect()
+  top = max(page.rect(".reader")?.y else 0.0, 0.0)
+  if box.top < top or box.bottom > F64(Window.size().1) { line.scroll_into_view(block: :center) }
 }
 
 pub fn is_empty() -> Bool { document.get_selection()?.is_collapsed else true }

@@ -20,7 +20,7 @@ pub view ExportItems(themes: [CodeId], name: Str) {
 
 pub fn download(name: Str, text: Str) { Files.download(File([text], name)) }
 
-action copy_text(text: Text) {
+pub action copy_text(text: Text) {
   restart if running
 
   if await Clipboard.write(text) {

@@ -17,7 +17,12 @@ pub view InterviewList() {
         <Icon name={icons.plus}/>"Add"
       </button>
     </header>
-    <input type="search" aria-label="Search what participants said" placeholder="Search what they said" value={edit @phrase}/>
+    <input
+      type="search"
+      aria-label="Search what participants said"
+      placeholder="Search what they said"
+      value={edit @phrase}
+    />
     if @phrase.trim().size < 2 { <Interviews/> } else { <SearchResults phrase={@phrase.trim()}/> }
   </nav>
 }

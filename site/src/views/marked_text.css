@@ -1,4 +1,4 @@
-.words { margin: 0; font: 1.1rem/1.95 var(--font-serif); white-space: pre-wrap; overflow-wrap: anywhere; }
+.words { position: relative; margin: 0; font: 1.1rem/1.95 var(--font-serif); white-space: pre-wrap; overflow-wrap: anywhere; }
 
 /* Four lanes fit between two lines. */
 .stripe {
@@ -10,6 +10,9 @@
 
 .run:has(.stripe) { cursor: pointer; }
 .run.lit, .words ::selection { color: var(--foreground); background: var(--highlighter); }
+
+/* This spans the open passage's last line, so that the editor sits beside the words and not on them. */
+#open-line { position: absolute; inset-inline: 0; height: 1lh; pointer-events: none; }
 
 .margin-note { display: inline-flex; flex-wrap: wrap; gap: 3px; justify-content: start; margin-inline-end: 0.3rem; text-align: start; white-space: normal; user-select: none; }
 .memo { display: none; }

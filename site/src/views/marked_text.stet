@@ -36,13 +36,13 @@ view Words(turn: Size, run: Run) {
     data-turn={turn}
     data-start={run.start}
     class.lit={@is_open or @is_lit}
-    class.ends-open={@is_open and editing.open?.end == @end}
     on.click={
       if selection.is_empty() and run.innermost() is some(mark) { editing.begin(mark.passage) }
     }
   >
     <Underlined text={run.text} stripes={run.stripes}/>
   </span>
+  if @is_open and editing.open?.end == @end { <span id="open-line"></span> }
 }
 
 fn marks_in(turn: Size, size: Size, notes: [Note]) -> List<Mark> {

@@ -6,6 +6,7 @@ import ../rules/interview { Interview }
 import ../rules/passage { Passage }
 import ../state/editing
 import ../state/selection
+import ./export_items
 import ./memo_field { MemoField }
 import ./code_chip { CodeChip }
 import ./code_picker { CodePicker }
@@ -25,8 +26,8 @@ pub view PassageEditor(within: Interview, open: Passage) {
 
   <floating.Panel
     id="passage-editor"
-    anchor={:element(".run.ends-open")}
-    placement={floating.Placement { gap: 14 }}
+    anchor={:element("#open-line")}
+    placement={floating.Placement { side: :right, align: :center, gap: 10 }}
     popup_class="passage-editor"
     on.placed={Window.focus("code-picker")}
   >
@@ -37,7 +38,7 @@ pub view PassageEditor(within: Interview, open: Passage) {
       on.keydown.escape={editing.finish()}
     >
       <Credit within={within} open={open}/>
-      if not editing.coding.codes.is_empty() { <AppliedCodes/> }
+      <AppliedCodes/>
       <CodePicker
         checked={editing.coding.codes.keys()}
         on.toggle={editing.toggle(value)}
@@ -49,16 +50,7 @@ pub view PassageEditor(within: Interview, open: Passage) {
         subject={:passage(open)}
         saved={editing.coding.memo}
       />
-      <footer>
-        <button
-          class="ghost small"
-          disabled={not desk.current.codings.has(open)}
-          on.click={editing.remove()}
-        >
-          <Icon name={icons.eraser}/>"Remove passage"
-        </button>
-        <button class="primary small" on.click={editing.finish()}>"Done"</button>
-      </footer>
+      <Buttons within={within} open={open}/>
     </section>
   </floating.Panel>
 }
@@ -80,6 +72,7 @@ view Credit(within: Interview, open: Passage) {
 
 view AppliedCodes() {
   <div class="row applied">
+    if editing.coding.codes.is_empty() { <small class="muted">"No code yet."</small> }
     for id in editing.coding.codes {
       code = desk.codebook.codes.get(id) else continue
       <button class="plain" aria-label="Take off {code.name}" on.click={editing.toggle(id)}>
@@ -87,4 +80,23 @@ view AppliedCodes() {
       </button>
     }
   </div>
+}
+
+view Buttons(within: Interview, open: Passage) {
+  live quotes = evidence.quotes(evidence.excerpts_of(within, open, Set()))
+
+  fn copy_quote() {
+    lines = @quotes.map(quote => "“{quote.text}” — {quote.participant}")
+    export_items.copy_text(lines.join("\n"))
+  }
+
+  <footer>
+    <button class="ghost small" disabled={editing.coding.is_empty()} on.click={editing.remove()}>
+      <Icon name={icons.eraser}/>"Remove"
+    </button>
+    <button class="ghost small" disabled={@quotes.is_empty()} on.click={copy_quote()}>
+      <Icon name={icons.clipboard}/>"Copy quote"
+    </button>
+    <button class="primary small end" on.click={editing.finish()}>"Done"</button>
+  </footer>
 }

@@ -36,7 +36,7 @@ test "a passage gains and loses codes" {
   tab.press("enter")
   tab.click("Take off Bills")
   expect margin(tab) == ["Rent", "Rent", "Sleep", "Loneliness"]
-  tab.click("Remove passage")
+  tab.click("Remove")
   expect margin(tab) == ["Rent", "Sleep", "Loneliness"]
 }
 
@@ -63,4 +63,15 @@ test "a memo is kept however the typing is interrupted" {
   tab.click("Bo by phone")
   open_note(tab, "Sleep")
   expect tab.value(memo) == "Unlike Ana"
+}
+
+test "the editor leaves the words in view, and copies them without the question" {
+  tab = open_small_study()
+  open_note(tab, "Sleep")
+  editor = tab.bounding_box(css("#passage-editor"))
+  expect not tab.bounding_boxes(css(".run")).any(run => run.overlaps(editor))
+  tab.click("Copy quote")
+  expect tab.copied() == "“keep me awake. […] No. I nap at the café.” — Ana"
+  tab.click("Done")
+  expect tab.is_focused(css(".margin-note", showing: "Sleep"))
 }

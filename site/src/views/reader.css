@@ -1,5 +1,5 @@
 .reader { container-type: inline-size; }
-.turn { margin-bottom: 1.1rem; }
+.turn { margin-bottom: 1.1rem; outline: none; }
 .turn.uncounted { margin-bottom: 0.5rem; color: var(--muted-foreground); }
 .turn.uncounted :global(.words) { font-style: italic; }
 

@@ -1,18 +1,17 @@
 // One transcript, as a sheet of paper.
 import icons { Icon }
-import ../rules/interview { InterviewId }
+import ../rules/interview { Interview, InterviewId }
+import ../rules/study { Coding }
 import ../state/desk
+import ../state/editing
+import ../state/selection
 import ./interview_dialog { InterviewDialog }
 import ./marked_text { MarkedText, Note }
 import ./passage_editor { PassageEditor }
 import ./speaker_menu { SpeakerMenu }
-import ../state/editing
-import ../state/selection
-import ../rules/study { Coding }
 
 pub view Reader(id: InterviewId) {
   var is_describing = false
-  live notes = notes_on(id)
 
   shown = desk.current.interviews.get(id) else return
 
@@ -31,17 +30,7 @@ pub view Reader(id: InterviewId) {
           <Icon name={icons.pencil}/>"Edit"
         </button>
       </header>
-      for index, turn in shown.turns key index {
-        participant = shown.participant(turn.speaker)
-        <div class="turn" id="turn-{index}" class.uncounted={participant is none}>
-          <SpeakerMenu id={id} within={shown} turn={index}/>
-          <MarkedText
-            turn={index}
-            text={turn.text}
-            notes={@notes.filter(note => note.passage.start.turn <= index <= note.passage.end.turn)}
-          />
-        </div>
-      }
+      <Turns id={id} shown={shown}/>
     </article>
     if selection.selected is some(words) and words.interview == id {
       <button
@@ -52,10 +41,30 @@ pub view Reader(id: InterviewId) {
         "Code the selection"
       </button>
     }
-    if editing.open is some(open) { <PassageEditor within={shown} open={open} key={open}/> }
   </div>
   if @is_describing {
     <InterviewDialog id={id} saved={shown} on.close={@is_describing = false}/>
+  }
+}
+
+// The editor is drawn inside its turn, so that the focus stays nearby when it closes.
+view Turns(id: InterviewId, shown: Interview) {
+  live notes = notes_on(id)
+
+  for index, turn in shown.turns key index {
+    notes_here = @notes.filter(note => note.passage.start.turn <= index <= note.passage.end.turn)
+    <div
+      class="turn"
+      id="turn-{index}"
+      tabindex="-1"
+      class.uncounted={shown.participant(turn.speaker) is none}
+    >
+      <SpeakerMenu id={id} within={shown} turn={index}/>
+      <MarkedText turn={index} text={turn.text} notes={notes_here}/>
+      if editing.open is some(open) and open.end.turn == index {
+        <PassageEditor within={shown} open={open} key={open}/>
+      }
+    </div>
   }
 }
 

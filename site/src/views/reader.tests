@@ -66,3 +66,13 @@ test "a selection that's made without the mouse is offered a button" {
   tab.click("Code the selection")
   expect tab.texts(css(".run.lit")) == ["Any worries?", "None at all."]
 }
+
+test "a passage far down a transcript is scrolled into view" {
+  var study = Study("Long")
+  _ = paste(edit study, "Di", "I: And?\nDi: Yes.\n".repeat(40) + "I: So?\nDi: Finally.")
+  tab = open_study(study)
+  tab.type("Search what participants said", "finally")
+  tab.click(css(".hits button"))
+  wait(1s)
+  expect 0.0 < tab.bounding_box(css(".run.lit")).y < 780.0
+}

@@ -45,6 +45,7 @@ fn labeled(label: Str, words: Str) -> Labeled? {
   name = unicode.trim(label)
   if name.is_empty() or name.words().list().size > max_label_words { return none }
   if name.find_in(sentence_marks) is not none or name.has(':') { return none }
+  if name.has('[') != name.has(']') or name.has('(') != name.has(')') { return none }
   Labeled { label: name, words: unicode.trim(words) }
 }
 

@@ -27,10 +27,43 @@ pub fn parse(pasted: Str) -> List<Turn> {
     gap = " "
   }
 
-  turns
+  separate_interjections(turns, speakers)
+}
+
+// Transcribers put a short remark in the middle of someone else's turn, as in "[Sam: Really?]".
+fn separate_interjections(turns: [Turn], speakers: Map<Text, Text>) -> List<Turn> {
+  var separated = List<Turn>()
+  for turn in turns {
+    var rest = copy turn.text
+    while find_interjection(rest, speakers) is some(found) {
+      add_words(edit separated, turn.speaker, " ", found.before)
+      add_words(edit separated, found.remark.label, " ", found.remark.words)
+      rest = found.after
+    }
+
+    add_words(edit separated, turn.speaker, " ", rest)
+  }
+
+  separated
+}
+
+data Interjection { before: Text, remark: Labeled, after: Text }
+
+fn find_interjection(text: Str, speakers: Map<Text, Text>) -> Interjection? {
+  for at, byte in text.bytes {
+    if byte is not '[' | '(' { continue }
+    (inside, some(after)) =
+      text[at + 1..].cut_text(if byte == '[' { "]" } else { ")" }) else continue
+    if read_label(inside, speakers) is some(remark) and not remark.words.is_empty() {
+      return Interjection { before: text[..at].trim(), remark, after: after.trim() }
+    }
+  }
+
+  none
 }
 
 fn add_words(edit turns: List<Turn>, speaker: Str, gap: Str, words: Str) {
+  if words.is_empty() { return }
   if turns.last()?.speaker == speaker {
     turns[turns.size - 1].text.add("{gap}{words}")
   } else {

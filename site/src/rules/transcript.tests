@@ -33,6 +33,16 @@ test read_back {
   "Sam: Why?\nAna: Rent.\nSam\nOnly that?" => "Sam=Why?|Ana=Rent.|Sam=Only that?"
 }
 
+test "a remark in brackets is its own speaker's" {
+  pasted = each("Ana: Rent [Sam: so unfair] and bills.", "Ana:\nRent (SAM: so\nunfair) and bills.")
+  expect read_back("Sam: Why?\n{pasted}") == "Sam=Why?|Ana=Rent|Sam=so unfair|Ana=and bills."
+}
+
+test "other brackets are left alone" {
+  words = "You (Sam) know [laughs] it (note: all of it."
+  expect read_back("Sam: Why?\nAna: {words}") == "Sam=Why?|Ana={words}"
+}
+
 type Speaker = interviewer | ana | bo
 
 test "every word stays with its speaker" (script: List<(Speaker, u8)>) {

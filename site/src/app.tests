@@ -38,3 +38,9 @@ test "every screen fits a phone" {
     expect tab.bounding_box(css(".sheet-of-paper")).width > 350.0
   }
 }
+
+test "no screen panics when it's used at random" {
+  set_time_limit(3m)
+  tab = open_small_study(screen: each("transcripts", "themes", "overlaps", "participants"))
+  tab.run_random_steps(60)
+}

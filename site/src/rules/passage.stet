@@ -35,7 +35,12 @@ pub fn Passage.span_in(self, turn: Int, size: Size) -> Span? {
   if start < end { Span { start, end } } else { none }
 }
 
-pub fn Span.overlaps(self, other: Span) -> Bool { @start < other.end and other.start < @end }
+pub fn Span.overlaps(self, other: Span) -> Bool {
+  // They overlap if the later start is inside both.
+  claim result == (max(@start, other.start) < min(@end, other.end))
+
+  @start < other.end and other.start < @end
+}
 
 // An offset inside a character, which only a damaged backup could have, goes back to its start.
 pub fn Span.cut_from(self, text: Str) -> Text {

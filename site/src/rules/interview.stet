@@ -42,6 +42,8 @@ const nameless_labels: List<Text> = [
   "participant", "p", "respondent", "r", "interviewee", "a", "answer",
 ]
 
+const word_ends = ascii_set(" 0123456789")
+
 // A first guess, for the researcher to correct.
 pub fn guess_roles(title: Str, turns: [Turn]) -> Map<Text, Role> {
   speakers = Set.of(turns.map(turn => turn.speaker)).into_list()
@@ -72,7 +74,9 @@ fn find_regulars(speakers: [Text], turns: [Turn]) -> List<Text> {
 fn sounds_like_interviewer(speaker: Str, turns: [Turn]) -> Bool {
   said = turns.filter(turn => turn.speaker == speaker)
   questions = said.count(turn => turn.text.ends_with("?") or turn.text.ends_with("？"))
-  interviewer_labels.has(speaker.cut(' ').0.lower_ascii()) or questions * 2 > said.size
+  label = speaker.lower_ascii()
+  first_word = label.first_bytes(label.find_in(word_ends) else label.size)
+  interviewer_labels.has(first_word) or questions * 2 > said.size
 }
 
 // Every transcript may call its participant "P" or "Speaker 2", and they mustn't all be counted as

@@ -20,6 +20,7 @@ test guessed {
   "Ana: Hello.|INTERVIEWER 2: Tell me." => "Ana=Ana INTERVIEWER 2=asks"
   "Ana: Hello.|Sam: Why?|Ana: Rent.|Sam: Only that?" => "Ana=Ana Sam=asks"
   "Sam: Tell me.|Ana: Rent.|Sam: Go on.|Ana: Bills." => "Sam=asks Ana=Ana"
+  "I1: Go on.|P1: Rent.|I2: Go on."     => "I1=asks P1=P1 I2=asks"
   "Q: Why?|A: Rent."                    => "Q=asks A=Tuesday"
   "Date: 3 May|I: Why?|P7: Rent.|I: And?|P7: Bills." => "Date=out I=asks P7=P7"
 }

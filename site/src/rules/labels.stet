@@ -42,11 +42,35 @@ fn read_heading(line: Str) -> Labeled? {
 }
 
 fn labeled(label: Str, words: Str) -> Labeled? {
-  name = unicode.trim(label)
+  name = bare_name(unicode.trim(label))
   if name.is_empty() or name.words().list().size > max_label_words { return none }
   if name.find_in(sentence_marks) is not none or name.has(':') { return none }
   if name.has('[') != name.has(']') or name.has('(') != name.has(')') { return none }
   Labeled { label: name, words: unicode.trim(words) }
+}
+
+// "12 Sam" and "Sam (laughing)" are both Sam, and not new speakers who might count as participants.
+fn bare_name(label: Str) -> Str {
+  (first, rest) = label.cut(' ')
+  name = if is_line_number(first) { rest else label } else { label }
+  for opening in [" (", " ["] {
+    (before, aside) = name.cut_text(opening)
+    is_closed = name.ends_with(")") or name.ends_with("]")
+    if is_closed and aside?.bytes.first() is some('a'..='z') { return before }
+  }
+
+  name
+}
+
+// Reads "Sam - Hello" and "Sam; Hello". Prose looks like that too, so it only counts for a speaker
+// who's already known, and never for one letter, as in "I - I don't know".
+pub fn read_mistyped(line: Str) -> Labeled? {
+  for mark in [" - ", " – ", " — ", "; "] {
+    (label, some(words)) = line.cut_text(mark) else continue
+    if label.size > 1 and labeled(label, words) is some(found) { return found }
+  }
+
+  none
 }
 
 // The first colon that isn't part of a time or a web address.
@@ -59,6 +83,8 @@ fn find_label_colon(line: Str) -> Int? {
 
   none
 }
+
+pub fn is_line_number(word: Str) -> Bool { (word.strip_suffix(".") else word).parse_digits(10) is not none }
 
 // Whether a word is a time stamp, such as 12:03, (12:03) or [00:12:03.5].
 pub fn is_time(word: Str) -> Bool {

@@ -109,8 +109,15 @@ fn reads_like_name(label: Str) -> Bool {
 
 // A speaker's label also counts if it has a line to itself, with no colon.
 fn read_label(line: Str, speakers: Map<Text, Text>) -> Labeled? {
-  found = labels.read(line) else Labeled { label: line, words: "" }
-  Labeled { label: try speakers.get(unicode.name_key(found.label)), words: found.words }
+  alone: Labeled? = Labeled { label: line, words: "" }
+  for reading in [labels.read(line), labels.read_mistyped(line), alone] {
+    found = reading else continue
+    if speakers.get(unicode.name_key(found.label)) is some(label) {
+      return Labeled { label, words: found.words }
+    }
+  }
+
+  none
 }
 
 // Text that's copied from a PDF can lose its line breaks, so a speaker's label also counts just
@@ -124,5 +131,8 @@ fn split_before_labels(line: Str, speakers: [Text]) -> List<Text> {
     }
   }
 
-  broken.split('\n').list().filter(part => not labels.is_time(part)).map(part => "{part}")
+  // A time stamp or a line number can end as a sentence does, but nobody said it.
+  parts = broken.split('\n').list().map(part => "{part}")
+  is_stamped = parts.size > 1 and (labels.is_time(parts[0]) or labels.is_line_number(parts[0]))
+  if is_stamped { parts[1..] } else { parts }
 }

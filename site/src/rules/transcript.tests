@@ -21,6 +21,7 @@ test "each way of writing a label gives the same turns" {
 test read_back {
   ""                                       => ""
   "Ana:\n\n"                               => ""
+  "Ana:\n42."                              => "Ana=42."
   "Just some prose."                       => "Unlabeled=Just some prose."
   "Third visit\nAna: Yes."                 => "Unlabeled=Third visit|Ana=Yes."
   "Ana: It was\nlate.\n\nVery late."       => "Ana=It was late.\nVery late."
@@ -31,6 +32,12 @@ test read_back {
   "Ana: Yes.\nDr. van Dijk: Why?"          => "Ana=Yes.|Dr. van Dijk=Why?"
   "Sam: Why?\nAna: Rent. Sam: Only that? Ana: Yes." => "Sam=Why?|Ana=Rent.|Sam=Only that?|Ana=Yes."
   "Sam: Why?\nAna: Rent.\nSam\nOnly that?" => "Sam=Why?|Ana=Rent.|Sam=Only that?"
+}
+
+test "the interviewer is still found when one of their labels is irregular" {
+  label = each("Sam (laughing):", "Sam [softly]:", "12 Sam:", "3. Sam:", "Sam -", "Sam —", "Sam;")
+  expect read_back("Sam: Why?\nAna: Rent.\n{label} Tell me this: how?")
+    == "Sam=Why?|Ana=Rent.|Sam=Tell me this: how?"
 }
 
 test "a remark in brackets is its own speaker's" {

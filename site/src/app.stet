@@ -1,3 +1,4 @@
+import site
 import widgets/dialog
 import widgets/shortcuts
 import widgets/tabs
@@ -11,6 +12,9 @@ import ./state/desk
 import ./views/banner { Banner }
 import ./views/top_bar { TopBar }
 import ./views/transcripts_screen { TranscriptsScreen }
+
+// The built site works from any folder.
+const config = site.Config { base: "./" }
 
 type Step = undo | redo
 

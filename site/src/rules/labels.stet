@@ -84,7 +84,9 @@ fn find_label_colon(line: Str) -> Int? {
   none
 }
 
-pub fn is_line_number(word: Str) -> Bool { (word.strip_suffix(".") else word).parse_digits(10) is not none }
+pub fn is_line_number(word: Str) -> Bool {
+  (word.strip_suffix(".") else word).parse_digits(10) is not none
+}
 
 // Whether a word is a time stamp, such as 12:03, (12:03) or [00:12:03.5].
 pub fn is_time(word: Str) -> Bool {

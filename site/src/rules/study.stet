@@ -223,6 +223,7 @@ pub fn Study.split_off(
         and @has_code(passage, source) == (was.codes.has(source) and not pile.has(passage))
     }
   }
+
   // Every passage keeps its other codes.
   claim every passage, was in old @codings {
     every code in was.codes { code == source or @has_code(passage, code) }

@@ -19,29 +19,122 @@
   --code-ink: light-dark(oklch(0.4 0.11 var(--hue)), oklch(0.88 0.07 var(--hue)));
 }
 
-.desk { display: grid; grid-template: auto auto minmax(0, 1fr) / minmax(0, 1fr); height: 100dvh; background: var(--desktop); }
+.desk {
+  display: grid;
+  grid-template: auto auto minmax(0, 1fr) / minmax(0, 1fr);
+  height: 100dvh;
+  background: var(--desktop);
+}
+
 .screen { height: 100%; margin: 0; padding: 0; }
 .screen .empty { padding-block: 22vh; }
 .screen .empty h2 { font: 600 1.75rem/1.2 var(--font-serif); }
 
-.sidebar { display: flex; flex-direction: column; gap: 0.6rem; height: 100%; padding: 0.9rem 0.75rem; overflow: auto; background: var(--panel); }
-.sidebar > header { display: flex; align-items: center; justify-content: space-between; min-height: 2rem; padding-inline-start: 0.5rem; }
-.sidebar h2, .eyebrow { margin: 0; font-size: 0.75rem; font-weight: 650; letter-spacing: 0.07em; text-transform: uppercase; color: var(--muted-foreground); }
+.sidebar {
+  display: flex;
+  flex-direction: column;
+  gap: 0.6rem;
+  height: 100%;
+  padding: 0.9rem 0.75rem;
+  overflow: auto;
+  background: var(--panel);
+}
+
+.sidebar > header {
+  display: flex;
+  align-items: center;
+  justify-content: space-between;
+  min-height: 2rem;
+  padding-inline-start: 0.5rem;
+}
+
+.sidebar h2, .eyebrow {
+  margin: 0;
+  font-size: 0.75rem;
+  font-weight: 650;
+  letter-spacing: 0.07em;
+  text-transform: uppercase;
+  color: var(--muted-foreground);
+}
 
 .scroller { position: relative; height: 100%; padding: 0 1.25rem; overflow: auto; }
-.sheet-of-paper { max-width: 58rem; margin: 1.25rem auto; padding: 2rem 2rem 3rem; border: 1px solid var(--border); border-radius: 6px; background: var(--paper); box-shadow: 0 8px 24px -16px #0005; }
-.sheet-of-paper > header { display: flex; flex-wrap: wrap; gap: 0.75rem; align-items: start; justify-content: space-between; margin-bottom: 1.5rem; }
+
+.sheet-of-paper {
+  max-width: 58rem;
+  margin: 1.25rem auto;
+  padding: 2rem 2rem 3rem;
+  border: 1px solid var(--border);
+  border-radius: 6px;
+  background: var(--paper);
+  box-shadow: 0 8px 24px -16px #0005;
+}
+
+.sheet-of-paper > header {
+  display: flex;
+  flex-wrap: wrap;
+  gap: 0.75rem;
+  align-items: start;
+  justify-content: space-between;
+  margin-bottom: 1.5rem;
+}
+
 .sheet-of-paper > header hgroup { flex: 1 1 14rem; min-width: 0; }
 .sheet-of-paper h2 { font: 600 1.75rem/1.2 var(--font-serif); overflow-wrap: anywhere; }
 
-.code-chip { display: inline-block; max-width: 100%; padding: 0.1rem 0.45rem; border-inline-start: 3px solid var(--code-line); border-radius: 3px; font: 550 0.78rem/1.35 var(--font-sans); overflow-wrap: anywhere; color: var(--code-ink); background: var(--code-tint); }
-.dot { display: inline-block; flex: none; width: 0.6rem; height: 0.6rem; border-radius: 50%; background: var(--code-line); }
+.code-chip {
+  display: inline-block;
+  max-width: 100%;
+  padding: 0.1rem 0.45rem;
+  border-inline-start: 3px solid var(--code-line);
+  border-radius: 3px;
+  font: 550 0.78rem/1.35 var(--font-sans);
+  overflow-wrap: anywhere;
+  color: var(--code-ink);
+  background: var(--code-tint);
+}
 
-.quote { margin: 0.75rem 0 1rem 0.8rem; padding-inline-start: 1.2rem; border-inline-start: 2px solid var(--border); }
-.quote blockquote { margin: 0; padding: 0; border: 0; font: 1.08rem/1.55 var(--font-serif); white-space: pre-wrap; overflow-wrap: anywhere; color: var(--foreground); }
-.quote figcaption { display: flex; flex-wrap: wrap; gap: 0.25rem; align-items: center; margin-top: 0.45rem; }
+.dot {
+  display: inline-block;
+  flex: none;
+  width: 0.6rem;
+  height: 0.6rem;
+  border-radius: 50%;
+  background: var(--code-line);
+}
 
-.floating-panel.passage-editor { padding: 0.75rem; overflow: auto; border: 1px solid var(--border); border-radius: 10px; color: var(--foreground); background: var(--popover); box-shadow: 0 12px 40px -8px #0005; }
+.quote {
+  margin: 0.75rem 0 1rem 0.8rem;
+  padding-inline-start: 1.2rem;
+  border-inline-start: 2px solid var(--border);
+}
+
+.quote blockquote {
+  margin: 0;
+  padding: 0;
+  border: 0;
+  font: 1.08rem/1.55 var(--font-serif);
+  white-space: pre-wrap;
+  overflow-wrap: anywhere;
+  color: var(--foreground);
+}
+
+.quote figcaption {
+  display: flex;
+  flex-wrap: wrap;
+  gap: 0.25rem;
+  align-items: center;
+  margin-top: 0.45rem;
+}
+
+.floating-panel.passage-editor {
+  padding: 0.75rem;
+  overflow: auto;
+  border: 1px solid var(--border);
+  border-radius: 10px;
+  color: var(--foreground);
+  background: var(--popover);
+  box-shadow: 0 12px 40px -8px #0005;
+}
 
 dialog.roomy { width: min(44rem, 100vw - 1.5rem); max-width: none; }
 dialog form { max-width: none; }

@@ -6,7 +6,14 @@
 /* A passage passes through these words without counting them. */
 .turn.uncounted :global(.stripe) { border-bottom-style: dotted; background: none; }
 
-.code-selection { position: fixed; bottom: 1.5rem; left: 50%; translate: -50%; box-shadow: 0 6px 20px #0004; user-select: none; }
+.code-selection {
+  position: fixed;
+  bottom: 1.5rem;
+  left: 50%;
+  translate: -50%;
+  box-shadow: 0 6px 20px #0004;
+  user-select: none;
+}
 
 article { display: flow-root; }
 

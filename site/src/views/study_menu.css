@@ -1,1 +1,6 @@
-.title { max-width: min(14rem, 22vw); overflow: hidden; white-space: nowrap; text-overflow: ellipsis; }
+.title {
+  max-width: min(14rem, 22vw);
+  overflow: hidden;
+  white-space: nowrap;
+  text-overflow: ellipsis;
+}

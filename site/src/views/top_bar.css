@@ -1,4 +1,12 @@
-.top-bar { display: flex; flex-wrap: wrap; gap: 0 2.5rem; align-items: center; padding: 0 1rem 0 1.25rem; border-bottom: 1px solid var(--border); background: var(--paper); }
+.top-bar {
+  display: flex;
+  flex-wrap: wrap;
+  gap: 0 2.5rem;
+  align-items: center;
+  padding: 0 1rem 0 1.25rem;
+  border-bottom: 1px solid var(--border);
+  background: var(--paper);
+}
 
 /* The name is underlined as two overlapping passages would be. */
 h1 {

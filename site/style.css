@@ -146,6 +146,7 @@ dialog footer .aside { margin-inline-end: auto; }
 .matrix table { min-width: 0 !important; table-layout: auto !important; }
 .matrix tbody :is(td, th) { height: auto; padding-block: 1px; border: 0; }
 .matrix thead th { vertical-align: bottom; background: var(--paper); }
+.matrix thead th:first-child { box-shadow: -1rem 0 var(--paper); }
 .matrix td.square { padding: 1px; }
 
 /* On a narrow screen the panes stack, and the whole page scrolls. */

@@ -1,6 +1,6 @@
 import test_tabs { css }
 import ../browsing { open_small_study, open_study }
-import ../rules/fixture { code, small_study, tag }
+import ../rules/fixture { code, paste, small_study, tag }
 import ../rules/interview { InterviewId }
 
 with test_tabs
@@ -42,4 +42,13 @@ test "a study with no overlaps says so" {
   var study = small_study()
   study.remove_code(code(study, "Sleep"))
   expect open_study(study, screen: "overlaps").has_text(css("aside"), "No two themes meet yet.")
+}
+
+test "a pair from two people ranks above one that a single person keeps raising" {
+  var study = small_study()
+  tag(edit study, InterviewId(2), "sleep", "sleep", "Bills")
+  di = paste(edit study, "Di", "I: So?\nDi: One.\nI: So?\nDi: Two.\nI: So?\nDi: Three.")
+  for name in ["Noise", "Loneliness"] { tag(edit study, di, "One", "Three", name) }
+  expect open_study(study, screen: "overlaps").texts(css(".ranking li"))
+    == ["Bills + Sleep 2 people", "Money + Sleep 2 people", "Loneliness + Noise 1 person"]
 }

@@ -32,6 +32,7 @@ test "the table and its download count quotes by participant" {
 test "a square shows the quotes that it counts" {
   tab = open_small_study(screen: "participants")
   expect tab.texts(css("blockquote")) == ["The rent is high", "the bills keep me awake."]
+  expect (try tab.attribute("Bo on Sleep: 1", "style")).contains("50%")
   tab.click("Bo on Sleep: 1")
   expect tab.texts(css("blockquote")) == ["I sleep well."]
 }

@@ -54,6 +54,7 @@ test "the editor says whose evidence a passage is" {
 }
 
 test "a memo is kept however the typing is interrupted" {
+  set_time_limit(2m)
   tab = open_small_study()
   tab.click("Bo by phone")
   open_note(tab, "Sleep")

@@ -72,3 +72,13 @@ test "a code's memo stays with that code" {
   tab.back()
   expect tab.count(css(".slip")) == 1 and tab.value("Memo 1") == "Second"
 }
+
+test "a code's bar shows its share of the participants, in its main theme's color" {
+  tab = open_small_study(screen: "themes")
+  expect (try tab.attribute(css("[aria-selected=true] .share"), "style")).contains("66%")
+  tab.click("More")
+  tab.click("Rename or move")
+  tab.click("violet")
+  tab.click("Save")
+  expect (try tab.attribute(css(".code-label", showing: "Rent"), "style")).contains("300")
+}

@@ -230,9 +230,26 @@ pub fn Study.split_off(
   }
 
   added = @add_code(name, parent: parent)
-  for passage, edit coding in @codings {
-    if pile.has(passage) { coding.swap(source, added) }
+  recode(edit @codings, pile, source, added)
+  added
+}
+
+fn recode(edit codings: Map<Passage, Coding>, pile: [Passage], from: CodeId, to: CodeId) {
+  claim every passage: Passage { codings.has(passage) == (old codings).has(passage) }
+  claim every passage, was in old codings { codings[passage].memo == was.memo }
+  claim every passage, was in old codings {
+    every code: CodeId {
+      is_moved = was.codes.has(from) and pile.has(passage)
+      codings[passage].codes.has(code)
+        == if is_moved {
+          code == to or (code != from and was.codes.has(code))
+        } else {
+          was.codes.has(code)
+        }
+    }
   }
 
-  added
+  for passage, edit coding in codings {
+    if pile.has(passage) { coding.swap(from, to) }
+  }
 }

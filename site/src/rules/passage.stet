@@ -44,6 +44,14 @@ pub fn Span.overlaps(self, other: Span) -> Bool {
 
 // An offset inside a character, which only a damaged backup could have, goes back to its start.
 pub fn Span.cut_from(self, text: Str) -> Text {
+  claim result.bytes == text.bytes[character_start(text, @start)..character_start(text, @end)]
+
   head = text.first_bytes(@end)
   head[head.first_bytes(@start).size..]
+}
+
+// Where the character that has this byte starts, or the text's end if the byte is past that.
+spec fn character_start(text: Str, offset: Int) -> Int {
+  if offset >= text.size { return text.size }
+  if offset <= 0 or text.is_boundary(offset) { offset } else { character_start(text, offset - 1) }
 }

@@ -1,6 +1,7 @@
 // The tree of codes, and the memos that are written on them.
 import json { Json }
 import unicode
+import ./ancestry
 
 pub type CodeId = distinct Int
 
@@ -35,20 +36,7 @@ pub Codebook is Json
 pub fn Codebook.new() -> Codebook { Codebook { codes: Map(), next_id: 1 } }
 
 // The code, then its parent, and so on to the top of the tree.
-pub fn Codebook.lineage(self, id: CodeId) -> List<CodeId> {
-  claim result.first() == id
-  claim every i in 1..result.size { @codes.get(result[i - 1])?.parent == result[i] }
-  claim every code in result {
-    if @codes.get(code)?.parent is some(parent) { result.has(parent) }
-  }
-
-  var line: List<CodeId> = [id]
-  while @codes.get(line[line.size - 1])?.parent is some(parent) and not line.has(parent) {
-    line.push(parent)
-  }
-
-  line
-}
+pub fn Codebook.lineage(self, id: CodeId) -> List<CodeId> { ancestry.lineage(@codes, id) }
 
 pub fn Codebook.is_within(self, id: CodeId, theme: CodeId) -> Bool { @lineage(id).has(theme) }
 

@@ -30,6 +30,8 @@ pub type Codebook { pub readonly codes: Map<CodeId, Code>, next_id: Int }
   claim every _, code in @codes {
     if code.parent is some(parent) { @codes.has(parent) }
   }
+  // No code is inside itself.
+  claim ancestry.has_no_loop(@codes)
 
 pub Codebook is Json
 
@@ -38,7 +40,9 @@ pub fn Codebook.new() -> Codebook { Codebook { codes: Map(), next_id: 1 } }
 // The code, then its parent, and so on to the top of the tree.
 pub fn Codebook.lineage(self, id: CodeId) -> List<CodeId> { ancestry.lineage(@codes, id) }
 
-pub fn Codebook.is_within(self, id: CodeId, theme: CodeId) -> Bool { @lineage(id).has(theme) }
+pub fn Codebook.is_within(self, id: CodeId, theme: CodeId) -> Bool {
+  ancestry.is_within(@codes, id, theme)
+}
 
 pub fn Codebook.find(self, name: Str) -> CodeId? {
   wanted = unicode.name_key(name)
@@ -67,6 +71,11 @@ pub fn Codebook.add(edit self, name: Str, parent: CodeId? = none) -> CodeId {
   }
 
   @next_id += 1
+  if parent is some(above) {
+    proof ancestry.passes_up(old @codes, above, it => (old @codes).has(it))
+  }
+
+  proof ancestry.makes_no_loop(old @codes, @codes, parent)
   id
 }
 
@@ -80,17 +89,25 @@ pub fn Codebook.rarest_color(self) -> Color {
 pub fn Codebook.rename(edit self, id: CodeId, name: Str) {
   if @name_error(name, renamed: id) is some(error) { fail error }
   @codes[id].name = unicode.trim(name)
+  proof ancestry.makes_no_loop(old @codes, @codes, none)
 }
 
-pub fn Codebook.recolor(edit self, id: CodeId, color: Color) { @codes[id].color = color }
+pub fn Codebook.recolor(edit self, id: CodeId, color: Color) {
+  @codes[id].color = color
+  proof ancestry.makes_no_loop(old @codes, @codes, none)
+}
 
 // Replaces the memo at `index`, or adds one if there's none there.
 pub fn Codebook.write_memo(edit self, id: CodeId, index: Int, text: Str) {
   edit memos = @codes[id].memos
   if 0 <= index < memos.size { memos[index].text = text } else { memos.push(Memo { text }) }
+  proof ancestry.makes_no_loop(old @codes, @codes, none)
 }
 
-pub fn Codebook.remove_memo(edit self, id: CodeId, index: Int) { @codes[id].memos.remove(index) }
+pub fn Codebook.remove_memo(edit self, id: CodeId, index: Int) {
+  @codes[id].memos.remove(index)
+  proof ancestry.makes_no_loop(old @codes, @codes, none)
+}
 
 // Puts a code under `parent`, just ahead of its sibling `before` or else last. Returns false if
 // that would put it inside itself.
@@ -105,6 +122,7 @@ pub fn Codebook.move(edit self, id: CodeId, parent: CodeId?, before: CodeId? = n
 
   @codes[id].parent = parent
   @codes[id].rank = rank
+  proof ancestry.makes_no_loop(old @codes, @codes, parent)
   true
 }
 
@@ -129,6 +147,19 @@ pub fn Codebook.merge(edit self, source: CodeId, target: CodeId) {
     origin: memo.origin else gone.name,
   }))
 
+  if gone.parent is some(above) {
+    proof ancestry.is_transitive(old @codes, above, target, source)
+  }
+
+  proof ancestry.makes_no_loop(old @codes, @codes, gone.parent)
+
+  // Nothing above the target is the source now, so it can take the source's children.
+  spec foot = if (old self).is_within(target, source) { gone.parent } else { some(target) }
+  proof ancestry.passes_up(
+    @codes,
+    target,
+    it => it == target or (foot is some(above) and ancestry.is_within(old @codes, above, it)),
+  )
   @retire(source, target)
 }
 
@@ -141,12 +172,19 @@ pub fn Codebook.remove(edit self, id: CodeId) {
 
 fn Codebook.retire(edit self, gone: CodeId, heir: CodeId?) {
   require if heir is some(id) { id != gone and @codes.has(id) } else { true }
+  proved require if heir is some(id) { not @is_within(id, gone) }
+  claim every id: CodeId { @codes.has(id) == ((old @codes).has(id) and id != gone) }
+  claim every id, code in @codes {
+    was = (old @codes)[id]
+    code == Code { ..was, parent: if was.parent == gone { heir } else { was.parent } }
+  }
 
   for _, edit code in @codes {
     if code.parent == gone { code.parent = heir }
   }
 
   @codes.swap_remove(gone)
+  proof ancestry.makes_no_loop(old @codes, @codes, heir)
 }
 
 pub fn Codebook.children(self, parent: CodeId?) -> List<CodeId> {

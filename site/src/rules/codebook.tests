@@ -54,6 +54,13 @@ test "a removed code's children move up" {
   expect book.paths() == "Money, Money › Arrears, Sleep"
 }
 
+test "a saved tree that has a loop can't be read" {
+  saved = json.encode(small_tree())
+  with_money_under = saved.replace(`"name":"Money"`, `"name":"Money","parent":PARENT`)
+  expect json.try_decode<Codebook>(with_money_under.replace("PARENT", "4")) is not none
+  expect json.try_decode<Codebook>(with_money_under.replace("PARENT", each("1", "2", "3"))) is none
+}
+
 type Change = add | move | merge | remove
 
 test "every code stays in the outline, once" (steps: List<(Change, u8, u8)>) {

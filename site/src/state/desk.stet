@@ -5,14 +5,15 @@ import ../rules/evidence
 import ../rules/study { Study }
 import ../sample/sample
 
-pub const sample_study = sample.night_shifts()
+// It isn't a constant, since the prover can't follow the tree's walk through a constant's Map.
+pub live sample_study = sample.night_shifts()
 
 var history = undo.History<Study>.new(max_steps: 100)
 
 // Another tab's work would be erased by going back to a version from before it.
 live saved = storage.slot(
   "study",
-  sample_study,
+  @sample_study,
   area: :unsent,
   shows_notice: false,
   on.outside_change: @history.clear(),
@@ -23,7 +24,7 @@ pub live codebook = @current.codebook
 pub live excerpts = evidence.excerpts(@current)
 pub live participants = @current.participants()
 
-pub live is_sample = @current.interviews == sample_study.interviews
+pub live is_sample = @current.interviews == @sample_study.interviews
 pub live has_save_failed = @saved.has_failed
 pub live is_unreadable = @saved.is_unreadable
 pub live can_undo = @history.can_undo()

@@ -88,3 +88,73 @@ pub proof fn is_transitive(codes: Codes, id: CodeId, middle: CodeId, theme: Code
 
   if is_within(codes, id, middle) { passes_up(codes, middle, it => is_within(codes, id, it)) }
 }
+
+// What "within" means, with no mention of the walk.
+pub proof fn follows_parents(codes: Codes, id: CodeId, theme: CodeId) {
+  claim is_within(codes, id, theme)
+    == (id == theme or (parent_of(codes, id) is some(parent) and is_within(codes, parent, theme)))
+
+  passes_up(
+    codes,
+    id,
+    it => it == id or (parent_of(codes, id) is some(parent) and is_within(codes, parent, it)),
+  )
+  if parent_of(codes, id) is some(parent) { is_transitive(codes, id, parent, theme) }
+}
+
+// In a tree, nothing else follows the parents in that way.
+pub proof fn is_the_branch(codes: Codes, theme: CodeId, is_inside: fn(CodeId) -> Bool) {
+  require has_no_loop(codes)
+  require every id: CodeId {
+    is_inside(id) == (id == theme or (parent_of(codes, id) is some(parent) and is_inside(parent)))
+  }
+
+  claim every id: CodeId { is_within(codes, id, theme) == is_inside(id) } by {
+    if not is_inside(id) {
+      passes_up(codes, id, it => not is_inside(it))
+    } else if not is_within(codes, id, theme) {
+      passes_up(codes, id, it => is_inside(it) and is_within(codes, id, it))
+      reaches_the_top(codes, id)
+    }
+  }
+}
+
+// Every code is under a main theme.
+pub proof fn reaches_the_top(codes: Codes, id: CodeId) {
+  require has_no_loop(codes)
+  claim lineage(codes, id).last() is some(top) and parent_of(codes, top) is none
+
+  line = lineage(codes, id)
+  last = line[line.size - 1]
+  prove every i in 0..line.size { is_within(codes, line[i], last) } by {
+    prove every j in i..line.size { is_within(codes, line[i], line[j]) }
+  }
+}
+
+// Of two themes that hold the same code, one holds the other.
+pub proof fn are_nested(codes: Codes, id: CodeId, first: CodeId, second: CodeId) {
+  claim if is_within(codes, id, first) and is_within(codes, id, second) {
+    is_within(codes, first, second) or is_within(codes, second, first)
+  }
+
+  if is_within(codes, id, first) {
+    prove every it: CodeId {
+      if it != first and is_within(codes, it, first) {
+        parent_of(codes, it) is some(parent) and is_within(codes, parent, first)
+      }
+    } by {
+      follows_parents(codes, it, first)
+    }
+
+    passes_up(codes, id, it => is_within(codes, it, first) or is_within(codes, first, it))
+  }
+}
+
+// Two codes are never each inside the other.
+pub proof fn goes_one_way(codes: Codes, first: CodeId, second: CodeId) {
+  require has_no_loop(codes)
+  claim first == second or not (is_within(codes, first, second) and is_within(codes, second, first))
+
+  follows_parents(codes, first, second)
+  if parent_of(codes, first) is some(parent) { is_transitive(codes, parent, second, first) }
+}

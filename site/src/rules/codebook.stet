@@ -2,6 +2,7 @@
 import json { Json }
 import unicode
 import ./ancestry
+import ./merged_tree
 
 pub type CodeId = distinct Int
 
@@ -133,6 +134,10 @@ pub fn Codebook.merge(edit self, source: CodeId, target: CodeId) {
   claim @codes[target].memos.map(memo => memo.text)
     == (old @codes[target].memos + old @codes[source].memos).map(memo => memo.text)
   claim every id, code in @codes { id == target or code.memos == (old @codes)[id].memos }
+  claim every id, code in @codes {
+    code.name == (old @codes)[id].name
+      and code.parent == merged_tree.parent_after(old @codes, source, target, id)
+  }
 
   gone = copy @codes[source]
 

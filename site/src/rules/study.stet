@@ -3,6 +3,7 @@ import json { Json }
 import unicode
 import ./codebook { CodeId, Codebook, Color }
 import ./interview { Interview, InterviewId, Role }
+import ./merged_tree
 import ./passage { Passage }
 
 // What the researcher has attached to a passage.
@@ -42,6 +43,13 @@ pub fn Study.new(title: Str) -> Study {
 
 pub fn Study.has_code(self, passage: Passage, code: CodeId) -> Bool {
   @codings.get(passage) is some(coding) and coding.codes.has(code)
+}
+
+// Whether the passage counts toward a theme, by that code or by one under it.
+pub spec fn Study.falls_under(self, passage: Passage, theme: CodeId) -> Bool {
+  any code: CodeId {
+    @has_code(passage, code) and @codebook.is_within(code, theme)
+  }
 }
 
 // The passages that have this very code, and not just one of its children, in reading order.
@@ -199,10 +207,50 @@ pub fn Study.merge_codes(edit self, source: CodeId, target: CodeId) {
     id == source or id == target or @codebook.codes.get(id)?.memos == was.memos
   }
 
+  // Each code keeps its name, and has the parent that it should.
+  claim every id, code in @codebook.codes {
+    code.name == (old @codebook.codes)[id].name
+      and code.parent == merged_tree.parent_after(old @codebook.codes, source, target, id)
+  }
+
+  // With the codes under them, too, the target has just what either had.
+  claim every passage: Passage {
+    @falls_under(passage, target)
+      == old (@falls_under(passage, source) or @falls_under(passage, target))
+  }
+
+  // A theme that held neither code, or both, has just the passages that it had.
+  claim every theme: CodeId {
+    if theme != source
+        and theme != target
+        and old (@codebook.is_within(source, theme) == @codebook.is_within(target, theme)) {
+      every passage: Passage {
+        @falls_under(passage, theme) == (old self).falls_under(passage, theme)
+      }
+    }
+  }
+
+  // No theme loses what it had from a code outside the two.
+  claim every id: CodeId {
+    if not old (@codebook.is_within(id, source) or @codebook.is_within(id, target)) {
+      every theme: CodeId {
+        theme == source or @codebook.is_within(id, theme) == (old @codebook).is_within(id, theme)
+      }
+    }
+  }
+
   claim not @codebook.codes.has(source) and identical(@interviews, old @interviews)
 
   for _, edit coding in @codings { coding.swap(source, target) }
   @codebook.merge(source, target)
+  proof merged_tree.has_those_branches(old @codebook.codes, @codebook.codes, source, target, target)
+  prove every theme: CodeId {
+    if theme != source {
+      merged_tree.has_right_branch(old @codebook.codes, @codebook.codes, source, target, theme)
+    }
+  } by {
+    merged_tree.has_those_branches(old @codebook.codes, @codebook.codes, source, target, theme)
+  }
 }
 
 // Moves some of a code's passages to a new code, which is one pile of a split.

@@ -158,3 +158,17 @@ pub proof fn goes_one_way(codes: Codes, first: CodeId, second: CodeId) {
   follows_parents(codes, first, second)
   if parent_of(codes, first) is some(parent) { is_transitive(codes, parent, second, first) }
 }
+
+// Adding codes changes nothing above one that was already there.
+pub proof fn keeps_lineage(before: Codes, after: Codes, id: CodeId) {
+  require before.has(id)
+  require every it, code in before {
+    parent_of(after, it) == code.parent
+      and if code.parent is some(parent) { before.has(parent) } else { true }
+  }
+
+  claim every theme: CodeId { is_within(after, id, theme) == is_within(before, id, theme) }
+
+  passes_up(before, id, it => before.has(it) and is_within(after, id, it))
+  passes_up(after, id, it => before.has(it) and is_within(before, id, it))
+}

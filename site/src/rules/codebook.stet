@@ -60,6 +60,12 @@ pub fn Codebook.add(edit self, name: Str, parent: CodeId? = none) -> CodeId {
   require if parent is some(above) { @codes.has(above) } else { true }
   claim every id, code in old @codes { @codes.get(id) == code }
   claim if succeeds { not (old @codes).has(result) and @codes.has(result) }
+  claim if succeeds {
+    @codes[result].name == unicode.trim(name)
+      and @codes[result].parent == parent
+      and every id, _ in @codes { id == result or (old @codes).has(id) }
+  }
+
   claim if fails { identical(self, old self) }
 
   if @name_error(name) is some(error) { fail error }

@@ -277,6 +277,22 @@ pub fn Study.split_off(
     every code in was.codes { code == source or @has_code(passage, code) }
   }
 
+  // It gains no other, and nothing else changes but for the new code.
+  claim every passage: Passage {
+    @codings.has(passage) == (old @codings).has(passage) and every code, _ in old @codebook.codes {
+      if @has_code(passage, code) { (old self).has_code(passage, code) }
+    }
+  }
+
+  claim identical(@interviews, old @interviews)
+  claim every id, code in old @codebook.codes { @codebook.codes.get(id) == code }
+  claim if succeeds {
+    @codebook.codes.get(result) is some(code)
+      and code.name == unicode.trim(name)
+      and code.parent == parent
+      and every id, _ in @codebook.codes { (id == result) != (old @codebook.codes).has(id) }
+  }
+
   added = @add_code(name, parent: parent)
   recode(edit @codings, pile, source, added)
   added

@@ -32,7 +32,7 @@ pub view SplitDialog(source: CodeId, name: Str, on.close) {
   }
 
   fn split() {
-    desk.change(
+    _ = desk.change(
       (edit study) => splitting.split(edit study, source, @piles[1..], @is_nested)
     ) catch _ {
       panic("the piles' names were checked")

@@ -120,6 +120,16 @@ pub fn Codebook.remove_memo(edit self, id: CodeId, index: Int) {
 // that would put it inside itself.
 pub fn Codebook.move(edit self, id: CodeId, parent: CodeId?, before: CodeId? = none) -> Bool {
   claim every code: CodeId { @codes.has(code) == (old @codes).has(code) }
+  claim result
+    == not (parent is some(above)
+      and (not (old @codes).has(above) or (old self).is_within(above, id)))
+  claim every it, was in old @codes {
+    @codes[it] == Code {
+      ..was,
+      rank: @codes[it].rank,
+      parent: if result and it == id { parent } else { was.parent },
+    }
+  }
 
   if parent is some(above) and (not @codes.has(above) or @is_within(above, id)) { return false }
   rank = if before is some(next) { @codes[next].rank } else { @last_rank() + 1 }
@@ -177,6 +187,11 @@ pub fn Codebook.merge(edit self, source: CodeId, target: CodeId) {
 // Removes a code with its memos. Its children move up a level.
 pub fn Codebook.remove(edit self, id: CodeId) {
   claim every code: CodeId { @codes.has(code) == ((old @codes).has(code) and code != id) }
+  claim every it, code in @codes {
+    was = (old @codes)[it]
+    code
+      == Code { ..was, parent: if was.parent == id { (old @codes)[id].parent } else { was.parent } }
+  }
 
   @retire(id, @codes[id].parent)
 }

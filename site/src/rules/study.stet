@@ -109,6 +109,11 @@ pub fn Study.set_speaker(edit self, id: InterviewId, turn: Int, speaker: Str) {
 }
 
 pub fn Study.remove_interview(edit self, id: InterviewId) {
+  // The other interviews keep their passages.
+  claim every passage, was in old @codings {
+    passage.interview == id or @codings.get(passage) == was
+  }
+
   @codings.retain((passage, _) => passage.interview != id)
   @interviews.retain((other, _) => other != id)
 }
@@ -174,6 +179,12 @@ pub fn Study.move_code(edit self, id: CodeId, parent: CodeId?, before: CodeId? =
 
 // A passage that has a memo outlasts its last code.
 pub fn Study.remove_code(edit self, id: CodeId) {
+  claim every passage, was in old @codings {
+    (was.memo.is_empty() or @codings.get(passage)?.memo == was.memo) and every code: CodeId {
+      @has_code(passage, code) == (code != id and was.codes.has(code))
+    }
+  }
+
   for _, edit coding in @codings { coding.codes.swap_remove(id) }
   @codings.retain((_, coding) => not coding.is_empty())
   @codebook.remove(id)

@@ -11,3 +11,10 @@ test "a backup reads back, unless it's damaged" {
   )
   expect read(text.replace(part, damaged)) is none
 }
+
+test "a backup that spells a name in two ways opens with the first" {
+  text = write(small_study()).replace(`{"participant":"Bo"}`, `{"participant":"ANA"}`)
+  opened = try read(text)
+  expect opened.participants() == ["Ana", "Cy"]
+  expect write(opened) == text.replace("ANA", "Ana")
+}

@@ -4,6 +4,7 @@ import unicode
 import ./codebook { CodeId, Codebook, Color }
 import ./interview { Interview, InterviewId, Role }
 import ./merged_tree
+import ./names
 import ./passage { Passage }
 
 // What the researcher has attached to a passage.
@@ -34,8 +35,42 @@ pub type Study {
   claim every _, coding in @codings {
     every code in coding.codes { @codebook.codes.has(code) }
   }
+  // Nobody goes by two spellings, and so is counted twice.
+  // allow(slow-guard): reading a study compares each two speakers, and it has only dozens.
+  claim names.are_spelled_one_way(@interviews)
 
 pub Study is Json
+
+// A study that may spell one person's name in several ways, as earlier versions of the page could.
+type LooseStudy {
+  title: Text,
+  interviews: Map<InterviewId, Interview>,
+  codebook: Codebook,
+  codings: Map<Passage, Coding>,
+  next_interview: Int,
+}
+  claim every id, _ in @interviews { Int(id) < @next_interview }
+  claim every passage, _ in @codings { @interviews.has(passage.interview) }
+  claim every _, coding in @codings {
+    every code in coding.codes { @codebook.codes.has(code) }
+  }
+
+LooseStudy is Json
+
+// Decoding tests a type's claims, and refuses text that breaks one. Only spellings are mended.
+pub fn Study.from_json(text: Str) -> Study? {
+  json.try_decode<Study>(text) else (try json.try_decode<LooseStudy>(text)).mended()
+}
+
+fn LooseStudy.mended(self) -> Study {
+  Study {
+    title: @title,
+    interviews: names.with_first_spellings(@interviews),
+    codebook: @codebook,
+    codings: @codings,
+    next_interview: @next_interview,
+  }
+}
 
 pub fn Study.new(title: Str) -> Study {
   Study { title, interviews: Map(), codebook: Codebook(), codings: Map(), next_interview: 1 }
@@ -58,47 +93,36 @@ pub fn Study.passages_with(self, code: CodeId) -> List<Passage> {
 }
 
 pub fn Study.participants(self) -> List<Text> {
-  var names = Set<Text>()
-  for _, interview in @interviews { names.extend(interview.participants()) }
-  names.into_list()
+  var found = Set<Text>()
+  for _, interview in @interviews { found.extend(interview.participants()) }
+  found.into_list()
 }
 
 // The participant of another interview who has this name, however it's capitalized.
 pub fn Study.namesake(self, name: Str, apart_from: InterviewId?) -> Text? {
-  wanted = unicode.name_key(name)
-  for id, interview in @interviews {
-    if id == apart_from { continue }
-    for _, role in interview.roles {
-      if role is :participant(known) and unicode.name_key(known) == wanted { return known }
-    }
-  }
-
-  none
-}
-
-fn Study.with_known_names(self, id: InterviewId, take roles: Map<Text, Role>) -> Map<Text, Role> {
-  for _, edit role in roles {
-    if role is :participant(name) {
-      role = :participant(@namesake(name, id) else unicode.trim(name))
-    }
-  }
-
-  roles
+  names.spelling(@interviews, names.person(names.tidy(name)), apart_from)
 }
 
 // Numbers aren't used twice, since a nameless participant is called after the title.
 pub fn Study.next_title(self) -> Text { "Interview {@next_interview}" }
 
 pub fn Study.add_interview(edit self, take interview: Interview) -> InterviewId {
+  claim @interviews.get(result) is some(added)
+    and added.turns == (old interview).turns
+    and names.are_same_roles(added.roles, names.tidied((old interview).roles))
+
   id = InterviewId(@next_interview)
-  interview.roles = @with_known_names(id, interview.roles)
+  interview.roles = names.with_known_spellings(names.tidied(interview.roles), @interviews, id)
   @interviews[id] = interview
   @next_interview += 1
   id
 }
 
 pub fn Study.describe_interview(edit self, id: InterviewId, title: Str, roles: Map<Text, Role>) {
-  known = @with_known_names(id, roles)
+  claim @interviews[id].turns == (old @interviews)[id].turns
+    and names.are_same_roles(@interviews[id].roles, names.tidied(roles))
+
+  known = names.with_known_spellings(names.tidied(roles), @interviews, id)
   @interviews[id].title = title
   @interviews[id].roles = known
 }

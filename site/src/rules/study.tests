@@ -6,6 +6,34 @@ test "someone who's interviewed twice is one participant" {
   expect study.participants() == ["Ana", "Bo", "Cy"]
 }
 
+test "two speakers of one interview who are given the same name are one participant" {
+  var study = Study("Two labels")
+  id = paste(edit study, "Di", "I: Why?\nDi: Rent.\nDinah: Bills.")
+  var interview = copy study.interviews[id]
+  interview.roles["Di"] = :participant("Di Pérez")
+  interview.roles["Dinah"] =
+    :participant(each("DI PÉREZ", " di pe\u{301}rez", "Di  Pérez", "Di\u{a0}Pérez"))
+  if each(true, false) {
+    study.describe_interview(id, "Di", interview.roles)
+  } else {
+    study.remove_interview(id)
+    _ = study.add_interview(interview)
+  }
+
+  expect study.participants() == ["Di Pérez"]
+}
+
+test "an edited name takes another interview's spelling, but can change its own" {
+  var study = small_study()
+  var roles = copy study.interviews[InterviewId(1)].roles
+  roles["Ana"] = :participant("ANA")
+  study.describe_interview(InterviewId(1), "First", roles)
+  expect study.participants() == ["ANA", "Bo", "Cy"]
+  roles["Ana"] = :participant("cy ")
+  study.describe_interview(InterviewId(1), "First", roles)
+  expect study.participants() == ["Cy", "Bo"]
+}
+
 test "a path makes only the codes that are missing" {
   var study = small_study()
   deposit = try study.find_or_add_code("money >rent> > Deposit")

@@ -14,6 +14,7 @@ var history = undo.History<Study>.new(max_steps: 100)
 live saved = storage.slot(
   "study",
   @sample_study,
+  from_text: Study.from_json,
   area: :unsent,
   shows_notice: false,
   on.outside_change: @history.clear(),

@@ -1,5 +1,7 @@
+import json
 import test_tabs { BrowserTab, css, open_tab }
 import ../browsing { open_study, tree_rows }
+import ../rules/fixture { small_study }
 
 with test_tabs
 
@@ -45,4 +47,12 @@ test "a saved study that can't be read is reported, and set aside" {
   expect tab.has_text(css(".banner"), "can’t be read")
   add_code(tab, "One")
   expect tab.stored(:unsent, "study.unread") == "damaged"
+}
+
+test "a study that was saved with two spellings of a name still opens, and counts her once" {
+  tab = open_tab("/")
+  text = json.encode(small_study()).replace(`{"participant":"Bo"}`, `{"participant":"ANA"}`)
+  tab.store(:unsent, "study", text)
+  tab.reload()
+  expect tree_rows(tab) == ["Money 1", "Rent 1", "Bills 1", "Sleep 1", "Loneliness 0"]
 }

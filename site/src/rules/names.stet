@@ -1,0 +1,155 @@
+// Participants are counted by name, so a study keeps to one spelling of each.
+import unicode
+import ./interview { Interview, InterviewId, Role }
+
+pub type Interviews = Map<InterviewId, Interview>
+pub type Roles = Map<Text, Role>
+
+// A page draws two spaces as one, so they mustn't make a different name.
+pub fn tidy(typed: Str) -> Text {
+  unicode.trim(typed).replace("\u{a0}", " ").words().list().join(" ")
+}
+
+// It's never none. Being optional spares each proof from showing that the key fits in memory.
+pub type Person = Text?
+
+// Names are one person's if they differ only in their capitals, or in how an accent was typed.
+pub fn person(name: Str) -> Person {
+  claim never panics
+  claim terminates
+
+  unicode.name_key(name)
+}
+
+pub spec fn are_spelled_one_way(interviews: Interviews) -> Bool {
+  every _, first in interviews {
+    every _, second in interviews { agree(first.roles, second.roles) }
+  }
+}
+
+spec fn agree(first: Roles, second: Roles) -> Bool {
+  every _, a in first {
+    every _, b in second { a == b or not is_same_role(a, b) }
+  }
+}
+
+// Whether they're the same but for spelling.
+spec fn is_same_role(first: Role, second: Role) -> Bool {
+  if first is :participant(a) and second is :participant(b) {
+    person(a) == person(b)
+  } else {
+    first == second
+  }
+}
+
+// How a person's name is first spelled.
+pub fn spelling(interviews: Interviews, wanted: Person, apart_from: InterviewId?) -> Text? {
+  claim if result is some(name) {
+    person(name) == wanted
+      and any id, interview in interviews { id != apart_from and has_name(interview.roles, name) }
+  } else {
+    every id, interview in interviews {
+      id == apart_from or not has_person(interview.roles, wanted)
+    }
+  }
+
+  for id, interview in interviews {
+    if id != apart_from and spelling_in(interview.roles, wanted) is some(name) { return name }
+  }
+
+  none
+}
+
+fn spelling_in(roles: Roles, wanted: Person) -> Text? {
+  claim if result is some(name) {
+    person(name) == wanted and has_name(roles, name)
+  } else {
+    not has_person(roles, wanted)
+  }
+
+  for _, role in roles {
+    if role is :participant(name) and person(name) == wanted { return name }
+  }
+
+  none
+}
+
+spec fn has_name(roles: Roles, name: Text) -> Bool {
+  any _, role in roles { role == :participant(name) }
+}
+
+spec fn has_person(roles: Roles, wanted: Person) -> Bool {
+  any _, role in roles { role is :participant(name) and person(name) == wanted }
+}
+
+// They have the same speakers, in roles that are the same but for spelling.
+pub spec fn are_same_roles(first: Roles, second: Roles) -> Bool {
+  (every speaker, _ in first { second.has(speaker) })
+    and every speaker, role in second { first.get(speaker) is some(it) and is_same_role(it, role) }
+}
+
+pub fn tidied(take roles: Roles) -> Roles {
+  claim every speaker: Text {
+    if (old roles).get(speaker) is some(:participant(name)) {
+      result.get(speaker) == :participant(tidy(name))
+    } else {
+      result.get(speaker) == (old roles).get(speaker)
+    }
+  }
+
+  for _, edit role in roles {
+    if role is :participant(name) { role = :participant(tidy(name)) }
+  }
+
+  roles
+}
+
+// The roles to save for the interview `id`. A name is spelled as it is in another interview, or
+// else as it first is in this one.
+pub fn with_known_spellings(chosen: Roles, interviews: Interviews, id: InterviewId) -> Roles {
+  proved require are_spelled_one_way(interviews)
+  claim are_same_roles(result, chosen) and agree(result, result)
+  claim every other, interview in interviews { other == id or agree(result, interview.roles) }
+
+  respelled(chosen, interviews, id)
+}
+
+pub fn with_first_spellings(interviews: Interviews) -> Interviews {
+  claim are_spelled_one_way(result)
+  claim every id, _ in result { interviews.has(id) }
+  claim every id, was in interviews {
+    result.get(id) is some(now)
+      and now.title == was.title
+      and now.turns == was.turns
+      and are_same_roles(now.roles, was.roles)
+  }
+
+  var mended = copy interviews
+  for _, edit interview in mended {
+    interview.roles = respelled(interview.roles, interviews, none)
+  }
+
+  mended
+}
+
+fn respelled(chosen: Roles, interviews: Interviews, apart_from: InterviewId?) -> Roles {
+  claim are_same_roles(result, chosen)
+  claim every speaker, role in chosen {
+    result.get(speaker) == role_to_save(role, chosen, interviews, apart_from)
+  }
+
+  var roles = copy chosen
+  for _, edit role in roles { role = role_to_save(role, chosen, interviews, apart_from) }
+  roles
+}
+
+fn role_to_save(
+  role: Role,
+  among: Roles,
+  interviews: Interviews,
+  apart_from: InterviewId?,
+) -> Role {
+  :participant(name) = role else return role
+  wanted = person(name)
+  :participant(spelling(interviews, wanted, apart_from) else spelling_in(among, wanted) else name)
+}

@@ -51,8 +51,15 @@ pub fn excerpts(study: Study) -> List<Excerpt> {
     }
   }
 
+  // A passage's turns come in order, and none comes twice.
+  claim every later, b in result {
+    every a in result[..later] { a.passage != b.passage or a.turn < b.turn }
+  }
+
   var found = List<Excerpt>()
   for passage, coding in study.codings {
+    invariant every excerpt in found { not _rest.has(excerpt.passage) }
+
     themes = themes_of(study.codebook, coding.codes)
     found.append(excerpts_of(study.interviews[passage.interview], passage, themes))
   }
@@ -71,6 +78,10 @@ pub fn excerpts_of(interview: Interview, passage: Passage, themes: Set<CodeId>) 
     if reaches_participant(passage, interview, turn) {
       any excerpt in result { excerpt.turn == turn }
     }
+  }
+
+  claim every later, b in result {
+    every a in result[..later] { a.turn < b.turn }
   }
 
   var found = List<Excerpt>()
@@ -121,10 +132,40 @@ pub fn participants(evidence: [Excerpt], theme: CodeId) -> List<Text> {
 // All that one participant said in a passage. "[…]" stands where someone else spoke.
 pub data Quote { key passage: Passage, key participant: Text, text: Text }
 
+// What one participant said in a passage, a turn at a time.
+pub spec fn pieces(evidence: [Excerpt], passage: Passage, participant: Text) -> [Text] {
+  evidence.filter(it => it.passage == passage and it.participant == participant).map(it => it.text)
+}
+
+// There's one quote for each participant in each passage, which has all their words and no others.
+pub spec fn are_quotes_of(found: [Quote], evidence: [Excerpt]) -> Bool {
+  found.all_distinct(quote => (quote.passage, quote.participant))
+    and (every quote in found {
+      quote.text == pieces(evidence, quote.passage, quote.participant).join(" […] ")
+        and any it in evidence {
+          it.passage == quote.passage and it.participant == quote.participant
+        }
+    })
+    and every it in evidence {
+      any quote in found {
+        it.passage == quote.passage and it.participant == quote.participant
+      }
+    }
+}
+
 // The quotes that these excerpts make up, in reading order.
 pub fn quotes(evidence: [Excerpt]) -> List<Quote> {
+  claim are_quotes_of(result, evidence)
+  claim every i in 1..result.size { result[i - 1].passage.order() <= result[i].passage.order() }
+
   var parts = Map<(Passage, Text), List<Text>>()
-  for excerpt in evidence {
+  for at, excerpt in evidence {
+    invariant every whose, texts in parts { texts == pieces(evidence[..at], whose.0, whose.1) }
+    invariant every whose: (Passage, Text) {
+      parts.has(whose)
+        == any it in evidence[..at] { it.passage == whose.0 and it.participant == whose.1 }
+    }
+
     parts.get_or_insert((excerpt.passage, excerpt.participant), []).push(excerpt.text)
   }
 
@@ -138,5 +179,7 @@ pub fn quotes(evidence: [Excerpt]) -> List<Quote> {
 }
 
 pub fn quotes_for(evidence: [Excerpt], theme: CodeId) -> List<Quote> {
+  claim are_quotes_of(result, evidence.filter(excerpt => excerpt.themes.has(theme)))
+
   quotes(evidence.filter(excerpt => excerpt.themes.has(theme)))
 }

@@ -42,6 +42,12 @@ pub fn excerpts(study: Study) -> List<Excerpt> {
       and identical(excerpt.themes, themes_of(study.codebook, coding.codes))
   }
 
+  claim every excerpt in result {
+    every theme: CodeId {
+      excerpt.themes.has(theme) == study.falls_under(excerpt.passage, theme)
+    }
+  }
+
   // Nothing that a participant said in a passage is left out.
   claim every passage, _ in study.codings {
     every turn: Int {
@@ -134,6 +140,12 @@ pub data Quote { key passage: Passage, key participant: Text, text: Text }
 
 // What one participant said in a passage, a turn at a time.
 pub spec fn pieces(evidence: [Excerpt], passage: Passage, participant: Text) -> [Text] {
+  claim every piece in result {
+    any it in evidence {
+      it.passage == passage and it.participant == participant and it.text == piece
+    }
+  }
+
   evidence.filter(it => it.passage == passage and it.participant == participant).map(it => it.text)
 }
 

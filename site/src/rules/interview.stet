@@ -21,7 +21,13 @@ pub fn Interview.participant(self, speaker: Str) -> Text? {
   if @roles.get(speaker) is some(:participant(name)) { name } else { none }
 }
 
+pub spec fn Interview.has_words_of(self, name: Text) -> Bool {
+  any turn in @turns { @roles.get(turn.speaker) == :participant(name) }
+}
+
 pub fn Interview.participants(self) -> List<Text> {
+  claim every name: Text { result.has(name) == @has_words_of(name) }
+
   Set.of(@turns.filter_map(turn => @participant(turn.speaker))).into_list()
 }
 

@@ -4,8 +4,21 @@ import ./evidence { Quote }
 import ./passage { Passage, Point, Span }
 import ./study { Study }
 
+// The words are cut from one turn, which that participant spoke.
+spec fn is_own_sentence(within: Study, quote: Quote) -> Bool {
+  (start, end) = (quote.passage.start, quote.passage.end)
+  within.interviews.get(quote.passage.interview) is some(whole)
+    and whole.turns.get(start.turn) is some(said)
+    and whole.roles.get(said.speaker) == :participant(quote.participant)
+    and start.turn == end.turn
+    and start.offset < end.offset
+    and quote.text == Span { start: start.offset, end: end.offset }.cut_from(said.text)
+}
+
 // Each sentence that has the phrase, as a passage that's ready to be coded.
 pub fn sentences_with(within: Study, phrase: Str) -> List<Quote> {
+  claim every quote in result { is_own_sentence(within, quote) }
+
   var found = List<Quote>()
   for interview, whole in within.interviews {
     for turn, said in whole.turns {

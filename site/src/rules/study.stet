@@ -93,6 +93,12 @@ pub fn Study.passages_with(self, code: CodeId) -> List<Passage> {
 }
 
 pub fn Study.participants(self) -> List<Text> {
+  // The table has one column for each participant who speaks.
+  claim result.all_distinct(name => name)
+  claim every name: Text {
+    result.has(name) == any _, interview in @interviews { interview.has_words_of(name) }
+  }
+
   var found = Set<Text>()
   for _, interview in @interviews { found.extend(interview.participants()) }
   found.into_list()
@@ -134,6 +140,10 @@ pub fn Study.set_speaker(edit self, id: InterviewId, turn: Int, speaker: Str) {
 
 pub fn Study.remove_interview(edit self, id: InterviewId) {
   // The other interviews keep their passages.
+  claim every other: InterviewId {
+    @interviews.has(other) == (other != id and (old @interviews).has(other))
+  }
+
   claim every passage, was in old @codings {
     passage.interview == id or @codings.get(passage) == was
   }
@@ -146,6 +156,12 @@ pub fn Study.remove_interview(edit self, id: InterviewId) {
 pub fn Study.set_coding(edit self, passage: Passage, take coding: Coding) {
   require @interviews.has(passage.interview)
   require every code in coding.codes { @codebook.codes.has(code) }
+
+  claim if (old coding).is_empty() {
+    not @codings.has(passage)
+  } else {
+    @codings.get(passage) == old coding
+  }
 
   // Coding a passage changes no other, even one that it overlaps.
   claim every other: Passage {

@@ -37,7 +37,7 @@ fn read_before_colon(line: Str) -> Labeled? {
 // Reads "Ana  12:03", whose words follow on the next line.
 fn read_heading(line: Str) -> Labeled? {
   label = without_trailing_time(line)
-  if label.size == line.size or line.ends_with(".") { return none }
+  if label.size == line.size or ends_in_punctuation(line) { return none }
   labeled(label, "")
 }
 
@@ -62,11 +62,12 @@ fn bare_name(label: Str) -> Str {
   name
 }
 
-// Reads "Sam - Hello" and "Sam; Hello". Prose looks like that too, so it only counts for a speaker
-// who's already known, and never for one letter, as in "I - I don't know".
+// Reads "Sam - Hello", "Sam; Hello" and "I1:20 pounds?". Prose looks like that too, so it only
+// counts for a speaker who's already known, and never for one letter, as in "I - I don't know".
 pub fn read_mistyped(line: Str) -> Labeled? {
-  for mark in [" - ", " – ", " — ", "; "] {
+  for mark in [" - ", " – ", " — ", "; ", ":"] {
     (label, some(words)) = line.cut_text(mark) else continue
+    if mark == ":" and is_line_number(label) { continue }
     if label.size > 1 and labeled(label, words) is some(found) { return found }
   }
 
@@ -93,6 +94,21 @@ pub fn is_time(word: Str) -> Bool {
   opened = word.strip_prefix("[") else word.strip_prefix("(") else word
   bare = opened.strip_suffix("]") else opened.strip_suffix(")") else opened
   bare.size >= 4 and bare.has(':') and bare.skip(0, time_characters) == bare.size
+}
+
+// Whether the line is a time and nothing more. "6:30." is the end of something that was said.
+pub fn is_stamp(line: Str) -> Bool { is_time(line) and not ends_in_punctuation(line) }
+
+fn ends_in_punctuation(text: Str) -> Bool { text.bytes.last() is some('.' | ',') }
+
+// Whether a word is a time as someone would say it, which has no brackets or seconds.
+pub fn is_time_of_day(word: Str) -> Bool { is_time(word) and word.size <= 5 and word[0].is_digit() }
+
+// Whether the label is followed by such a time. "Ana 6:30" is, and so is "until 6:30".
+pub fn has_time_of_day(line: Str, label: Str) -> Bool {
+  rest = line.strip_prefix("{label} ") else return false
+  word = rest.cut(' ').0
+  is_time_of_day(word.strip_suffix(":") else word)
 }
 
 fn without_leading_time(line: Str) -> Str {

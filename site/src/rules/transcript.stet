@@ -7,6 +7,8 @@ import ./labels { Labeled }
 // The speaker of whatever comes before the first label, such as a title.
 pub const no_speaker = "Unlabeled"
 
+const sentence_ends: List<Text> = [".", "?", "!", "…", "]", ")", "\"", "”", "—"]
+
 // What one speaker said before another spoke. `speaker` is their label in the transcript.
 pub data Turn { speaker: Text, text: Text }
 pub Turn is Json
@@ -77,8 +79,7 @@ fn spoken_lines(pasted: Str) -> List<Text> {
   lines = plain.lines().map(line => unicode.trim(line).words().list().join(" "))
   var spoken = List<Text>()
   for index, line in lines {
-    names_cue = is_cue_time(lines.get(index + 1) else "") and not line.has(' ')
-    if not (names_cue or is_cue_time(line) or labels.is_time(line) or line == "WEBVTT") {
+    if is_spoken(lines.get(index - 1) else "", line, lines.get(index + 1) else "") {
       spoken.push(line)
     }
   }
@@ -86,12 +87,27 @@ fn spoken_lines(pasted: Str) -> List<Text> {
   spoken
 }
 
+fn is_spoken(previous: Str, line: Str, next: Str) -> Bool {
+  if is_cue_time(line) or line == "WEBVTT" { return false }
+  if is_cue_time(next) and not line.has(' ') {
+    return not (line.is_empty() or previous.is_empty() or labels.is_line_number(line))
+  }
+
+  if not labels.is_stamp(line) { return true }
+  is_whole_answer = previous.ends_with(":") and (next.is_empty() or labels.read(next) is not none)
+  labels.is_time_of_day(line) and (stops_mid_sentence(previous) or is_whole_answer)
+}
+
+fn stops_mid_sentence(line: Str) -> Bool {
+  not (line.is_empty() or line.ends_with(":") or sentence_ends.any(mark => line.ends_with(mark)))
+}
+
 fn is_cue_time(line: Str) -> Bool { line.contains(" --> ") and labels.is_time(line.cut(' ').0) }
 
 // Each speaker's label as it's first spelled, by a key that ignores case. A label has to read like
 // a name, or else come twice.
 fn find_speakers(lines: [Text]) -> Map<Text, Text> {
-  found = lines.filter_map(line => labels.read(line)?.label)
+  found = possible_labels(lines)
   var speakers = Map<Text, Text>()
   for label in Set.of(found) {
     if reads_like_name(label) or found.count(other => other == label) > 1 {
@@ -100,6 +116,26 @@ fn find_speakers(lines: [Text]) -> Map<Text, Text> {
   }
 
   speakers
+}
+
+// "until 6:30" has the form of the heading "Ana 6:30". It's speech if it carries on a turn whose
+// own label had no such time.
+fn possible_labels(lines: [Text]) -> List<Text> {
+  var found = List<Text>(), was_timed = true
+  for index, line in lines {
+    label = labels.read(line)?.label else continue
+    is_timed = labels.has_time_of_day(line, label)
+    if is_timed and not was_timed and carries_on(lines[index - 1], line) { continue }
+    found.push(label)
+    if reads_like_name(label) { was_timed = is_timed }
+  }
+
+  found
+}
+
+fn carries_on(previous: Str, line: Str) -> Bool {
+  previous.ends_with(":")
+    or (stops_mid_sentence(previous) and line.bytes.first() is some('a'..='z'))
 }
 
 fn reads_like_name(label: Str) -> Bool {
@@ -126,13 +162,13 @@ fn split_before_labels(line: Str, speakers: [Text]) -> List<Text> {
   var broken: Text = line
   for speaker in speakers {
     if not line.contains(" {speaker}:") { continue }
-    for mark in [".", "?", "!", "…", "]", ")", "\"", "”", "—"] {
+    for mark in sentence_ends {
       broken = broken.replace("{mark} {speaker}:", "{mark}\n{speaker}:")
     }
   }
 
   // A time stamp or a line number can end as a sentence does, but nobody said it.
   parts = broken.split('\n').list().map(part => "{part}")
-  is_stamped = parts.size > 1 and (labels.is_time(parts[0]) or labels.is_line_number(parts[0]))
+  is_stamped = parts.size > 1 and (labels.is_stamp(parts[0]) or labels.is_line_number(parts[0]))
   if is_stamped { parts[1..] } else { parts }
 }

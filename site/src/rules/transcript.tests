@@ -32,6 +32,9 @@ test read_back {
   "Ana: Yes.\nDr. van Dijk: Why?"          => "Ana=Yes.|Dr. van Dijk=Why?"
   "Sam: Why?\nAna: Rent. Sam: Only that? Ana: Yes." => "Sam=Why?|Ana=Rent.|Sam=Only that?|Ana=Yes."
   "Sam: Why?\nAna: Rent.\nSam\nOnly that?" => "Sam=Why?|Ana=Rent.|Sam=Only that?"
+  "Sam: When?\nAna: At\n6:30. Sam: Oh."    => "Sam=When?|Ana=At 6:30.|Sam=Oh."
+  "I1: Why?\nP1: Rent.\nI1:20 pounds?"     => "I1=Why?|P1=Rent.|I1=20 pounds?"
+  "00:01.0 --> 00:02.0\nAna: I said\nno.\n00:02.0 --> 00:03.0\nSam: Oh." => "Ana=I said no.|Sam=Oh."
 }
 
 test "the interviewer is still found when one of their labels is irregular" {
@@ -61,4 +64,104 @@ test "every word stays with its speaker" (script: List<(Speaker, u8)>) {
 
 test "no text gives an empty turn" (pasted: Text) {
   expect parse(pasted).all(turn => not turn.text.is_empty())
+}
+
+test "a time that's spoken stays in its turn, wherever the line breaks" {
+  words = each(
+    "I left at\n6:30.",
+    "I left at\n6:30\nand walked.",
+    "I stayed\nuntil 6:30\nand walked.",
+    "I stayed.\nAround 6:30,\nI walked.",
+    "I left\nat 6:30: the bus came.",
+    "\n6:30",
+    "\nAround 6:30",
+  )
+  expect read_back("Sam: When?\nAna: {words}\nSam: Oh.")
+    == "Sam=When?|Ana={words.trim().replace("\n", " ")}|Sam=Oh."
+}
+
+test "a time stamp isn't speech" {
+  pasted = each(
+    "0:03\nSam: Why?\n0:09\nAna: Rent.\n0:12",
+    "Sam:\n0:03\nWhy?\nAna:\n0:09\nRent.",
+    "Sam 0:03: Why?\nAna 0:09: Rent.",
+  )
+  expect read_back(pasted) == "Sam=Why?|Ana=Rent."
+}
+
+test "headings count in a transcript that has no capitals or full stops" {
+  expect read_back("sam 0:03\nwhy\nana 0:09\nrent") == "sam=why|ana=rent"
+}
+
+// A missed label is the worse mistake, and the researcher is shown each speaker that was found.
+test "speech that can't be told from a label gets a speaker of its own" {
+  expect read_back("Ana: Just one\nthing: rent.") == "Ana=Just one|thing=rent."
+  expect read_back("Ana: I left.\nAround 6:30\nit rained.") == "Ana=I left.|Around=it rained."
+}
+
+// What a turn is made of. A line can break at each "~", and "#" is a number that comes only once.
+table Phrase      | pattern: Str {
+  word            | "word#"
+  sentence        | "It was~late#."
+  question        | "Why~so#?"
+  ends_in_time    | "we# left at~6:30."
+  has_time        | "we# left at~6:30~or so"
+  has_deadline    | "we# stayed~until 6:30~or so"
+  opens_with_time | "Around 6:30,~we# left"
+  time_and_colon  | "we# left~at 6:30: no~bus"
+  colon           | "the thing# is:~rent"
+  ratio           | "about~2:1~odds#"
+  address         | "see~https://example.com/#"
+  dash            | "I - I~mean#"
+  accents         | "café#~房租"
+}
+
+table Gap      | text: Str {
+  space        | " "
+  line         | "\n"
+  windows_line | " \r\n"
+  paragraph    | "\n\n"
+}
+
+table LabelStyle | pattern: Str {
+  plain          | "#: "
+  own_line       | "#:\n"
+  bold           | "**#:** "
+  stamped        | "[00:01:02] #: "
+  timed          | "# (01:02): "
+  annotated      | "# (laughing): "
+}
+
+data Piece { phrase: Phrase, breaks: [Bool; 4], gap: Gap }
+data DrawnTurn { speaker: Speaker, style: LabelStyle, first: Piece, rest: List<Piece> }
+
+fn Piece.written(self, number: Int) -> Text {
+  var text = ""
+  for at, part in @phrase.pattern.replace("#", "{number}").split('~').list() {
+    if at > 0 {
+      text.add(if @breaks[at % 4] { "\n" } else { " " })
+    }
+
+    text.add(part)
+  }
+
+  text
+}
+
+fn credited(speaker: Str, text: Str) -> List<Text> {
+  text.words().list().map(word => "{speaker}: {word}")
+}
+
+test "every word of a long turn stays with its speaker, in order" (script: List<DrawnTurn>) {
+  var pasted = "", said = List<Text>()
+  for turn in script {
+    pasted.add("\n{turn.style.pattern.replace("#", turn.speaker.name)}")
+    for piece in [turn.first] + turn.rest {
+      text = piece.written(said.size)
+      pasted.add("{text}{piece.gap.text}")
+      said.append(credited(turn.speaker.name, text))
+    }
+  }
+
+  expect parse(pasted).flat_map(turn => credited(turn.speaker, turn.text)) == said
 }

@@ -1,6 +1,7 @@
 // An interview is its turns, and what each of its speakers counts as.
 import json { Json }
 import unicode
+import ./labels
 import ./transcript { Turn, no_speaker }
 
 pub type InterviewId = distinct Int
@@ -40,10 +41,6 @@ pub fn Interview.problem(self) -> Text? {
   none
 }
 
-const interviewer_labels: List<Text> = [
-  "interviewer", "int", "i", "q", "question", "moderator", "facilitator", "researcher", "me",
-]
-
 const nameless_labels: List<Text> = [
   "participant", "p", "respondent", "r", "interviewee", "a", "answer",
 ]
@@ -82,7 +79,7 @@ fn sounds_like_interviewer(speaker: Str, turns: [Turn]) -> Bool {
   questions = said.count(turn => turn.text.ends_with("?") or turn.text.ends_with("？"))
   label = speaker.lower_ascii()
   first_word = label.first_bytes(label.find_in(word_ends) else label.size)
-  interviewer_labels.has(first_word) or questions * 2 > said.size
+  labels.of_interviewers.has(first_word) or questions * 2 > said.size
 }
 
 // Every transcript may call its participant "P" or "Speaker 2", and they mustn't all be counted as

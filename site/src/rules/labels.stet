@@ -6,6 +6,10 @@ const max_label_words = 5
 const time_characters = ascii_set("0123456789:.,")
 const sentence_marks = ascii_set("?!\";")
 
+pub const of_interviewers: List<Text> = [
+  "interviewer", "int", "i", "q", "question", "moderator", "facilitator", "researcher", "me",
+]
+
 pub data Labeled { label: Text, words: Text }
 
 // The line may only look labeled, as "The thing is: it rained" does. That's for the caller to
@@ -37,7 +41,7 @@ fn read_before_colon(line: Str) -> Labeled? {
 // Reads "Ana  12:03", whose words follow on the next line.
 fn read_heading(line: Str) -> Labeled? {
   label = without_trailing_time(line)
-  if label.size == line.size or ends_in_punctuation(line) { return none }
+  if label.size == line.size or line.bytes.last() is some('.' | ',') { return none }
   labeled(label, "")
 }
 
@@ -46,7 +50,33 @@ fn labeled(label: Str, words: Str) -> Labeled? {
   if name.is_empty() or name.words().list().size > max_label_words { return none }
   if name.find_in(sentence_marks) is not none or name.has(':') { return none }
   if name.has('[') != name.has(']') or name.has('(') != name.has(')') { return none }
+  if leaves_bracket_open(label) { return none }
   Labeled { label: name, words: unicode.trim(words) }
+}
+
+// The colon in "and [sighs] so [Sam: Really?]" is the remark's, and not the line's.
+fn leaves_bracket_open(text: Str) -> Bool {
+  for at, byte in text.bytes {
+    if byte is '[' | '(' and find_closing(text[at..]) is none { return true }
+  }
+
+  false
+}
+
+pub fn closing_for(opening: u8) -> u8 {
+  if opening == '[' { ']' } else { ')' }
+}
+
+// Where the bracket that `text` starts with is closed.
+pub fn find_closing(text: Str) -> Int? {
+  var depth = 0
+  for at, byte in text.bytes {
+    if byte == text[0] { depth += 1 }
+    if byte == closing_for(text[0]) { depth -= 1 }
+    if depth == 0 { return at }
+  }
+
+  none
 }
 
 // "12 Sam" and "Sam (laughing)" are both Sam, and not new speakers who might count as participants.
@@ -96,10 +126,10 @@ pub fn is_time(word: Str) -> Bool {
   bare.size >= 4 and bare.has(':') and bare.skip(0, time_characters) == bare.size
 }
 
-// Whether the line is a time and nothing more. "6:30." is the end of something that was said.
-pub fn is_stamp(line: Str) -> Bool { is_time(line) and not ends_in_punctuation(line) }
-
-fn ends_in_punctuation(text: Str) -> Bool { text.bytes.last() is some('.' | ',') }
+// Whether the line is a time and nothing more. "6:30." and "6:30)" end something that was said.
+pub fn is_stamp(line: Str) -> Bool {
+  is_time(line) and (line[0] is '[' | '(' or line[line.size - 1] is '0'..='9' | ':')
+}
 
 // Whether a word is a time as someone would say it, which has no brackets or seconds.
 pub fn is_time_of_day(word: Str) -> Bool { is_time(word) and word.size <= 5 and word[0].is_digit() }

@@ -13,55 +13,96 @@ const sentence_ends: List<Text> = [".", "?", "!", "…", "]", ")", "\"", "”", 
 pub data Turn { speaker: Text, text: Text }
 pub Turn is Json
 
+// The words from one label to the next. `gap` joins them to the turn before, if it's the same
+// speaker's.
+data Stretch { speaker: Text, gap: Text, text: Text }
+
 pub fn parse(pasted: Str) -> List<Turn> {
   lines = spoken_lines(pasted)
   speakers = find_speakers(lines)
-  var turns = List<Turn>(), speaker: Text = no_speaker, gap = " "
+  var turns = List<Turn>(), open = List<Bracket>()
+  for stretch in divide_at_labels(lines, speakers) {
+    add_stretch(edit turns, edit open, stretch, speakers)
+  }
+
+  turns
+}
+
+fn divide_at_labels(lines: [Text], speakers: Map<Text, Text>) -> List<Stretch> {
+  var stretches: List<Stretch> = [Stretch { speaker: no_speaker, gap: " ", text: "" }], gap = " "
   for line in lines.flat_map(whole => split_before_labels(whole, speakers.values())) {
     var words = copy line
-    if read_label(line, speakers) is some(found) { (speaker, words) = (found.label, found.words) }
+    if read_label(line, speakers) is some(found) {
+      stretches.push(Stretch { speaker: found.label, gap, text: "" })
+      words = found.words
+    }
+
     if words.is_empty() {
       gap = "\n"
       continue
     }
 
-    add_words(edit turns, speaker, gap, words)
+    edit last = stretches[stretches.size - 1]
+    if last.text.is_empty() { last.gap = gap } else { last.text.add(gap) }
+    last.text.add(words)
     gap = " "
   }
 
-  separate_interjections(turns, speakers)
+  stretches
 }
 
-// Transcribers put a short remark in the middle of someone else's turn, as in "[Sam: Really?]".
-fn separate_interjections(turns: [Turn], speakers: Map<Text, Text>) -> List<Turn> {
-  var separated = List<Turn>()
-  for turn in turns {
-    var rest = copy turn.text
-    while find_interjection(rest, speakers) is some(found) {
-      add_words(edit separated, turn.speaker, " ", found.before)
-      add_words(edit separated, found.remark.label, " ", found.remark.words)
-      rest = found.after
+// A bracket that hasn't closed yet. If it began a remark, `interrupted` goes on speaking after it.
+data Bracket { closing: u8, interrupted: Text? }
+
+// Transcribers put a short remark in the middle of someone else's turn, as in "[Sam: Really?]". It
+// can have brackets and labels of its own, so those that are `open` outlast a stretch.
+fn add_stretch(
+  edit turns: List<Turn>,
+  edit open: List<Bracket>,
+  stretch: Stretch,
+  speakers: Map<Text, Text>,
+) {
+  var rest = copy stretch, at = 0
+  while rest.text.bytes.get(at) is some(byte) {
+    var next: Labeled? = none
+    if byte is '[' | '(' {
+      next = read_remark(rest.text[at..], speakers)
+      open.push(Bracket {
+        closing: labels.closing_for(byte),
+        interrupted: if next is none { none } else { rest.speaker },
+      })
+    } else if open.find_last_where(bracket => bracket.closing == byte) is some(index) {
+      if open.remove(index).interrupted is some(label) {
+        next = Labeled { label, words: rest.text[at + 1..] }
+      }
     }
 
-    add_words(edit separated, turn.speaker, " ", rest)
+    if next is some(found) {
+      add_words(edit turns, rest.speaker, rest.gap, rest.text[..at].trim())
+      (rest, at) = (Stretch { speaker: found.label, gap: " ", text: found.words }, 0)
+    } else {
+      at += 1
+    }
   }
 
-  separated
+  add_words(edit turns, rest.speaker, rest.gap, rest.text.trim())
 }
 
-data Interjection { before: Text, remark: Labeled, after: Text }
-
-fn find_interjection(text: Str, speakers: Map<Text, Text>) -> Interjection? {
-  for at, byte in text.bytes {
-    if byte is not '[' | '(' { continue }
-    (inside, some(after)) =
-      text[at + 1..].cut_text(if byte == '[' { "]" } else { ")" }) else continue
-    if read_label(inside, speakers) is some(remark) and not remark.words.is_empty() {
-      return Interjection { before: text[..at].trim(), remark, after: after.trim() }
-    }
+// Reads the label in the bracket that `text` starts with. The words are all the rest of the text.
+fn read_remark(text: Str, speakers: Map<Text, Text>) -> Labeled? {
+  end = labels.find_closing(text) else text.size
+  remark = try (read_label(text[1..end], speakers) else read_interviewer(text[..end]))
+  if remark.words.is_empty() {
+    none
+  } else {
+    Labeled { ..remark, words: remark.words + text[end..] }
   }
+}
 
-  none
+// "[Int: Really?]" is an interviewer's remark, even if their turns have another label.
+fn read_interviewer(text: Str) -> Labeled? {
+  found = try labels.read(try text.strip_prefix("["))
+  if labels.of_interviewers.has(found.label.lower_ascii()) { found } else { none }
 }
 
 fn add_words(edit turns: List<Turn>, speaker: Str, gap: Str, words: Str) {

@@ -48,6 +48,22 @@ test "a remark in brackets is its own speaker's" {
   expect read_back("Sam: Why?\n{pasted}") == "Sam=Why?|Ana=Rent|Sam=so unfair|Ana=and bills."
 }
 
+fn after_question(answer: Str) -> Text {
+  read_back("Sam: Why?\nBo: Well.\nAna: {answer}").replace("Sam=Why?|Bo=Well.|", "")
+}
+
+test after_question {
+  "Late (Sam: at\n6:30.)"                => "Ana=Late|Sam=at 6:30."
+  "Rent [Sam: so [laughs] unfair] too."  => "Ana=Rent|Sam=so [laughs] unfair|Ana=too."
+  "Rent (Sam (laughing): unfair) too."   => "Ana=Rent|Sam=unfair|Ana=too."
+  "Rent [Sam: sad :( yes] too."          => "Ana=Rent|Sam=sad :( yes|Ana=too."
+  "Rent\n[sighs] and [Sam: unfair] so."  => "Ana=Rent [sighs] and|Sam=unfair|Ana=so."
+  "Rent. [Bo: Yes. Sam: Good.] More."    => "Ana=Rent.|Bo=Yes.|Sam=Good.|Ana=More."
+  "Rent. [Bo: Yes.\nSam: Good.] More."   => "Ana=Rent.|Bo=Yes.|Sam=Good.|Ana=More."
+  "Rent [Sam: unfair\nAna: Yes [sighs]." => "Ana=Rent|Sam=unfair|Ana=Yes [sighs]."
+  "Rent [Int: unfair] [Note: a call]."   => "Ana=Rent|Int=unfair|Ana=[Note: a call]."
+}
+
 test "other brackets are left alone" {
   words = "You (Sam) know [laughs] it (note: all of it."
   expect read_back("Sam: Why?\nAna: {words}") == "Sam=Why?|Ana={words}"
@@ -112,6 +128,9 @@ table Phrase      | pattern: Str {
   colon           | "the thing# is:~rent"
   ratio           | "about~2:1~odds#"
   address         | "see~https://example.com/#"
+  aside           | "[laughs~softly#]"
+  parenthesis     | "(the~old (cold#)~flat)"
+  unheard         | "so# [inaudible 00:12:03]"
   dash            | "I - I~mean#"
   accents         | "café#~房租"
 }
@@ -132,7 +151,15 @@ table LabelStyle | pattern: Str {
   annotated      | "# (laughing): "
 }
 
-data Piece { phrase: Phrase, breaks: [Bool; 4], gap: Gap }
+table RemarkStyle | opening: Str    | closing: Str {
+  square          | "[#: "          | "]"
+  round           | "(#: "          | ")"
+  wrapped         | "[#:\n"         | "]"
+  annotated       | "(# (softly): " | ")"
+}
+
+// A piece that has a `remark` is in brackets, and was said by that speaker.
+data Piece { phrase: Phrase, breaks: [Bool; 4], gap: Gap, remark: (Speaker, RemarkStyle)? }
 data DrawnTurn { speaker: Speaker, style: LabelStyle, first: Piece, rest: List<Piece> }
 
 fn Piece.written(self, number: Int) -> Text {
@@ -153,13 +180,21 @@ fn credited(speaker: Str, text: Str) -> List<Text> {
 }
 
 test "every word of a long turn stays with its speaker, in order" (script: List<DrawnTurn>) {
-  var pasted = "", said = List<Text>()
+  // A remark is only recognized if its speaker has a turn somewhere.
+  var said = Speaker.all.map(speaker => "{speaker.name}: Hello."), pasted = said.join("\n")
   for turn in script {
     pasted.add("\n{turn.style.pattern.replace("#", turn.speaker.name)}")
     for piece in [turn.first] + turn.rest {
       text = piece.written(said.size)
-      pasted.add("{text}{piece.gap.text}")
-      said.append(credited(turn.speaker.name, text))
+      if piece.remark is some((speaker, style)) {
+        pasted.add("{style.opening.replace("#", speaker.name)}{text}{style.closing}")
+        said.append(credited(speaker.name, text))
+      } else {
+        pasted.add(text)
+        said.append(credited(turn.speaker.name, text))
+      }
+
+      pasted.add(piece.gap.text)
     }
   }
 

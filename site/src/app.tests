@@ -1,5 +1,5 @@
 import test_tabs { css, open_tab }
-import ./browsing { open_small_study }
+import ./browsing { open_small_study, pick_theme, tree_rows }
 
 with test_tabs
 
@@ -27,6 +27,35 @@ test "the list shows where each interview is coded, and Back returns to the last
   expect tab.texts(css(".reader h2")) == ["Bo by phone"]
   tab.back()
   expect tab.texts(css(".reader h2")) == ["Ana at home"]
+}
+
+// Ana's Sleep passage runs over the question "Do you feel lonely?".
+test "no screen quotes the question inside a passage" {
+  tab = open_small_study(screen: "themes")
+  quote = "keep me awake. […] No. I nap at the café."
+  pick_theme(tab, "Sleep")
+  expect tab.texts(css("blockquote")) == [quote, "I sleep well."]
+  tab.click("Split")
+  expect tab.texts(css(".passage-card p span")) == [quote, "I sleep well."]
+  tab.click("Cancel")
+  tab.click("Participants")
+  tab.click("Ana on Sleep: 1")
+  expect tab.texts(css("blockquote")) == [quote]
+  tab.click("Overlaps")
+  expect tab.texts(css("blockquote")) == ["… the bills keep me awake."]
+}
+
+test "the counts follow an edit of who the speakers are" {
+  tab = open_small_study()
+  tab.click("Edit")
+  tab.type("Role of Interviewer", "Participant")
+  tab.type("Name of Interviewer", "ANA")
+  tab.click("Save")
+  expect tree_rows(tab) == ["Money 2", "Rent 2", "Bills 1", "Sleep 2", "Loneliness 1"]
+  tab.click("Edit")
+  tab.type("Role of Ana", "Interviewer")
+  tab.click("Save")
+  expect tree_rows(tab) == ["Money 1", "Rent 1", "Bills 0", "Sleep 2", "Loneliness 1"]
 }
 
 test "every screen fits a phone" {

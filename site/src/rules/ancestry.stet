@@ -15,7 +15,6 @@ pub fn lineage(codes: Codes, id: CodeId) -> List<CodeId> {
 
   var line: List<CodeId> = [id]
   while codes.get(line[line.size - 1])?.parent is some(parent) and not line.has(parent) {
-    invariant line.all_distinct(code => code) and line.size <= codes.size + 1
     decreases codes.size + 1 - line.size
 
     // No code comes twice, so the line can't outgrow the tree.

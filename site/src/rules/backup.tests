@@ -18,3 +18,11 @@ test "a backup that spells a name in two ways opens with the first" {
   expect opened.participants() == ["Ana", "Cy"]
   expect write(opened) == text.replace("ANA", "Ana")
 }
+
+test "names in a backup are one person's if only their spaces differ, but not their letters" {
+  (second, people) = each(("Di  Pérez", 2), (" Di\u{a0}Pérez", 2), ("Di Perez", 3), ("Di", 3))
+  text = write(small_study())
+    .replace(`"participant":"Ana"`, `"participant":"Di Pérez"`)
+    .replace(`"participant":"Bo"`, "\"participant\":\"{second}\"")
+  expect (try read(text)).participants().size == people
+}

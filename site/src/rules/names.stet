@@ -13,12 +13,12 @@ pub fn tidy(typed: Str) -> Text {
 // It's never none. Being optional spares each proof from showing that the key fits in memory.
 pub type Person = Text?
 
-// Names are one person's if they differ only in their capitals, or in how an accent was typed.
+// Names are one person's if they differ only in capitals, in spaces, or in how an accent was typed.
 pub fn person(name: Str) -> Person {
   claim never panics
   claim terminates
 
-  unicode.name_key(name)
+  unicode.name_key(tidy(name))
 }
 
 pub spec fn are_spelled_one_way(interviews: Interviews) -> Bool {

@@ -63,6 +63,8 @@ pub fn Study.from_json(text: Str) -> Study? {
 }
 
 fn LooseStudy.mended(self) -> Study {
+  claim identical(result.codebook, @codebook) and identical(result.codings, @codings)
+
   Study {
     title: @title,
     interviews: names.with_first_spellings(@interviews),
@@ -106,7 +108,7 @@ pub fn Study.participants(self) -> List<Text> {
 
 // The participant of another interview who has this name, however it's capitalized.
 pub fn Study.namesake(self, name: Str, apart_from: InterviewId?) -> Text? {
-  names.spelling(@interviews, names.person(names.tidy(name)), apart_from)
+  names.spelling(@interviews, names.person(name), apart_from)
 }
 
 // Numbers aren't used twice, since a nameless participant is called after the title.
@@ -135,6 +137,12 @@ pub fn Study.describe_interview(edit self, id: InterviewId, title: Str, roles: M
 
 // Corrects a turn that the transcript gave to the wrong speaker.
 pub fn Study.set_speaker(edit self, id: InterviewId, turn: Int, speaker: Str) {
+  // No words change, so every passage still covers the same ones.
+  claim every index, was in (old @interviews)[id].turns {
+    now = @interviews[id].turns[index]
+    now.text == was.text and now.speaker == if index == turn { speaker } else { was.speaker }
+  }
+
   @interviews[id].turns[turn].speaker = speaker
 }
 

@@ -28,31 +28,74 @@ back 100 changes, until you reload or another tab changes the study.
 
 ## The rules, and how they're checked
 
-**A parent theme counts each participant once.** It's proved that a theme's list of participants has
-no name twice, and has just those who spoke in a passage with that code or one under it. The proof
-assumes that the walk up the tree ends. Treating "ANA" and "Ana" as one name is only tested.
+### A parent theme counts each participant once
 
-**Merging codes loses no passage or memo.** It's proved that every passage is still there with its
-memo, that the code which stays has the passages and the memos of both, and that other codes keep
-theirs. Moving the merged code's children is only tested.
+Proved:
 
-**The interviewer's words never count as evidence, even inside a selection.** It's proved that each
-piece of evidence is cut from a turn whose speaker is marked as that participant, and that no
-participant's turn in a passage is skipped. Finding the turns in pasted text, and guessing who's the
-interviewer, are only tested and can be wrong. So the page asks you to check the speakers, and you
-can correct a speaker or a turn later. Words with no label stay with whoever spoke last.
+- A theme's participants are just those who spoke in a passage with that code or one under it, and
+  nobody is among them twice, under any spelling.
+- No change to a study leaves one name spelled in two ways. Respelling never changes who's a
+  participant, or makes one person into another.
+- No change puts a code inside itself, and the walk up the tree always ends.
+- A theme's figures count its participants and its quotes, and its squares add up to its total.
 
-It's also proved that moving a pile to a new code keeps each passage with its memo and its other
-codes, and that no passage or code refers to an interview or a code that has gone.
+Only tested: which spellings are the same name, which is that "ANA" is "Ana" and "Perez" isn't
+"Pérez", and that the tree lists every code once.
 
-Everything else is only tested. That includes reading a selection, cutting and joining quotes,
-counting quotes and overlaps, keeping loops out of the tree, the exports, saving, Undo, and all that
-the page draws. Selecting with a finger hasn't been tried.
+### Merging codes loses no passage or memo
+
+Proved:
+
+- After a merge, every passage is still there with its memo. The code that stays has the passages and
+  the memos of both, and other codes keep their own.
+- The merged code's children go to the code that stays, which takes its place if it was inside it. No
+  other code gets a new parent.
+- Counting the codes under it, the code that stays has just the passages that either had. A theme that
+  held neither code, or both, has just those that it had. One that held only one of them can gain or
+  lose the two codes' branches, and nothing else.
+- A split, with any number of piles, keeps every passage with its memo and its other codes. If it
+  succeeds, each of the code's passages has its pile's new code or else the old one. No theme then
+  gains or loses a passage, apart from the split code itself if the piles go beside it.
+- Deleting a code keeps every passage's memo and other codes. Deleting an interview keeps the other
+  interviews' passages. Nothing refers to a code or an interview that has gone.
+
+Only tested: that a split succeeds once the dialog has accepted its names, and the order and colors
+of the codes afterward.
+
+### The interviewer's words never count as evidence, even inside a selection
+
+Proved:
+
+- A theme has one quote for each participant in each of its passages. It's cut from just the turns
+  that are marked as theirs, in order, with none skipped or repeated, and from just the selected part
+  of each.
+- A pair of themes counts each answer in which they meet once, for the participant who gave it. They
+  can't meet in anyone else's turn.
+- A sentence that the search finds is cut from a turn of the participant that it names. That it finds
+  them all is only tested.
+
+The proofs start from turns whose speakers are marked. Finding the turns in pasted text, and guessing
+who's the interviewer, are only tested and can be wrong. Drawn transcripts, with turns of several
+lines, times and colons in speech, and remarks in brackets, check that each word stays with its
+speaker. They leave out the forms under "Text that can be read two ways". So the page asks you to
+check the speakers, and you can correct a speaker or a turn later.
+
+### Where the proofs stop
+
+They end at the lists and figures that the page draws and exports. The exports of drawn studies are
+compared with a plain model, and page tests read the screens back. Reading a selection, saving and
+Undo are only tested too, and selecting with a finger hasn't been tried. The proofs are about calls
+that return, and assume that comparing two names doesn't run out of memory.
+
+A backup, or the browser's saved study, is checked each time that it's read. It's refused if its tree
+has a loop, or if it refers to something that isn't there. If it spells a name in several ways, it
+opens with the first.
 
 ## What the brief left open
 
-- A participant is known by name, so someone who's interviewed twice counts once. The page says so
-  when a name is already in use. One who's only labeled "P" or "Speaker 2" is named after the
+- A participant is known by name, whatever its capitals and spacing, so someone who's interviewed
+  twice, or has two labels in one interview, counts once. The page says so when a name is in another
+  interview, and keeps that spelling. One who's only labeled "P" or "Speaker 2" is named after the
   interview.
 - A label that comes just once, such as "Date:", starts out as not counted.
 - A selection grows to whole words. In a quote, "[…]" stands where someone else spoke.
@@ -64,11 +107,21 @@ the page draws. Selecting with a finger hasn't been tried.
 - A browser keeps one study, of up to about 5 MB. A dozen hour-long interviews take about 1 MB. If a
   save fails, the page says so and offers a backup.
 
+## Text that can be read two ways
+
+- Words with no label stay with whoever spoke last.
+- A line of speech that reads as a label gets a speaker of its own, since a missed label would be
+  worse. One is "thing: the rent". Another is "Around 6:30", unless it's a turn's first line.
+- A time alone on a line is dropped as a time stamp, unless it carries on a sentence, ends one, or is
+  the whole answer. A number that starts a line just before a label is dropped as a line number.
+- "[Sam: Really?]" and "(Sam - really?)" are Sam's if Sam has a turn somewhere, and so is "(Sam - my
+  brother)". "[Int: Really?]" needs no such turn. A remark that's never closed runs to the next label.
+
 ## The code
 
 In site/src, rules/ has the plain functions and their claims, state/ has what the page remembers,
 views/ has what it draws, and sample/ has the invented study. Start with rules/study.stet and
-rules/evidence.stet.
+rules/evidence.stet. rules/promises.stet states what's counted and quoted in terms of the study.
 
 The page uses Stet's look, panes, tree view, data table, sortable board, uploads, avatars, icons and
 widgets. It leaves out two parts that might have fitted. The code picker is a `Combobox` and not a

@@ -54,8 +54,8 @@ Proved:
   held neither code, or both, has just those that it had. One that held only one of them can gain or
   lose the two codes' branches, and nothing else.
 - A split, with any number of piles, keeps every passage with its memo and its other codes. If it
-  succeeds, each of the code's passages has its pile's new code or else the old one. No theme then
-  gains or loses a passage, apart from the split code itself if the piles go beside it.
+  succeeds, each of the code's passages has its pile's new code or else the old one. No earlier
+  theme then gains or loses a passage, apart from the split code if the piles go beside it.
 - Deleting a code keeps every passage's memo and other codes. Deleting an interview keeps the other
   interviews' passages. Nothing refers to a code or an interview that has gone.
 

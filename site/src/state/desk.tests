@@ -56,3 +56,11 @@ test "a study that was saved with two spellings of a name still opens, and count
   tab.reload()
   expect tree_rows(tab) == ["Money 1", "Rent 1", "Bills 1", "Sleep 1", "Loneliness 0"]
 }
+
+// A tab that the browser has frozen doesn't hear what another saves.
+test "a tab that slept through another's work doesn't erase it" {
+  tab = open_study(Study("Shared"))
+  tab.store(:unsent, "study", json.encode(small_study()), is_heard: false)
+  add_code(tab, "Late")
+  expect tree_rows(tab) == ["Money 2", "Rent 2", "Bills 1", "Sleep 2", "Loneliness 0", "Late 0"]
+}

@@ -64,3 +64,16 @@ test "a tab that slept through another's work doesn't erase it" {
   add_code(tab, "Late")
   expect tree_rows(tab) == ["Money 2", "Rent 2", "Bills 1", "Sleep 2", "Loneliness 0", "Late 0"]
 }
+
+test "nothing that saves the study writes over work that the tab hasn't heard of" {
+  tab = open_study(Study("Shared"), screen: "themes")
+  add_code(tab, "One")
+  add_code(tab, "Two")
+  tab.click("Undo")
+  var theirs = try Study.from_json(try tab.stored(:unsent, "study"))
+  _ = theirs.add_code("Theirs")
+  tab.store(:unsent, "study", json.encode(theirs), is_heard: false)
+  tab.click(each("Undo", "Redo", "Add a memo"))
+  tab.reload()
+  expect tree_rows(tab) == ["One 0", "Theirs 0"]
+}

@@ -31,9 +31,15 @@ pub live is_unreadable = @saved.is_unreadable
 pub live can_undo = @history.can_undo()
 pub live can_redo = @history.can_redo()
 
+// A tab that the browser had frozen may have missed what another saved.
+fn newest() -> Study {
+  @saved.read_again()
+  @current
+}
+
 // Makes a change as one step of Undo. If it fails partway, the study stays as it was.
 pub fn change<R: Owned, E>(make_change: fn(edit Study) -> R fails E) -> R fails E {
-  var next = copy @current
+  var next = newest()
   outcome = make_change(edit next)
   if next != @current {
     @history.record(@current)
@@ -44,11 +50,11 @@ pub fn change<R: Owned, E>(make_change: fn(edit Study) -> R fails E) -> R fails 
 }
 
 pub fn step_back() {
-  var earlier = copy @current
+  var earlier = newest()
   if @history.undo(edit earlier) { @saved.set(earlier) }
 }
 
 pub fn step_forward() {
-  var later = copy @current
+  var later = newest()
   if @history.redo(edit later) { @saved.set(later) }
 }

@@ -1,7 +1,7 @@
 import json
 import test_tabs { BrowserTab, css, open_tab }
 import ../browsing { open_study, tree_rows }
-import ../rules/fixture { small_study }
+import ../rules/fixture { paste, small_study }
 
 with test_tabs
 
@@ -76,4 +76,14 @@ test "nothing that saves the study writes over work that the tab hasn't heard of
   tab.click(each("Undo", "Redo", "Add a memo"))
   tab.reload()
   expect tree_rows(tab) == ["One 0", "Theirs 0"]
+}
+
+test "a dialog that was left open doesn't give its speakers to another study's interview" {
+  tab = open_study(small_study())
+  tab.click("Edit")
+  var backup = Study("Other")
+  _ = paste(edit backup, "Di", "Ana: Why?\nDi: Rent.")
+  tab.store(:unsent, "study", json.encode(backup))
+  tab.click("Save")
+  expect tab.texts(css(".reader h2, .uncounted .words")) == ["Di", "Why?"]
 }

@@ -87,3 +87,23 @@ test "a dialog that was left open doesn't give its speakers to another study's i
   tab.click("Save")
   expect tab.texts(css(".reader h2, .uncounted .words")) == ["Di", "Why?"]
 }
+
+type Editor = interview | code | title
+
+test "no dialog that was left open takes back what another tab has changed" {
+  editor = each(Editor.all)
+  tab = open_study(small_study(), screen: if editor == :code { "themes" } else { "transcripts" })
+  match editor {
+    :interview => tab.click("Edit")
+    :code => for control in ["More", "Rename or move"] { tab.click(control) }
+    :title => for control in ["Study menu", "Rename study"] { tab.click(control) }
+  }
+
+  theirs = json.encode(small_study())
+    .replace(`{"participant":"Ana"}`, `{"participant":"P1"}`)
+    .replace("Money", "Costs")
+    .replace("Worries", "Cares")
+  tab.store(:unsent, "study", theirs)
+  tab.click("Save")
+  expect tab.stored(:unsent, "study") == theirs
+}

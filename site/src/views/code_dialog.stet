@@ -14,6 +14,13 @@ pub view CodeDialog(id: CodeId?, on.close) {
   live parents = desk.codebook.outline()
     .filter(other => not (id is some(own) and desk.codebook.is_within(other, own)))
 
+  // Otherwise Save would take back what another tab has changed meanwhile.
+  task follow_other_tabs {
+    restart on @saved
+
+    if @saved is some(code) { (@name, @parent, @color) = (code.name, code.parent, code.color) }
+  }
+
   fn save_in(edit changed: Study) {
     code = id else changed.add_code(@name)
     changed.rename_code(code, @name)

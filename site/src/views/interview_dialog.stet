@@ -7,6 +7,13 @@ import ./roles_field { RolesField }
 pub view InterviewDialog(id: InterviewId, saved: Interview, on.close) {
   var draft = saved
 
+  // Otherwise Save would take back what another tab has changed meanwhile.
+  task follow_other_tabs {
+    restart on saved
+
+    @draft = saved
+  }
+
   fn save() {
     desk.change((edit study) => study.describe_interview(id, @draft.title.trim(), @draft.roles))
     on.close()

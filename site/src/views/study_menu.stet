@@ -32,7 +32,7 @@ pub view StudyMenu() {
     <ExportItems themes={desk.codebook.outline()} name={desk.current.title}/>
   </menus.Menu>
   match @job {
-    some(:renaming) => <RenameDialog/>
+    some(:renaming) => <RenameDialog key={desk.current.title}/>
     some(:replacing) => <ReplaceDialog/>
     none => {}
   }

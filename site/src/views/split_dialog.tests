@@ -53,3 +53,10 @@ test "Escape asks before it throws the sorting away" {
   tab.click("Discard")
   expect tab.count(css(".pile")) == 0 and tab.is_disabled("Undo")
 }
+
+test "Back doesn't throw the sorting away unasked" {
+  tab = begin_splitting_rent()
+  send(tab, "The rent is high", "Pile 1")
+  tab.back()
+  expect tab.texts(css(".pile .badge")) == ["1", "1", "0"]
+}

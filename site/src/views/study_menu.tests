@@ -40,3 +40,14 @@ test "the whole study's export has every theme, under its new title" {
   expect tab.downloads()[0].text().lines().filter(line => line.starts_with("#"))
     == ["# Cares", "## Money", "## Money › Rent", "## Money › Bills", "## Sleep", "## Loneliness"]
 }
+
+test "there's a warning before the sample is replaced, once it has her own work in it" {
+  tab = open_tab("/?screen=themes")
+  tab.click("Start your own study")
+  expect not tab.is_visible("Download a backup first")
+  tab.click("Cancel")
+  tab.click("Add a memo")
+  tab.type("Memo 1", "An hour's thinking")
+  tab.click("Start your own study")
+  expect tab.is_visible("Download a backup first")
+}

@@ -1,4 +1,4 @@
-import test_tabs { css, open_tab }
+import test_tabs { css, in_row, open_tab }
 import ./browsing { open_small_study, pick_theme, tree_rows }
 
 with test_tabs
@@ -72,4 +72,33 @@ test "no screen panics when it's used at random" {
   set_time_limit(3m)
   tab = open_small_study(screen: each("transcripts", "themes", "overlaps", "participants"))
   tab.run_random_steps(60)
+}
+
+type Unsaved = nothing | transcript | piles | failed_save
+
+test "the browser asks before a reload just when there's work that it would lose" {
+  set_time_limit(2m)
+  tab = open_small_study()
+  unsaved = each(Unsaved.all)
+  match unsaved {
+    :nothing | :transcript => {
+      tab.click("Add a transcript")
+      tab.type(css("textarea"), "I: Why?\nDi: Rent.")
+      if unsaved == :nothing { tab.click("Add interview") } else { tab.press("escape") }
+    }
+    :piles => {
+      pick_theme(tab, "Rent")
+      tab.click("Split")
+      tab.click(in_row("The rent is high", "Pile 1"))
+    }
+    :failed_save => {
+      tab.set_storage_full(true)
+      pick_theme(tab, "Rent")
+      tab.click("Add a memo")
+      tab.back()
+    }
+  }
+
+  tab.reload()
+  expect tab.browser_messages().join("|") == if unsaved == :nothing { "" } else { "Leave site?" }
 }

@@ -4,6 +4,7 @@ import extra/undo
 import ../rules/evidence
 import ../rules/study { Study }
 import ../sample/sample
+import ./leaving
 
 // It isn't a constant, since the prover can't follow the tree's walk through a constant's Map.
 pub live sample_study = sample.night_shifts()
@@ -30,6 +31,12 @@ pub live has_save_failed = @saved.has_failed
 pub live is_unreadable = @saved.is_unreadable
 pub live can_undo = @history.can_undo()
 pub live can_redo = @history.can_redo()
+
+task guard_unsaved_changes {
+  run while @has_save_failed
+
+  await leaving.ask_before_closing()
+}
 
 // A tab that the browser had frozen may have missed what another saved.
 fn newest() -> Study {

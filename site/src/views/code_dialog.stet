@@ -18,7 +18,9 @@ pub view CodeDialog(id: CodeId?, on.close) {
   task follow_other_tabs {
     restart on @saved
 
-    if @saved is some(code) { (@name, @parent, @color) = (code.name, code.parent, code.color) }
+    if @saved is some(code) {
+      (@name, @parent, @color) = (code.name, code.parent, code.color)
+    }
   }
 
   fn save_in(edit changed: Study) {

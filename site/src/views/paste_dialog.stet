@@ -6,6 +6,7 @@ import widgets/toasts
 import ../rules/interview { Interview, Role, guess_roles }
 import ../rules/transcript
 import ../state/desk
+import ../state/leaving
 import ../state/place
 import ./roles_field { RolesField }
 
@@ -26,6 +27,12 @@ fn make_draft() -> Interview {
   }
 
   Interview { title: chosen_title, turns: @turns, roles }
+}
+
+task guard_draft {
+  run while not @pasted.is_blank()
+
+  await leaving.ask_before_closing()
 }
 
 pub fn open() { @is_open = true }

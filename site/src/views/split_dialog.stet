@@ -1,5 +1,6 @@
 // A table on which to sort a code's passages into piles. The first pile keeps the old code.
 import icons { Icon }
+import router
 import extra/sortable
 import widgets/dialog
 import widgets/toasts
@@ -25,6 +26,13 @@ pub view SplitDialog(source: CodeId, name: Str, on.close) {
     on.move: move(value.id, value.to.list, value.to.index),
   )
   live problem = splitting.problem(desk.codebook, @piles[1..])
+  live has_begun = @piles[1..].any(pile => not pile.passages.is_empty())
+
+  task guard_piles {
+    run while @has_begun
+
+    await router.ask_before_leaving("Discard these piles?")
+  }
 
   fn move(card: Passage, to: Int, position: Int) {
     for edit pile in @piles { pile.passages.retain(other => other != card) }
@@ -45,8 +53,7 @@ pub view SplitDialog(source: CodeId, name: Str, on.close) {
   action cancel() {
     skip if running
 
-    has_begun = @piles[1..].any(pile => not pile.passages.is_empty())
-    if has_begun
+    if @has_begun
         and not await dialog.confirm(
           "Discard these piles?",
           accept: "Discard",

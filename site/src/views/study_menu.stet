@@ -78,7 +78,7 @@ view ReplaceDialog() {
     <form
       on.submit={replace_with(Study(if @title.is_blank() { "My study" } else { @title.trim() }))}
     >
-      if not desk.is_sample {
+      if desk.current != desk.sample_study {
         <p class="alert warning">
           <span>
             "This browser keeps one study, so “{desk.current.title}” will be replaced. "

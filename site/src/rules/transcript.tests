@@ -200,3 +200,18 @@ test "every word of a long turn stays with its speaker, in order" (script: List<
 
   expect parse(pasted).flat_map(turn => credited(turn.speaker, turn.text)) == said
 }
+
+test "a question that runs on from an answer isn't part of it" {
+  pasted = each(
+    "**Sam:** Why?\n**Ana:** Rent. **Sam:** Lonely?",
+    "Sam (01:02): Why?\nAna (01:09): Rent. Sam (01:12): Lonely?",
+    "Sam: Why?\nAna: Rent.Sam: Lonely?",
+    "Sam: Why?\nAna: Rent.\u{2028}Sam: Lonely?",
+  )
+  expect read_back(pasted) == "Sam=Why?|Ana=Rent.|Sam=Lonely?"
+}
+
+test "a full stop inside a label or a word doesn't start a turn" {
+  expect read_back("Dr. Lee: Lonely?\nLee: No.") == "Dr. Lee=Lonely?|Lee=No."
+  expect read_back("Q: In the U.S.A: why?\nA: Rent.") == "Q=In the U.S.A: why?|A=Rent."
+}

@@ -149,6 +149,22 @@ table LabelStyle | pattern: Str {
   stamped        | "[00:01:02] #: "
   timed          | "# (01:02): "
   annotated      | "# (laughing): "
+  full_width     | "#："
+  voice          | "<v #>"
+}
+
+// What comes between two turns. The `mark` ends a sentence of the first.
+table Seam       | mark: Str | gap: Str {
+  line           | ""        | "\n"
+  soft_line      | ""        | "\u{b}"
+  page           | ""        | "\u{c}"
+  line_separator | ""        | "\u{2028}"
+  full_stop      | "."       | " "
+  no_space       | "?"       | ""
+  quotation      | ".’"      | " "
+  cut_off        | "-"       | " "
+  aside          | " (ha)"   | " "
+  ideographic    | "。"      | ""
 }
 
 table RemarkStyle | opening: Str    | closing: Str {
@@ -214,4 +230,18 @@ test "a question that runs on from an answer isn't part of it" {
 test "a full stop inside a label or a word doesn't start a turn" {
   expect read_back("Dr. Lee: Lonely?\nLee: No.") == "Dr. Lee=Lonely?|Lee=No."
   expect read_back("Q: In the U.S.A: why?\nA: Rent.") == "Q=In the U.S.A: why?|A=Rent."
+}
+
+test "a label is found in any style and case, however the turn before it ends" (
+  script: List<(Speaker, LabelStyle, Bool, Seam)>,
+) {
+  var said = Speaker.all.map(speaker => "{speaker.name}: Hello."), pasted = said.join("\n") + "\n"
+  for number, (speaker, style, is_capitals, seam) in script {
+    label: Text = if is_capitals { speaker.name.upper_ascii() } else { speaker.name }
+    text = "It was word{number}{seam.mark}"
+    pasted.add("{style.pattern.replace("#", label)}{text}{seam.gap}")
+    said.append(credited(speaker.name, text))
+  }
+
+  expect parse(pasted).flat_map(turn => credited(turn.speaker, turn.text)) == said
 }

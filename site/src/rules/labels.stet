@@ -15,10 +15,13 @@ pub data Labeled { label: Text, words: Text }
 // The line may only look labeled, as "The thing is: it rained" does. That's for the caller to
 // judge, since it takes the whole transcript to tell.
 pub fn read(line: Str) -> Labeled? {
-  plain = without_leading_time(line)
-  if read_voice_tag(plain) is some(found) { return found }
-  if read_before_colon(plain) is some(found) { return found }
-  read_heading(plain)
+  read_explicit(line) else read_heading(without_leading_time(line))
+}
+
+// Reads a label whose end is marked, which doesn't need a line to itself.
+pub fn read_explicit(text: Str) -> Labeled? {
+  plain = without_leading_time(text)
+  read_voice_tag(plain) else read_before_colon(plain)
 }
 
 // Reads "<v Ana>Hello</v>", from a file of captions.

@@ -7,7 +7,16 @@ import ./labels { Labeled }
 // The speaker of whatever comes before the first label, such as a title.
 pub const no_speaker = "Unlabeled"
 
-const sentence_ends: List<Text> = [".", "?", "!", "…", "]", ")", "\"", "”", "—"]
+const stops: List<Text> = [".", "?", "!", "…", "。", "？", "！"]
+const closing_marks: List<Text> = ["]", ")", "\"", "'", "”", "’", "»", "—"]
+const sentence_ends = stops + closing_marks
+const titles: List<Text> = ["Dr.", "Mr.", "Mrs.", "Ms.", "Prof."]
+
+// A word processor's soft returns and page breaks are among these.
+const line_breaks: List<Text> = ["\r\n", "\r", "\u{b}", "\u{c}", "\u{85}", "\u{2028}", "\u{2029}"]
+
+// A whole transcript may be on one line, so a label is only looked for this far ahead.
+const max_label_bytes = 300
 
 // What one speaker said before another spoke. `speaker` is their label in the transcript.
 pub data Turn { speaker: Text, text: Text }
@@ -30,7 +39,7 @@ pub fn parse(pasted: Str) -> List<Turn> {
 
 fn divide_at_labels(lines: [Text], speakers: Map<Text, Text>) -> List<Stretch> {
   var stretches: List<Stretch> = [Stretch { speaker: no_speaker, gap: " ", text: "" }], gap = " "
-  for line in lines.flat_map(whole => split_before_labels(whole, speakers.values())) {
+  for line in lines.flat_map(whole => split_before_labels(whole, speakers)) {
     var words = copy line
     if read_label(line, speakers) is some(found) {
       stretches.push(Stretch { speaker: found.label, gap, text: "" })
@@ -116,7 +125,8 @@ fn add_words(edit turns: List<Turn>, speaker: Str, gap: Str, words: Str) {
 
 // The lines, with single spaces, and without the numbers and times that a file of captions has.
 fn spoken_lines(pasted: Str) -> List<Text> {
-  plain = pasted.replace("\r\n", "\n").replace("\r", "\n").replace("\u{a0}", " ")
+  var plain = pasted.replace("\u{a0}", " ")
+  for mark in line_breaks { plain = plain.replace(mark, "\n") }
   lines = plain.lines().map(line => unicode.trim(line).words().list().join(" "))
   var spoken = List<Text>()
   for index, line in lines {
@@ -199,17 +209,39 @@ fn read_label(line: Str, speakers: Map<Text, Text>) -> Labeled? {
 
 // Text that's copied from a PDF can lose its line breaks, so a speaker's label also counts just
 // after the end of a sentence.
-fn split_before_labels(line: Str, speakers: [Text]) -> List<Text> {
-  var broken: Text = line
-  for speaker in speakers {
-    if not line.contains(" {speaker}:") { continue }
-    for mark in sentence_ends {
-      broken = broken.replace("{mark} {speaker}:", "{mark}\n{speaker}:")
+fn split_before_labels(line: Str, speakers: Map<Text, Text>) -> List<Text> {
+  var parts = List<Text>(), start = 0
+  for at in 1..line.size {
+    if not (line.is_boundary(at) and starts_turn(line[..at], line[at..], speakers)) { continue }
+
+    // A time stamp or a line number can end as a sentence does, but nobody said it.
+    part = line[start..at].trim()
+    if not (labels.is_stamp(part) or (start == 0 and labels.is_line_number(part))) {
+      parts.push(part)
     }
+
+    start = at
   }
 
-  // A time stamp or a line number can end as a sentence does, but nobody said it.
-  parts = broken.split('\n').list().map(part => "{part}")
-  is_stamped = parts.size > 1 and (labels.is_stamp(parts[0]) or labels.is_line_number(parts[0]))
-  if is_stamped { parts[1..] } else { parts }
+  parts.push(line[start..])
+  parts
+}
+
+fn starts_turn(before: Str, after: Str, speakers: Map<Text, Text>) -> Bool {
+  if not (ends_sentence(before) or after.starts_with("<v ")) or after.starts_with(" ") {
+    return false
+  }
+
+  found = labels.read_explicit(after.first_bytes(max_label_bytes)) else return false
+  known = speakers.get(unicode.name_key(found.label)) else return false
+
+  // One letter may well be an initial, or an item of a list.
+  known.size > 1 or (found.label == known and not before.ends_with("."))
+}
+
+fn ends_sentence(text: Str) -> Bool {
+  words = text.strip_suffix(" ") else return stops.any(mark => text.ends_with(mark))
+  if titles.any(title => words.ends_with(title)) { return false }
+  is_cut_off = words.ends_with("-") and not words.ends_with(" -") and words != "-"
+  is_cut_off or sentence_ends.any(mark => words.ends_with(mark))
 }

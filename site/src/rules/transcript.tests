@@ -230,6 +230,7 @@ test "a question that runs on from an answer isn't part of it" {
 test "a full stop inside a label or a word doesn't start a turn" {
   expect read_back("Dr. Lee: Lonely?\nLee: No.") == "Dr. Lee=Lonely?|Lee=No."
   expect read_back("Q: In the U.S.A: why?\nA: Rent.") == "Q=In the U.S.A: why?|A=Rent."
+  expect read_back("Q: Which? a: rent?\nA: Yes.") == "Q=Which? a: rent?|A=Yes."
 }
 
 test "a label is found in any style and case, however the turn before it ends" (

@@ -246,3 +246,19 @@ test "a label is found in any style and case, however the turn before it ends" (
 
   expect parse(pasted).flat_map(turn => credited(turn.speaker, turn.text)) == said
 }
+
+test "an interviewer is found whose label is long, or comes just once" {
+  sam = "Dr. Sam Lee (Research Fellow, UCL)"
+  expect read_back("{sam}: Why?\nAna: Rent.\n{sam}: Lonely?")
+    == "{sam}=Why?|Ana=Rent.|{sam}=Lonely?"
+  expect after_question("Rent.\nSecond interviewer: Lonely?")
+    == "Ana=Rent.|Second interviewer=Lonely?"
+  expect after_question("Rent. No. Interviewer: Lonely?") == "Ana=Rent. No.|Interviewer=Lonely?"
+  expect after_question("Rent (Interviewer: oh?) too.") == "Ana=Rent|Interviewer=oh?|Ana=too."
+  expect after_question("Rent.\n<v.loud Sam>Lonely?</v>") == "Ana=Rent.|Sam=Lonely?"
+}
+
+test "a long clause, or one about an interviewer, isn't a label" {
+  words = each("So then I went to see Dr Smith: no luck.", "I told the researcher: no.")
+  expect after_question("Well.\n{words}") == "Ana=Well. {words}"
+}

@@ -172,6 +172,8 @@ table RemarkStyle | opening: Str    | closing: Str {
   round           | "(#: "          | ")"
   wrapped         | "[#:\n"         | "]"
   annotated       | "(# (softly): " | ")"
+  curly           | "\{#: "         | "}"
+  angled          | "<#: "          | ">"
 }
 
 // A piece that has a `remark` is in brackets, and was said by that speaker.
@@ -261,4 +263,35 @@ test "an interviewer is found whose label is long, or comes just once" {
 test "a long clause, or one about an interviewer, isn't a label" {
   words = each("So then I went to see Dr Smith: no luck.", "I told the researcher: no.")
   expect after_question("Well.\n{words}") == "Ana=Well. {words}"
+}
+
+table NamePart | text: Str {
+  first        | "Samuel"
+  title        | "Dr. Lee"
+  nickname     | "\"Sam\""
+  particle     | "Jan van"
+  surname      | "Lee,"
+  team         | "(Research Team)"
+  job          | "| Lead"
+}
+
+test "a speaker of two turns is found, whatever their name" (
+  parts: [NamePart?; 5],
+  style: LabelStyle,
+) {
+  name = (parts.filter_map(part => part.map(it => "{it.text}")) + ["Jones"]).join(" ")
+  (theirs, hers) = (style.pattern.replace("#", name), style.pattern.replace("#", "Ana"))
+  expect read_back("{theirs}Why?\n{hers}Rent.\n{theirs}Oh.") == "{name}=Why?|Ana=Rent.|{name}=Oh."
+}
+
+test "someone who's labeled as an interviewer needs no other turn" {
+  label = each("Interviewer", "INTERVIEWER 2", "Second interviewer", "Co-moderator")
+  (turn, remark) = (each(LabelStyle.all), each(RemarkStyle.all))
+  written = each(
+    "\n{turn.pattern}Oh?\nAna:",
+    " {turn.pattern}Oh? Ana:",
+    " {remark.opening}Oh?{remark.closing}",
+  )
+  expect after_question("Rent.{written.replace("#", label)} Yes.")
+    == "Ana=Rent.|{label}=Oh?|Ana=Yes."
 }

@@ -2,15 +2,30 @@
 // tools write.
 import unicode
 
-const max_label_words = 5
+const max_name_words = 5
 const time_characters = ascii_set("0123456789:.,")
-const sentence_marks = ascii_set("?!\";")
+const sentence_marks = ascii_set("?!;")
 
 pub const of_interviewers: List<Text> = [
   "interviewer", "int", "i", "q", "question", "moderator", "facilitator", "researcher", "me",
 ]
 
-pub data Labeled { label: Text, words: Text }
+// Unlike "I" or "question", these mean an interviewer wherever they are in a label.
+const interviewer_titles: List<Text> = ["interviewer", "moderator", "facilitator", "researcher"]
+
+// A label that `is_certain` counts even if its speaker has no other turn.
+pub data Labeled { label: Text, words: Text, is_certain: Bool = false }
+
+pub fn has_interviewer_title(label: Str) -> Bool {
+  unicode.split_where(label, c => not unicode.is_letter(c))
+    .any(word => interviewer_titles.has(word.lower_ascii()))
+}
+
+pub fn reads_like_name(label: Str) -> Bool {
+  words = label.words().list()
+  if words.size > max_name_words or label.has('"') { return false }
+  words.size == 1 or words.last()?.bytes.first() is not some('a'..='z')
+}
 
 // The line may only look labeled, as "The thing is: it rained" does. That's for the caller to
 // judge, since it takes the whole transcript to tell.
@@ -21,14 +36,22 @@ pub fn read(line: Str) -> Labeled? {
 // Reads a label whose end is marked, which doesn't need a line to itself.
 pub fn read_explicit(text: Str) -> Labeled? {
   plain = without_leading_time(text)
-  read_voice_tag(plain) else read_before_colon(plain)
+  if read_voice_tag(plain) is some(tagged) { return tagged }
+  found = try read_before_colon(plain)
+  is_certain = found.label.words().list().size <= 2 and has_interviewer_title(found.label)
+  Labeled { ..found, is_certain }
 }
 
 // Reads "<v Ana>Hello</v>", from a file of captions.
 fn read_voice_tag(line: Str) -> Labeled? {
-  (label, rest) = (try line.strip_prefix("<v ")).cut('>')
-  labeled(label, (try rest).replace("</v>", ""))
+  if not starts_with_voice_tag(line) { return none }
+  (tag, rest) = line.cut('>')
+  label = bare_name(unicode.trim(try tag.cut(' ').1))
+  words = (try rest).replace("</v>", "")
+  if label.is_empty() { none } else { Labeled { label, words: unicode.trim(words), is_certain: true } }
 }
+
+pub fn starts_with_voice_tag(text: Str) -> Bool { text.starts_with("<v ") or text.starts_with("<v.") }
 
 // Reads "Ana: Hello", "**Ana:** Hello" and "Ana (12:03): Hello".
 fn read_before_colon(line: Str) -> Labeled? {
@@ -50,24 +73,36 @@ fn read_heading(line: Str) -> Labeled? {
 
 fn labeled(label: Str, words: Str) -> Labeled? {
   name = bare_name(unicode.trim(label))
-  if name.is_empty() or name.words().list().size > max_label_words { return none }
+  if name.is_empty() or is_long_clause(name) or name.bytes.count(byte => byte == '"') % 2 == 1 { return none }
   if name.find_in(sentence_marks) is not none or name.has(':') { return none }
   if name.has('[') != name.has(']') or name.has('(') != name.has(')') { return none }
   if leaves_bracket_open(label) { return none }
   Labeled { label: name, words: unicode.trim(words) }
 }
 
+// A name with a job title can be as long as a clause, but most of its words have capitals.
+fn is_long_clause(text: Str) -> Bool {
+  words = text.words().list()
+  capitalized = words.count(word => word != unicode.lower(word))
+  small = words.count(word => word == unicode.lower(word) and word != unicode.upper(word))
+  words.size > max_name_words and capitalized <= small
+}
+
 // The colon in "and [sighs] so [Sam: Really?]" is the remark's, and not the line's.
 fn leaves_bracket_open(text: Str) -> Bool {
   for at, byte in text.bytes {
-    if byte is '[' | '(' and find_closing(text[at..]) is none { return true }
+    if closing_for(byte) is not none and find_closing(text[at..]) is none { return true }
   }
 
   false
 }
 
-pub fn closing_for(opening: u8) -> u8 {
-  if opening == '[' { ']' } else { ')' }
+pub table closing_for(opening: u8) -> u8? {
+  '[' => ']'
+  '(' => ')'
+  '{' => '}'
+  '<' => '>'
+  else => none
 }
 
 // Where the bracket that `text` starts with is closed.
@@ -86,10 +121,9 @@ pub fn find_closing(text: Str) -> Int? {
 fn bare_name(label: Str) -> Str {
   (first, rest) = label.cut(' ')
   name = if is_line_number(first) { rest else label } else { label }
-  for opening in [" (", " ["] {
-    (before, aside) = name.cut_text(opening)
-    is_closed = name.ends_with(")") or name.ends_with("]")
-    if is_closed and aside?.bytes.first() is some('a'..='z') { return before }
+  if not (name.ends_with(")") or name.ends_with("]")) { return name }
+  for at in 2..name.size {
+    if name.bytes[at - 2..] is [' ', '(' | '[', 'a'..='z', ..] { return name[..at - 2] }
   }
 
   name

@@ -74,12 +74,9 @@ fn add_stretch(
   var rest = copy stretch, at = 0
   while rest.text.bytes.get(at) is some(byte) {
     var next: Labeled? = none
-    if byte is '[' | '(' {
+    if labels.closing_for(byte) is some(closing) {
       next = read_remark(rest.text[at..], speakers)
-      open.push(Bracket {
-        closing: labels.closing_for(byte),
-        interrupted: if next is none { none } else { rest.speaker },
-      })
+      open.push(Bracket { closing, interrupted: if next is none { none } else { rest.speaker } })
     } else if open.find_last_where(bracket => bracket.closing == byte) is some(index) {
       if open.remove(index).interrupted is some(label) {
         next = Labeled { label, words: rest.text[at + 1..] }
@@ -161,7 +158,7 @@ fn find_speakers(lines: [Text]) -> Map<Text, Text> {
   found = possible_labels(lines)
   var speakers = Map<Text, Text>()
   for label in Set.of(found) {
-    if reads_like_name(label) or found.count(other => other == label) > 1 {
+    if labels.reads_like_name(label) or found.count(other => other == label) > 1 {
       _ = speakers.get_or_insert(unicode.name_key(label), label)
     }
   }
@@ -178,7 +175,7 @@ fn possible_labels(lines: [Text]) -> List<Text> {
     is_timed = labels.has_time_of_day(line, label)
     if is_timed and not was_timed and carries_on(lines[index - 1], line) { continue }
     found.push(label)
-    if reads_like_name(label) { was_timed = is_timed }
+    if labels.reads_like_name(label) { was_timed = is_timed }
   }
 
   found
@@ -189,9 +186,9 @@ fn carries_on(previous: Str, line: Str) -> Bool {
     or (stops_mid_sentence(previous) and line.bytes.first() is some('a'..='z'))
 }
 
-fn reads_like_name(label: Str) -> Bool {
-  (_, some(last_word)) = label.cut_last(' ') else return true
-  last_word.bytes.first() is not some('a'..='z')
+fn speaker_of(found: Labeled, speakers: Map<Text, Text>) -> Text? {
+  if speakers.get(unicode.name_key(found.label)) is some(known) { return known }
+  if found.is_certain { found.label } else { none }
 }
 
 // A speaker's label also counts if it has a line to itself, with no colon.
@@ -199,9 +196,7 @@ fn read_label(line: Str, speakers: Map<Text, Text>) -> Labeled? {
   alone: Labeled? = Labeled { label: line, words: "" }
   for reading in [labels.read(line), labels.read_mistyped(line), alone] {
     found = reading else continue
-    if speakers.get(unicode.name_key(found.label)) is some(label) {
-      return Labeled { label, words: found.words }
-    }
+    if speaker_of(found, speakers) is some(label) { return Labeled { label, words: found.words } }
   }
 
   none
@@ -228,12 +223,11 @@ fn split_before_labels(line: Str, speakers: Map<Text, Text>) -> List<Text> {
 }
 
 fn starts_turn(before: Str, after: Str, speakers: Map<Text, Text>) -> Bool {
-  if not (ends_sentence(before) or after.starts_with("<v ")) or after.starts_with(" ") {
-    return false
-  }
-
+  if not (ends_sentence(before) or labels.starts_with_voice_tag(after)) { return false }
+  is_still_ending = not before.ends_with(" ") and sentence_ends.any(mark => after.starts_with(mark))
+  if is_still_ending or after.starts_with(" ") { return false }
   found = labels.read_explicit(after.first_bytes(max_label_bytes)) else return false
-  known = speakers.get(unicode.name_key(found.label)) else return false
+  known = speaker_of(found, speakers) else return false
 
   // One letter may well be an initial, or an item of a list.
   known.size > 1 or (found.label == known and not before.ends_with("."))

@@ -295,3 +295,18 @@ test "someone who's labeled as an interviewer needs no other turn" {
   expect after_question("Rent.{written.replace("#", label)} Yes.")
     == "Ana=Rent.|{label}=Oh?|Ana=Yes."
 }
+
+test "a question's own punctuation doesn't hand it to a participant" {
+  expect after_question("Rent (Bo: me too\nSam: Are you a) lonely or b) tired?")
+    == "Ana=Rent|Bo=me too|Sam=Are you a) lonely or b) tired?"
+}
+
+test "a question can start with the name of whoever is asked" {
+  expect read_back("Ana 0:03\nHello.\n\nSam 0:09\nAna - are you lonely?")
+    == "Ana=Hello.|Sam=Ana - are you lonely?"
+}
+
+test "an arrow between two spoken times isn't a caption's" {
+  expect after_question("I work\n22:00 --> 06:00 most nights.")
+    == "Ana=I work 22:00 --> 06:00 most nights."
+}

@@ -310,3 +310,23 @@ test "an arrow between two spoken times isn't a caption's" {
   expect after_question("I work\n22:00 --> 06:00 most nights.")
     == "Ana=I work 22:00 --> 06:00 most nights."
 }
+
+// Speech that looks like part of a transcript's layout.
+table Lookalike | text: Str {
+  letters       | "Is it a) rent or B) bills?"
+  numbers       | "Is it 10) rent or ii) bills?"
+  smile         | "Good :) or good ;-)"
+  more_than     | "Is it > half?"
+  dash          | "ana - is it rent?"
+  long_dash     | "bo — is it rent?"
+  semicolon     | "ana; is it rent?"
+  arrow         | "22:00 --> 06:00 most nights?"
+  cyrillic      | "Вопрос вот в чём: почему?"
+}
+
+test "a labeled turn is all its speaker's, whatever was left open before it" {
+  (style, words) = (each(LabelStyle.all), each(Lookalike.all).text)
+  unclosed = each(RemarkStyle.all).opening.replace("#", "bo")
+  pasted = "bo: Hello.\nana: Rent {unclosed}Yes.\n{style.pattern.replace("#", "Sam")}{words}"
+  expect read_back(pasted) == "bo=Hello.|ana=Rent|bo=Yes.|Sam={words}"
+}

@@ -24,7 +24,11 @@ pub fn has_interviewer_title(label: Str) -> Bool {
 pub fn reads_like_name(label: Str) -> Bool {
   words = label.words().list()
   if words.size > max_name_words or label.has('"') { return false }
-  words.size == 1 or words.last()?.bytes.first() is not some('a'..='z')
+  words.size == 1 or not starts_small(words.last() else "")
+}
+
+pub fn starts_small(text: Str) -> Bool {
+  not unicode.split_prefix_where(text, unicode.is_lower).0.is_empty()
 }
 
 // The line may only look labeled, as "The thing is: it rained" does. That's for the caller to
@@ -132,21 +136,25 @@ fn bare_name(label: Str) -> Str {
 // Reads "Sam - Hello", "Sam; Hello" and "I1:20 pounds?". Prose looks like that too, so it only
 // counts for a speaker who's already known, and never for one letter, as in "I - I don't know".
 pub fn read_mistyped(line: Str) -> Labeled? {
-  for mark in [" - ", " – ", " — ", "; ", ":"] {
-    (label, some(words)) = line.cut_text(mark) else continue
-    if mark == ":" and is_line_number(label) { continue }
-    if label.size > 1 and labeled(label, words) is some(found) { return found }
-  }
-
-  none
+  if read_dashed(line) is some(found) { return found }
+  if is_line_number(line.cut(':').0) { none } else { read_before(":", line) }
 }
 
-// The first colon that isn't part of a time or a web address.
+pub fn read_dashed(line: Str) -> Labeled? {
+  [" - ", " – ", " — ", "; "].filter_map(mark => read_before(mark, line)).first()
+}
+
+fn read_before(mark: Str, line: Str) -> Labeled? {
+  (label, words) = line.cut_text(mark)
+  if label.size > 1 { labeled(label, try words) } else { none }
+}
+
+// The first colon that isn't part of a time, a web address or a smile.
 fn find_label_colon(line: Str) -> Int? {
   for at in 1..line.size {
     if line[at] != ':' { continue }
     next = line.bytes.get(at + 1) else return at
-    if next != '/' and not (line[at - 1].is_digit() and next.is_digit()) { return at }
+    if next is not '/' | ')' and not (line[at - 1].is_digit() and next.is_digit()) { return at }
   }
 
   none

@@ -11,6 +11,7 @@ const stops: List<Text> = [".", "?", "!", "…", "。", "？", "！"]
 const closing_marks: List<Text> = ["]", ")", "\"", "'", "”", "’", "»", "—"]
 const sentence_ends = stops + closing_marks
 const titles: List<Text> = ["Dr.", "Mr.", "Mrs.", "Ms.", "Prof."]
+const list_and_smile_marks = ascii_set("0123456789iv:;-")
 
 // A word processor's soft returns and page breaks are among these.
 const line_breaks: List<Text> = ["\r\n", "\r", "\u{b}", "\u{c}", "\u{85}", "\u{2028}", "\u{2029}"]
@@ -41,7 +42,9 @@ fn divide_at_labels(lines: [Text], speakers: Map<Text, Text>) -> List<Stretch> {
   var stretches: List<Stretch> = [Stretch { speaker: no_speaker, gap: " ", text: "" }], gap = " "
   for line in lines.flat_map(whole => split_before_labels(whole, speakers)) {
     var words = copy line
-    if read_label(line, speakers) is some(found) {
+    is_first_line = stretches.size > 1 and stretches[stretches.size - 1].text.is_empty()
+    if read_label(line, speakers) is some(found)
+        and not (is_first_line and is_address(line, found)) {
       stretches.push(Stretch { speaker: found.label, gap, text: "" })
       words = found.words
     }
@@ -60,8 +63,22 @@ fn divide_at_labels(lines: [Text], speakers: Map<Text, Text>) -> List<Stretch> {
   stretches
 }
 
+// As a turn's first words, "Ana - why?" is said to Ana, and isn't her label mistyped.
+fn is_address(line: Str, found: Labeled) -> Bool {
+  not found.words.is_empty() and labels.read_dashed(line)?.words == found.words
+}
+
 // A bracket that hasn't closed yet. If it began a remark, `interrupted` goes on speaking after it.
-data Bracket { closing: u8, interrupted: Text? }
+data Bracket { closing: u8, interrupted: Text?, has_outlasted_label: Bool = false }
+
+// One that has outlasted a label may have been left open by mistake, so a later "a)", "ii)" or ":)"
+// doesn't close it.
+fn Bracket.closes_at(self, text: Str, at: Int) -> Bool {
+  if text[at] != @closing { return false }
+  if not @has_outlasted_label or @closing == ']' { return true }
+  word = text[..at].cut_last(' ').1 else text[..at]
+  word.size > 1 and word.skip(0, list_and_smile_marks) < word.size
+}
 
 // Transcribers put a short remark in the middle of someone else's turn, as in "[Sam: Really?]". It
 // can have brackets and labels of its own, so those that are `open` outlast a stretch.
@@ -71,13 +88,14 @@ fn add_stretch(
   stretch: Stretch,
   speakers: Map<Text, Text>,
 ) {
+  for edit bracket in open { bracket.has_outlasted_label = true }
   var rest = copy stretch, at = 0
   while rest.text.bytes.get(at) is some(byte) {
     var next: Labeled? = none
     if labels.closing_for(byte) is some(closing) {
       next = read_remark(rest.text[at..], speakers)
       open.push(Bracket { closing, interrupted: if next is none { none } else { rest.speaker } })
-    } else if open.find_last_where(bracket => bracket.closing == byte) is some(index) {
+    } else if open.find_last_where(bracket => bracket.closes_at(rest.text, at)) is some(index) {
       if open.remove(index).interrupted is some(label) {
         next = Labeled { label, words: rest.text[at + 1..] }
       }
@@ -150,7 +168,11 @@ fn stops_mid_sentence(line: Str) -> Bool {
   not (line.is_empty() or line.ends_with(":") or sentence_ends.any(mark => line.ends_with(mark)))
 }
 
-fn is_cue_time(line: Str) -> Bool { line.contains(" --> ") and labels.is_time(line.cut(' ').0) }
+// Only settings, such as "align:start", follow a caption's times.
+fn is_cue_time(line: Str) -> Bool {
+  (from, some(rest)) = line.cut_text(" --> ") else return false
+  labels.is_time(from) and rest.words().list().all(word => word.has(':'))
+}
 
 // Each speaker's label as it's first spelled, by a key that ignores case. A label has to read like
 // a name, or else come twice.
@@ -182,8 +204,7 @@ fn possible_labels(lines: [Text]) -> List<Text> {
 }
 
 fn carries_on(previous: Str, line: Str) -> Bool {
-  previous.ends_with(":")
-    or (stops_mid_sentence(previous) and line.bytes.first() is some('a'..='z'))
+  previous.ends_with(":") or (stops_mid_sentence(previous) and labels.starts_small(line))
 }
 
 fn speaker_of(found: Labeled, speakers: Map<Text, Text>) -> Text? {

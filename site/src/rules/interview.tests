@@ -34,3 +34,13 @@ test "two nameless participants are told apart" {
   expect guessed("I: Why?|Speaker 2: Rent.|Speaker 3: Bills.")
     == "I=asks Speaker 2=Tuesday (Speaker 2) Speaker 3=Tuesday (Speaker 3)"
 }
+
+test "a note on a label doesn't make another participant" {
+  pasted = "Sam: Why?|Ana: Rent.|Sam (Laughs): So lonely.|Ana (Laughs): No.|".repeat(2)
+  expect guessed(pasted) == "Sam=asks Ana=Ana Sam (Laughs)=asks Ana (Laughs)=Ana"
+}
+
+test "a colon that comes twice in the questions doesn't make a participant" {
+  expect guessed("Sam: One more|thing: you seem lonely.|Ana: No.|".repeat(2))
+    == "Sam=asks thing=out Ana=Ana"
+}

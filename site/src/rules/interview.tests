@@ -44,3 +44,40 @@ test "a colon that comes twice in the questions doesn't make a participant" {
   expect guessed("Sam: One more|thing: you seem lonely.|Ana: No.|".repeat(2))
     == "Sam=asks thing=out Ana=Ana"
 }
+
+table Variant | pattern: Str {
+  plain       | "#:"
+  noted       | "# (Laughs):"
+  continued   | "# [CONT'D]:"
+  close_noted | "#(laughing):"
+  bracketed   | "[#]:"
+  dashed      | "- #:"
+  captioned   | ">> #:"
+  italic      | "*#*:"
+  wrapped     | "#: One more\nthing:"
+  clause      | "#: Well.\nThe point is:"
+}
+
+test "two people are an interviewer and one participant, however their labels vary" (
+  script: List<(Bool, Variant)>,
+) {
+  (label, name) = each(("Ana", "Ana"), ("P", "Tuesday"))
+  var pasted = "Sam: asked.\n{label}: answered.\n".repeat(2)
+  for (is_sam, variant) in script {
+    (speaker, word) = if is_sam { ("Sam", "asked") } else { (label, "answered") }
+    pasted.add("{variant.pattern.replace("#", speaker)} {word}.\n")
+  }
+
+  turns = transcript.parse(pasted)
+  whole = Interview { title: "Tuesday", roles: guess_roles("Tuesday", turns), turns }
+  expect whole.participants() == [name]
+  expect not whole.turns.any(
+    it => it.text.contains("asked") and whole.participant(it.speaker) == name
+  )
+}
+
+test "a note can be all that tells two people apart" {
+  expect guessed("Sam (interviewer): Go on.|Sam: Rent.") == "Sam (interviewer)=asks Sam=Sam"
+  expect guessed("I: Why?|Jo (York): Rent.|Jo (Hull): Bills.")
+    == "I=asks Jo (York)=Jo (York) Jo (Hull)=Jo (Hull)"
+}

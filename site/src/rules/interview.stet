@@ -47,9 +47,26 @@ const nameless_labels: List<Text> = [
 
 const word_ends = ascii_set(" 0123456789")
 
-// A first guess, for the researcher to correct.
+// A first guess, for the researcher to correct. "Sam (Laughs)" gets Sam's role, but stays a speaker
+// of its own in case it's someone else.
 pub fn guess_roles(title: Str, turns: [Turn]) -> Map<Text, Role> {
-  speakers = Set.of(turns.map(turn => turn.speaker)).into_list()
+  speakers = speakers_of(turns)
+  usual = Map.of(speakers, speaker => (speaker, usual_label(speaker, speakers)))
+  roles =
+    guess_distinct_roles(title, turns.map(turn => Turn { ..turn, speaker: usual[turn.speaker] }))
+  Map.of(speakers, speaker => (speaker, roles[usual[speaker]]))
+}
+
+fn speakers_of(turns: [Turn]) -> List<Text> { Set.of(turns.map(turn => turn.speaker)).into_list() }
+
+fn usual_label(speaker: Str, speakers: [Text]) -> Text {
+  plain = labels.undecorated(speaker)
+  if plain == speaker or labels.has_interviewer_title(speaker) { return speaker }
+  speakers.first_where(other => unicode.equals_no_case(other, plain)) else speaker
+}
+
+fn guess_distinct_roles(title: Str, turns: [Turn]) -> Map<Text, Role> {
+  speakers = speakers_of(turns)
   regulars = find_regulars(speakers, turns)
   var interviewers = speakers.filter(speaker => sounds_like_interviewer(speaker, turns))
   if regulars.size > 1 and not regulars.any(speaker => interviewers.has(speaker)) {
@@ -67,10 +84,13 @@ pub fn guess_roles(title: Str, turns: [Turn]) -> Map<Text, Role> {
 }
 
 // A label that comes just once in a real conversation is likelier a header, such as "Date", or a
-// stray colon in a question, than a person.
+// stray colon in a question, than a person. So is one that ends in a small word, if the others
+// don't.
 fn find_regulars(speakers: [Text], turns: [Turn]) -> List<Text> {
   labeled = speakers.filter(speaker => speaker != no_speaker)
   recurring = labeled.filter(speaker => turns.count(turn => turn.speaker == speaker) > 1)
+  named = recurring.filter(speaker => not labels.ends_in_small_word(speaker))
+  if named.size > 1 { return named }
   if recurring.size > 1 { recurring } else { labeled }
 }
 
@@ -79,7 +99,9 @@ fn sounds_like_interviewer(speaker: Str, turns: [Turn]) -> Bool {
   questions = said.count(turn => turn.text.ends_with("?") or turn.text.ends_with("？"))
   label = speaker.lower_ascii()
   first_word = label.first_bytes(label.find_in(word_ends) else label.size)
-  labels.of_interviewers.has(first_word) or questions * 2 > said.size
+  labels.of_interviewers.has(first_word)
+    or labels.has_interviewer_title(speaker)
+    or questions * 2 > said.size
 }
 
 // Every transcript may call its participant "P" or "Speaker 2", and they mustn't all be counted as

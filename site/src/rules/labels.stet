@@ -4,6 +4,8 @@ import unicode
 
 const max_name_words = 5
 const time_characters = ascii_set("0123456789:.,")
+const decorations = ascii_set(" -*_>[")
+const note_openings = ascii_set("([")
 const sentence_marks = ascii_set("?!;")
 
 pub const of_interviewers: List<Text> = [
@@ -24,7 +26,16 @@ pub fn has_interviewer_title(label: Str) -> Bool {
 pub fn reads_like_name(label: Str) -> Bool {
   words = label.words().list()
   if words.size > max_name_words or label.has('"') { return false }
-  words.size == 1 or not starts_small(words.last() else "")
+  words.size == 1 or not ends_in_small_word(label)
+}
+
+pub fn ends_in_small_word(label: Str) -> Bool { starts_small(label.cut_last(' ').1 else label) }
+
+// "Sam (Laughs)", "[Sam]" and "- Sam" all give "Sam".
+pub fn undecorated(label: Str) -> Str {
+  rest = label[label.skip(0, decorations)..]
+  name = rest[..rest.find_in(note_openings) else rest.size]
+  unicode.trim_where(name, c => c is ' ' | '*' | '_' | ']')
 }
 
 pub fn starts_small(text: Str) -> Bool {
@@ -122,12 +133,14 @@ pub fn find_closing(text: Str) -> Int? {
 }
 
 // "12 Sam" and "Sam (laughing)" are both Sam, and not new speakers who might count as participants.
+// But "Sam (interviewer)" may be there to tell two Sams apart.
 fn bare_name(label: Str) -> Str {
   (first, rest) = label.cut(' ')
   name = if is_line_number(first) { rest else label } else { label }
   if not (name.ends_with(")") or name.ends_with("]")) { return name }
   for at in 2..name.size {
-    if name.bytes[at - 2..] is [' ', '(' | '[', 'a'..='z', ..] { return name[..at - 2] }
+    is_aside = name.bytes[at - 2..] is [' ', '(' | '[', 'a'..='z', ..]
+    if is_aside and not has_interviewer_title(name[at..]) { return name[..at - 2] }
   }
 
   name

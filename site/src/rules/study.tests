@@ -77,3 +77,10 @@ test "merging a pile back undoes a split" {
   study.merge_codes(pile, rent)
   expect study.codings == small_study().codings
 }
+
+test "a word processor's apostrophe doesn't make a second participant" {
+  var study = Study("Twice")
+  _ = paste(edit study, "Typed", "I: Why?\nO'Neil: Rent.")
+  _ = paste(edit study, "Pasted", "I: And now?\nO’Neil: Bills.")
+  expect study.participants() == ["O'Neil"]
+}

@@ -84,3 +84,32 @@ test "a word processor's apostrophe doesn't make a second participant" {
   _ = paste(edit study, "Pasted", "I: And now?\nO’Neil: Bills.")
   expect study.participants() == ["O'Neil"]
 }
+
+// Ways to type what a page draws, or all but draws, as `shown`.
+table Glyph   | shown: Str | typed: Str {
+  capital     | "e"        | "E"
+  accent      | "é"        | "e\u{301}"
+  apostrophe  | "'"        | "’"
+  hyphen      | "-"        | "\u{2011}"
+  two_spaces  | " "        | "  "
+  narrow      | " "        | "\u{202f}"
+  ideographic | " "        | "\u{3000}"
+  zero_width  | ""         | "\u{200b}"
+  direction   | ""         | "\u{200e}"
+  soft_hyphen | ""         | "\u{ad}"
+}
+
+test "two names are one person's, or one code's, just when they look the same" (
+  first: List<Glyph>,
+  other: List<Glyph>?,
+) {
+  second = other else first
+  shown = "A" + first.map(it => "{it.shown}n").join("")
+  typed = "A" + second.map(it => "{it.typed}n").join("")
+  look_the_same = shown == "A" + second.map(it => "{it.shown}n").join("")
+  var study = Study("Names")
+  for name in [shown, typed] { _ = paste(edit study, name, "I: Why?\nP: Rent.") }
+  expect (study.participants().size == 1) == look_the_same
+  _ = study.add_code(shown)
+  expect (study.codebook.name_error(typed) == :taken) == look_the_same
+}

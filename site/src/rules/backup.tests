@@ -26,3 +26,12 @@ test "names in a backup are one person's if only their spaces differ, but not th
     .replace(`"participant":"Bo"`, "\"participant\":\"{second}\"")
   expect (try read(text)).participants().size == people
 }
+
+test "a study that was saved with names that only look the same still opens, with all its work" {
+  text = write(small_study())
+    .replace(`"participant":"Ana"`, `"participant":"O'Neil"`)
+    .replace(`"participant":"Bo"`, `"participant":"O’Neil"`)
+    .replace(`"name":"Rent"`, `"name":"High costs"`)
+    .replace(`"name":"Bills"`, `"name":"High  costs"`)
+  expect write(try read(text)) == text.replace("O’Neil", "O'Neil")
+}

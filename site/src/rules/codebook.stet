@@ -3,6 +3,7 @@ import json { Json }
 import unicode
 import ./ancestry
 import ./merged_tree
+import ./typed_name
 
 pub type CodeId = distinct Int
 
@@ -46,13 +47,13 @@ pub fn Codebook.is_within(self, id: CodeId, theme: CodeId) -> Bool {
 }
 
 pub fn Codebook.find(self, name: Str) -> CodeId? {
-  wanted = unicode.name_key(name)
-  @codes.keys().first_where(id => unicode.name_key(@codes[id].name) == wanted)
+  wanted = typed_name.key(name)
+  @codes.keys().first_where(id => typed_name.key(@codes[id].name) == wanted)
 }
 
 // Names are unique in the whole tree, since a margin or a table shows a code by its name alone.
 pub fn Codebook.name_error(self, name: Str, renamed: CodeId? = none) -> NameError? {
-  if unicode.trim(name).is_empty() { return :blank }
+  if typed_name.key(name).is_empty() { return :blank }
   if @find(name) is some(holder) and holder != renamed { :taken } else { none }
 }
 

@@ -1,24 +1,18 @@
 // Participants are counted by name, so a study keeps to one spelling of each.
-import unicode
 import ./interview { Interview, InterviewId, Role }
+import ./typed_name { tidy }
 
 pub type Interviews = Map<InterviewId, Interview>
 pub type Roles = Map<Text, Role>
 
-// A page draws two spaces as one, so they mustn't make a different name.
-pub fn tidy(typed: Str) -> Text {
-  unicode.trim(typed).replace("\u{a0}", " ").words().list().join(" ")
-}
-
 // It's never none. Being optional spares each proof from showing that the key fits in memory.
 pub type Person = Text?
 
-// Names are one person's if they differ only in capitals, in spaces, or in how an accent was typed.
 pub fn person(name: Str) -> Person {
   claim never panics
   claim terminates
 
-  unicode.name_key(tidy(name))
+  typed_name.key(name)
 }
 
 pub spec fn are_spelled_one_way(interviews: Interviews) -> Bool {

@@ -4,6 +4,7 @@ import ./ancestry
 import ./codebook { CodeId, Codebook }
 import ./passage { Passage }
 import ./study { Study }
+import ./typed_name
 
 pub data Pile { name: Text = "", passages: List<Passage> = [] }
 
@@ -15,9 +16,7 @@ pub fn problem(codebook: Codebook, piles: [Pile]) -> Text? {
     match codebook.name_error(pile.name) {
       some(:blank) => return "Name each pile that has passages."
       some(:taken) => return "There’s already a code called “{pile.name.trim()}”."
-      none => if not names.add(unicode.name_key(pile.name)) {
-        return "Two piles have the same name."
-      }
+      none => if not names.add(typed_name.key(pile.name)) { return "Two piles have the same name." }
     }
   }
 

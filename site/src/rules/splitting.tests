@@ -18,7 +18,17 @@ test "a passage that's in two piles goes with the first, and an empty pile makes
 
 // The dialog panics if a split fails after `problem` has passed it.
 test "a split is refused beforehand just when it would fail" {
-  names = ["", "\u{a0}", "rent ", "Café", " CAFE\u{301}\u{a0}", "\u{feff}café", "Cost", "Co\u{ad}st", "\u{200b}"]
+  names = [
+    "",
+    "\u{a0}",
+    "rent ",
+    "Café",
+    " CAFE\u{301}\u{a0}",
+    "\u{feff}café",
+    "Cost",
+    "Co\u{ad}st",
+    "\u{200b}",
+  ]
   before = small_study()
   rent = code(before, "Rent")
   both = before.passages_with(rent)

@@ -3,6 +3,7 @@
 import json { Json }
 import unicode
 import ./labels { Labeled }
+import ./typed_name
 
 // The speaker of whatever comes before the first label, such as a title.
 pub const no_speaker = "Unlabeled"
@@ -181,7 +182,7 @@ fn find_speakers(lines: [Text]) -> Map<Text, Text> {
   var speakers = Map<Text, Text>()
   for label in Set.of(found) {
     if labels.reads_like_name(label) or found.count(other => other == label) > 1 {
-      _ = speakers.get_or_insert(unicode.name_key(label), label)
+      _ = speakers.get_or_insert(typed_name.key(label), label)
     }
   }
 
@@ -208,7 +209,7 @@ fn carries_on(previous: Str, line: Str) -> Bool {
 }
 
 fn speaker_of(found: Labeled, speakers: Map<Text, Text>) -> Text? {
-  if speakers.get(unicode.name_key(found.label)) is some(known) { return known }
+  if speakers.get(typed_name.key(found.label)) is some(known) { return known }
   if found.is_certain { found.label } else { none }
 }
 

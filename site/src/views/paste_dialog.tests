@@ -50,3 +50,11 @@ test "an interview's speakers can be corrected, and it can be deleted and brough
   tab.click("Undo")
   expect tab.texts(css(".interviews small")) == ["4 passages", "2 passages", "0 passages"]
 }
+
+test "two nameless speakers who are made participants are two people" {
+  tab = open_study(Study("Empty"))
+  tab.click("Paste a transcript")
+  tab.type(css(field), "Speaker 1: Rent.\nSpeaker 2: Bills.")
+  tab.type("Role of Speaker 1", "Participant")
+  expect tab.value("Name of Speaker 1") != tab.value("Name of Speaker 2")
+}

@@ -77,7 +77,7 @@ fn guess_distinct_roles(title: Str, turns: [Turn]) -> Map<Text, Role> {
   var roles = Map.of(speakers, speaker => (speaker, Role.left_out))
   for speaker in interviewers { roles[speaker] = :interviewer }
   for speaker in answering {
-    roles[speaker] = :participant(guess_name(speaker, title, is_alone: answering.size == 1))
+    roles[speaker] = :participant(guess_name(speaker, title, answering.size == 1))
   }
 
   roles
@@ -106,7 +106,7 @@ fn sounds_like_interviewer(speaker: Str, turns: [Turn]) -> Bool {
 
 // Every transcript may call its participant "P" or "Speaker 2", and they mustn't all be counted as
 // one person.
-pub fn guess_name(speaker: Str, title: Str, is_alone: Bool = true) -> Text {
+pub fn guess_name(speaker: Str, title: Str, is_alone: Bool) -> Text {
   label = speaker.lower_ascii()
   if not (nameless_labels.has(label) or label.starts_with("speaker")) { return speaker }
   if is_alone { title } else { "{title} ({speaker})" }

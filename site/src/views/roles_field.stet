@@ -29,7 +29,7 @@ pub view RolesField(id: InterviewId?, draft: Interview, on.change: RoleChange) {
             value={kind_of(role)}
             on.change={on.change(RoleChange {
               speaker,
-              role: role_for(value, speaker, draft.title),
+              role: role_for(value, speaker, draft),
             })}
           >
             for kind in Kind.all { <option value={kind.name}>{kind.label}</option> }
@@ -53,10 +53,10 @@ pub view RolesField(id: InterviewId?, draft: Interview, on.change: RoleChange) {
   </fieldset>
 }
 
-fn role_for(kind: Kind, speaker: Str, title: Str) -> Role {
+fn role_for(kind: Kind, speaker: Str, draft: Interview) -> Role {
   match kind {
     :interviewer => :interviewer
-    :participant => :participant(guess_name(speaker, title))
+    :participant => :participant(guess_name(speaker, draft.title, draft.participants().is_empty()))
     :left_out => :left_out
   }
 }

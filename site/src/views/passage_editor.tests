@@ -1,5 +1,5 @@
 import test_tabs { BrowserTab, css, role, wait }
-import ../browsing { open_small_study }
+import ../browsing { open_small_study, tree_rows }
 
 with test_tabs
 
@@ -75,4 +75,23 @@ test "the editor leaves the words in view, and copies them without the question"
   expect tab.copied() == "“keep me awake. […] No. I nap at the café.” — Ana"
   tab.click("Done")
   expect tab.is_focused(css(".margin-note", showing: "Sleep"))
+}
+
+test "the picker says where a new code will really go, and makes no other" {
+  tab = open_small_study()
+  open_note(tab, "Bills")
+  tab.type(picker, "Home > Rent > Deposit")
+  expect tab.texts(role(:option)) == ["New code “Money > Rent > Deposit”"]
+  tab.press("enter")
+  expect tree_rows(tab) == ["Money 2", "Rent 2", "Deposit 1", "Bills 1", "Sleep 2", "Loneliness 0"]
+}
+
+test "a code is found by its name, even if that has a > in it" {
+  tab = open_small_study()
+  tab.click("New code")
+  tab.type("Name", "Shifts > 12 hours")
+  tab.click("Save")
+  open_note(tab, "Bills")
+  tab.type(picker, "Shifts > 12 hours")
+  expect tab.texts(role(:option)) == ["Shifts > 12 hours"]
 }

@@ -113,3 +113,24 @@ test "two names are one person's, or one code's, just when they look the same" (
   _ = study.add_code(shown)
   expect (study.codebook.name_error(typed) == :taken) == look_the_same
 }
+
+type Step = money | rent | sleep | home | deposit | mood
+
+test "every code that a path makes holds the one that it gives" (steps: List<Step>) {
+  before = small_study()
+  var study = copy before
+  given = study.find_or_add_code(steps.map(step => step.name).join(" > "))
+  expect (given is none) == steps.is_empty()
+  for id, _ in study.codebook.codes {
+    expect before.codebook.codes.has(id) or study.codebook.is_within(try given, id)
+  }
+}
+
+test "a code's own name gives that code, and can start a path" (first: Step, rest: List<Step>) {
+  name = ([first] + rest).map(step => step.name).join(" > ") + " costs"
+  var study = small_study()
+  id = study.add_code(name)
+  expect study.find_or_add_code(name) == id
+  child = try study.find_or_add_code("{name} > New")
+  expect study.codebook.lineage(child) == [child, id]
+}

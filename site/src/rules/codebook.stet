@@ -51,6 +51,26 @@ pub fn Codebook.find(self, name: Str) -> CodeId? {
   @codes.keys().first_where(id => typed_name.key(@codes[id].name) == wanted)
 }
 
+// The last code of a path that's already in the tree, and the names that come after it.
+pub data Route { known: CodeId?, missing: List<Text> }
+
+// Reads a path such as "Money > Rent". A code's own name may have a ">" in it too.
+pub fn Codebook.route(self, path: Str) -> Route {
+  parts = path.split('>').list()
+  var missing = List<Text>()
+  for last in reverse 0..parts.size {
+    for first in 0..=last {
+      if @find(parts[first..last + 1].join(">")) is some(known) { return Route { known, missing } }
+    }
+
+    name = unicode.trim(parts[last])
+    is_repeated = missing.any(later => typed_name.key(later) == typed_name.key(name))
+    if @name_error(name) is none and not is_repeated { missing.insert(0, name) }
+  }
+
+  Route { known: none, missing }
+}
+
 // Names are unique in the whole tree, since a margin or a table shows a code by its name alone.
 pub fn Codebook.name_error(self, name: Str, renamed: CodeId? = none) -> NameError? {
   if typed_name.key(name).is_empty() { return :blank }

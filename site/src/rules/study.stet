@@ -203,9 +203,10 @@ pub fn Study.add_code(edit self, name: Str, parent: CodeId? = none) -> CodeId {
 
 // Returns the last code of a path such as "Money > Rent", and makes those that are missing.
 pub fn Study.find_or_add_code(edit self, path: Str) -> CodeId? {
-  var last: CodeId? = none
-  for name in path.split('>') {
-    last = @codebook.find(name) else (@add_code(name, parent: last) catch _ { continue })
+  route = @codebook.route(path)
+  var last = route.known
+  for name in route.missing {
+    last = @add_code(name, parent: last) catch _ { panic("a route's missing names are free") }
   }
 
   last

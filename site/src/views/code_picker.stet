@@ -2,7 +2,7 @@
 import icons { Icon }
 import text_search
 import widgets/combobox
-import ../rules/codebook { CodeId, Codebook }
+import ../rules/codebook { CodeId, Codebook, Route }
 import ../state/desk
 import ./code_chip { hue_of }
 
@@ -15,7 +15,7 @@ pub view CodePicker(checked: [CodeId], on.toggle: CodeId, on.create: Text) {
   fn pick(choice: Choice) {
     match choice {
       :existing(id) => on.toggle(id)
-      :new(path) => on.create(path)
+      :new(_) => on.create(@typed)
     }
 
     @typed = ""
@@ -58,15 +58,18 @@ view CodeRow(id: CodeId, is_in_tree: Bool) {
 // Enter picks the first choice, so that's the code with exactly this name, if there is one.
 fn choices_for(codebook: Codebook, typed: Str) -> List<Choice> {
   if typed.is_blank() { return codebook.outline().map(id => Choice.existing(id)) }
-  names = typed.split('>').list().map(name => "{name.trim()}").filter(name => not name.is_empty())
-  last = names.last() else return []
-  exact = codebook.find(last)
+  route = codebook.route(typed)
+  exact: CodeId? = if route.missing.is_empty() { route.known } else { none }
   var choices = codebook.outline()
-    .filter(
-      id => id == exact or (names.size == 1 and text_search.contains(codebook.codes[id].name, last))
-    )
+    .filter(id => id == exact or text_search.contains(codebook.codes[id].name, typed.trim()))
     .sorted_by(id => id != exact)
     .map(id => Choice.existing(id))
-  if exact is none { choices.push(:new(names.join(" > "))) }
+  if not route.missing.is_empty() { choices.push(:new(full_path(codebook, route))) }
   choices
+}
+
+// The whole path that a new code will have, which isn't always what was typed.
+fn full_path(codebook: Codebook, route: Route) -> Text {
+  above: List<CodeId> = if route.known is some(id) { codebook.lineage(id).reversed() } else { [] }
+  (above.map(id => codebook.codes[id].name) + route.missing).join(" > ")
 }

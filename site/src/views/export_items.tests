@@ -53,3 +53,11 @@ test "copied quotes keep their memos, their paragraphs and the transcriber's mar
     "> Fine \\<laughs>\n>\n> Not \\*fine\\*\n>\n> — Di (Di)\n\n*Memo:* Dry\n"
   )
 }
+
+test "a memo can't pass for a quote in Markdown, or swallow the quotes after it" {
+  var study = Study("Marks")
+  di = paste(edit study, "Di", "I: How cold?\nDi: - 5 or so.")
+  tag(edit study, di, "- 5", "so.", "Cold", memo: "I asked\n> How cold?\n~~~")
+  expect report.markdown(study, study.codebook.outline()).lines()[6..].map(line => "{line.trim()}")
+    == [`> \- 5 or so.`, ">", "> — Di (Di)", "", "*Memo:* I asked", `\> How cold?`, `\~\~\~`]
+}

@@ -134,3 +134,52 @@ test "the counts have a row for each theme and a column for each person, after a
   expect rows[0][3..] == model.everyone()
   expect rows[1..].map(row => row.join("|")).sorted() == expected.sorted()
 }
+
+// Lines that Markdown would restyle or hide, each with the mark that makes it do so.
+table Hazard | line: Str     | mark: Str {
+  quote      | "> why"       | ">"
+  indented   | "    > why"   | ">"
+  bullet     | "- 5"         | "-"
+  plus       | "+ 5"         | "+"
+  year       | "1999. Then"  | "."
+  item       | "2) rent"     | ")"
+  underline  | "="           | "="
+  fence      | "~~~"         | "~"
+  struck     | "a ~5~ish"    | "~"
+  entity     | "a &copy; b"  | "&"
+  definition | "[sighs]: no" | ":"
+  row        | "| rent"      | "|"
+  heading    | "# 1"         | "#"
+  emphasis   | "*sighs*"     | "*"
+  tag        | "<laughs>"    | "<"
+  link       | "[a](b)"      | "("
+}
+
+test "every line of a quote or a memo is exported as plain text" (
+  first: Hazard,
+  rest: List<Hazard>,
+) {
+  hazards = [first] + rest
+  text = hazards.map(it => "{it.line}").join("\n")
+  var study = Study("Marks")
+  turns: List<Turn> = [Turn { speaker: "Di", text }]
+  roles = Map.of(turns, turn => (turn.speaker, Role.participant("Di")))
+  interview = study.add_interview(Interview { title: "Visit", turns, roles })
+  whole = Passage {
+    interview,
+    start: Point { turn: 0, offset: 0 },
+    end: Point { turn: 0, offset: text.size },
+  }
+
+  theme = study.add_code("Theme")
+  study.set_code(whole, theme, true)
+  study.set_memo(whole, text)
+  study.write_memo(theme, 0, text)
+
+  written = markdown(study, [theme])
+    .lines()
+    .map(line => "{(line.strip_prefix(">") else line.strip_prefix("*Memo:*") else line).trim()}")
+    .filter(line => not line.is_empty())
+  plain = hazards.map(it => it.line.trim().replace(it.mark, "\\{it.mark}"))
+  expect written[3..] == plain + plain + ["— Di (Visit)"] + plain
+}

@@ -5,6 +5,8 @@ import ./evidence { Excerpt, Quote }
 import ./study { Study }
 import ./tally { Tally }
 
+const decimal_digits = ascii_set("0123456789")
+
 pub fn markdown(study: Study, themes: [CodeId]) -> Text {
   excerpts = evidence.excerpts(study)
   var blocks: List<Text> = ["# {escape(study.title)}"]
@@ -19,29 +21,49 @@ fn theme_blocks(study: Study, excerpts: [Excerpt], theme: CodeId) -> List<Text> 
     "Raised by {evidence.participants(excerpts, theme).size} of {everyone}.",
   ]
   for memo in study.codebook.codes[theme].memos {
-    if not memo.text.is_blank() { blocks.push("*Memo:* {escape(memo.text)}") }
+    if not memo.text.is_blank() { blocks.push(memo_block(memo.text)) }
   }
 
   for quote in evidence.quotes_for(excerpts, theme) {
     blocks.push(quote_block(study, quote))
     memo = study.codings[quote.passage].memo
-    if not memo.is_empty() { blocks.push("*Memo:* {escape(memo)}") }
+    if not memo.is_empty() { blocks.push(memo_block(memo)) }
   }
 
   blocks
 }
 
+// Two spaces keep a line break.
+fn memo_block(text: Str) -> Text {
+  "*Memo:* " + text.trim().lines().map(line => escape_line(line)).join("  \n")
+}
+
 fn quote_block(study: Study, quote: Quote) -> Text {
   source = study.interviews[quote.passage.interview].title
   lines = "{quote.text}\n— {quote.participant} ({source})"
-  lines.lines().map(line => "> {escape(line)}").join("\n>\n")
+  lines.lines().map(line => "> {escape_line(line)}").join("\n>\n")
 }
 
 // Transcribers write things like <laughs> and *sighs*, which Markdown would hide or restyle.
 fn escape(text: Str) -> Text {
   var escaped: Text = text
-  for mark in ["\\", "<", "*", "_", "`", "#"] { escaped = escaped.replace(mark, "\\{mark}") }
-  escaped.replace("](", "]\\(")
+  for mark in ["\\", "<", "*", "_", "`", "#", "~"] { escaped = escaped.replace(mark, "\\{mark}") }
+  if text.has(';') { escaped = escaped.replace("&", "\\&") }
+  escaped.replace("](", "]\\(").replace("]:", "]\\:")
+}
+
+// At the start of a line, other marks would make a quote, a list, a heading or a table.
+fn escape_line(line: Str) -> Text {
+  escaped = escape(line.trim())
+  digits = escaped.skip(0, decimal_digits)
+  (number, rest) = (escaped[..digits], escaped[digits..])
+  starts_block = if number.is_empty() {
+    rest.bytes.first() is some('>' | '-' | '+' | '=' | '|')
+  } else {
+    rest.cut(' ').0 is "." | ")"
+  }
+
+  if starts_block { "{number}\\{rest}" } else { escaped }
 }
 
 // Has one row for each quote, even if it belongs to several of the themes.

@@ -19,7 +19,8 @@ const interviewer_titles: List<Text> = ["interviewer", "moderator", "facilitator
 pub data Labeled { label: Text, words: Text, is_certain: Bool = false }
 
 pub fn has_interviewer_title(label: Str) -> Bool {
-  unicode.split_where(label, c => not unicode.is_letter(c))
+  unicode
+    .split_where(label, c => not unicode.is_letter(c))
     .any(word => interviewer_titles.has(word.lower_ascii()))
 }
 
@@ -63,10 +64,16 @@ fn read_voice_tag(line: Str) -> Labeled? {
   (tag, rest) = line.cut('>')
   label = bare_name(unicode.trim(try tag.cut(' ').1))
   words = (try rest).replace("</v>", "")
-  if label.is_empty() { none } else { Labeled { label, words: unicode.trim(words), is_certain: true } }
+  if label.is_empty() {
+    none
+  } else {
+    Labeled { label, words: unicode.trim(words), is_certain: true }
+  }
 }
 
-pub fn starts_with_voice_tag(text: Str) -> Bool { text.starts_with("<v ") or text.starts_with("<v.") }
+pub fn starts_with_voice_tag(text: Str) -> Bool {
+  text.starts_with("<v ") or text.starts_with("<v.")
+}
 
 // Reads "Ana: Hello", "**Ana:** Hello" and "Ana (12:03): Hello".
 fn read_before_colon(line: Str) -> Labeled? {
@@ -88,7 +95,10 @@ fn read_heading(line: Str) -> Labeled? {
 
 fn labeled(label: Str, words: Str) -> Labeled? {
   name = bare_name(unicode.trim(label))
-  if name.is_empty() or is_long_clause(name) or name.bytes.count(byte => byte == '"') % 2 == 1 { return none }
+  if name.is_empty() or is_long_clause(name) or name.bytes.count(byte => byte == '"') % 2 == 1 {
+    return none
+  }
+
   if name.find_in(sentence_marks) is not none or name.has(':') { return none }
   if name.has('[') != name.has(']') or name.has('(') != name.has(')') { return none }
   if leaves_bracket_open(label) { return none }
@@ -113,10 +123,10 @@ fn leaves_bracket_open(text: Str) -> Bool {
 }
 
 pub table closing_for(opening: u8) -> u8? {
-  '[' => ']'
-  '(' => ')'
-  '{' => '}'
-  '<' => '>'
+  '['  => ']'
+  '('  => ')'
+  '{'  => '}'
+  '<'  => '>'
   else => none
 }
 

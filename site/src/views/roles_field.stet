@@ -27,10 +27,7 @@ pub view RolesField(id: InterviewId?, draft: Interview, on.change: RoleChange) {
           <select
             aria-label="Role of {speaker}"
             value={kind_of(role)}
-            on.change={on.change(RoleChange {
-              speaker,
-              role: role_for(value, speaker, draft),
-            })}
+            on.change={on.change(RoleChange { speaker, role: role_for(value, speaker, draft) })}
           >
             for kind in Kind.all { <option value={kind.name}>{kind.label}</option> }
           </select>

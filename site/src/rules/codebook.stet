@@ -115,24 +115,47 @@ pub fn Codebook.rarest_color(self) -> Color {
 }
 
 pub fn Codebook.rename(edit self, id: CodeId, name: Str) {
+  claim every it, was in old @codes {
+    @codes.get(it)
+      == if succeeds and it == id { Code { ..was, name: unicode.trim(name) } } else { was }
+  }
+
   if @name_error(name, renamed: id) is some(error) { fail error }
   @codes[id].name = unicode.trim(name)
   proof ancestry.makes_no_loop(old @codes, @codes, none)
 }
 
 pub fn Codebook.recolor(edit self, id: CodeId, color: Color) {
+  claim every it, was in old @codes {
+    @codes.get(it) == if it == id { Code { ..was, color } } else { was }
+  }
+
   @codes[id].color = color
   proof ancestry.makes_no_loop(old @codes, @codes, none)
 }
 
+spec fn differ_only_in_memos(before: Codebook, after: Codebook, id: CodeId) -> Bool {
+  every it, was in before.codes {
+    after.codes.get(it) is some(now)
+      and now == if it == id { Code { ..was, memos: now.memos } } else { was }
+  }
+}
+
 // Replaces the memo at `index`, or adds one if there's none there.
 pub fn Codebook.write_memo(edit self, id: CodeId, index: Int, text: Str) {
+  claim differ_only_in_memos(old self, self, id)
+  claim any memo in @codes[id].memos { memo.text == text }
+  claim every at, was in old @codes[id].memos { at == index or @codes[id].memos.get(at) == was }
+
   edit memos = @codes[id].memos
   if 0 <= index < memos.size { memos[index].text = text } else { memos.push(Memo { text }) }
   proof ancestry.makes_no_loop(old @codes, @codes, none)
 }
 
 pub fn Codebook.remove_memo(edit self, id: CodeId, index: Int) {
+  claim differ_only_in_memos(old self, self, id)
+  claim @codes[id].memos == old @codes[id].memos[..index] + old @codes[id].memos[index + 1..]
+
   @codes[id].memos.remove(index)
   proof ancestry.makes_no_loop(old @codes, @codes, none)
 }

@@ -64,6 +64,11 @@ pub fn Study.from_json(text: Str) -> Study? {
 
 fn LooseStudy.mended(self) -> Study {
   claim identical(result.codebook, @codebook) and identical(result.codings, @codings)
+  claim every id, was in @interviews {
+    result.interviews.get(id) is some(now)
+      and now.turns == was.turns
+      and names.are_same_roles(now.roles, was.roles)
+  }
 
   Study {
     title: @title,
@@ -118,6 +123,8 @@ pub fn Study.add_interview(edit self, take interview: Interview) -> InterviewId 
   claim @interviews.get(result) is some(added)
     and added.turns == (old interview).turns
     and names.are_same_roles(added.roles, names.tidied((old interview).roles))
+  claim every id, was in old @interviews { id != result and @interviews.get(id) == was }
+  claim identical(@codings, old @codings) and identical(@codebook, old @codebook)
 
   id = InterviewId(@next_interview)
   interview.roles = names.with_known_spellings(names.tidied(interview.roles), @interviews, id)
@@ -129,6 +136,8 @@ pub fn Study.add_interview(edit self, take interview: Interview) -> InterviewId 
 pub fn Study.describe_interview(edit self, id: InterviewId, title: Str, roles: Map<Text, Role>) {
   claim @interviews[id].turns == (old @interviews)[id].turns
     and names.are_same_roles(@interviews[id].roles, names.tidied(roles))
+  claim every other, was in old @interviews { other == id or @interviews.get(other) == was }
+  claim identical(@codings, old @codings) and identical(@codebook, old @codebook)
 
   known = names.with_known_spellings(names.tidied(roles), @interviews, id)
   @interviews[id].title = title
@@ -142,6 +151,8 @@ pub fn Study.set_speaker(edit self, id: InterviewId, turn: Int, speaker: Str) {
     now = @interviews[id].turns[index]
     now.text == was.text and now.speaker == if index == turn { speaker } else { was.speaker }
   }
+
+  claim identical(@codings, old @codings) and identical(@codebook, old @codebook)
 
   @interviews[id].turns[turn].speaker = speaker
 }
@@ -182,6 +193,14 @@ pub fn Study.set_coding(edit self, passage: Passage, take coding: Coding) {
 pub fn Study.coding_of(self, passage: Passage) -> Coding { @codings.get(passage) else Coding {} }
 
 pub fn Study.set_code(edit self, passage: Passage, code: CodeId, is_on: Bool) {
+  // Just that code of that passage changes, and no memo does.
+  claim every it: Passage {
+    @coding_of(it).memo == (old self).coding_of(it).memo and every other: CodeId {
+      @has_code(it, other)
+        == if it == passage and other == code { is_on } else { (old self).has_code(it, other) }
+    }
+  }
+
   var coding = @coding_of(passage)
   if is_on { coding.codes.add(code) } else { coding.codes.swap_remove(code) }
 
@@ -190,6 +209,12 @@ pub fn Study.set_code(edit self, passage: Passage, code: CodeId, is_on: Bool) {
 }
 
 pub fn Study.set_memo(edit self, passage: Passage, memo: Str) {
+  claim memo.is_blank() or @coding_of(passage).memo == memo
+  claim every it: Passage {
+    (it == passage or @coding_of(it).memo == (old self).coding_of(it).memo)
+      and every code: CodeId { @has_code(it, code) == (old self).has_code(it, code) }
+  }
+
   // allow(slow-guard): a passage has only a few codes.
   @set_coding(passage, Coding {
     ..@coding_of(passage),

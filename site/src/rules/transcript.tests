@@ -330,3 +330,12 @@ test "a labeled turn is all its speaker's, whatever was left open before it" {
   pasted = "bo: Hello.\nana: Rent {unclosed}Yes.\n{style.pattern.replace("#", "Sam")}{words}"
   expect read_back(pasted) == "bo=Hello.|ana=Rent|bo=Yes.|Sam={words}"
 }
+
+test "an interviewer's remark doesn't need the title that their turns have" {
+  expect read_back("Sam (interviewer): Why?\nAna: Rent [Sam: unfair] too.")
+    == "Sam (interviewer)=Why?|Ana=Rent|Sam (interviewer)=unfair|Ana=too."
+}
+
+test "a time in an unusual form doesn't hide a label" {
+  expect after_question("Rent.\nSam (10:32 AM): Lonely?") == "Ana=Rent.|Sam=Lonely?"
+}

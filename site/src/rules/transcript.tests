@@ -339,3 +339,10 @@ test "an interviewer's remark doesn't need the title that their turns have" {
 test "a time in an unusual form doesn't hide a label" {
   expect after_question("Rent.\nSam (10:32 AM): Lonely?") == "Ana=Rent.|Sam=Lonely?"
 }
+
+test "a known speaker is found, whatever is in brackets beside their name" {
+  sam = each("Sam", "Sam (interviewer)", "Sam [Moderator]")
+  note = each("(01:02)", "[00:01:02]", "(10:32 AM)", "[00:01 - 00:05]")
+  label = each("Sam{note}", "Sam {note}", "{note}Sam")
+  expect read_back("{sam}: Why?\nAna: Rent.\n{label}: Oh?") == "{sam}=Why?|Ana=Rent.|{sam}=Oh?"
+}

@@ -159,8 +159,22 @@ fn bare_name(label: Str) -> Str {
 // Reads "Sam - Hello", "Sam; Hello" and "I1:20 pounds?". Prose looks like that too, so it only
 // counts for a speaker who's already known, and never for one letter, as in "I - I don't know".
 pub fn read_mistyped(line: Str) -> Labeled? {
-  if read_dashed(line) is some(found) { return found }
+  if (read_past_brackets(line) else read_dashed(line)) is some(found) { return found }
   if is_line_number(line.cut(':').0) { none } else { read_before(":", line) }
+}
+
+// Reads "Sam (10:32 AM): Hello" and "[10:32]Sam: Hello".
+fn read_past_brackets(line: Str) -> Labeled? {
+  colon = try find_label_colon(line)
+  head = line[..colon]
+  start = if head[0] is '[' | '(' { (try find_closing(head)) + 1 } else { 0 }
+  (rest, name) = (head[start..], undecorated(head[start..]))
+  is_whole = name == rest or rest.ends_with(")") or rest.ends_with("]")
+  if is_whole and head.has(':') and not leaves_bracket_open(head) {
+    labeled(name, line[colon + 1..])
+  } else {
+    none
+  }
 }
 
 pub fn read_dashed(line: Str) -> Labeled? {

@@ -349,3 +349,7 @@ test "a known speaker is found, whatever is in brackets beside their name" {
   found = if label is "Sam (01:02)" | "Sam [00:01:02]" { "Sam" } else { sam }
   expect read_back("{sam}: Why?\nAna: Rent.\n{label}: Oh?") == "{sam}=Why?|Ana=Rent.|{found}=Oh?"
 }
+
+test "a label that can't be seen doesn't make one of every blank line" {
+  expect read_back("\u{200b}:\nAna: One.\n\nTwo.") == "Unlabeled=\u{200b}:|Ana=One.\nTwo."
+}

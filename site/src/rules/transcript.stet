@@ -178,6 +178,9 @@ fn is_cue_time(line: Str) -> Bool {
 // Each speaker's label as it's first spelled, by a key that ignores case. A label has to read like
 // a name, or else come twice.
 fn find_speakers(lines: [Text]) -> Map<Text, Text> {
+  // A blank line is nobody's label.
+  claim not result.has("")
+
   found = possible_labels(lines)
   var speakers = Map<Text, Text>()
   for label in Set.of(found) {

@@ -191,12 +191,12 @@ fn find_speakers(lines: [Text]) -> Map<Text, Text> {
 
   // "Sam (interviewer)" is also just "Sam", unless someone else is.
   for label in speakers.values() {
-    short = typed_name.key(labels.undecorated(label))
-    if labels.has_interviewer_title(label) and not short.is_empty() {
-      _ = speakers.get_or_insert(short, label)
+    if labels.has_interviewer_title(label) {
+      _ = speakers.get_or_insert(typed_name.key(labels.undecorated(label)), label)
     }
   }
 
+  speakers.swap_remove("")
   speakers
 }
 

@@ -11,6 +11,21 @@ It's written in Stet, whose pages are experimental. It has only been tried in Ch
     stet prove          # proves the claims
     stet release        # writes the site to site/dist
 
+## Questions for the owner
+
+1. **Should a turn be divisible after it's added?** Some text can be read two ways (see below), and
+   then the interviewer's words can land in a participant's turn and count as evidence. Today she can
+   only give a whole turn to someone else, or delete the interview with its passages and paste it
+   again.
+2. **Should renaming a participant rename them in every interview?** Today it changes one, so someone
+   who was interviewed twice counts as two people until both are changed.
+3. **Should the keyboard be able to select any words?** Today it reaches a whole turn, or a sentence
+   from the search. Anything finer needs the browser's caret browsing, which hasn't been tried.
+4. **Which tab wins after a failed save?** If another tab saves meanwhile, the failed tab's next save
+   replaces that work. The alternative is to stop and ask.
+5. **Should a saved study that can't be read be offered as a download?** Today it's only set aside in
+   the browser's storage, under "study.unread".
+
 ## Using it
 
 1. **Transcripts.** Add one whose turns start with a label, such as `Ana:`, and check who's the
@@ -39,8 +54,8 @@ Proved:
 - No change puts a code inside itself, and the walk up the tree always ends.
 - A theme's figures count its participants and its quotes, and its squares add up to its total.
 
-Only tested: which spellings are the same name, which is that "ANA" is "Ana" and "Perez" isn't
-"Pérez", and that the tree lists every code once.
+Only tested: which spellings are the same name, which is that "ANA" is "Ana", "O’Neil" is "O'Neil"
+and "Perez" isn't "Pérez", and that the tree lists every code once.
 
 ### Merging codes loses no passage or memo
 
@@ -58,6 +73,11 @@ Proved:
   theme then gains or loses a passage, apart from the split code if the piles go beside it.
 - Deleting a code keeps every passage's memo and other codes. Deleting an interview keeps the other
   interviews' passages. Nothing refers to a code or an interview that has gone.
+- Putting a code on a passage, or taking it off, changes no memo and no other code. Writing a
+  passage's memo changes no code and no other memo. Adding an interview, or correcting its speakers,
+  keeps every passage and code.
+- In the tree, renaming, recoloring or moving a code keeps every memo, and writing or deleting one
+  memo keeps the others.
 
 Only tested: that a split succeeds once the dialog has accepted its names, and the order and colors
 of the codes afterward.
@@ -78,38 +98,48 @@ The proofs start from turns whose speakers are marked. Finding the turns in past
 who's the interviewer, are only tested and can be wrong. Drawn transcripts, with turns of several
 lines, times and colons in speech, and remarks in brackets, check that each word stays with its
 speaker. They leave out the forms under "Text that can be read two ways". So the page asks you to
-check the speakers, and you can correct a speaker or a turn later.
+check the speakers, and you can correct a speaker's role, or who said a whole turn, later.
 
 ### Where the proofs stop
 
 They end at the lists and figures that the page draws and exports. The exports of drawn studies are
 compared with a plain model, and page tests read the screens back. Reading a selection, saving and
-Undo are only tested too, and selecting with a finger hasn't been tried. The proofs are about calls
-that return, and assume that comparing two names doesn't run out of memory.
+Undo are only tested too, and selecting with a real finger hasn't been tried. The proofs are about
+calls that return, and assume that comparing two names doesn't run out of memory.
 
 A backup, or the browser's saved study, is checked each time that it's read. It's refused if its tree
-has a loop, or if it refers to something that isn't there. If it spells a name in several ways, it
-opens with the first.
+has a loop, or if it refers to a code or an interview that isn't there. If it spells a name in several
+ways, it opens with the first. One that was edited by hand can still have a passage past the end of
+its transcript, a speaker with no role, or two codes with one name.
 
 ## What the brief left open
 
-- A participant is known by name, whatever its capitals and spacing, so someone who's interviewed
-  twice, or has two labels in one interview, counts once. The page says so when a name is in another
-  interview, and keeps that spelling. One who's only labeled "P" or "Speaker 2" is named after the
-  interview.
-- A label that comes just once, such as "Date:", starts out as not counted.
+- A participant is known by name, whatever its capitals, spacing, kind of apostrophe or invisible
+  characters, so someone who's interviewed twice, or has two labels in one interview, counts once. The
+  page says so when a name is in another interview, and keeps that spelling. One who's only labeled
+  "P" or "Speaker 2" is named after the interview.
+- A label that comes just once, such as "Date:", starts out as not counted. So does one that ends in
+  a word with no capital, if two other speakers' don't. "Sam (Laughs)" starts out with Sam's role.
 - A selection grows to whole words. In a quote, "[…]" stands where someone else spoke.
 - An answer is one turn by a participant, and counts once for a pair of themes. A theme isn't paired
   with the codes inside it.
-- No two codes share a name, anywhere in the tree.
+- No two codes share a name, anywhere in the tree. So a typed path goes on from the last code in it
+  that exists, and the picker shows where that is.
 - Deleting a code deletes its own memos. A passage stays for as long as it has a code or a memo.
-- A transcript's words can't be edited once it's added, and nor can a passage's ends.
+- A transcript's words can't be edited once it's added, and nor can a passage's ends. It keeps the
+  turns that were found when it was pasted, even if a later version of the page would find others.
 - A browser keeps one study, of up to about 5 MB. A dozen hour-long interviews take about 1 MB. If a
   save fails, the page says so and offers a backup.
+- The browser asks before a reload loses a failed save, a split's piles, or a transcript that hasn't
+  been added. A phone's browser may not ask.
 
 ## Text that can be read two ways
 
-- Words with no label stay with whoever spoke last.
+- Words with no label stay with whoever spoke last. So do those after "[Sam]" with no colon, after a
+  label in mid-sentence ("the rent Sam: why?"), and after a label that comes just once and reads like
+  speech ("Research assistant:", or over five words). "Second interviewer:" is always a label.
+- A speaker's name with a colon after a sentence ("Last one. Ana: why?"), or with a dash at the start
+  of a line ("Ana - why?"), starts their turn. The dash doesn't on a turn's first line.
 - A line of speech that reads as a label gets a speaker of its own, since a missed label would be
   worse. One is "thing: the rent". Another is "Around 6:30", unless it's a turn's first line.
 - A time alone on a line is dropped as a time stamp, unless it carries on a sentence, ends one, or is

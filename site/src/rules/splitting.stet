@@ -55,7 +55,9 @@ pub fn split(edit study: Study, source: CodeId, piles: [Pile], is_nested: Bool) 
     if pile.passages.is_empty() {
       made.push(none)
     } else {
+      spec before = study
       made.push(study.split_off(source, pile.passages, pile.name, parent))
+      prove keeps_the_rest(before, study, source)
     }
   }
 

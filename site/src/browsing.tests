@@ -1,6 +1,6 @@
 // What the page tests share.
 import json
-import test_tabs { BrowserTab, css, open_tab }
+import test_tabs { BrowserTab, css, open_tab, wait }
 import ./rules/fixture { small_study }
 import ./rules/study { Study }
 
@@ -22,3 +22,30 @@ pub fn tree_rows(tab: BrowserTab) -> List<Text> {
 }
 
 pub fn pick_theme(tab: BrowserTab, name: Str) { tab.click(css(".code-label .name", text: name)) }
+
+// The press is on a whole pixel. From half of one, Chromium sometimes selects nothing, on any page.
+pub fn drag(tab: BrowserTab, from: Str, from_x: F64, to: Str, to_x: F64) {
+  left = tab.bounding_box(from).x
+  tab.point_at(from, from_x + left.floor() - left, 8.0)
+  tab.pointer_down()
+  tab.point_at(to, to_x, 8.0)
+  tab.pointer_up()
+  wait(1s)
+}
+
+// Drags from the middle of one word of the transcript to the middle of another.
+pub fn select_words(tab: BrowserTab, first: Str, last: Str) {
+  ((from, from_x), (to, to_x)) = (middle_of(tab, first), middle_of(tab, last))
+  drag(tab, from, from_x, to, to_x)
+}
+
+// The word's run has to fit on one line.
+fn middle_of(tab: BrowserTab, word: Str) -> (Text, F64) {
+  for text in tab.texts(css(".run")) {
+    offset = text.find_bytes(word) else continue
+    run = css(".run", text: text)
+    return (run, tab.bounding_box(run).width * F64(offset * 2 + word.size) / F64(text.size * 2))
+  }
+
+  panic("nobody said that")
+}

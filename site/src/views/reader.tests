@@ -1,19 +1,9 @@
 import test_tabs { BrowserTab, css, wait }
-import ../browsing { open_small_study, open_study }
+import ../browsing { drag, open_small_study, open_study }
 import ../rules/fixture { paste }
 import ../rules/study { Study }
 
 with test_tabs
-
-// The press is on a whole pixel. From half of one, Chromium sometimes selects nothing, on any page.
-fn drag(tab: BrowserTab, from: Str, from_x: F64, to: Str, to_x: F64) {
-  left = tab.bounding_box(from).x
-  tab.point_at(from, from_x + left.floor() - left, 8.0)
-  tab.pointer_down()
-  tab.point_at(to, to_x, 8.0)
-  tab.pointer_up()
-  wait(1s)
-}
 
 // Drags from just inside the start of one element to just inside the end of another.
 fn select(tab: BrowserTab, from: Str, to: Str) {

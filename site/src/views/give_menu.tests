@@ -1,0 +1,111 @@
+import test_tabs { BrowserTab, css, role }
+import ../browsing { open_study, pick_theme, select_words, tree_rows }
+import ../rules/fixture { paste, tag }
+import ../rules/study { Study }
+
+with test_tabs
+
+const give_menu = "Give to another speaker"
+
+// Lines two to four are read as one turn of Ana's.
+const misread = """
+  Interviewer: What worries you?
+  Ana: The rent is high.
+  Research assistant: So you feel trapped?
+  Ana: No, I manage.
+  Interviewer: And sleep?
+  Ana: I nap.
+  """
+
+fn coded_study() -> Study {
+  var study = Study("Misread")
+  ana = paste(edit study, "Ana", misread)
+  tag(edit study, ana, "The rent", "manage.", "Rent", memo: "Firm")
+  tag(edit study, ana, "feel", "trapped", "Trapped")
+  tag(edit study, ana, "I nap", "nap.", "Sleep")
+  study
+}
+
+// No turn wraps in a window this wide.
+fn open_wide(study: Study) -> BrowserTab {
+  tab = open_study(study)
+  tab.resize(1600, 900)
+  tab
+}
+
+fn open_pasted(pasted: Str) -> BrowserTab {
+  var study = Study("Pasted")
+  _ = paste(edit study, "Visit", pasted)
+  open_wide(study)
+}
+
+fn give(tab: BrowserTab, speaker: Str) {
+  tab.click(give_menu)
+  tab.click("Said by {speaker}")
+}
+
+fn turns(tab: BrowserTab) -> List<Text> {
+  speakers = tab.texts(css(".speaker"))
+  List.filled_by(
+    speakers.size,
+    turn => "{speakers[turn]}: {tab.texts(css("#turn-{turn} .run")).join("|")}",
+  )
+}
+
+test "words that are given to the interviewer stop being evidence" {
+  tab = open_wide(coded_study())
+  expect tree_rows(tab) == ["Rent 1", "Trapped 1", "Sleep 1"]
+  select_words(tab, "Research", "trapped")
+  give(tab, "Interviewer")
+  if each(false, true) { tab.reload() }
+  expect turns(tab) == [
+    "Interviewer: What worries you?",
+    "Ana: The rent is high.",
+    "Interviewer: Research assistant: So you|feel trapped|?",
+    "Ana: No, I manage.",
+    "Interviewer: And sleep?",
+    "Ana: I nap.",
+  ]
+  expect tab.texts(css(".margin-note .code-chip")) == ["Rent", "Trapped", "Sleep"]
+  expect tree_rows(tab) == ["Rent 1", "Trapped 0", "Sleep 1"]
+  pick_theme(tab, "Rent")
+  expect tab.texts(css("blockquote, .quote .memo"))
+    == ["The rent is high. […] No, I manage.", "Firm"]
+  pick_theme(tab, "Trapped")
+  expect tab.count(css("blockquote")) == 0
+  pick_theme(tab, "Sleep")
+  expect tab.texts(css("blockquote")) == ["I nap."]
+}
+
+test "the parts of a turn are separate answers, until one Undo joins them" {
+  var study = Study("Misread")
+  ana = paste(edit study, "Ana", misread)
+  tag(edit study, ana, "The", "rent", "Costs")
+  tag(edit study, ana, "I manage", "manage", "Coping")
+  tab = open_wide(study)
+  select_words(tab, "Research", "trapped")
+  give(tab, "Interviewer")
+  expect tree_rows(tab) == ["Costs 1", "Coping 1"]
+  tab.click("Overlaps")
+  tab.click("In the same answer")
+  expect tab.count(css(".strength")) == 0
+  tab.click("Undo")
+  expect tab.texts(css(".strength")) == ["Together in 1 answer, from 1 participant."]
+  tab.click("Transcripts")
+  expect turns(tab).size == 4 and tab.is_disabled("Undo")
+}
+
+test "given words aren't joined to their speaker's turn, and two turns can't be given" {
+  tab = open_pasted("Sam: Hello.\nAna: Hi.\nSam: Last one. Ana: why did you stay?\nAna: The pay.")
+  tab.type("Search what participants said", "stay")
+  expect tab.count(css(".hits li")) == 1
+  select_words(tab, "why", "stay")
+  tab.click(give_menu)
+  expect tab.texts(role(:menuitem)) == ["Said by Sam"]
+  tab.click("Said by Sam")
+  expect turns(tab)
+    == ["Sam: Hello.", "Ana: Hi.", "Sam: Last one.", "Sam: why did you stay?", "Ana: The pay."]
+  expect tab.count(css(".hits li")) == 0
+  select_words(tab, "Hi", "one")
+  expect tab.is_visible("Find or make a code") and not tab.is_visible(give_menu)
+}

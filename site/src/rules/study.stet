@@ -157,6 +157,11 @@ pub fn Study.set_speaker(edit self, id: InterviewId, turn: Int, speaker: Str) {
   @interviews[id].turns[turn].speaker = speaker
 }
 
+// Corrects who said some words of one turn.
+pub fn Study.give_words(edit self, words: Passage, speaker: Str) {
+  @set_speaker(words.interview, words.start.turn, speaker)
+}
+
 pub fn Study.remove_interview(edit self, id: InterviewId) {
   // The other interviews keep their passages.
   claim every other: InterviewId {

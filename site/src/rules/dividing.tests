@@ -128,3 +128,44 @@ test "just the given words change speaker, and each passage keeps its words, cod
     expect study.interviews[InterviewId(2)] == before.interviews[InterviewId(2)]
   }
 }
+
+// Ana's turn has the selection between two stars. Returns the turns, with Sam's in angle brackets.
+fn given(marked: Str) -> Text {
+  [before, selected, _] = marked.split('*').list() else panic("it needs two stars")
+  turns: List<Turn> = [Turn { speaker: "Ana", text: marked.replace("*", "") }]
+  var study = Study("Marks")
+  interview = study.add_interview(Interview { title: "Visit", turns, roles: Map() })
+  (start, end) =
+    (Point { turn: 0, offset: before.size }, Point { turn: 0, offset: before.size + selected.size })
+  study.give_words(Passage { interview, start, end }, "Sam")
+  study.interviews[interview].turns
+    .map(turn => if turn.speaker == "Sam" { "<{turn.text}>" } else { turn.text })
+    .join("|")
+}
+
+test given {
+  "*All of it.*"             => "<All of it.>"
+  "*First* and last."        => "<First>|and last."
+  "First and\n*last*."       => "First and|<last.>"
+  "So (“*why*?”) no."        => "So|<(“why?”)>|no."
+  "The c*af*é shut."         => "The|<café>|shut."
+  "High.* Why? *No."         => "High.|<Why?>|No."
+  "High.* *No."              => "High. No."
+  "\u{3000}*Why?*\u{3000}"   => "<\u{3000}Why?\u{3000}>"
+  "High. —*So you*—” No."    => "High.|<—So you—”>|No."
+  "High — *why* — no."       => "High —|<why>|— no."
+  "High—*why*—“no”."         => "High|<—why—>|“no”."
+  "太高。*为什么*？「不」。" => "太高。|<为什么？>|「不」。"
+  "……「*为什么*？」"         => "<……「为什么？」>"
+}
+
+test "two passages that differ only by the space at a cut both keep their memos" {
+  model = Model { gaps: [Gap.space; word_count], speakers: [Speaker.ana; word_count] }
+  plain = Tag { first: 2, last: 3, has_gap_before: false, has_gap_after: false }
+  var study = model.study([
+    plain,
+    each(Tag { ..plain, has_gap_before: true }, Tag { ..plain, has_gap_after: true }),
+  ])
+  study.give_words(model.passage(plain), "sam")
+  expect study.codings.map((_, coding) => coding.memo) == ["Memo 0", "Memo 1", "Memo 0", "Memo 1"]
+}

@@ -1,6 +1,10 @@
 // Tidies a rough selection, so that a quote never starts or ends halfway through a word.
+import unicode
 import ./passage { Passage, Point, Span }
 import ./transcript { Turn }
+
+const opening_marks = "（［「『【《〈“‘"
+const closing_marks = "）］」』】》〉”’。．，、；：？！"
 
 // Returns none if nothing but space was selected.
 pub fn to_whole_words(rough: Passage, turns: [Turn]) -> Passage? {
@@ -15,6 +19,24 @@ pub fn to_whole_words(rough: Passage, turns: [Turn]) -> Passage? {
   }
 
   Passage { interview: rough.interview, start: try start, end: try end }
+}
+
+// The selected words, with even the marks beside them that stand alone. Where there are no spaces,
+// a mark that closes the word before, or opens the one after, stays with that word.
+pub fn with_punctuation(selected: Span, text: Str) -> Span? {
+  all = words(text)
+  var start = (try all.first_where(word => word.overlaps(selected))).start
+  var end = (try all.last_where(word => word.overlaps(selected))).end
+  marks = all.filter(it => it.cut_from(text).char_list().all(unicode.is_punctuation_or_symbol))
+  for mark in reverse marks {
+    if mark.end == start and not closing_marks.contains(mark.cut_from(text)) { start = mark.start }
+  }
+
+  for mark in marks {
+    if mark.start == end and not opening_marks.contains(mark.cut_from(text)) { end = mark.end }
+  }
+
+  Span { start, end }
 }
 
 // A word keeps its punctuation.

@@ -2,6 +2,7 @@
 import json { Json }
 import unicode
 import ./codebook { CodeId, Codebook, Color }
+import ./dividing
 import ./interview { Interview, InterviewId, Role }
 import ./merged_tree
 import ./names
@@ -157,9 +158,13 @@ pub fn Study.set_speaker(edit self, id: InterviewId, turn: Int, speaker: Str) {
   @interviews[id].turns[turn].speaker = speaker
 }
 
-// Corrects who said some words of one turn.
+// Corrects who said some words of one turn. A speaker who's new to the interview is an interviewer.
 pub fn Study.give_words(edit self, words: Passage, speaker: Str) {
-  @set_speaker(words.interview, words.start.turn, speaker)
+  id = words.interview
+  division = dividing.around(words, @interviews[id].turns, @codings) else return
+  @codings = division.moved_codings(@codings)
+  @interviews[id].turns = division.divided(@interviews[id].turns, speaker)
+  if not @interviews[id].roles.has(speaker) { @interviews[id].roles[speaker] = :interviewer }
 }
 
 pub fn Study.remove_interview(edit self, id: InterviewId) {

@@ -11,27 +11,13 @@ It's written in Stet, whose pages are experimental. It has only been tried in Ch
     stet prove          # proves the claims
     stet release        # writes the site to site/dist
 
-## Questions for the owner
-
-1. **Should a turn be divisible after it's added?** Some text can be read two ways (see below), and
-   then the interviewer's words can land in a participant's turn and count as evidence. Today she can
-   only give a whole turn to someone else, or delete the interview with its passages and paste it
-   again.
-2. **Should renaming a participant rename them in every interview?** Today it changes one, so someone
-   who was interviewed twice counts as two people until both are changed.
-3. **Should the keyboard be able to select any words?** Today it reaches a whole turn, or a sentence
-   from the search. Anything finer needs the browser's caret browsing, which hasn't been tried.
-4. **Which tab wins after a failed save?** If another tab saves meanwhile, the failed tab's next save
-   replaces that work. The alternative is to stop and ask.
-5. **Should a saved study that can't be read be offered as a download?** Today it's only set aside in
-   the browser's storage, under "study.unread".
-
 ## Using it
 
 1. **Transcripts.** Add one whose turns start with a label, such as `Ana:`, and check who's the
    interviewer. Select any words, then pick a code or type a new one. `Money > Rent` makes one inside
    another. Passages can overlap, and each can have a memo. Without a mouse, code a whole turn from
-   its speaker's menu, or a sentence from the search.
+   its speaker's menu, or a sentence from the search. If someone else said part of a turn, select it
+   and choose **Give to another speaker**.
 2. **Themes.** Drag codes to arrange the tree. Read a theme's quotes, write memos on it, **merge** it
    into another, or **split** it by sorting its passages into piles. **Export** gives its quotes as
    Markdown or CSV.
@@ -126,14 +112,26 @@ its transcript, a speaker with no role, or two codes with one name.
 - No two codes share a name, anywhere in the tree. So a typed path goes on from the last code in it
   that exists, and the picker shows where that is.
 - Deleting a code deletes its own memos. A passage stays for as long as it has a code or a memo.
-- A transcript's words can't be edited once it's added, and nor can a passage's ends. It keeps the
-  turns that were found when it was pasted, even if a later version of the page would find others.
+- Words from one turn can be given to any other speaker of the interview, or to a new interviewer if
+  it has none. The turn becomes up to three, which aren't joined to their neighbors, and so are
+  separate answers. The spacing at the cuts is dropped, unless it's all that tells two passages apart.
+- Punctuation that touches the given words goes with them. In text with no spaces, a mark that closes
+  the word before ("。") or opens the word after ("「") stays with that word.
 - A browser keeps one study, of up to about 5 MB. A dozen hour-long interviews take about 1 MB. If a
   save fails, the page says so and offers a backup.
 - The browser asks before a reload loses a failed save, a split's piles, or a transcript that hasn't
   been added. A phone's browser may not ask.
 
-## Text that can be read two ways
+## Limits
+
+- The keyboard selects a whole turn, or a sentence from the search, and nothing finer.
+- A transcript's words can't be edited once it's added, and nor can a passage's ends. It isn't read
+  again, even if a later version of the page would find other turns.
+- Some text can be read two ways, and the page reads it as below.
+
+Wherever words have gone to the wrong person, select them and choose **Give to another speaker**.
+
+### Text that can be read two ways
 
 - Words with no label stay with whoever spoke last. So do those after "[Sam]" with no colon, after a
   label in mid-sentence ("the rent Sam: why?"), and after a label that comes just once and reads like

@@ -3,6 +3,7 @@ import json { Json }
 import unicode
 import ./labels
 import ./transcript { Turn, no_speaker }
+import ./typed_name
 
 pub type InterviewId = distinct Int
 
@@ -39,6 +40,18 @@ pub fn Interview.problem(self) -> Text? {
   if names.is_empty() { return "Choose at least one participant." }
   if names.any(name => unicode.trim(name).is_empty()) { return "Give each participant a name." }
   none
+}
+
+// A label that nobody has, if the interview has no interviewer yet.
+pub fn Interview.new_interviewer(self) -> Text? {
+  if @roles.any((_, role) => role == :interviewer) { return none }
+  var label = "Interviewer", number = 1
+  while @roles.any((speaker, _) => typed_name.key(speaker) == typed_name.key(label)) {
+    number += 1
+    label = "Interviewer {number}"
+  }
+
+  label
 }
 
 const nameless_labels: List<Text> = [

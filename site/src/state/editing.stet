@@ -43,3 +43,9 @@ pub fn remove() {
   memos.save()
   desk.change((edit study) => study.set_coding(passage, Coding {}))
 }
+
+pub fn give_to(speaker: Str) {
+  passage = @chosen.take() else return
+  memos.save()
+  desk.change((edit study) => study.give_words(passage, speaker))
+}

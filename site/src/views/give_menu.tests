@@ -109,3 +109,34 @@ test "given words aren't joined to their speaker's turn, and two turns can't be 
   select_words(tab, "Hi", "one")
   expect tab.is_visible("Find or make a code") and not tab.is_visible(give_menu)
 }
+
+test "a coded passage can be given away, with a memo that's only just been typed" {
+  tab = open_wide(coded_study())
+  tab.click(css(".margin-note", showing: "Trapped"))
+  tab.type("Memo on this passage", "Leading")
+  give(tab, "Interviewer")
+  expect turns(tab)[2] == "Interviewer: feel trapped|?"
+  expect tab.texts(css("#turn-2 :is(.code-chip, .memo)")) == ["Trapped", "Leading"]
+}
+
+test "an interview with no interviewer gets a new one, who takes nobody's label" {
+  (label, added) = each(("Ana", "Interviewer"), ("INTERVIEWER", "Interviewer 2"))
+  tab = open_pasted("{label}: Tired today. Lonely too? Never.")
+  tab.click("Edit")
+  tab.type("Role of {label}", "Participant")
+  tab.click("Save")
+  select_words(tab, "Lonely", "too")
+  give(tab, "a new interviewer")
+  expect turns(tab) == ["{label}: Tired today.", "{added}: Lonely too?", "{label}: Never."]
+  expect tab.texts(css(".uncounted .words")) == ["Lonely too?"]
+}
+
+test "the keys can give away a sentence from the search" {
+  tab = open_pasted(misread)
+  tab.type("Search what participants said", "trapped")
+  tab.press_in(css(".hits button"), "enter")
+  for key in ["shift+tab", "enter", "escape"] { tab.press(key) }
+  expect tab.is_focused(give_menu)
+  for key in ["enter", "enter"] { tab.press(key) }
+  expect turns(tab)[2] == "Interviewer: Research assistant: So you feel trapped?"
+}

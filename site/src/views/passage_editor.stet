@@ -7,6 +7,7 @@ import ../rules/passage { Passage }
 import ../state/editing
 import ../state/selection
 import ./export_items
+import ./give_menu { GiveMenu }
 import ./memo_field { MemoField }
 import ./code_chip { CodeChip }
 import ./code_picker { CodePicker }
@@ -38,6 +39,7 @@ pub view PassageEditor(within: Interview, open: Passage) {
       on.keydown.escape={editing.finish()}
     >
       <Credit within={within} open={open}/>
+      <GiveMenu within={within} open={open}/>
       <AppliedCodes/>
       <CodePicker
         checked={editing.coding.codes.keys()}

@@ -117,6 +117,8 @@ its transcript, a speaker with no role, or two codes with one name.
   separate answers. The spacing at the cuts is dropped, unless it's all that tells two passages apart.
 - Punctuation that touches the given words goes with them. In text with no spaces, a mark that closes
   the word before ("。") or opens the word after ("「") stays with that word.
+- If Undo or another tab divides or joins turns, an editor that's open on words that moved closes, and
+  saves nothing more. In an open split, their cards go back to the first pile.
 - A browser keeps one study, of up to about 5 MB. A dozen hour-long interviews take about 1 MB. If a
   save fails, the page says so and offers a backup.
 - The browser asks before a reload loses a failed save, a split's piles, or a transcript that hasn't

@@ -1,7 +1,9 @@
 // The study that's open, which is saved in the browser after every change.
 import storage
 import extra/undo
+import ../rules/bookmark { Bookmark }
 import ../rules/evidence
+import ../rules/passage { Passage }
 import ../rules/study { Study }
 import ../sample/sample
 import ./leaving
@@ -54,6 +56,11 @@ pub fn change<R: Owned, E>(make_change: fn(edit Study) -> R fails E) -> R fails 
   }
 
   outcome
+}
+
+// Changes nothing if the words aren't where they were.
+pub fn change_at(held: Bookmark, make_change: fn(edit Study, Passage)) {
+  change((edit next) => if held.passage_in(next) is some(words) { make_change(edit next, words) })
 }
 
 pub fn step_back() {

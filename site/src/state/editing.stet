@@ -1,4 +1,5 @@
 // The passage that's being coded.
+import ../rules/bookmark { Bookmark }
 import ../rules/codebook { CodeId }
 import ../rules/passage { Passage }
 import ../rules/study { Coding, Study }
@@ -6,14 +7,16 @@ import ./desk
 import ./memos
 import ./place
 
-var chosen: Passage? = none
+var bookmark: Bookmark? = none
+
+live chosen = @bookmark?.passage_in(desk.current)
 
 pub live open: Passage? = if @chosen?.interview == place.interview_id { @chosen } else { none }
 pub live coding: Coding = if @chosen is some(it) { desk.current.coding_of(it) } else { Coding {} }
 
 pub fn begin(passage: Passage) {
   memos.save()
-  @chosen = passage
+  @bookmark = Bookmark(passage, desk.current)
 }
 
 pub fn show_in_transcript(passage: Passage) {
@@ -23,29 +26,29 @@ pub fn show_in_transcript(passage: Passage) {
 
 pub fn finish() {
   memos.save()
-  @chosen = none
+  @bookmark = none
 }
 
 pub fn toggle(code: CodeId) {
-  passage = @chosen else return
-  desk.change((edit study) => study.set_code(passage, code, not study.has_code(passage, code)))
+  held = @bookmark else return
+  desk.change_at(held, (edit study, passage) => study.set_code(passage, code, not study.has_code(passage, code)))
 }
 
 pub fn add_new_code(path: Str) {
-  passage = @chosen else return
-  desk.change((edit study) => {
+  held = @bookmark else return
+  desk.change_at(held, (edit study, passage) => {
     if study.find_or_add_code(path) is some(code) { study.set_code(passage, code, true) }
   })
 }
 
 pub fn remove() {
-  passage = @chosen.take() else return
+  held = @bookmark.take() else return
   memos.save()
-  desk.change((edit study) => study.set_coding(passage, Coding {}))
+  desk.change_at(held, (edit study, passage) => study.set_coding(passage, Coding {}))
 }
 
 pub fn give_to(speaker: Str) {
-  passage = @chosen.take() else return
+  held = @bookmark.take() else return
   memos.save()
-  desk.change((edit study) => study.give_words(passage, speaker))
+  desk.change_at(held, (edit study, passage) => study.give_words(passage, speaker))
 }

@@ -1,10 +1,10 @@
 // A memo is saved at each pause in the typing, and not at each key, which would flood Undo.
+import ../rules/bookmark { Bookmark }
 import ../rules/codebook { CodeId }
-import ../rules/passage { Passage }
 import ../rules/study { Study }
 import ./desk
 
-pub type Subject = passage(Passage) | code(id: CodeId, index: Int)
+pub type Subject = passage(Bookmark) | code(id: CodeId, index: Int)
 
 data Typing { subject: Subject, text: Text }
 
@@ -24,10 +24,10 @@ pub fn save() {
   desk.change((edit changed) => save_in(edit changed, typed))
 }
 
-// Another tab may have removed what the memo is about.
+// Another tab may have moved or removed what the memo is about.
 fn save_in(edit changed: Study, typed: Typing) {
   match typed.subject {
-    :passage(it) => if changed.interviews.has(it.interview) { changed.set_memo(it, typed.text) }
+    :passage(held) => if held.passage_in(changed) is some(it) { changed.set_memo(it, typed.text) }
     :code(id, index) => if changed.codebook.codes.has(id) {
       changed.write_memo(id, index, typed.text)
     }

@@ -1,21 +1,26 @@
 // Reads the browser's selection as a passage of the transcript that's showing.
 import browser
 import page
+import ../rules/bookmark { Bookmark }
 import ../rules/passage { Passage, Point }
 import ../rules/snapping
 import ./desk
 import ./editing
 import ./place
 
-pub var selected: Passage? = none
+var bookmark: Bookmark? = none
+
+pub live selected = @bookmark?.passage_in(desk.current)
 
 // A mouse's selection is coded as soon as it's made, but a finger or the keys may go on adjusting
 // theirs, and so are offered a button.
 var is_mouse_down = false
 
 pub fn listen() {
-  @selected = none
-  document.on_selectionchange(_ => @selected = if @is_mouse_down { none } else { read() })
+  @bookmark = none
+  document.on_selectionchange(_ => {
+    @bookmark = if @is_mouse_down { none } else { read().map(it => Bookmark(it, desk.current)) }
+  })
   document.on_pointercancel(_ => @is_mouse_down = false)
   document.on_pointerup(_ => if @is_mouse_down { release_mouse() })
 }
@@ -36,7 +41,7 @@ action release_mouse() {
 
 pub fn begin_coding(passage: Passage) {
   document.get_selection()?.remove_all_ranges()
-  @selected = none
+  @bookmark = none
   editing.begin(passage)
 }
 

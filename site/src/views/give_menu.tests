@@ -1,6 +1,8 @@
-import test_tabs { BrowserTab, css, role }
+import json
+import test_tabs { BrowserTab, css, in_row, role, wait }
 import ../browsing { open_study, pick_theme, select_words, tree_rows }
-import ../rules/fixture { paste, tag }
+import ../rules/fixture { between, paste, tag }
+import ../rules/interview { InterviewId }
 import ../rules/study { Study }
 
 with test_tabs
@@ -139,4 +141,41 @@ test "the keys can give away a sentence from the search" {
   expect tab.is_focused(give_menu)
   for key in ["enter", "enter"] { tab.press(key) }
   expect turns(tab)[2] == "Interviewer: Research assistant: So you feel trapped?"
+}
+
+// "No, I " is now where "I nap." was.
+fn divided_elsewhere() -> Text {
+  var study = coded_study()
+  study.give_words(between(study, InterviewId(1), "Research", "trapped"), "Interviewer")
+  json.encode(study)
+}
+
+type Act = code | memo | give | whole_turn
+
+test "a tab that missed a division doesn't change the words that are now in a passage's place" {
+  set_time_limit(2m)
+  tab = open_wide(coded_study())
+  act = each(Act.all)
+  tab.click(if act == :whole_turn { "Ana, turn 4" } else { css(".margin-note", showing: "Sleep") })
+  tab.store(:unsent, "study", divided_elsewhere(), is_heard: false)
+  match act {
+    :code => tab.click(role(:option, "Rent"))
+    :memo => tab.type("Memo on this passage", "Naps")
+    :give => give(tab, "Interviewer")
+    :whole_turn => tab.click("Said by Interviewer")
+  }
+
+  wait(1s)
+  expect tab.stored(:unsent, "study") == divided_elsewhere()
+  expect turns(tab).size == 6 and not tab.is_visible(give_menu)
+}
+
+test "an open split keeps its cards when another tab divides a turn" {
+  tab = open_wide(coded_study())
+  pick_theme(tab, "Sleep")
+  tab.click("Split")
+  tab.click(in_row("I nap.", "Pile 1"))
+  tab.store(:unsent, "study", divided_elsewhere())
+  expect tab.texts(css(".passage-card p span")) == ["I nap."]
+  expect tab.texts(css(".pile .badge")) == ["1", "0", "0"]
 }

@@ -1,6 +1,7 @@
 // The box that opens under a passage, for its codes and its memo.
 import icons { Icon }
 import widgets/floating
+import ../rules/bookmark { Bookmark }
 import ../rules/evidence
 import ../rules/interview { Interview }
 import ../rules/passage { Passage }
@@ -49,7 +50,7 @@ pub view PassageEditor(within: Interview, open: Passage) {
       <MemoField
         aria-label="Memo on this passage"
         placeholder="Write a memo on this passage"
-        subject={:passage(open)}
+        subject={:passage(Bookmark(open, desk.current))}
         saved={editing.coding.memo}
       />
       <Buttons within={within} open={open}/>

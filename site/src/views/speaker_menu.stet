@@ -1,6 +1,7 @@
 // The name above a turn. Its menu is also the way to code without a pointer.
 import icons { Icon }
 import widgets/menus
+import ../rules/bookmark { Bookmark }
 import ../rules/interview { Interview, InterviewId }
 import ../rules/passage { Passage, Point }
 import ../state/desk
@@ -22,10 +23,15 @@ pub view SpeakerMenu(id: InterviewId, within: Interview, turn: Size) {
     for speaker, _ in within.roles {
       <menus.RadioItem
         checked={speaker == said.speaker}
-        on.click={desk.change((edit study) => study.set_speaker(id, turn, speaker))}
+        on.click={give_turn(whole, speaker)}
       >
         "Said by {speaker}"
       </menus.RadioItem>
     }
   </menus.Menu>
+}
+
+fn give_turn(whole: Passage, speaker: Str) {
+  held = Bookmark(whole, desk.current)
+  desk.change_at(held, (edit study, it) => study.set_speaker(it.interview, it.start.turn, speaker))
 }

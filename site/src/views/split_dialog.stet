@@ -11,11 +11,8 @@ import ../rules/splitting { Pile }
 import ../state/desk
 
 pub view SplitDialog(source: CodeId, name: Str, on.close) {
-  var piles: List<Pile> = [
-    Pile { name, passages: desk.current.passages_with(source) },
-    Pile {},
-    Pile {},
-  ]
+  live cards = desk.current.passages_with(source)
+  var piles: List<Pile> = [Pile { name, passages: @cards }, Pile {}, Pile {}]
   var is_nested = true
   live labels = List.filled_by(@piles.size, index => pile_label(index, @piles[index]))
   live lists = @piles.map(pile => pile.passages)
@@ -32,6 +29,15 @@ pub view SplitDialog(source: CodeId, name: Str, on.close) {
     run while @has_begun
 
     await router.ask_before_leaving("Discard these piles?")
+  }
+
+  // A passage moves when another tab divides a turn, and its card then goes back to the first pile.
+  task follow_other_tabs {
+    restart on @cards
+
+    for edit pile in @piles { pile.passages.retain(card => @cards.has(card)) }
+    unsorted = @cards.filter(card => not @piles.any(pile => pile.passages.has(card)))
+    @piles[0].passages.append(unsorted)
   }
 
   fn move(card: Passage, to: Int, position: Int) {

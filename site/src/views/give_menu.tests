@@ -1,3 +1,4 @@
+import csv
 import json
 import test_tabs { BrowserTab, css, in_row, role, wait }
 import ../browsing { open_study, pick_theme, select_words, tree_rows }
@@ -110,6 +111,22 @@ test "given words aren't joined to their speaker's turn, and two turns can't be 
   expect tab.count(css(".hits li")) == 0
   select_words(tab, "Hi", "one")
   expect tab.is_visible("Find or make a code") and not tab.is_visible(give_menu)
+}
+
+test "a quote has no gap between neighboring turns, on the page or in an export" {
+  var study = Study("Neighbors")
+  ana = paste(edit study, "Visit", "Sam: Why?\nAna: The rent.\nSam: It doubled.\nAna: I nap.")
+  tag(edit study, ana, "The", "doubled.", "Rent")
+  tab = open_study(study)
+  for control in ["Sam, turn 3", "Said by Ana", "Themes"] { tab.click(control) }
+  expect tab.texts(css("blockquote")) == ["The rent. It doubled."]
+  for format in ["Markdown", "CSV"] {
+    tab.click("Export")
+    tab.click("Download quotes as {format}")
+  }
+
+  expect tab.downloads()[0].text().lines().has("> The rent. It doubled.")
+  expect csv.rows(tab.downloads()[1].text(), ',')[1][2] == "The rent. It doubled."
 }
 
 test "a coded passage can be given away, with a memo that's only just been typed" {

@@ -138,22 +138,37 @@ pub fn participants(evidence: [Excerpt], theme: CodeId) -> List<Text> {
 // All that one participant said in a passage. "[…]" stands where someone else spoke.
 pub data Quote { key passage: Passage, key participant: Text, text: Text }
 
+pub data Piece { turn: Int, text: Text }
+
+fn Excerpt.piece(self) -> Piece { Piece { turn: @turn, text: @text } }
+
 // What one participant said in a passage, a turn at a time.
-pub spec fn pieces(evidence: [Excerpt], passage: Passage, participant: Text) -> [Text] {
+pub spec fn pieces(evidence: [Excerpt], passage: Passage, participant: Text) -> [Piece] {
   claim every piece in result {
     any it in evidence {
-      it.passage == passage and it.participant == participant and it.text == piece
+      it.passage == passage and it.participant == participant and it.piece() == piece
     }
   }
 
-  evidence.filter(it => it.passage == passage and it.participant == participant).map(it => it.text)
+  evidence
+    .filter(it => it.passage == passage and it.participant == participant)
+    .map(it => it.piece())
+}
+
+// There's a "[…]" just where a turn was skipped.
+pub spec fn wording(parts: [Piece]) -> [u8] {
+  last = parts.last() else return []
+  earlier = parts[..parts.size - 1]
+  previous = earlier.last() else return last.text.bytes
+  gap = if last.turn - previous.turn == 1 { " " } else { " […] " }
+  wording(earlier) + gap.bytes + last.text.bytes
 }
 
 // There's one quote for each participant in each passage, which has all their words and no others.
 pub spec fn are_quotes_of(found: [Quote], evidence: [Excerpt]) -> Bool {
   found.all_distinct(quote => (quote.passage, quote.participant))
     and (every quote in found {
-      quote.text == pieces(evidence, quote.passage, quote.participant).join(" […] ")
+      quote.text.bytes == wording(pieces(evidence, quote.passage, quote.participant))
         and any it in evidence {
           it.passage == quote.passage and it.participant == quote.participant
         }
@@ -170,24 +185,30 @@ pub fn quotes(evidence: [Excerpt]) -> List<Quote> {
   claim are_quotes_of(result, evidence)
   claim every i in 1..result.size { result[i - 1].passage.order() <= result[i].passage.order() }
 
-  var parts = Map<(Passage, Text), List<Text>>()
+  var parts = Map<(Passage, Text), List<Piece>>()
   for at, excerpt in evidence {
-    invariant every whose, texts in parts { texts == pieces(evidence[..at], whose.0, whose.1) }
+    invariant every whose, said in parts { said == pieces(evidence[..at], whose.0, whose.1) }
     invariant every whose: (Passage, Text) {
       parts.has(whose)
         == any it in evidence[..at] { it.passage == whose.0 and it.participant == whose.1 }
     }
 
-    parts.get_or_insert((excerpt.passage, excerpt.participant), []).push(excerpt.text)
+    parts.get_or_insert((excerpt.passage, excerpt.participant), []).push(excerpt.piece())
   }
 
   parts
-    .map(((passage, participant), texts) => Quote {
+    .map(((passage, participant), said) => Quote {
       passage,
       participant,
-      text: texts.join(" […] "),
+      text: joined(said),
     })
     .sorted_by(quote => quote.passage.order())
+}
+
+fn joined(parts: [Piece]) -> Text {
+  claim result.bytes == wording(parts)
+
+  parts.map(part => part.text).join(" […] ")
 }
 
 pub fn quotes_for(evidence: [Excerpt], theme: CodeId) -> List<Quote> {

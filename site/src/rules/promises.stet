@@ -1,7 +1,7 @@
 // The brief's rules, from a study all the way to what's counted and quoted. Each stage has claims
 // of its own, and these show that nothing slips between them. None of this runs.
 import ./codebook { CodeId }
-import ./evidence { excerpts, participants, pieces, quotes_for }
+import ./evidence { excerpts, participants, pieces, quotes_for, wording }
 import ./names
 import ./overlap { answers }
 import ./passage { Passage, Span }
@@ -48,11 +48,9 @@ pub proof fn a_theme_quotes_only_its_participants(study: Study, theme: CodeId) {
       quote.passage,
       quote.participant,
     )
-    quote.text == parts.join(" […] ") and every part in parts {
-      any index, turn in study.interviews[quote.passage.interview].turns {
-        said(study, quote.participant, quote.passage, index) is some(span)
-          and part == span.cut_from(turn.text)
-      }
+    quote.text.bytes == wording(parts) and every part in parts {
+      said(study, quote.participant, quote.passage, part.turn) is some(span)
+        and part.text == span.cut_from(study.interviews[quote.passage.interview].turns[part.turn].text)
     }
   }
 

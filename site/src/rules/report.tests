@@ -77,14 +77,18 @@ fn Model.quotes(self, themes: [Int]) -> List<Said> {
   stretches.sorted_by(it => (it.is_second, it.first, it.last)).flat_map(it => @said_in(it))
 }
 
+fn Model.who_said(self, stretch: Stretch, word: Int) -> Text {
+  @speakers[Int(stretch.is_second) * turns_each + word / 2].counts_as
+}
+
 fn Model.said_in(self, stretch: Stretch) -> List<Said> {
   var by_name = Map<Text, Text>()
   for word in stretch.first..=stretch.last {
-    name = @speakers[Int(stretch.is_second) * turns_each + word / 2].counts_as
+    name = @who_said(stretch, word)
     if name.is_empty() { continue }
     edit words = by_name.get_or_insert(name, "")
     if not words.is_empty() {
-      words.add(if word % 2 == 0 { " […] " } else { " " })
+      words.add(if @who_said(stretch, word - 1) == name { " " } else { " […] " })
     }
 
     words.add(word_at(Int(stretch.is_second), word))

@@ -74,7 +74,7 @@ Proved:
 
 - A theme has one quote for each participant in each of its passages. It's cut from just the turns
   that are marked as theirs, in order, with none skipped or repeated, and from just the selected part
-  of each.
+  of each. It has "[…]" just where another turn comes between two of those.
 - A pair of themes counts each answer in which they meet once, for the participant who gave it. They
   can't meet in anyone else's turn.
 - A sentence that the search finds is cut from a turn of the participant that it names. That it finds
@@ -106,7 +106,8 @@ its transcript, a speaker with no role, or two codes with one name.
   "P" or "Speaker 2" is named after the interview.
 - A label that comes just once, such as "Date:", starts out as not counted. So does one that ends in
   a word with no capital, if two other speakers' don't. "Sam (Laughs)" starts out with Sam's role.
-- A selection grows to whole words. In a quote, "[…]" stands where someone else spoke.
+- A selection grows to whole words. In a quote, "[…]" stands where someone else spoke, and a
+  participant's neighboring turns are joined by a space.
 - An answer is one turn by a participant, and counts once for a pair of themes. A theme isn't paired
   with the codes inside it.
 - No two codes share a name, anywhere in the tree. So a typed path goes on from the last code in it

@@ -208,7 +208,15 @@ pub fn quotes(evidence: [Excerpt]) -> List<Quote> {
 fn joined(parts: [Piece]) -> Text {
   claim result.bytes == wording(parts)
 
-  parts.map(part => part.text).join(" […] ")
+  var text = ""
+  for at, part in parts {
+    invariant text.bytes == wording(parts[..at])
+
+    if at > 0 { text.add(if parts[at - 1].turn + 1 == part.turn { " " } else { " […] " }) }
+    text.add(part.text)
+  }
+
+  text
 }
 
 pub fn quotes_for(evidence: [Excerpt], theme: CodeId) -> List<Quote> {

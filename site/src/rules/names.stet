@@ -5,6 +5,8 @@ import ./typed_name { tidy }
 pub type Interviews = Map<InterviewId, Interview>
 pub type Roles = Map<Text, Role>
 
+pub data Rename { from: Text, to: Text }
+
 // It's never none. Being optional spares each proof from showing that the key fits in memory.
 pub type Person = Text?
 

@@ -104,6 +104,10 @@ its transcript, a speaker with no role, or two codes with one name.
   characters, so someone who's interviewed twice, or has two labels in one interview, counts once. The
   page says so when a name is in another interview, and keeps that spelling. One who's only labeled
   "P" or "Speaker 2" is named after the interview.
+- Saving a new name for someone who's also in another interview, or who keeps the old name under
+  another label, asks whether to rename them everywhere or only here, as a different person. It asks
+  about each such person, and the whole save is one step of Undo. Another spelling of the same name
+  isn't a new one. Titles, labels and spoken words stay as they are.
 - A label that comes just once, such as "Date:", starts out as not counted. So does one that ends in
   a word with no capital, if two other speakers' don't. "Sam (Laughs)" starts out with Sam's role.
 - A selection grows to whole words. In a quote, "[…]" stands where someone else spoke, and a

@@ -70,6 +70,8 @@ fn spelling_in(roles: Roles, wanted: Person) -> Text? {
   none
 }
 
+pub fn includes(roles: Roles, name: Str) -> Bool { spelling_in(roles, person(name)) is not none }
+
 spec fn has_name(roles: Roles, name: Text) -> Bool {
   any _, role in roles { role == :participant(name) }
 }
@@ -148,4 +150,20 @@ fn role_to_save(
   :participant(name) = role else return role
   wanted = person(name)
   :participant(spelling(interviews, wanted, apart_from) else spelling_in(among, wanted) else name)
+}
+
+pub fn renamed(role: Role, renames: [Rename]) -> Role {
+  :participant(name) = role else return role
+  :participant(renames.first_where(it => person(it.from) == person(name))?.to else name)
+}
+
+// A new name that somebody already has keeps their spelling.
+pub fn with_new_names(interviews: Interviews, renames: [Rename]) -> Interviews {
+  var changed = copy interviews
+  for _, edit interview in changed {
+    for _, edit role in interview.roles { role = renamed(role, renames) }
+    interview.roles = respelled(interview.roles, interviews, none)
+  }
+
+  with_first_spellings(changed)
 }

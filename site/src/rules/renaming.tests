@@ -88,3 +88,12 @@ test "several people can be renamed at once, even to each other's names" (
   expect study.interviews == study_of(expected).interviews
   expect study.codings == study_of(cast).codings
 }
+
+test "another spelling isn't a new name, and a name that's taken keeps its spelling" {
+  (typed, people) = each(("ANA", "ana bo"), ("BO", "bo"))
+  var study = study_of([[:ana, :ana, :ana], [:ana, :bo, :bo], [:bo, :bo, :bo]])
+  var roles = roles_of([:ana, :ana, :ana])
+  roles["L0"] = :participant(typed)
+  expect save_answering(edit study, roles, true) == (typed == "BO")
+  expect study.participants().join(" ") == people
+}

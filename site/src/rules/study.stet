@@ -5,7 +5,7 @@ import ./codebook { CodeId, Codebook, Color }
 import ./dividing
 import ./interview { Interview, InterviewId, Role }
 import ./merged_tree
-import ./names
+import ./names { Rename }
 import ./passage { Passage }
 
 // What the researcher has attached to a passage.
@@ -143,6 +143,10 @@ pub fn Study.describe_interview(edit self, id: InterviewId, title: Str, roles: M
   known = names.with_known_spellings(names.tidied(roles), @interviews, id)
   @interviews[id].title = title
   @interviews[id].roles = known
+}
+
+pub fn Study.rename_participants(edit self, renames: [Rename]) {
+  @interviews = names.with_new_names(@interviews, renames)
 }
 
 // Corrects a turn that the transcript gave to the wrong speaker.

@@ -41,7 +41,7 @@ task guard_unsaved_changes {
 }
 
 // A tab that the browser had frozen may have missed what another saved.
-fn newest() -> Study {
+pub fn newest() -> Study {
   @saved.read_again()
   @current
 }

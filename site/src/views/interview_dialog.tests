@@ -56,3 +56,20 @@ test "canceling the question saves nothing, and goes back to the form" {
   expect tab.value("Name of Ana") == "Rosa" and not tab.is_visible(everywhere)
   expect Study.from_json(try tab.stored(:unsent, "study")) == ana_twice()
 }
+
+test "each person who's renamed gets a question, even one who only has a second label" {
+  var study = ana_twice()
+  _ = paste(edit study, "Group", "I: Why?\nAna: Rent.\nDi: Bills.\nDi (Laughs): Yes.\n".repeat(2))
+  tab = open_study(study)
+  tab.click("Group")
+  tab.click("Edit")
+  tab.type("Name of Ana", "Rosa")
+  tab.type("Name of Di", "Mia")
+  tab.click("Save")
+  tab.click(only_here)
+  expect tab.texts(css(".rename-question li")) == ["Group (this one), as Di and Di (Laughs)"]
+  tab.click(everywhere)
+  expect tab.texts(css(".speaker"))[..4] == ["I", "Rosa", "Mia", "Mia"]
+  tab.click("Undo")
+  expect Study.from_json(try tab.stored(:unsent, "study")) == study
+}

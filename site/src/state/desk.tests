@@ -107,3 +107,32 @@ test "no dialog that was left open takes back what another tab has changed" {
   tab.click("Save")
   expect tab.stored(:unsent, "study") == theirs
 }
+
+const keep_this = "Keep this tab’s version"
+const keep_other = "Keep the other tab’s version"
+
+fn code_names(text: Str?) -> List<Text> {
+  found = Study.from_json(text else "") else panic("that isn't a study")
+  found.codebook.codes.map((_, code) => code.name)
+}
+
+test "a tab whose save failed asks before it replaces another tab's work" {
+  set_time_limit(2m)
+  first = open_study(Study("Shared"))
+  first.set_storage_full(true)
+  add_code(first, "Mine")
+  first.set_storage_full(false)
+  second = open_tab("/")
+  add_code(second, "Theirs")
+  add_code(first, "Later")
+  expect code_names(first.stored(:unsent, "study")) == ["Theirs"]
+  first.click("Download this tab’s version")
+  first.click("Download the other tab’s version")
+  expect first.downloads().map(file => code_names(file.text()).join(" "))
+    == ["Mine Later", "Theirs"]
+  (choice, rows) = each((keep_other, "Theirs 0"), (keep_this, "Mine 0, Later 0"))
+  first.click(choice)
+  for tab in [first, second] {
+    expect tree_rows(tab).join(", ") == rows and tab.count(css(".banner")) == 0
+  }
+}

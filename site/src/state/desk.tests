@@ -1,4 +1,5 @@
 import json
+import random
 import test_tabs { BrowserTab, css, open_tab }
 import ../browsing { open_study, tree_rows }
 import ../rules/fixture { paste, small_study }
@@ -134,5 +135,108 @@ test "a tab whose save failed asks before it replaces another tab's work" {
   first.click(choice)
   for tab in [first, second] {
     expect tree_rows(tab).join(", ") == rows and tab.count(css(".banner")) == 0
+  }
+}
+
+type Event =
+  | retitle(is_full: Bool)
+  | undo(is_full: Bool)
+  | redo(is_full: Bool)
+  | other_saves(is_heard: Bool)
+  | choose(is_mine: Bool, is_full: Bool)
+
+// One tab and the browser's storage, where a version of the study is just its title.
+data Model {
+  saved: Text = "Start",
+  shown: Text = "Start",
+  earlier: List<Text> = [],
+  later: List<Text> = [],
+  has_failed: Bool = false,
+  has_news: Bool = false,
+  is_asking: Bool = false,
+}
+
+fn Model.hear(edit self) {
+  if @has_news and @has_failed { @is_asking = true }
+  if @has_news and not @has_failed { self = Model { saved: @saved, shown: @saved } }
+  @has_news = false
+}
+
+fn Model.show(edit self, title: Str, is_full: Bool) {
+  @shown = title
+  if not (@is_asking or is_full) { @saved = title }
+  @has_failed = @shown != @saved
+}
+
+fn Model.follow(edit self, event: Event, title: Str) {
+  if event is :retitle(_) | :undo(_) | :redo(_) { @hear() }
+  match event {
+    :retitle(is_full) => {
+      @earlier.push(@shown)
+      @later.clear()
+      @show(title, is_full)
+    }
+    :undo(is_full) => if @earlier.pop() is some(version) {
+      @later.push(@shown)
+      @show(version, is_full)
+    }
+    :redo(is_full) => if @later.pop() is some(version) {
+      @earlier.push(@shown)
+      @show(version, is_full)
+    }
+    :other_saves(is_heard) => {
+      (@saved, @has_news) = (title, true)
+      if is_heard { @hear() }
+    }
+    :choose(true, is_full) if @is_asking => {
+      (@is_asking, @has_news) = (false, false)
+      @show(copy @shown, is_full)
+    }
+    :choose(_, _) => if @is_asking { self = Model { saved: @saved, shown: @saved } }
+  }
+}
+
+fn act(tab: BrowserTab, event: Event, title: Str) {
+  tab.set_storage_full(event is :retitle(true) | :undo(true) | :redo(true) | :choose(_, true))
+  match event {
+    :retitle(_) => {
+      for control in ["Study menu", "Rename study"] { tab.click(control) }
+      tab.type("Title", title)
+      tab.click("Save")
+    }
+    :undo(_) => tab.press_in("Study menu", "ctrl+z")
+    :redo(_) => tab.press_in("Study menu", "ctrl+shift+z")
+    :other_saves(is_heard) =>
+      tab.store(:unsent, "study", json.encode(Study(title)), is_heard: is_heard)
+    :choose(is_mine, _) => if tab.is_visible(keep_this) {
+      tab.click(if is_mine { keep_this } else { keep_other })
+    }
+  }
+}
+
+fn draw_event(edit dice: random.Rng) -> Event {
+  (is_full, coin) = (dice.below(2) == 0, dice.below(2) == 0)
+  match dice.below(7) {
+    0 | 1 => :retitle(is_full)
+    2 => :undo(is_full)
+    3 => if coin { :undo(is_full) } else { :redo(is_full) }
+    4 | 5 => :other_saves(coin)
+    else => :choose(coin, is_full)
+  }
+}
+
+// The page needs Chromium, which is slow to start, so this is one long session.
+test "only her choice replaces a version that this tab didn't start from" {
+  set_time_limit(5m)
+  tab = open_study(Study("Start"), screen: "participants")
+  var model = Model {}, dice = random.new(1)
+  for number in 0..200 {
+    (event, title) = (draw_event(edit dice), "Version {number}")
+    act(tab, event, title)
+    model.follow(event, title)
+    expect tab.stored(:unsent, "study") == json.encode(Study(model.saved))
+    expect tab.texts(css(".top-bar .title")) == [model.shown]
+    expect tab.is_visible(keep_this) == model.is_asking
+    expect tab.is_visible(css(".banner.urgent")) == model.has_failed
   }
 }

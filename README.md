@@ -126,6 +126,9 @@ its transcript, a speaker with no role, or two codes with one name.
   saves nothing more. In an open split, their cards go back to the first pile.
 - A browser keeps one study, of up to about 5 MB. A dozen hour-long interviews take about 1 MB. If a
   save fails, the page says so and offers a backup.
+- If another tab saves after that, the failed tab saves nothing, not even an Undo, until you choose
+  which version to keep. It offers a backup of each, and what you do meanwhile is part of its own.
+  Keeping the other tab's clears Undo, and reloads the page if that version can't be read.
 - The browser asks before a reload loses a failed save, a split's piles, or a transcript that hasn't
   been added. A phone's browser may not ask.
 

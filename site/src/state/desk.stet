@@ -1,4 +1,5 @@
 // The study that's open, which is saved in the browser after every change.
+import browser
 import storage
 import extra/undo
 import ../rules/bookmark { Bookmark }
@@ -8,6 +9,8 @@ import ../rules/study { Study }
 import ../sample/sample
 import ./leaving
 
+const study_key = "study"
+
 // It isn't a constant, since the prover can't follow the tree's walk through a constant's Map.
 pub live sample_study = sample.night_shifts()
 
@@ -15,7 +18,7 @@ var history = undo.History<Study>.new(max_steps: 100)
 
 // Another tab's work would be erased by going back to a version from before it.
 live saved = storage.slot(
-  "study",
+  study_key,
   @sample_study,
   from_text: Study.from_json,
   area: :unsent,
@@ -23,7 +26,19 @@ live saved = storage.slot(
   on.outside_change: @history.clear(),
 )
 
-pub live current = @saved.value
+live other_tabs = storage.watch(study_key, on.outside_change: look_for_rival())
+
+// The text that the browser held when a save last failed.
+var left_by_failure: Text? = none
+
+// What another tab has saved since then, and this tab's own version, which is kept out of storage
+// until the researcher chooses between them.
+data Clash { theirs: Text, mine: Study }
+
+var clash: Clash? = none
+
+pub live rival_text: Text? = @clash?.theirs
+pub live current = @clash?.mine else @saved.value
 pub live codebook = @current.codebook
 pub live excerpts = evidence.excerpts(@current)
 pub live participants = @current.participants()
@@ -43,7 +58,40 @@ task guard_unsaved_changes {
 // A tab that the browser had frozen may have missed what another saved.
 pub fn newest() -> Study {
   @saved.read_again()
+  look_for_rival()
   @current
+}
+
+// After a failed save, the slot stops following other tabs.
+fn look_for_rival() {
+  if not @has_save_failed { return }
+  theirs = Storage.get(:unsent, study_key) else return
+  if theirs != @left_by_failure or @clash is not none { @clash = Clash { theirs, mine: @current } }
+}
+
+fn save(next: Study) {
+  if edit @clash is some(it) {
+    it.mine = next
+    return
+  }
+
+  @saved.set(next)
+  if @has_save_failed { @left_by_failure = Storage.get(:unsent, study_key) }
+}
+
+pub fn keep_own_version() {
+  if @clash.take() is some(settled) { save(settled.mine) }
+}
+
+pub fn keep_rival_version() {
+  look_for_rival()
+  text = @rival_text else return
+
+  // A newer version of the page may have saved what this one can't read.
+  theirs = Study.from_json(text) else return window.location.reload()
+  @clash = none
+  @history.clear()
+  save(theirs)
 }
 
 // Makes a change as one step of Undo. If it fails partway, the study stays as it was.
@@ -52,7 +100,7 @@ pub fn change<R: Owned, E>(make_change: fn(edit Study) -> R fails E) -> R fails 
   outcome = make_change(edit next)
   if next != @current {
     @history.record(@current)
-    @saved.set(next)
+    save(next)
   }
 
   outcome
@@ -65,10 +113,10 @@ pub fn change_at(held: Bookmark, make_change: fn(edit Study, Passage)) {
 
 pub fn step_back() {
   var earlier = newest()
-  if @history.undo(edit earlier) { @saved.set(earlier) }
+  if @history.undo(edit earlier) { save(earlier) }
 }
 
 pub fn step_forward() {
   var later = newest()
-  if @history.redo(edit later) { @saved.set(later) }
+  if @history.redo(edit later) { save(later) }
 }

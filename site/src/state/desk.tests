@@ -1,6 +1,6 @@
 import json
 import random
-import test_tabs { BrowserTab, css, open_tab }
+import test_tabs { BrowserTab, becomes_true, css, open_tab }
 import ../browsing { open_study, tree_rows }
 import ../rules/fixture { paste, small_study }
 
@@ -239,4 +239,15 @@ test "only her choice replaces a version that this tab didn't start from" {
     expect tab.is_visible(keep_this) == model.is_asking
     expect tab.is_visible(css(".banner.urgent")) == model.has_failed
   }
+}
+
+test "another tab's version can be kept even if it can't be read" {
+  tab = open_study(Study("Shared"))
+  tab.set_storage_full(true)
+  add_code(tab, "Mine")
+  tab.set_storage_full(false)
+  tab.store(:unsent, "study", "from a newer page")
+  tab.click(keep_other)
+  expect becomes_true(5s, () => tab.has_text(css(".banner"), "can’t be read"))
+  expect tab.stored(:unsent, "study") == "from a newer page"
 }

@@ -51,3 +51,18 @@ test "there's a warning before the sample is replaced, once it has her own work 
   tab.click("Start your own study")
   expect tab.is_visible("Download a backup first")
 }
+
+test "a saved study that can't be read can be downloaded, even after other work is saved" {
+  tab = open_tab("/")
+  tab.store(:unsent, "study", "damaged")
+  tab.reload()
+  expect tab.has_text(css(".banner"), "can’t be read")
+  tab.click("Download its text")
+  tab.click("New code")
+  tab.type("Name", "One")
+  tab.click("Save")
+  tab.reload()
+  tab.click("Study menu")
+  tab.click("Download the unreadable study")
+  expect tab.downloads().map(file => file.text()) == ["damaged", "damaged"]
+}

@@ -1,4 +1,4 @@
-import test_tabs { css, open_tab }
+import test_tabs { BrowserTab, css, open_tab, role }
 import ../browsing { open_small_study, tree_rows }
 
 with test_tabs
@@ -65,4 +65,41 @@ test "a saved study that can't be read can be downloaded, even after other work 
   tab.click("Study menu")
   tab.click("Download the unreadable study")
   expect tab.downloads().map(file => file.text()) == ["damaged", "damaged"]
+}
+
+fn download_unreadable(tab: BrowserTab) -> List<Text> {
+  earlier = tab.downloads().size
+  tab.click("Study menu")
+  items = tab.texts(role(:menuitem)).filter(item => item.contains("unreadable"))
+  tab.press("escape")
+  for item in items {
+    tab.click("Study menu")
+    tab.click(item)
+  }
+
+  tab.downloads()[earlier..].map(file => file.text())
+}
+
+test "each unreadable text that the browser holds is offered unchanged, whatever is saved later" {
+  set_time_limit(2m)
+  tab = open_small_study(screen: "themes")
+  expect download_unreadable(tab).is_empty()
+  whole = try tab.stored(:unsent, "study")
+  damaged: List<Text> = [
+    whole.first_bytes(200),
+    whole.replace(`"interview":2`, `"interview":99`),
+    "\u{feff} café\r\n\u{0}🏠\n",
+  ]
+  for count, text in damaged {
+    tab.store(:unsent, "study", text)
+    expect download_unreadable(tab) == damaged[..count + 1]
+    for is_full in [true, false] {
+      tab.set_storage_full(is_full)
+      tab.click("Add a memo")
+      expect download_unreadable(tab) == damaged[..count + 1]
+    }
+  }
+
+  tab.reload()
+  expect download_unreadable(tab) == damaged
 }

@@ -129,6 +129,8 @@ its transcript, a speaker with no role, or two codes with one name.
 - If another tab saves after that, the failed tab saves nothing, not even an Undo, until you choose
   which version to keep. It offers a backup of each, and what you do meanwhile is part of its own.
   Keeping the other tab's clears Undo, and reloads the page if that version can't be read.
+- A saved study that can't be read is set aside at the next save. The menu at the top right offers its
+  text, unchanged, for as long as the browser holds it.
 - The browser asks before a reload loses a failed save, a split's piles, or a transcript that hasn't
   been added. A phone's browser may not ask.
 

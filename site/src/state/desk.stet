@@ -26,7 +26,7 @@ live saved = storage.slot(
   on.outside_change: @history.clear(),
 )
 
-live other_tabs = storage.watch(study_key, on.outside_change: look_for_rival())
+live other_tabs = storage.watch(study_key, on.outside_change: hear_other_tab())
 
 // The text that the browser held when a save last failed.
 var left_by_failure: Text? = none
@@ -49,6 +49,9 @@ pub live is_unreadable = @saved.is_unreadable
 pub live can_undo = @history.can_undo()
 pub live can_redo = @history.can_redo()
 
+// The saved texts that can't be read. If one hasn't yet been replaced, it's the last.
+pub var unreadable_texts = find_unreadable()
+
 task guard_unsaved_changes {
   run while @has_save_failed
 
@@ -60,6 +63,18 @@ pub fn newest() -> Study {
   @saved.read_again()
   look_for_rival()
   @current
+}
+
+fn hear_other_tab() {
+  _ = newest()
+  @unreadable_texts = find_unreadable()
+}
+
+// Before the slot replaces such a text, it copies it to "study.unread", "study.unread.2" and so on.
+fn find_unreadable() -> List<Text> {
+  var keys = Storage.keys(:unsent).filter(key => key.starts_with("{study_key}.unread"))
+  if @is_unreadable { keys.push(study_key) }
+  keys.filter_map(key => Storage.get(:unsent, key))
 }
 
 // After a failed save, the slot stops following other tabs.
@@ -77,6 +92,7 @@ fn save(next: Study) {
 
   @saved.set(next)
   if @has_save_failed { @left_by_failure = Storage.get(:unsent, study_key) }
+  @unreadable_texts = find_unreadable()
 }
 
 pub fn keep_own_version() {

@@ -1,7 +1,7 @@
 // Says so when what's on the screen isn't the researcher's own saved work.
 import ../state/desk
 import ./export_items { download }
-import ./study_menu { download_backup, offer_new_study }
+import ./study_menu { download_backup, download_unread_text, offer_new_study }
 
 pub view Banner() {
   <div role="status">
@@ -15,6 +15,10 @@ pub view Banner() {
     } else if desk.is_unreadable {
       <p class="banner urgent">
         "The study that was saved here can’t be read, so this is the sample. "
+        if desk.unreadable_texts.last() is some(text) {
+          <button class="link" on.click={download_unread_text(text)}>"Download its text"</button>
+          " now, or later from the menu at the top right. "
+        }
         <button class="link" on.click={offer_new_study()}>"Open a backup or start again"</button>
       </p>
     } else if desk.is_sample {

@@ -20,6 +20,8 @@ pub fn download_backup() {
   download("{desk.current.title}.json", backup.write(desk.current))
 }
 
+pub fn download_unread_text(text: Str) { download("Unreadable study.txt", text) }
+
 pub view StudyMenu() {
   <menus.Menu class="ghost" aria-label="Study menu">
     view label() {
@@ -27,6 +29,12 @@ pub view StudyMenu() {
     }
     <menus.MenuItem on.click={@job = :renaming}>"Rename study"</menus.MenuItem>
     <menus.MenuItem on.click={download_backup()}>"Download a backup"</menus.MenuItem>
+    for index, text in desk.unreadable_texts key index {
+      <menus.MenuItem on.click={download_unread_text(text)}>
+        "Download the unreadable study"
+        if index > 0 { " ({index + 1})" }
+      </menus.MenuItem>
+    }
     <menus.MenuItem on.click={offer_new_study()}>"Start or open another study"</menus.MenuItem>
     <hr/>
     <ExportItems themes={desk.codebook.outline()} name={desk.current.title}/>

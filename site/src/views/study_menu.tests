@@ -1,4 +1,4 @@
-import test_tabs { BrowserTab, css, open_tab, role }
+import test_tabs { BrowserTab, css, open_tab, role, wait }
 import ../browsing { open_small_study, tree_rows }
 
 with test_tabs
@@ -68,6 +68,8 @@ test "a saved study that can't be read can be downloaded, even after other work 
 }
 
 fn download_unreadable(tab: BrowserTab) -> List<Text> {
+  // Chromium drops a burst's downloads after the tenth.
+  wait(2s)
   earlier = tab.downloads().size
   tab.click("Study menu")
   items = tab.texts(role(:menuitem)).filter(item => item.contains("unreadable"))

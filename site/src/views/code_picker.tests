@@ -23,3 +23,12 @@ test "two codes' rows are as high as twenty's" {
   usual = row_heights(open_picker(20))[0]
   expect row_heights(open_picker(2)) == [usual, usual]
 }
+
+test "every kind of row keeps its height, however few a search leaves" {
+  tab = open_picker(22)
+  usual = row_heights(tab)[0]
+  for (typed, rows) in [("Code 1", 11), ("Code 2", 3), ("ode 3", 2), ("Code 3", 1), ("New", 1)] {
+    tab.type("Find or make a code", typed)
+    expect row_heights(tab) == List.filled(rows, usual)
+  }
+}

@@ -1,6 +1,7 @@
 .code-picker { display: grid; grid-template-columns: minmax(0, 1fr); gap: 0.3rem; }
 
 .code-picker :global([role="listbox"]) {
+  align-content: start;
   width: 100%;
   min-width: 0;
   height: 9.6rem;

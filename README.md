@@ -62,8 +62,8 @@ Proved:
 - Putting a code on a passage, or taking it off, changes no memo and no other code. Writing a
   passage's memo changes no code and no other memo. Adding an interview, or correcting its speakers,
   keeps every passage and code.
-- In the tree, renaming, recoloring or moving a code keeps every memo, and writing or deleting one
-  memo keeps the others.
+- In the tree, adding, renaming, recoloring or moving a code keeps every memo, in order. Deleting a
+  code keeps the other codes' memos, and writing or deleting one memo keeps the others.
 
 Only tested: that a split succeeds once the dialog has accepted its names, and the order and colors
 of the codes afterward.

@@ -1,7 +1,7 @@
 // A study is all of a researcher's work. Only the methods here can change one.
 import json { Json }
 import unicode
-import ./codebook { CodeId, Codebook, Color }
+import ./codebook { CodeId, Codebook, Color, Memo }
 import ./dividing
 import ./interview { Interview, InterviewId, Role }
 import ./merged_tree
@@ -236,12 +236,22 @@ pub fn Study.set_memo(edit self, passage: Passage, memo: Str) {
   })
 }
 
+spec fn edits_only_the_tree(before: Study, after: Study) -> Bool {
+  identical(after.codings, before.codings) and identical(after.interviews, before.interviews)
+}
+
 pub fn Study.add_code(edit self, name: Str, parent: CodeId? = none) -> CodeId {
+  claim edits_only_the_tree(old self, self)
+  claim every id, code in old @codebook.codes { @codebook.codes.get(id) == code }
+
   @codebook.add(name, parent: parent)
 }
 
 // Returns the last code of a path such as "Money > Rent", and makes those that are missing.
 pub fn Study.find_or_add_code(edit self, path: Str) -> CodeId? {
+  claim edits_only_the_tree(old self, self)
+  claim every id, code in old @codebook.codes { @codebook.codes.get(id) == code }
+
   route = @codebook.route(path)
   var last = route.known
   for name in route.missing {
@@ -251,17 +261,48 @@ pub fn Study.find_or_add_code(edit self, path: Str) -> CodeId? {
   last
 }
 
-pub fn Study.rename_code(edit self, id: CodeId, name: Str) { @codebook.rename(id, name) }
+// Every passage has the memo that it had, and so has every code but one.
+spec fn keeps_memos(before: Study, after: Study, apart_from: CodeId?) -> Bool {
+  edits_only_the_tree(before, after) and every id, was in before.codebook.codes {
+    id == apart_from or after.codebook.codes.get(id)?.memos == was.memos
+  }
+}
 
-pub fn Study.recolor_code(edit self, id: CodeId, color: Color) { @codebook.recolor(id, color) }
+pub fn Study.rename_code(edit self, id: CodeId, name: Str) {
+  claim keeps_memos(old self, self, none)
+
+  @codebook.rename(id, name)
+}
+
+pub fn Study.recolor_code(edit self, id: CodeId, color: Color) {
+  claim keeps_memos(old self, self, none)
+
+  @codebook.recolor(id, color)
+}
 
 pub fn Study.write_memo(edit self, id: CodeId, index: Int, text: Str) {
+  spec had = old @codebook.codes[id].memos
+  claim keeps_memos(old self, self, id)
+  claim if had.get(index) is some(was) {
+    @codebook.codes[id].memos == had[..index] + [Memo { ..was, text }] + had[index + 1..]
+  } else {
+    @codebook.codes[id].memos == had + [Memo { text }]
+  }
+
   @codebook.write_memo(id, index, text)
 }
 
-pub fn Study.remove_memo(edit self, id: CodeId, index: Int) { @codebook.remove_memo(id, index) }
+pub fn Study.remove_memo(edit self, id: CodeId, index: Int) {
+  spec had = old @codebook.codes[id].memos
+  claim keeps_memos(old self, self, id)
+  claim @codebook.codes[id].memos == had[..index] + had[index + 1..]
+
+  @codebook.remove_memo(id, index)
+}
 
 pub fn Study.move_code(edit self, id: CodeId, parent: CodeId?, before: CodeId? = none) {
+  claim keeps_memos(old self, self, none)
+
   _ = @codebook.move(id, parent, before: before)
 }
 
@@ -271,6 +312,10 @@ pub fn Study.remove_code(edit self, id: CodeId) {
     (was.memo.is_empty() or @codings.get(passage)?.memo == was.memo) and every code: CodeId {
       @has_code(passage, code) == (code != id and was.codes.has(code))
     }
+  }
+
+  claim every other, was in old @codebook.codes {
+    other == id or @codebook.codes.get(other)?.memos == was.memos
   }
 
   for _, edit coding in @codings { coding.codes.swap_remove(id) }

@@ -50,6 +50,16 @@ test "removing a code keeps a passage that has a memo, and forgets one that has 
     == Coding { memo: "Said with a sigh" }
 }
 
+test "a code that's moved keeps its memos, in order" {
+  var study = small_study()
+  rent = code(study, "Rent")
+  for index, text in ["First", "Second"] { study.write_memo(rent, index, text) }
+  home = study.add_code("Home")
+  study.move_code(rent, home)
+  expect study.codebook.path(rent) == "Home › Rent"
+  expect study.codebook.codes[rent].memos.map(memo => memo.text) == ["First", "Second"]
+}
+
 test "removing an interview takes only its own passages" {
   var study = small_study()
   study.remove_interview(InterviewId(1))

@@ -197,11 +197,7 @@ pub fn quotes(evidence: [Excerpt]) -> List<Quote> {
   }
 
   parts
-    .map(((passage, participant), said) => Quote {
-      passage,
-      participant,
-      text: joined(said),
-    })
+    .map(((passage, participant), said) => Quote { passage, participant, text: joined(said) })
     .sorted_by(quote => quote.passage.order())
 }
 
@@ -212,7 +208,10 @@ fn joined(parts: [Piece]) -> Text {
   for at, part in parts {
     invariant text.bytes == wording(parts[..at])
 
-    if at > 0 { text.add(if parts[at - 1].turn + 1 == part.turn { " " } else { " […] " }) }
+    if at > 0 {
+      text.add(if parts[at - 1].turn + 1 == part.turn { " " } else { " […] " })
+    }
+
     text.add(part.text)
   }
 

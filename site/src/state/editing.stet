@@ -31,7 +31,10 @@ pub fn finish() {
 
 pub fn toggle(code: CodeId) {
   held = @bookmark else return
-  desk.change_at(held, (edit study, passage) => study.set_code(passage, code, not study.has_code(passage, code)))
+  desk.change_at(
+    held,
+    (edit study, passage) => study.set_code(passage, code, not study.has_code(passage, code)),
+  )
 }
 
 pub fn add_new_code(path: Str) {

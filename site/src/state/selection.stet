@@ -21,6 +21,7 @@ pub fn listen() {
   document.on_selectionchange(_ => {
     @bookmark = if @is_mouse_down { none } else { read().map(it => Bookmark(it, desk.current)) }
   })
+
   document.on_pointercancel(_ => @is_mouse_down = false)
   document.on_pointerup(_ => if @is_mouse_down { release_mouse() })
 }

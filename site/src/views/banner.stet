@@ -44,7 +44,9 @@ view WhichVersion() {
       <button class="link" on.click={download_backup()}>"Download this tab’s version"</button>
       <button class="link" on.click={download_rival()}>"Download the other tab’s version"</button>
       <button class="small" on.click={desk.keep_own_version()}>"Keep this tab’s version"</button>
-      <button class="small" on.click={desk.keep_rival_version()}>"Keep the other tab’s version"</button>
+      <button class="small" on.click={desk.keep_rival_version()}>
+        "Keep the other tab’s version"
+      </button>
     </div>
   </div>
 }

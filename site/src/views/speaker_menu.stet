@@ -21,10 +21,7 @@ pub view SpeakerMenu(id: InterviewId, within: Interview, turn: Size) {
     <menus.MenuItem on.click={editing.begin(whole)}>"Code this whole turn"</menus.MenuItem>
     <hr/>
     for speaker, _ in within.roles {
-      <menus.RadioItem
-        checked={speaker == said.speaker}
-        on.click={give_turn(whole, speaker)}
-      >
+      <menus.RadioItem checked={speaker == said.speaker} on.click={give_turn(whole, speaker)}>
         "Said by {speaker}"
       </menus.RadioItem>
     }

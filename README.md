@@ -37,11 +37,15 @@ Proved:
   nobody is among them twice, under any spelling.
 - No change to a study leaves one name spelled in two ways. Respelling never changes who's a
   participant, or makes one person into another.
+- Renaming someone everywhere changes only participants' names. If nobody had the new name, the same
+  speakers are participants afterward, and two of them are one person just if they were before.
 - No change puts a code inside itself, and the walk up the tree always ends.
 - A theme's figures count its participants and its quotes, and its squares add up to its total.
 
 Only tested: which spellings are the same name, which is that "ANA" is "Ana", "O’Neil" is "O'Neil"
-and "Perez" isn't "Pérez", and that the tree lists every code once.
+and "Perez" isn't "Pérez", and that the tree lists every code once. So are when the page asks about a
+new name, how the answers are saved with the rest of the form, and that every figure is the same
+after a renaming.
 
 ### Merging codes loses no passage or memo
 
@@ -79,12 +83,17 @@ Proved:
   can't meet in anyone else's turn.
 - A sentence that the search finds is cut from a turn of the participant that it names. That it finds
   them all is only tested.
+- Giving words to another speaker adds no text, makes no empty turn, and keeps everything in order
+  but for what's dropped at the two cuts. Only the part between the cuts changes speaker. Every
+  passage keeps its codes and its memo, and of the text that's kept, covers just what it did. Where
+  the cuts fall is only tested: that they take the selected words with their punctuation, and drop
+  nothing but spacing.
 
 The proofs start from turns whose speakers are marked. Finding the turns in pasted text, and guessing
 who's the interviewer, are only tested and can be wrong. Drawn transcripts, with turns of several
 lines, times and colons in speech, and remarks in brackets, check that each word stays with its
 speaker. They leave out the forms under "Text that can be read two ways". So the page asks you to
-check the speakers, and you can correct a speaker's role, or who said a whole turn, later.
+check the speakers, and you can correct a speaker's role, or who said any words, later.
 
 ### Where the proofs stop
 

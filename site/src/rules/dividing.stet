@@ -26,6 +26,13 @@ pub data Division {
 
 // Where to cut around the selected words. It's none unless there are some, and all in one turn.
 pub fn around(selection: Passage, turns: [Turn], codings: Codings) -> Division? {
+  claim if result is some(it) {
+    (it.interview, it.turn, it.turn)
+        == (selection.interview, selection.start.turn, selection.end.turn)
+      and turns.get(it.turn)?.text.size == it.size
+      and it.joins_no_two(codings)
+  }
+
   (interview, turn) = (selection.interview, selection.start.turn)
   if selection.end.turn != turn { return none }
   text = (try turns.get(turn)).text
@@ -47,17 +54,66 @@ pub fn around(selection: Passage, turns: [Turn], codings: Codings) -> Division? 
   Division { ..tidy, start: tidy.before_end, after_start: tidy.end }
 }
 
+spec fn Division.moves(self, from: Passage, to: Passage) -> Bool {
+  @moved(from) returns _ and @moved(from) == to
+}
+
+spec fn Division.joins_no_two(self, codings: Codings) -> Bool {
+  every a, _ in codings {
+    every b, _ in codings {
+      if @moved(a) returns now { a == b or not @moves(b, now) }
+    }
+  }
+}
+
 fn Division.keeps_apart(self, codings: Codings) -> Bool {
-  var seen = Set<Passage>()
+  claim result == @joins_no_two(codings)
+
+  var seen = Map<Passage, Passage>()
   for passage, _ in codings {
+    invariant every now, was in seen {
+      codings.has(was) and not _rest.has(was) and @moves(was, now)
+    }
+
+    invariant every was, _ in codings {
+      if @moved(was) returns now { _rest.has(was) or seen.get(now) == was }
+    }
+
     if seen.has(@moved(passage)) { return false }
-    seen.add(@moved(passage))
+    seen[@moved(passage)] = passage
   }
 
   true
 }
 
+// Whether there's a byte at this place, and it isn't dropped.
+spec fn Division.keeps(self, at: Point) -> Bool {
+  at.turn != @turn or at.offset < @before_end or @gives(at) or @after_start <= at.offset < @size
+}
+
+spec fn Division.gives(self, at: Point) -> Bool { at.turn == @turn and @start <= at.offset < @end }
+
+// Each byte that's kept is at its new place, and has a new speaker only if it was given. Nothing is
+// added, and no part is empty.
+pub spec fn Division.has_divided(self, before: [Turn], after: [Turn], speaker: Str) -> Bool {
+  dropped = @start - @before_end + @after_start - @end
+  after.sum(turn => turn.text.size) == before.sum(turn => turn.text.size) - dropped
+    and after.size == before.size + @last_turn() - @turn
+    and (every part in @turn..=@last_turn() { not after[part].text.is_empty() })
+    and every at: Point {
+      if before.get(at.turn) is some(was) and at.offset < was.text.size and @keeps(at) {
+        place = @moved_start(at)
+        after.get(place.turn) is some(now)
+          and now.text.get(place.offset) == was.text[at.offset]
+          and now.speaker == if @gives(at) { speaker } else { was.speaker }
+      }
+    }
+}
+
 pub fn Division.divided(self, turns: [Turn], speaker: Str) -> List<Turn> {
+  proved require turns.get(@turn)?.text.size == @size
+  claim @has_divided(turns, result, speaker)
+
   whole = turns[@turn]
   var parts = List<Turn>()
   if @start > 0 {
@@ -72,15 +128,58 @@ pub fn Division.divided(self, turns: [Turn], speaker: Str) -> List<Turn> {
   turns[..@turn] + parts + turns[@turn + 1..]
 }
 
+// Each passage is at its new place with its codes and its memo, and there are no others.
+pub spec fn Division.has_moved(self, before: Codings, after: Codings) -> Bool {
+  (every passage, was in before {
+    @moved(passage) returns _ and after.get(@moved(passage)) == was
+  })
+    and every now, _ in after {
+      any passage, _ in before { @moves(passage, now) }
+    }
+}
+
 pub fn Division.moved_codings(self, codings: Codings) -> Codings {
+  proved require @joins_no_two(codings)
+  claim @has_moved(codings, result)
+
   var moved = Codings()
-  for passage, coding in codings { moved[@moved(passage)] = coding }
+  for passage, coding in codings {
+    invariant every it, was in codings {
+      _rest.has(it) or (@moved(it) returns _ and moved.get(@moved(it)) == was)
+    }
+
+    invariant every now, _ in moved {
+      any it, _ in codings { @moves(it, now) }
+    }
+
+    moved[@moved(passage)] = coding
+  }
+
   moved
 }
 
 pub fn Division.moved(self, passage: Passage) -> Passage {
   if passage.interview != @interview { return passage }
   Passage { ..passage, start: @moved_start(passage.start), end: @moved_end(passage.end) }
+}
+
+pub proof fn a_passage_keeps_its_words(division: Division, passage: Passage, at: Point) {
+  claim if passage.interview != division.interview {
+    division.moved(passage) == passage
+  } else if division.keeps(at) {
+    place = division.moved_start(at)
+    division.moved(passage).interview == passage.interview
+      and division.moved(passage).covers(place.turn, place.offset)
+        == passage.covers(at.turn, at.offset)
+  }
+}
+
+pub proof fn words_keep_their_order(division: Division, first: Point, second: Point) {
+  claim if division.keeps(first) and division.keeps(second) {
+    (a, b) = (division.moved_start(first), division.moved_start(second))
+    ((a.turn, a.offset) < (b.turn, b.offset))
+      == ((first.turn, first.offset) < (second.turn, second.offset))
+  }
 }
 
 // A start that's at a cut goes to the part after it.

@@ -152,18 +152,95 @@ fn role_to_save(
   :participant(spelling(interviews, wanted, apart_from) else spelling_in(among, wanted) else name)
 }
 
+spec fn is_renamed(was: Role, now: Role, renames: [Rename]) -> Bool {
+  (:participant(before), :participant(after)) = (was, now) else return was == now
+  if any it in renames { person(it.from) == person(before) } {
+    any it in renames {
+      person(it.from) == person(before) and person(it.to) == person(after)
+    }
+  } else {
+    person(after) == person(before)
+  }
+}
+
 pub fn renamed(role: Role, renames: [Rename]) -> Role {
+  claim is_renamed(role, result, renames)
+
   :participant(name) = role else return role
-  :participant(renames.first_where(it => person(it.from) == person(name))?.to else name)
+  for it in renames {
+    if person(it.from) == person(name) { return :participant(it.to) }
+  }
+
+  role
+}
+
+// Only the participants' names differ.
+pub spec fn are_renamed(before: Interviews, after: Interviews, renames: [Rename]) -> Bool {
+  (every id, _ in after { before.has(id) }) and every id, was in before {
+    after.get(id) is some(now)
+      and now.title == was.title
+      and now.turns == was.turns
+      and has_new_names(was.roles, now.roles, renames)
+  }
+}
+
+spec fn has_new_names(before: Roles, after: Roles, renames: [Rename]) -> Bool {
+  (every speaker, _ in after { before.has(speaker) }) and every speaker, was in before {
+    after.get(speaker) is some(now) and is_renamed(was, now, renames)
+  }
 }
 
 // A new name that somebody already has keeps their spelling.
 pub fn with_new_names(interviews: Interviews, renames: [Rename]) -> Interviews {
+  claim are_renamed(interviews, result, renames) and are_spelled_one_way(result)
+
   var changed = copy interviews
   for _, edit interview in changed {
-    for _, edit role in interview.roles { role = renamed(role, renames) }
-    interview.roles = respelled(interview.roles, interviews, none)
+    interview.roles = renamed_roles(interview.roles, renames, interviews)
   }
 
   with_first_spellings(changed)
+}
+
+fn renamed_roles(roles: Roles, renames: [Rename], interviews: Interviews) -> Roles {
+  claim has_new_names(roles, result, renames)
+
+  var changed = copy roles
+  for _, edit role in changed { role = renamed(role, renames) }
+  respelled(changed, interviews, none)
+}
+
+type Label = (InterviewId, Text)
+
+spec fn who(interviews: Interviews, label: Label) -> Text? {
+  if interviews.get(label.0)?.roles.get(label.1) is some(:participant(name)) { name } else { none }
+}
+
+// The counts only ask which speakers are participants, and which of those are one person.
+pub proof fn an_unused_name_neither_joins_nor_parts_people(
+  before: Interviews,
+  after: Interviews,
+  rename: Rename,
+  a: Label,
+  b: Label,
+) {
+  require are_spelled_one_way(before) and are_spelled_one_way(after)
+  require are_renamed(before, after, [rename])
+  require every _, interview in before { not has_person(interview.roles, person(rename.to)) }
+  claim (who(after, a) is none) == (who(before, a) is none)
+  claim (who(after, a) == who(after, b)) == (who(before, a) == who(before, b))
+
+  renames_label(before, after, rename, a)
+  renames_label(before, after, rename, b)
+}
+
+proof fn renames_label(before: Interviews, after: Interviews, rename: Rename, label: Label) {
+  require are_renamed(before, after, [rename])
+  claim if who(before, label) is some(was) {
+    who(after, label) is some(now)
+      and person(now)
+        == if person(was) == person(rename.from) { person(rename.to) } else { person(was) }
+  } else {
+    who(after, label) is none
+  }
 }

@@ -50,7 +50,8 @@ pub proof fn a_theme_quotes_only_its_participants(study: Study, theme: CodeId) {
     )
     quote.text.bytes == wording(parts) and every part in parts {
       said(study, quote.participant, quote.passage, part.turn) is some(span)
-        and part.text == span.cut_from(study.interviews[quote.passage.interview].turns[part.turn].text)
+        and part.text
+          == span.cut_from(study.interviews[quote.passage.interview].turns[part.turn].text)
     }
   }
 

@@ -146,6 +146,9 @@ pub fn Study.describe_interview(edit self, id: InterviewId, title: Str, roles: M
 }
 
 pub fn Study.rename_participants(edit self, renames: [Rename]) {
+  claim names.are_renamed(old @interviews, @interviews, renames)
+  claim identical(@codings, old @codings) and identical(@codebook, old @codebook)
+
   @interviews = names.with_new_names(@interviews, renames)
 }
 
@@ -164,6 +167,23 @@ pub fn Study.set_speaker(edit self, id: InterviewId, turn: Int, speaker: Str) {
 
 // Corrects who said some words of one turn. A speaker who's new to the interview is an interviewer.
 pub fn Study.give_words(edit self, words: Passage, speaker: Str) {
+  spec had = old @interviews[words.interview]
+  claim if old dividing.around(words, @interviews[words.interview].turns, @codings) is some(made) {
+    made.has_divided(had.turns, @interviews[words.interview].turns, speaker)
+      and made.has_moved(old @codings, @codings)
+      and @interviews[words.interview].roles.get(speaker)
+        == (had.roles.get(speaker) else :interviewer)
+  } else {
+    identical(self, old self)
+  }
+
+  claim every label, role in had.roles { @interviews[words.interview].roles.get(label) == role }
+  claim every other, was in old @interviews {
+    other == words.interview or @interviews.get(other) == was
+  }
+
+  claim identical(@codebook, old @codebook)
+
   id = words.interview
   division = dividing.around(words, @interviews[id].turns, @codings) else return
   @codings = division.moved_codings(@codings)

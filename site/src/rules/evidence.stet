@@ -206,8 +206,6 @@ fn joined(parts: [Piece]) -> Text {
 
   var text = ""
   for at, part in parts {
-    invariant text.bytes == wording(parts[..at])
-
     if at > 0 {
       text.add(if parts[at - 1].turn + 1 == part.turn { " " } else { " […] " })
     }

@@ -1,4 +1,5 @@
 // A dozen interviews of an hour each, with 1,200 passages under 60 codes.
+import json
 import test_tabs { css }
 import ./browsing { open_study, tree_rows }
 import ./rules/fixture { paste }
@@ -43,4 +44,23 @@ test "every screen works on a study of full size" with test_tabs {
   expect tab.texts(css(".strength")) == ["Together in 60 answers, from 6 participants."]
   tab.click("Participants")
   expect tab.is_visible("P0 on Theme 0: 11")
+}
+
+test "speakers can be corrected in a study of full size, and after a failed save" with test_tabs {
+  set_time_limit(3m)
+  var study = large_study()
+  _ = paste(edit study, "Again", "I: And now?\nP0: Better.")
+  tab = open_study(study)
+  tab.set_storage_full(true)
+  tab.click(css("#turn-1 .margin-note", showing: "Code 0"))
+  for control in ["Give to another speaker", "Said by I", "Edit"] { tab.click(control) }
+  tab.type("Name of P0", "Rosa")
+  for control in ["Save", "Rename everywhere"] { tab.click(control) }
+  tab.set_storage_full(false)
+  tab.store(:unsent, "study", json.encode(large_study()))
+  tab.click("Keep this tab’s version")
+  tab.reload()
+  expect tab.count(css(".turn")) == 201
+  tab.click("Participants")
+  expect tab.is_visible("Rosa on Theme 0: 9") and tab.is_visible("Rosa on Theme 1: 10")
 }

@@ -26,7 +26,7 @@ live saved = storage.slot(
   on.outside_change: @history.clear(),
 )
 
-live other_tabs = storage.watch(study_key, on.outside_change: hear_other_tab())
+live other_tabs = storage.watch(study_key, on.outside_change: catch_up())
 
 // The text that the browser held when a save last failed.
 var left_by_failure: Text? = none
@@ -60,13 +60,13 @@ task guard_unsaved_changes {
 
 // A tab that the browser had frozen may have missed what another saved.
 pub fn newest() -> Study {
-  @saved.read_again()
-  look_for_rival()
+  catch_up()
   @current
 }
 
-fn hear_other_tab() {
-  _ = newest()
+fn catch_up() {
+  @saved.read_again()
+  look_for_rival()
   @unreadable_texts = find_unreadable()
 }
 

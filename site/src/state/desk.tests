@@ -251,3 +251,28 @@ test "another tab's version can be kept even if it can't be read" {
   expect becomes_true(5s, () => tab.has_text(css(".banner"), "can’t be read"))
   expect tab.stored(:unsent, "study") == "from a newer page"
 }
+
+test "the question stays open, and either answer works, after both tabs take back their work" {
+  set_time_limit(2m)
+  first = open_study(Study("Shared"))
+  first.set_storage_full(true)
+  for name in ["Mine", "Undone"] { add_code(first, name) }
+  first.set_storage_full(false)
+  second = open_tab("/")
+  add_code(second, "Theirs")
+  for tab in [second, first] { tab.click("Undo") }
+  expect code_names(first.stored(:unsent, "study")).is_empty()
+  (choice, rows) = each((keep_other, ""), (keep_this, "Mine 0"))
+  first.click(choice)
+  for tab in [first, second] {
+    expect tree_rows(tab).join(", ") == rows and tab.count(css(".banner")) == 0
+  }
+}
+
+test "a tab that slept while the saved study was damaged offers its text" {
+  tab = open_study(Study("Shared"))
+  tab.store(:unsent, "study", "damaged", is_heard: false)
+  tab.press_in("Study menu", "ctrl+z")
+  tab.click("Download its text")
+  expect tab.downloads()[0].text() == "damaged"
+}

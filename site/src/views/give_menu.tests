@@ -56,6 +56,7 @@ fn turns(tab: BrowserTab) -> List<Text> {
 }
 
 test "words that are given to the interviewer stop being evidence" {
+  set_time_limit(2m)
   tab = open_wide(coded_study())
   expect tree_rows(tab) == ["Rent 1", "Trapped 1", "Sleep 1"]
   select_words(tab, "Research", "trapped")

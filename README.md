@@ -107,6 +107,36 @@ has a loop, or if it refers to a code or an interview that isn't there. If it sp
 ways, it opens with the first. One that was edited by hand can still have a passage past the end of
 its transcript, a speaker with no role, or two codes with one name.
 
+## Changing words
+
+Each correction, and each whole replacement, is one step of Undo. If Undo or another tab changes the
+study meanwhile, no words are changed that you weren't shown.
+
+### Correcting
+
+- You retype words of one turn. The change runs from the first word that differs to the last,
+  comparing from the front and then from the back. What you type isn't read for labels.
+- Deleting words leaves no doubled space, and none at the edge of a turn or a quote.
+- A change is refused if it would leave a turn or a passage with no words.
+
+### Replacing across the study
+
+- It looks in turns, memos, titles, codes' names, speakers' labels and participants' names.
+- A phrase is compared as names are, so capitals, spacing and the kind of apostrophe don't matter, but
+  accents do. A match has no letter or digit touching it, except in scripts that use no spaces, and
+  never crosses turns.
+- Matches are taken left to right. The replacement goes in as typed, and isn't searched again.
+- A participant is one match, and so is a label of one interview.
+- Nothing changes if two participants, two codes, or two labels of one interview would get one name.
+
+### Passages, in both
+
+- A passage that had any of a change's old words gets all of its new ones. Words that are only
+  inserted join just the passages that have the words on both sides.
+- Passages that come to cover the same words become one, with all their codes. Their memos are joined
+  by a blank line, in their earlier reading order.
+- The page says beforehand if passages will be stretched or joined.
+
 ## What the brief left open
 
 - A participant is known by name, whatever its capitals, spacing, kind of apostrophe or invisible
@@ -129,6 +159,7 @@ its transcript, a speaker with no role, or two codes with one name.
 - Words from one turn can be given to any other speaker of the interview, or to a new interviewer if
   it has none. The turn becomes up to three, which aren't joined to their neighbors, and so are
   separate answers. The spacing at the cuts is dropped, unless it's all that tells two passages apart.
+- The "Said by" menus show a participant's name, and add the label where two choices would read alike.
 - Punctuation that touches the given words goes with them. In text with no spaces, a mark that closes
   the word before ("。") or opens the word after ("「") stays with that word.
 - If Undo or another tab divides or joins turns, an editor that's open on words that moved closes, and

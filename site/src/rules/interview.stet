@@ -23,6 +23,16 @@ pub fn Interview.participant(self, speaker: Str) -> Text? {
   if @roles.get(speaker) is some(:participant(name)) { name } else { none }
 }
 
+// What the page calls a speaker.
+pub fn Interview.name_of(self, speaker: Str) -> Text { @participant(speaker) else speaker }
+
+// A participant's label is added if another speaker's name reads alike.
+pub fn Interview.distinct_name_of(self, speaker: Str) -> Text {
+  name = @participant(speaker) else return speaker
+  alike = @roles.count((other, _) => typed_name.key(@name_of(other)) == typed_name.key(name))
+  if alike > 1 { "{name} ({speaker})" } else { name }
+}
+
 pub spec fn Interview.has_words_of(self, name: Text) -> Bool {
   any turn in @turns { @roles.get(turn.speaker) == :participant(name) }
 }

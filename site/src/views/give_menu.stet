@@ -15,7 +15,9 @@ pub view GiveMenu(within: Interview, open: Passage) {
   <menus.Menu class="small">
     view label() { <Icon name={icons.speech}/> "Give to another speaker" }
     for speaker in others {
-      <menus.MenuItem on.click={editing.give_to(speaker)}>"Said by {speaker}"</menus.MenuItem>
+      <menus.MenuItem on.click={editing.give_to(speaker)}>
+        "Said by {within.distinct_name_of(speaker)}"
+      </menus.MenuItem>
     }
     if newcomer is some(speaker) {
       <menus.MenuItem on.click={editing.give_to(speaker)}>

@@ -151,6 +151,29 @@ test "an interview with no interviewer gets a new one, who takes nobody's label"
   expect tab.texts(css(".uncounted .words")) == ["Lonely too?"]
 }
 
+test "the menus offer a participant by her new name" {
+  tab = open_pasted("Sam: Where?\nAna: At St Mary’s with Pérez.\nSam: And now?\nAna: 我住在北京。")
+  tab.click("Edit")
+  tab.type("Name of Ana", "Rosa")
+  for control in ["Save", "Sam, turn 1"] { tab.click(control) }
+  expect tab.texts(role(:menuitemradio)) == ["Said by Sam", "Said by Rosa"]
+  tab.click("Code this whole turn")
+  give(tab, "Rosa")
+  expect turns(tab)[0] == "Rosa: Where?"
+}
+
+test "the menus add a label only where two choices would read alike" {
+  tab = open_pasted("Sam: Why?\nAna: Rent.\nDi: Bills.\nBo: Pay.\nCy: Sleep.")
+  tab.click("Edit")
+  for (label, name) in [("Di", "Ana"), ("Bo", "SAM"), ("Cy", "Rosa")] {
+    tab.type("Name of {label}", name)
+  }
+
+  for control in ["Save", "Sam, turn 1"] { tab.click(control) }
+  expect tab.texts(role(:menuitemradio))
+    == ["Said by Sam", "Said by Ana (Ana)", "Said by Ana (Di)", "Said by SAM (Bo)", "Said by Rosa"]
+}
+
 test "the keys can give away a sentence from the search" {
   tab = open_pasted(misread)
   tab.type("Search what participants said", "trapped")

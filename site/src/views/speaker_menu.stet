@@ -9,7 +9,7 @@ import ../state/editing
 
 pub view SpeakerMenu(id: InterviewId, within: Interview, turn: Size) {
   said = within.turns.get(turn) else return
-  name = within.participant(said.speaker) else said.speaker
+  name = within.name_of(said.speaker)
   whole = Passage {
     interview: id,
     start: Point { turn, offset: 0 },
@@ -22,7 +22,7 @@ pub view SpeakerMenu(id: InterviewId, within: Interview, turn: Size) {
     <hr/>
     for speaker, _ in within.roles {
       <menus.RadioItem checked={speaker == said.speaker} on.click={give_turn(whole, speaker)}>
-        "Said by {speaker}"
+        "Said by {within.distinct_name_of(speaker)}"
       </menus.RadioItem>
     }
   </menus.Menu>

@@ -21,6 +21,33 @@ pub fn to_whole_words(rough: Passage, turns: [Turn]) -> Passage? {
   Passage { interview: rough.interview, start: try start, end: try end }
 }
 
+// The passage without the spacing at its ends, or a first or last turn of which it has nothing.
+pub fn trimmed(loose: Passage, turns: [Turn]) -> Passage {
+  var start: Point? = none, end = loose.end
+  for turn in loose.start.turn..min(loose.end.turn + 1, turns.size) {
+    span = loose.span_in(turn, turns[turn].text.size) else continue
+    inner = without_spacing(span, turns[turn].text)
+    if start is none { start = Point { turn, offset: inner.start } }
+    end = Point { turn, offset: inner.end }
+  }
+
+  Passage { ..loose, start: start else loose.start, end }
+}
+
+// A span that's all spacing stays as it is, so trimming never changes whose evidence a passage is.
+fn without_spacing(span: Span, text: Str) -> Span {
+  var start = span.start, end = span.end
+  while start < end and is_spacing(text, start) { start += 1 }
+  while start < end and is_spacing(text, end - 1) { end -= 1 }
+  if start < end { Span { start, end } } else { span }
+}
+
+// Whether this byte is part of a space or a line break.
+pub fn is_spacing(text: Str, offset: Int) -> Bool {
+  var rest = text[text.first_bytes(offset).size..]
+  rest.next_char() is some(character) and character.is_space()
+}
+
 // The selected words, with even the marks beside them that stand alone. Where there are no spaces,
 // a mark that closes the word before, or opens the one after, stays with that word.
 pub fn with_punctuation(selected: Span, text: Str) -> Span? {

@@ -7,11 +7,18 @@ import ./interview { Interview, InterviewId, Role }
 import ./merged_tree
 import ./names { Rename }
 import ./passage { Passage }
+import ./revision { Revision }
 
 // What the researcher has attached to a passage.
 pub data Coding { codes: Set<CodeId> = Set(), memo: Text = "" }
 
 pub fn Coding.is_empty(self) -> Bool { @codes.is_empty() and @memo.is_empty() }
+
+pub fn Coding.join(edit self, later: Coding) {
+  @codes.add_all(later.codes)
+  if not @memo.is_empty() and not later.memo.is_empty() { @memo.add("\n\n") }
+  @memo.add(later.memo)
+}
 
 fn Coding.swap(edit self, from: CodeId, to: CodeId) {
   claim @memo == old @memo
@@ -189,6 +196,17 @@ pub fn Study.give_words(edit self, words: Passage, speaker: Str) {
   @codings = division.moved_codings(@codings)
   @interviews[id].turns = division.divided(@interviews[id].turns, speaker)
   if not @interviews[id].roles.has(speaker) { @interviews[id].roles[speaker] = :interviewer }
+}
+
+// A turn or a passage would be left with no words.
+pub data NoWords {}
+
+// Changes the words of some turns.
+pub fn Study.revise(edit self, changes: Revision) {
+  if changes.effects(self).is_refused() { fail NoWords {} }
+  revised = changes.revised(@interviews)
+  @codings = revision.gathered(@codings, changes.places(@codings, revised))
+  @interviews = revised
 }
 
 pub fn Study.remove_interview(edit self, id: InterviewId) {

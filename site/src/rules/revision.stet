@@ -1,0 +1,121 @@
+// Changes the words of turns. A passage is known by its place, so the passages have to follow.
+import unicode
+import ./interview { InterviewId }
+import ./names { Interviews }
+import ./passage { Passage, Point }
+import ./snapping
+import ./splice { Splice }
+import ./study { Coding, Study }
+
+type Codings = Map<Passage, Coding>
+
+// Where each passage goes.
+type Places = Map<Passage, Passage>
+
+// The splices for each turn that changes.
+pub data Revision { splices: Map<(InterviewId, Int), List<Splice>> = Map() }
+
+fn Revision.splices_in(self, interview: InterviewId, turn: Int) -> List<Splice> {
+  @splices.get((interview, turn)) else []
+}
+
+pub fn Revision.revised(self, interviews: Interviews) -> Interviews {
+  var changed = copy interviews
+  for id, edit interview in changed {
+    for turn, edit said in interview.turns {
+      said.text = splice.applied(said.text, @splices_in(id, turn))
+    }
+  }
+
+  changed
+}
+
+fn Revision.moved(self, passage: Passage) -> Passage {
+  (interview, start, end) = (passage.interview, passage.start, passage.end)
+  Passage {
+    interview,
+    start: Point {
+      ..start,
+      offset: splice.moved_start(start.offset, @splices_in(interview, start.turn)),
+    },
+    end: Point { ..end, offset: splice.moved_end(end.offset, @splices_in(interview, end.turn)) },
+  }
+}
+
+fn Revision.meets_an_end(self, passage: Passage, meets: fn(Splice, Size) -> Bool) -> Bool {
+  [passage.start, passage.end].any(
+    point => @splices_in(passage.interview, point.turn).any(it => meets(it, point.offset))
+  )
+}
+
+// A passage that starts or ends at a splice loses the spacing at its ends, and so does any other
+// that then has the same words. The rest keep theirs, since it may be all that tells two apart.
+pub fn Revision.places(self, codings: Codings, revised: Interviews) -> Places {
+  var reached = Set<Passage>(), places = Places()
+  for passage, _ in codings {
+    if @meets_an_end(passage, (it, offset) => it.start <= offset <= it.end) {
+      reached.add(snapping.trimmed(@moved(passage), revised[passage.interview].turns))
+    }
+  }
+
+  for passage, _ in codings {
+    moved = @moved(passage)
+    trimmed = snapping.trimmed(moved, revised[passage.interview].turns)
+    places[passage] = if reached.has(trimmed) { trimmed } else { moved }
+  }
+
+  places
+}
+
+// Passages that go to one place become one.
+pub fn gathered(codings: Codings, places: Places) -> Codings {
+  var found = Codings()
+  for passage in codings.keys().sorted_by(it => it.order()) {
+    found.get_or_insert(places[passage], Coding {}).join(codings[passage])
+  }
+
+  found
+}
+
+// What the researcher is told before she saves. The passages are at their old places.
+pub data Effects {
+  empties_a_turn: Bool,
+  emptied: List<Passage>,
+  stretched: List<Passage>,
+  joined: List<Passage>,
+}
+
+pub fn Effects.is_refused(self) -> Bool { @empties_a_turn or not @emptied.is_empty() }
+
+pub fn Revision.effects(self, within: Study) -> Effects {
+  revised = @revised(within.interviews)
+  places = @places(within.codings, revised)
+  passages = within.codings.keys().sorted_by(passage => passage.order())
+  var arrivals = Map<Passage, Int>()
+  for _, place in places { arrivals.increment(place) }
+  Effects {
+    empties_a_turn: @splices.any(((id, turn), _) => is_wordless(revised[id].turns[turn].text)),
+    emptied: passages.filter(
+      it => has_words(it, within.interviews) and not has_words(places[it], revised)
+    ),
+    stretched: passages.filter(
+      passage => @meets_an_end(
+        passage,
+        (it, offset) => it.start < offset < it.end and not is_wordless(it.text),
+      )
+    ),
+    joined: passages.filter(passage => arrivals[places[passage]] > 1),
+  }
+}
+
+fn is_wordless(text: Str) -> Bool { unicode.trim(text).is_empty() }
+
+fn has_words(passage: Passage, interviews: Interviews) -> Bool {
+  turns = interviews[passage.interview].turns
+  for turn in passage.start.turn..min(passage.end.turn + 1, turns.size) {
+    span = passage.span_in(turn, turns[turn].text.size) else continue
+    if not is_wordless(span.cut_from(turns[turn].text)) { return true }
+  }
+
+  false
+}

@@ -67,7 +67,7 @@ pub fn with_punctuation(selected: Span, text: Str) -> Span? {
 }
 
 // A word keeps its punctuation.
-fn words(text: Str) -> List<Span> {
+pub fn words(text: Str) -> List<Span> {
   var found = List<Span>(), at = 0, is_in_word = false
   for character in text.chars {
     end = at + character.utf8_size()

@@ -1,0 +1,136 @@
+// Retypes words of a drawn interview, against a model in which a passage is a range of numbered
+// words.
+import ./interview { Interview, InterviewId }
+import ./passage { Point }
+import ./splice
+import ./study { Coding, NoWords, Study }
+import ./transcript { Turn }
+
+// The turn has the selection between two stars.
+fn corrected(marked: Str, typed: Str) -> Text {
+  [before, selected, _] = marked.split('*').list() else panic("it needs two stars")
+  text = marked.replace("*", "")
+  selection = Passage {
+    interview: InterviewId(1),
+    start: Point { turn: 0, offset: before.size },
+    end: Point { turn: 0, offset: before.size + selected.size },
+  }
+
+  splice.applied(text, retype(selection, text, typed).splices.values().flat_map(it => it))
+}
+
+test corrected {
+  "The *rnet* is high", "café rent" => "The café rent is high"
+  "is *high and* the", ""           => "is the"
+  "is *high* now", "\u{200b}"       => "is now"
+  "*is high and the*", "is  the"    => "is the"
+  "*a b c d e*", " A b  d E\n"      => "A b d E"
+  "*Well,* no.", ""                 => "no."
+  "No,\n*well.*", " "               => "No,"
+  "One.\n*Um,* two.", ""            => "One.\ntwo."
+  "*One.\nTwo.*", "One. Two."       => "One. Two."
+  "I *nap.*", "nap.\n\nSam: No"     => "I nap.\nSam: No"
+  "我住在*北京*。", "某市"          => "我住在某市。"
+  "我*住在*北京。", ""              => "我北京。"
+  "High*—*why", ""                  => "High why"
+  "Ana*和*Bo", "and"                => "Ana and Bo"
+  "*High—why*", "High, why"         => "High, why"
+  "*a \u{3000}b*", "a \u{3000}b"    => "a \u{3000}b"
+}
+
+const turn_size = 4
+const word_count = 12
+
+// With so few spellings, the typed words often agree with the old ones at either end.
+table Spelling | text: Str {
+  short        | "a"
+  accented     | "café,"
+  unspaced     | "京"
+}
+
+type Word = Size where it < word_count
+type Typed = List<Spelling> where it.size <= 5
+
+data Words { first: Word, last: Word } where first <= last
+data Said { turn: Size, spelling: Spelling }
+
+fn spelled(words: [Spelling]) -> Text { words.map(it => it.text).join(" ") }
+
+fn turns_of(words: [Said]) -> List<Turn> {
+  List.filled_by(word_count / turn_size, turn => Turn {
+    speaker: "L{turn}",
+    text: spelled(words.filter(it => it.turn == turn).map(it => it.spelling)),
+  })
+}
+
+fn passage_of(words: [Said], first: Int, last: Int) -> Passage {
+  (start, end) = (end_of(words, first), end_of(words, last))
+  Passage {
+    interview: InterviewId(1),
+    start: Point { ..start, offset: start.offset - words[first].spelling.text.size },
+    end,
+  }
+}
+
+fn end_of(words: [Said], word: Int) -> Point {
+  turn = words[word].turn
+  Point { turn, offset: turns_of(words[..word + 1])[turn].text.size }
+}
+
+test "a correction changes the words, codes and memos that the ticket says, and no others" (
+  spellings: [Spelling; word_count],
+  drawn: List<Words>,
+  selection: Words,
+  typed: Typed,
+) {
+  was = List.filled_by(word_count, at => Said { turn: at / turn_size, spelling: spellings[at] })
+  tags = Set.of(drawn).keys().sorted_by(it => (it.first, it.last))
+  var study = Study("Drawn")
+  _ = study.add_interview(Interview { title: "Visit", turns: turns_of(was), roles: Map() })
+  codes = List.filled_by(tags.size, number => study.add_code("Code {number}"))
+  for number, tag in reverse tags {
+    study.set_code(passage_of(was, tag.first, tag.last), codes[number], true)
+    study.set_memo(passage_of(was, tag.first, tag.last), "Memo {number}")
+  }
+
+  // The selection stops at the end of its turn. The words `from..to` give way to `added`.
+  turn = selection.first / turn_size
+  last = min(selection.last, (turn + 1) * turn_size - 1)
+  var from: Int = selection.first, to = last + 1, added: List<Spelling> = typed
+  while from < to and added.first() == spellings[from] { (from, added) = (from + 1, added[1..]) }
+  while from < to and added.last() == spellings[to - 1] {
+    (to, added) = (to - 1, added[..added.size - 1])
+  }
+
+  now = was[..from] + added.map(spelling => Said { turn, spelling }) + was[to..]
+  var expected = Map<Passage, Coding>(), stretched = 0
+  var is_refused = not now.any(it => it.turn == turn)
+  for number, tag in tags {
+    old_words = List.filled_by(to - from, at => from + at).count(at => tag.first <= at <= tag.last)
+    gets_added = if from == to { tag.first < from <= tag.last } else { old_words > 0 }
+    if 0 < old_words < to - from and not added.is_empty() { stretched += 1 }
+    had = List.filled_by(word_count, at => tag.first <= at <= tag.last)
+    has = had[..from] + List.filled(added.size, gets_added) + had[to..]
+    (some(start), some(end)) = (has.find_where(it => it), has.find_last_where(it => it)) else {
+      is_refused = true
+      continue
+    }
+
+    edit coding = expected.get_or_insert(passage_of(now, start, end), Coding {})
+    coding.codes.add(codes[number])
+    coding.memo = "{coding.memo}\n\nMemo {number}".trim()
+  }
+
+  changes = retype(passage_of(was, selection.first, last), turns_of(was)[turn].text, spelled(typed))
+  if is_refused {
+    expect study.revise(changes) fails NoWords {}
+    return
+  }
+
+  effects = changes.effects(study)
+  expect effects.stretched.size == stretched
+  expect effects.joined.size == tags.size - expected.count((_, it) => it.codes.size == 1)
+  study.revise(changes)
+  expect study.interviews[InterviewId(1)].turns == turns_of(now)
+  expect study.codings == expected
+}

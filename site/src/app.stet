@@ -10,6 +10,7 @@ import ./views/participants_screen { ParticipantsScreen }
 import ./views/overlaps_screen { OverlapsScreen }
 import ./state/desk
 import ./views/banner { Banner }
+import ./views/correct_dialog { CorrectDialog }
 import ./views/top_bar { TopBar }
 import ./views/transcripts_screen { TranscriptsScreen }
 
@@ -47,6 +48,7 @@ view Page() {
         }
       </tabs.Panel>
     </main>
+    <CorrectDialog/>
     <dialog.ConfirmDialog/>
     <toasts.ToastList/>
     <tooltips.Tooltips/>

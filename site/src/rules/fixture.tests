@@ -72,3 +72,13 @@ pub fn small_study() -> Study {
   tag(edit study, bo, "I sleep", "well.", "Sleep")
   study
 }
+
+// Three passages each have a part of the clinic's name.
+pub fn clinic_study() -> Study {
+  var study = Study("Places")
+  ana = paste(edit study, "Visit", "Sam: Where?\nAna: At Mill Road Clinic now.")
+  tag(edit study, ana, "Mill", "Road", "Place", memo: "First")
+  tag(edit study, ana, "Road", "Clinic", "Work", memo: "Second")
+  tag(edit study, ana, "Clinic", "now.", "Time")
+  study
+}

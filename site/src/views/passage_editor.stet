@@ -7,6 +7,7 @@ import ../rules/interview { Interview }
 import ../rules/passage { Passage }
 import ../state/editing
 import ../state/selection
+import ./correct_dialog { CorrectButton }
 import ./export_items
 import ./give_menu { GiveMenu }
 import ./memo_field { MemoField }
@@ -40,6 +41,7 @@ pub view PassageEditor(within: Interview, open: Passage) {
       on.keydown.escape={editing.finish()}
     >
       <Credit within={within} open={open}/>
+      <CorrectButton within={within} open={open}/>
       <GiveMenu within={within} open={open}/>
       <AppliedCodes/>
       <CodePicker

@@ -1,0 +1,187 @@
+import json
+import test_tabs { BrowserTab, css }
+import ../browsing { open_study, pick_theme, select_words }
+import ../rules/correcting
+import ../rules/fixture { between, clinic_study, paste, tag }
+import ../rules/interview { InterviewId }
+import ../rules/study { Study }
+
+with test_tabs
+
+const field = "Change them to"
+const misheard = "The rnet is high and the bills keep me awake."
+
+fn misheard_study() -> Study {
+  var study = Study("Misheard")
+  ana = paste(
+    edit study,
+    "Visit",
+    "Sam: What worries you?\nAna: {misheard}\nSam: And then?\nAna: I nap.",
+  )
+  tag(edit study, ana, "The rnet", "high", "Rent", memo: "Firm")
+  tag(edit study, ana, "high", "bills", "Bills")
+  tag(edit study, ana, "awake.", "nap.", "Sleep")
+  study
+}
+
+// No turn wraps in a window this wide.
+fn open_wide(study: Study) -> BrowserTab {
+  tab = open_study(study)
+  tab.resize(1600, 900)
+  tab
+}
+
+// `select_words` takes letters to be of one width, so a narrow first word needs a place to aim at.
+fn retype(tab: BrowserTab, words: Str, typed: Str, aim: Str? = none) {
+  select_words(tab, aim else words.cut(' ').0, words.cut_last(' ').1 else words)
+  tab.click("Correct these words")
+  expect tab.value(field) == words
+  tab.type(field, typed)
+}
+
+fn retype_turn(tab: BrowserTab, menu: Str, typed: Str) {
+  for control in [menu, "Code this whole turn", "Correct these words"] { tab.click(control) }
+  tab.type(field, typed)
+}
+
+// With their memos.
+fn quotes(tab: BrowserTab, theme: Str) -> List<Text> {
+  pick_theme(tab, theme)
+  tab.texts(css("blockquote, .quote .memo"))
+}
+
+fn saved_turn(tab: BrowserTab, turn: Int) -> Text? {
+  (try Study.from_json(try tab.stored(:unsent, "study"))).interviews[InterviewId(
+    1
+  )].turns[turn].text
+}
+
+test "one word of a whole turn is corrected, in one step of Undo, and the findings follow" {
+  set_time_limit(2m)
+  tab = open_wide(misheard_study())
+  retype_turn(tab, "Ana, turn 2", misheard.replace("rnet", "café rent"))
+  expect tab.count(css(".alert")) == 0
+  tab.click("Save")
+  for (phrase, hits) in [("rnet", 0), ("café rent", 1)] {
+    tab.type("Search what participants said", phrase)
+    expect tab.count(css(".hits li")) == hits
+  }
+
+  expect quotes(tab, "Rent") == ["The café rent is high", "Firm"]
+  expect quotes(tab, "Bills") == ["high and the bills"]
+  expect quotes(tab, "Sleep") == ["awake. […] I nap."]
+  tab.click("Overlaps")
+  expect tab.is_visible("Rent with Bills: 1") and not tab.is_visible("Rent with Sleep: 1")
+  for control in ["Undo", "Transcripts"] { tab.click(control) }
+  expect quotes(tab, "Rent") == ["The rnet is high", "Firm"] and tab.is_disabled("Undo")
+  tab.click("Redo")
+  tab.reload()
+  expect quotes(tab, "Rent") == ["The café rent is high", "Firm"]
+}
+
+test "inserted words join only the passages around them, and aren't read for labels" {
+  set_time_limit(2m)
+  tab = open_wide(misheard_study())
+  retype(tab, "is high", "is far too high", aim: "t is")
+  tab.click("Save")
+  retype(tab, "nap.", "nap. Rule one: sleep.", aim: " na")
+  tab.click("Save")
+  expect tab.texts(css(".speaker")) == ["Sam", "Ana", "Sam", "Ana"]
+  expect saved_turn(tab, 3) == "I nap. Rule one: sleep."
+  expect quotes(tab, "Rent") == ["The rnet is far too high", "Firm"]
+  expect quotes(tab, "Bills") == ["high and the bills"]
+  expect quotes(tab, "Sleep") == ["awake. […] I nap."]
+}
+
+test "words can be deleted, but not the last of a passage or a turn" {
+  set_time_limit(2m)
+  tab = open_wide(misheard_study())
+  retype(tab, "high and", "")
+  tab.click("Save")
+  expect saved_turn(tab, 1) == "The rnet is the bills keep me awake."
+  for (words, emptied) in [("the bills", "1 passage (Bills)"), ("And then?", "the turn")] {
+    retype(tab, words, "")
+    expect tab.texts(css(".alert"))
+      == ["That would leave {emptied} with no words. Type “[removed]” instead."]
+    expect tab.is_disabled("Save")
+    tab.click("Cancel")
+  }
+
+  expect quotes(tab, "Rent") == ["The rnet is", "Firm"] and quotes(tab, "Bills") == ["the bills"]
+  tab.click("Overlaps")
+  expect not tab.is_visible("Rent with Bills: 1")
+  tab.click("In the same answer")
+  expect tab.is_visible("Rent with Bills: 1") and tab.is_visible("Rent with Sleep: 1")
+  tab.click("Undo")
+  expect saved_turn(tab, 1) == misheard and tab.is_disabled("Undo")
+}
+
+test "the page says first that passages will be stretched and joined" {
+  tab = open_wide(clinic_study())
+  retype(tab, "Mill Road Clinic", "[clinic]")
+  expect tab.texts(css(".alert")) == [
+    "3 passages (Place, Work, Time) will be stretched to take in all the new words.",
+    "2 passages (Place, Work) will be joined where they cover the same words, with all their codes and memos.",
+  ]
+  tab.click("Save")
+  expect tab.count(css(".margin-note")) == 2
+  tab.click(css(".margin-note", showing: "Place"))
+  expect tab.texts(css(".applied .code-chip")) == ["Place", "Work"]
+  expect tab.value("Memo on this passage") == "First\n\nSecond"
+  expect tab.texts(css(".run.lit")) == ["[clinic]"]
+  tab.click("Done")
+  expect quotes(tab, "Time") == ["[clinic] now."]
+}
+
+test "the keys alone can correct the interviewer's turn" {
+  tab = open_wide(misheard_study())
+  tab.press_in("Sam, turn 3", "enter")
+  for key in ["enter", "shift+tab", "shift+tab", "enter"] { tab.press(key) }
+  expect tab.is_focused(field) and tab.value(field) == "And then?" and tab.is_disabled("Save")
+  tab.type(field, "And now?")
+  for key in ["tab", "tab", "enter"] { tab.press(key) }
+  expect saved_turn(tab, 2) == "And now?" and tab.is_focused(css("#turn-2"))
+  tab.press("ctrl+z")
+  expect saved_turn(tab, 2) == "And then?"
+}
+
+test "a passage of one turn can be corrected, and keeps a memo that's only just been typed" {
+  tab = open_wide(misheard_study())
+  tab.click(css(".margin-note", showing: "Sleep"))
+  expect not tab.is_visible("Correct these words")
+  tab.click("Done")
+  tab.click(css(".margin-note", showing: "Bills"))
+  tab.type("Memo on this passage", "Gas")
+  tab.click("Correct these words")
+  tab.type(field, "high and the gas bills")
+  tab.click("Save")
+  expect quotes(tab, "Bills") == ["high and the gas bills", "Gas"]
+}
+
+test "words that another tab has changed are left alone, even if this tab didn't hear" {
+  set_time_limit(2m)
+  var theirs = misheard_study()
+  theirs.revise(
+    correcting.retype(between(theirs, InterviewId(1), "rnet", "rnet"), misheard, "rent")
+  )
+  tab = open_wide(misheard_study())
+  retype_turn(tab, "Ana, turn 2", misheard.replace("rnet", "net"))
+  is_heard = each(true, false)
+  tab.store(:unsent, "study", json.encode(theirs), is_heard: is_heard)
+  if not is_heard { tab.click("Save") }
+  expect tab.has_text(css(".alert"), "Another tab has changed") and tab.is_disabled("Save")
+  expect tab.stored(:unsent, "study") == json.encode(theirs)
+}
+
+test "a passage that another tab has just made isn't stretched without a word" {
+  var theirs = misheard_study()
+  tag(edit theirs, InterviewId(1), "keep", "keep", "Worry")
+  tab = open_wide(misheard_study())
+  retype_turn(tab, "Ana, turn 2", misheard.replace("keep me", "leave us"))
+  tab.store(:unsent, "study", json.encode(theirs), is_heard: false)
+  tab.click("Save")
+  expect tab.has_text(css(".alert"), "1 passage (Worry) will be stretched")
+    and saved_turn(tab, 1) == misheard
+  tab.click("Save")
+  expect quotes(tab, "Worry") == ["leave us"]
+}

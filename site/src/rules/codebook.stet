@@ -3,6 +3,7 @@ import json { Json }
 import unicode
 import ./ancestry
 import ./merged_tree
+import ./rewording { Rewording }
 import ./typed_name
 
 pub type CodeId = distinct Int
@@ -122,6 +123,12 @@ pub fn Codebook.rename(edit self, id: CodeId, name: Str) {
 
   if @name_error(name, renamed: id) is some(error) { fail error }
   @codes[id].name = unicode.trim(name)
+  proof ancestry.makes_no_loop(old @codes, @codes, none)
+}
+
+// The names change together, since one code may take a name that another gives up.
+pub fn Codebook.reword(edit self, changes: Rewording) {
+  for id, edit code in @codes { code = changes.code(id, code) }
   proof ancestry.makes_no_loop(old @codes, @codes, none)
 }
 

@@ -8,6 +8,7 @@ import ./merged_tree
 import ./names { Rename }
 import ./passage { Passage }
 import ./revision { Revision }
+import ./rewording { Rewording }
 
 // What the researcher has attached to a passage.
 pub data Coding { codes: Set<CodeId> = Set(), memo: Text = "" }
@@ -207,6 +208,15 @@ pub fn Study.revise(edit self, changes: Revision) {
   revised = changes.revised(@interviews)
   @codings = revision.gathered(@codings, changes.places(@codings, revised))
   @interviews = revised
+}
+
+// Changes titles, names and memos. It fails with the first clash, if there is one.
+pub fn Study.reword(edit self, changes: Rewording) {
+  if changes.clashes(self).first() is some(clash) { fail clash }
+  @title = changes.text(:study_title, @title)
+  for id, edit interview in @interviews { interview = changes.interview(id, interview) }
+  for passage, edit coding in @codings { coding.memo = changes.text(:passage_memo(passage), coding.memo) }
+  @codebook.reword(changes)
 }
 
 pub fn Study.remove_interview(edit self, id: InterviewId) {

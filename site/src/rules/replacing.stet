@@ -1,0 +1,111 @@
+// Replaces a phrase across a study.
+import unicode
+import ./interview { InterviewId }
+import ./matching { Finder }
+import ./passage { Span }
+import ./revision { Revision }
+import ./rewording { Field, Rewording }
+import ./splice { Splice }
+import ./study { Study }
+import ./typed_name
+
+const context_bytes = 60
+
+pub type Place = turn(InterviewId, Int) | field(Field)
+
+// A participant or a label is one match, however many spans it has. `shown` has the words around
+// the spans and the words in them, by turns.
+pub data Match { place: Place, spans: List<Span>, shown: List<Text> }
+
+// Names, titles and memos come first, since the turns' matches could bury them.
+pub fn matches(within: Study, phrase: Str) -> List<Match> {
+  var finder = Finder(phrase), found = List<Match>()
+  for field, text in rewording.texts_of(within) {
+    found.append(matches_at(:field(field), text, finder.find_all(text)))
+  }
+
+  for id, interview in within.interviews {
+    for turn, said in interview.turns {
+      found.append(matches_at(:turn(id, turn), said.text, finder.find_all(said.text)))
+    }
+  }
+
+  found
+}
+
+fn matches_at(place: Place, text: Str, spans: [Span]) -> List<Match> {
+  if place is :field(:participant(_) | :label(_, _)) and not spans.is_empty() {
+    return [Match { place, spans, shown: in_context(text, spans) }]
+  }
+
+  spans.map(span => Match { place, spans: [span], shown: in_context(text, [span]) })
+}
+
+fn in_context(text: Str, spans: [Span]) -> List<Text> {
+  var shown: List<Text> = [last_words(text[..spans[0].start])]
+  for at, span in spans {
+    shown.push(span.cut_from(text))
+    shown.push(
+      if spans.get(at + 1) is some(next) {
+        text[span.end..next.start]
+      } else {
+        first_words(text[span.end..])
+      }
+    )
+  }
+
+  shown
+}
+
+fn first_words(text: Str) -> Text {
+  near = text.first_bytes(context_bytes)
+  if near.size == text.size { return text }
+  whole = near.cut_last(' ').0
+  "{if whole.is_blank() { near } else { whole }}…"
+}
+
+fn last_words(text: Str) -> Text {
+  near = text.last_bytes(context_bytes)
+  if near.size == text.size { return text }
+  whole = near.cut(' ').1 else near
+  "…{if whole.is_blank() { near } else { whole }}"
+}
+
+pub data Plan { turns: Revision = Revision {}, fields: Rewording = Rewording {} }
+
+// The ticked matches are some of this study's, in the order that they were found.
+pub fn Plan.new(within: Study, ticked: [Match], replacement: Str) -> Plan {
+  var by_place = Map<Place, List<Splice>>()
+  for it in ticked {
+    for span in it.spans {
+      by_place.get_or_insert(it.place, [])
+        .push(Splice { start: span.start, end: span.end, text: replacement })
+    }
+  }
+
+  texts = rewording.texts_of(within)
+  var plan = Plan {}
+  for place, splices in by_place {
+    match place {
+      :turn(id, turn) => plan.turns.splices[(id, turn)] = splices
+      :field(it) => plan.fields.texts[it] = tidied(it, splice.applied(texts[it], splices))
+    }
+  }
+
+  plan
+}
+
+// A name or a title is saved as it would be from its own dialog.
+fn tidied(field: Field, text: Str) -> Text {
+  match field {
+    :participant(_) | :label(_, _) => typed_name.tidy(text)
+    :study_title | :title(_) | :code_name(_) | :memo_origin(_, _) => unicode.trim(text)
+    :passage_memo(_) | :code_memo(_, _) => text
+  }
+}
+
+// The memos change first, while their passages are still where they were found.
+pub fn replace_in(edit within: Study, plan: Plan) {
+  within.reword(plan.fields)
+  within.revise(plan.turns)
+}

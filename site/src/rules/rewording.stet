@@ -68,8 +68,8 @@ pub data Rewording { texts: Texts = Map() }
 
 pub fn Rewording.text(self, field: Field, was: Str) -> Text { @texts.get(field) else was }
 
-// Two fields of one kind, which now read `first` and `second`, would both be called `name`.
-pub data Clash { key field: Field, first: Text, second: Text, name: Text }
+// Two fields of one kind, which now read `first` and `second`, would have the same name.
+pub data Clash { key field: Field, first: Text, second: Text }
 
 pub fn Rewording.clashes(self, within: Study) -> List<Clash> {
   var found = @clashes_among(participants_of(within.interviews))
@@ -82,10 +82,9 @@ pub fn Rewording.clashes(self, within: Study) -> List<Clash> {
 fn Rewording.clashes_among(self, named: Texts) -> List<Clash> {
   var found = List<Clash>(), holders = Map<Person, Field>()
   for field, was in named {
-    name = @text(field, was)
-    holder = holders.get_or_insert(person(name), field)
+    holder = holders.get_or_insert(person(@text(field, was)), field)
     if holder != field and (@texts.has(holder) or @texts.has(field)) {
-      found.push(Clash { field, first: named[holder], second: was, name })
+      found.push(Clash { field, first: named[holder], second: was })
     }
   }
 

@@ -9,12 +9,13 @@ import ../state/desk
 import ../state/editing
 import ../state/place
 import ./export_items { ExportItems, download }
+import ./replace_dialog { ReplaceDialog }
 
-type Job = renaming | replacing
+type Job = renaming | replacing | starting
 
 var job: Job? = none
 
-pub fn offer_new_study() { @job = :replacing }
+pub fn offer_new_study() { @job = :starting }
 
 pub fn download_backup() {
   download("{desk.current.title}.json", backup.write(desk.current))
@@ -28,6 +29,7 @@ pub view StudyMenu() {
       <span class="title">{desk.current.title}</span> <Icon name={icons.chevron_down}/>
     }
     <menus.MenuItem on.click={@job = :renaming}>"Rename study"</menus.MenuItem>
+    <menus.MenuItem on.click={@job = :replacing}>"Replace across the study"</menus.MenuItem>
     <menus.MenuItem on.click={download_backup()}>"Download a backup"</menus.MenuItem>
     for index, text in desk.unreadable_texts key index {
       <menus.MenuItem on.click={download_unread_text(text)}>
@@ -41,7 +43,8 @@ pub view StudyMenu() {
   </menus.Menu>
   match @job {
     some(:renaming) => <RenameDialog key={desk.current.title}/>
-    some(:replacing) => <ReplaceDialog/>
+    some(:replacing) => <ReplaceDialog on.close={@job = none}/>
+    some(:starting) => <StartDialog/>
     none => {}
   }
 }
@@ -66,7 +69,7 @@ view RenameDialog() {
   </dialog.Dialog>
 }
 
-view ReplaceDialog() {
+view StartDialog() {
   var title = ""
   var is_unreadable = false
 

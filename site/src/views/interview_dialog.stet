@@ -30,7 +30,10 @@ pub view InterviewDialog(id: InterviewId, saved: Interview, on.close) {
   }
 
   fn ask_or_save() {
-    @question = renaming.next_question(desk.newest(), id, @draft.roles, @answers)
+    // If the tab has missed a replacement of labels, the draft's roles are nobody's.
+    newest = desk.newest()
+    if newest.interviews.get(id)?.roles.keys() != @draft.roles.keys() { return }
+    @question = renaming.next_question(newest, id, @draft.roles, @answers)
     if @question is not none { return }
     title = @draft.title.trim()
     desk.change((edit study) => renaming.save(edit study, id, title, @draft.roles, @answers))

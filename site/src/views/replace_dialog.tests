@@ -2,6 +2,7 @@ import json
 import test_tabs { BrowserTab, css }
 import ../browsing { open_study, pick_theme, tree_rows }
 import ../rules/fixture { clinic_study, paste, tag }
+import ../rules/replacing
 import ../rules/study { Study }
 
 with test_tabs
@@ -166,4 +167,24 @@ test "after another tab's change, the matches have to be found again, and keep t
   expect saved(tab) == theirs
   tab.click("Find matches")
   expect count(tab) == "13 matches, 12 ticked." and not tab.is_checked(participant)
+}
+
+type Act = edit_interview | give_turn | give_words
+
+test "a tab that missed a replacement doesn't bring an old label back" {
+  set_time_limit(2m)
+  var theirs = homes()
+  names = replacing.matches(theirs, "Ana").filter(it => it.place is :field(_))
+  replacing.replace_in(edit theirs, Plan(homes(), names, "Eva"))
+  tab = open_study(homes())
+  controls: List<Text> = match each(Act.all) {
+    :edit_interview => ["Edit", "Save"]
+    :give_turn => ["Sam, turn 1", "Said by Ana"]
+    :give_words => ["Sam, turn 1", "Code this whole turn", "Give to another speaker", "Said by Ana"]
+  }
+
+  for control in controls[..controls.size - 1] { tab.click(control) }
+  tab.store(:unsent, "study", json.encode(theirs), is_heard: false)
+  tab.click(controls[controls.size - 1])
+  expect saved(tab) == theirs and tab.texts(css(".speaker")) == ["Sam", "Eva"]
 }

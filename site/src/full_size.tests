@@ -64,3 +64,24 @@ test "speakers can be corrected in a study of full size, and after a failed save
   tab.click("Participants")
   expect tab.is_visible("Rosa on Theme 0: 9") and tab.is_visible("Rosa on Theme 1: 10")
 }
+
+test "words can be corrected, and 1,200 matches replaced, in a study of full size" with test_tabs {
+  set_time_limit(3m)
+  tab = open_study(large_study())
+  for control in ["P0, turn 2", "Code this whole turn", "Correct these words"] {
+    tab.click(control)
+  }
+
+  tab.type("Change them to", "[removed]")
+  for control in ["Save", "Study menu", "Replace across the study"] { tab.click(control) }
+  tab.type("Phrase", "and then")
+  tab.type("Replacement", "What next")
+  tab.press("enter")
+  for control in ["Page 48", "Match 1200: Visit 11, turn 199 (I)"] { tab.click(control) }
+  expect tab.is_visible("1,200 matches, 1,199 ticked.")
+  tab.click("Replace ticked")
+  expect tab.texts(css(":is(#turn-0, #turn-1) .run")) == ["What next?", "[removed]"]
+  expect tree_rows(tab)[0] == "Theme 0 12"
+  saved = try tab.stored(:unsent, "study")
+  expect saved.count("What next?") == 1199 and saved.count("And then?") == 1
+}

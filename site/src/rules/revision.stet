@@ -6,6 +6,7 @@ import ./passage { Passage, Point }
 import ./snapping
 import ./splice { Splice }
 import ./study { Coding, Study }
+import ./transcript { Turn }
 
 type Codings = Map<Passage, Coding>
 
@@ -19,15 +20,61 @@ fn Revision.splices_in(self, interview: InterviewId, turn: Int) -> List<Splice> 
   @splices.get((interview, turn)) else []
 }
 
-pub fn Revision.revised(self, interviews: Interviews) -> Interviews {
-  var changed = copy interviews
-  for id, edit interview in changed {
-    for turn, edit said in interview.turns {
-      said.text = splice.applied(said.text, @splices_in(id, turn))
+// Each byte that no splice takes out is still in its turn, which has the same speaker.
+pub spec fn Revision.keeps_the_rest(self, before: Interviews, after: Interviews) -> Bool {
+  (every id, _ in after { before.has(id) }) and every id, was in before {
+    after.get(id) is some(now)
+      and now.title == was.title
+      and identical(now.roles, was.roles)
+      and @keeps_the_rest_of(id, was.turns, now.turns)
+  }
+}
+
+spec fn Revision.keeps_the_rest_of(self, id: InterviewId, before: [Turn], after: [Turn]) -> Bool {
+  after.size == before.size and every turn, was in before {
+    after[turn].speaker == was.speaker and every offset in 0..was.text.size {
+      if @followed(id, turn, offset) is some(at) { after[turn].text.get(at) == was.text[offset] }
     }
+  }
+}
+
+spec fn Revision.followed(self, id: InterviewId, turn: Size, offset: Int) -> Int? {
+  splice.followed(offset, @splices_in(id, turn))
+}
+
+// Where a byte of a word now is, if no splice took it out.
+pub spec fn Revision.kept_at(self, revised: Interviews, id: InterviewId, was: Point) -> Int? {
+  text = (try revised.get(id)?.turns.get(was.turn)).text
+  at = try @followed(id, was.turn, was.offset)
+  if 0 <= at < text.size and not snapping.is_spacing(text, at) { at } else { none }
+}
+
+pub fn Revision.revised(self, interviews: Interviews) -> Interviews {
+  claim @keeps_the_rest(interviews, result)
+
+  var changed = copy interviews
+  for id, edit interview in changed { interview.turns = @revised_turns(id, interview.turns) }
+  changed
+}
+
+fn Revision.revised_turns(self, id: InterviewId, turns: [Turn]) -> List<Turn> {
+  claim @keeps_the_rest_of(id, turns, result)
+
+  var changed = List<Turn>()
+  for turn, said in turns {
+    changed.push(Turn { ..said, text: splice.applied(said.text, @splices_in(id, turn)) })
   }
 
   changed
+}
+
+// Of the words that are kept, a passage has the same ones at its new place.
+spec fn Revision.carries(self, revised: Interviews, from: Passage, to: Passage) -> Bool {
+  to.interview == from.interview and every was: Point {
+    if @kept_at(revised, from.interview, was) is some(at) {
+      to.covers(was.turn, at) == from.covers(was.turn, was.offset)
+    }
+  }
 }
 
 fn Revision.moved(self, passage: Passage) -> Passage {
@@ -51,6 +98,10 @@ fn Revision.meets_an_end(self, passage: Passage, meets: fn(Splice, Size) -> Bool
 // A passage that starts or ends at a splice loses the spacing at its ends, and so does any other
 // that then has the same words. The rest keep theirs, since it may be all that tells two apart.
 pub fn Revision.places(self, codings: Codings, revised: Interviews) -> Places {
+  claim every passage, _ in codings {
+    result.get(passage) is some(place) and @carries(revised, passage, place)
+  }
+
   var reached = Set<Passage>(), places = Places()
   for passage, _ in codings {
     if @meets_an_end(passage, (it, offset) => it.start <= offset <= it.end) {
@@ -69,8 +120,27 @@ pub fn Revision.places(self, codings: Codings, revised: Interviews) -> Places {
 
 // Passages that go to one place become one.
 pub fn gathered(codings: Codings, places: Places) -> Codings {
+  claim every passage, was in codings {
+    places.get(passage) is some(place) and result.get(place) is some(now) and now.holds(was)
+  }
+
+  claim every place, _ in result {
+    any passage, _ in codings { places.get(passage) == place }
+  }
+
+  claim every place, now in result {
+    every code in now.codes {
+      any passage, was in codings { places.get(passage) == place and was.codes.has(code) }
+    }
+  }
+
+  in_order = codings.keys().sorted_by(it => it.order())
   var found = Codings()
-  for passage in codings.keys().sorted_by(it => it.order()) {
+  for at, passage in in_order {
+    invariant every it in in_order[..at] {
+      places.get(it) is some(place) and found.get(place) is some(now) and now.holds(codings[it])
+    }
+
     found.get_or_insert(places[passage], Coding {}).join(codings[passage])
   }
 

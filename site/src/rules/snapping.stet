@@ -23,8 +23,31 @@ pub fn to_whole_words(rough: Passage, turns: [Turn]) -> Passage? {
 
 // The passage without the spacing at its ends, or a first or last turn of which it has nothing.
 pub fn trimmed(loose: Passage, turns: [Turn]) -> Passage {
+  claim result.interview == loose.interview
+  claim every turn, said in turns {
+    every offset in 0..said.text.size {
+      result.covers(turn, offset) == loose.covers(turn, offset) or is_spacing(said.text, offset)
+    }
+  }
+
   var start: Point? = none, end = loose.end
   for turn in loose.start.turn..min(loose.end.turn + 1, turns.size) {
+    invariant if start is some(it) {
+      loose.covers(it.turn, it.offset)
+        and loose.covers(end.turn, end.offset - 1)
+        and it.turn < turn
+        and end.turn < turn
+    }
+
+    invariant every earlier, said in turns {
+      every offset in 0..said.text.size {
+        if earlier < turn and loose.covers(earlier, offset) {
+          (start is some(it) and Passage { ..loose, start: it, end }.covers(earlier, offset))
+            or is_spacing(said.text, offset)
+        }
+      }
+    }
+
     span = loose.span_in(turn, turns[turn].text.size) else continue
     inner = without_spacing(span, turns[turn].text)
     if start is none { start = Point { turn, offset: inner.start } }
@@ -36,6 +59,11 @@ pub fn trimmed(loose: Passage, turns: [Turn]) -> Passage {
 
 // A span that's all spacing stays as it is, so trimming never changes whose evidence a passage is.
 fn without_spacing(span: Span, text: Str) -> Span {
+  claim span.start <= result.start and result.end <= span.end
+  claim every offset in span.start..span.end {
+    result.start <= offset < result.end or is_spacing(text, offset)
+  }
+
   var start = span.start, end = span.end
   while start < end and is_spacing(text, start) { start += 1 }
   while start < end and is_spacing(text, end - 1) { end -= 1 }
@@ -43,7 +71,10 @@ fn without_spacing(span: Span, text: Str) -> Span {
 }
 
 // Whether this byte is part of a space or a line break.
-pub fn is_spacing(text: Str, offset: Int) -> Bool {
+pub fn is_spacing(text: Str, offset: Size) -> Bool {
+  claim never panics
+  claim terminates
+
   var rest = text[text.first_bytes(offset).size..]
   rest.next_char() is some(character) and character.is_space()
 }

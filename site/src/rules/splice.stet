@@ -3,17 +3,56 @@
 // `text` takes the place of the bytes `start..end`.
 pub data Splice { start: Size, end: Size, text: Text } where start <= end
 
+// Where the byte at this offset ends up, or none if a splice takes it out.
+pub spec fn followed(offset: Int, splices: [Splice]) -> Int? {
+  it = splices.first() else return offset
+  at = try followed(offset, splices[1..])
+  if at < it.start { return at }
+  if at < it.end { none } else { it.start + it.text.size + at - it.end }
+}
+
+pub proof fn a_byte_outside_every_splice_is_kept(offset: Int, splices: [Splice]) {
+  require every later, b in splices {
+    every a in splices[..later] { a.end <= b.start }
+  }
+
+  require every it in splices { not it.start <= offset < it.end }
+  claim followed(offset, splices) is some(at)
+    and (at == offset or (splices.first() is some(it) and it.start <= min(at, offset)))
+
+  if not splices.is_empty() { a_byte_outside_every_splice_is_kept(offset, splices[1..]) }
+}
+
 // Splices are listed from left to right and made from right to left, so none moves the next.
 pub fn applied(text: Str, splices: [Splice]) -> Text {
+  claim every offset in 0..text.size {
+    if followed(offset, splices) is some(at) { result.get(at) == text[offset] }
+  }
+
   var changed: Text = text
-  for it in reverse splices { changed = changed[..it.start] + it.text + changed[it.end..] }
+  for index, it in reverse splices {
+    invariant every offset in 0..text.size {
+      if followed(offset, splices[index..]) is some(at) { changed.get(at) == text[offset] }
+    }
+
+    changed = changed[..it.start] + it.text + changed[it.end..]
+  }
+
   changed
 }
 
 // A start that's among the old bytes goes before the new ones. One at an insertion goes after it.
 pub fn moved_start(offset: Size, splices: [Splice]) -> Size {
+  claim every byte: Int {
+    if followed(byte, splices) is some(now) { (result <= now) == (offset <= byte) }
+  }
+
   var at = offset
-  for it in reverse splices {
+  for index, it in reverse splices {
+    invariant every byte: Int {
+      if followed(byte, splices[index..]) is some(now) { (at <= now) == (offset <= byte) }
+    }
+
     at = if at < it.end { min(at, it.start) } else { it.start + it.text.size + at - it.end }
   }
 
@@ -22,8 +61,16 @@ pub fn moved_start(offset: Size, splices: [Splice]) -> Size {
 
 // An end that's among the old bytes goes after the new ones. One at an insertion stays before it.
 pub fn moved_end(offset: Size, splices: [Splice]) -> Size {
+  claim every byte: Int {
+    if followed(byte, splices) is some(now) { (now < result) == (byte < offset) }
+  }
+
   var at = offset
-  for it in reverse splices {
+  for index, it in reverse splices {
+    invariant every byte: Int {
+      if followed(byte, splices[index..]) is some(now) { (now < at) == (byte < offset) }
+    }
+
     if at > it.start { at = it.start + it.text.size + max(at, it.end) - it.end }
   }
 

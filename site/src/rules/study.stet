@@ -6,7 +6,7 @@ import ./dividing
 import ./interview { Interview, InterviewId, Role }
 import ./merged_tree
 import ./names { Rename }
-import ./passage { Passage }
+import ./passage { Passage, Point }
 import ./revision { Revision }
 import ./rewording { Rewording }
 
@@ -15,10 +15,23 @@ pub data Coding { codes: Set<CodeId> = Set(), memo: Text = "" }
 
 pub fn Coding.is_empty(self) -> Bool { @codes.is_empty() and @memo.is_empty() }
 
+// It has all of the other's codes, and the whole of its memo.
+pub spec fn Coding.holds(self, other: Coding) -> Bool {
+  (every code in other.codes { @codes.has(code) })
+    and any at: Int { appears_at(@memo.bytes, other.memo.bytes, at) }
+}
+
 pub fn Coding.join(edit self, later: Coding) {
+  claim @holds(later) and every other: Coding {
+    if (old self).holds(other) { @holds(other) }
+  }
+
+  claim every code in @codes { (old @codes).has(code) or later.codes.has(code) }
+
   @codes.add_all(later.codes)
   if not @memo.is_empty() and not later.memo.is_empty() { @memo.add("\n\n") }
   @memo.add(later.memo)
+  prove appears_at(@memo.bytes, later.memo.bytes, @memo.size - later.memo.size)
 }
 
 fn Coding.swap(edit self, from: CodeId, to: CodeId) {
@@ -94,6 +107,12 @@ pub fn Study.new(title: Str) -> Study {
 
 pub fn Study.has_code(self, passage: Passage, code: CodeId) -> Bool {
   @codings.get(passage) is some(coding) and coding.codes.has(code)
+}
+
+spec fn Study.has_code_at(self, id: InterviewId, turn: Int, offset: Int, code: CodeId) -> Bool {
+  any passage, coding in @codings {
+    passage.interview == id and passage.covers(turn, offset) and coding.codes.has(code)
+  }
 }
 
 // Whether the passage counts toward a theme, by that code or by one under it.
@@ -204,6 +223,32 @@ pub data NoWords {}
 
 // Changes the words of some turns.
 pub fn Study.revise(edit self, changes: Revision) {
+  claim if fails {
+    identical(self, old self)
+  } else {
+    changes.keeps_the_rest(old @interviews, @interviews)
+  }
+
+  // No code or memo is lost.
+  claim identical(@codebook, old @codebook)
+  claim every passage, was in old @codings {
+    any place, now in @codings { place.interview == passage.interview and now.holds(was) }
+  }
+
+  // Every word that's kept has just the codes that it had.
+  claim if succeeds {
+    every id: InterviewId {
+      every was: Point {
+        if changes.kept_at(@interviews, id, was) is some(at) {
+          every code: CodeId {
+            @has_code_at(id, was.turn, at, code)
+              == (old self).has_code_at(id, was.turn, was.offset, code)
+          }
+        }
+      }
+    }
+  }
+
   if changes.effects(self).is_refused() { fail NoWords {} }
   revised = changes.revised(@interviews)
   @codings = revision.gathered(@codings, changes.places(@codings, revised))
@@ -215,7 +260,10 @@ pub fn Study.reword(edit self, changes: Rewording) {
   if changes.clashes(self).first() is some(clash) { fail clash }
   @title = changes.text(:study_title, @title)
   for id, edit interview in @interviews { interview = changes.interview(id, interview) }
-  for passage, edit coding in @codings { coding.memo = changes.text(:passage_memo(passage), coding.memo) }
+  for passage, edit coding in @codings {
+    coding.memo = changes.text(:passage_memo(passage), coding.memo)
+  }
+
   @codebook.reword(changes)
 }
 

@@ -8,7 +8,9 @@ const most_named = 8
 pub view EffectsNotice(effects: Effects) {
   if effects.is_refused() {
     emptied = if effects.empties_a_turn { "the turn" } else { described(effects.emptied) }
-    <p class="alert danger">"That would leave {emptied} with no words. Type “[removed]” instead."</p>
+    <p class="alert danger">
+      "That would leave {emptied} with no words. Type “[removed]” instead."
+    </p>
     return
   }
 

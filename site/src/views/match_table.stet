@@ -59,7 +59,8 @@ fn place_name(within: Study, place: Place) -> Text {
     :field(:participant(_)) => "Participant, everywhere"
     :field(:title(_)) => "Interview’s title"
     :field(:label(id, _)) => "{interviews[id].title}, speaker’s label"
-    :field(:passage_memo(it)) => "{interviews[it.interview].title}, memo at turn {it.start.turn + 1}"
+    :field(:passage_memo(it)) =>
+      "{interviews[it.interview].title}, memo at turn {it.start.turn + 1}"
     :field(:code_name(_)) => "Code’s name"
     :field(:code_memo(id, _)) => "Memo on “{codes[id].name}”"
     :field(:memo_origin(id, _)) => "Merged code’s name, under a memo on “{codes[id].name}”"

@@ -128,6 +128,10 @@ pub fn Codebook.rename(edit self, id: CodeId, name: Str) {
 
 // The names change together, since one code may take a name that another gives up.
 pub fn Codebook.reword(edit self, changes: Rewording) {
+  claim every id, was in old @codes {
+    @codes.get(id) is some(now) and changes.keeps_code(id, was, now)
+  }
+
   for id, edit code in @codes { code = changes.code(id, code) }
   proof ancestry.makes_no_loop(old @codes, @codes, none)
 }

@@ -72,7 +72,7 @@ fn spelling_in(roles: Roles, wanted: Person) -> Text? {
 
 pub fn includes(roles: Roles, name: Str) -> Bool { spelling_in(roles, person(name)) is not none }
 
-spec fn has_name(roles: Roles, name: Text) -> Bool {
+pub spec fn has_name(roles: Roles, name: Text) -> Bool {
   any _, role in roles { role == :participant(name) }
 }
 

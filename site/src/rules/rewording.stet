@@ -44,10 +44,33 @@ pub fn texts_of(within: Study) -> Texts {
 }
 
 // Even one whose turns have all been given away is still named in a backup.
+spec fn is_participant(interviews: Interviews, name: Text) -> Bool {
+  any _, interview in interviews { names.has_name(interview.roles, name) }
+}
+
+spec fn is_listed(role: Role, texts: Texts) -> Bool {
+  if role is :participant(name) { texts.get(:participant(name)) == name } else { true }
+}
+
 fn participants_of(interviews: Interviews) -> Texts {
+  claim every name: Text {
+    if is_participant(interviews, name) { result.get(:participant(name)) == name }
+  }
+
   var found = Texts()
   for _, interview in interviews {
+    invariant every id, it in interviews {
+      _rest.has(id) or every _, role in it.roles { is_listed(role, found) }
+    }
+
+    spec earlier = found
     for _, role in interview.roles {
+      invariant every it: Role {
+        if is_listed(it, earlier) { is_listed(it, found) }
+      }
+
+      invariant every label, it in interview.roles { _rest.has(label) or is_listed(it, found) }
+
       if role is :participant(name) { found[:participant(name)] = name }
     }
   }
@@ -56,7 +79,15 @@ fn participants_of(interviews: Interviews) -> Texts {
 }
 
 // In a backup that was edited by hand, a turn's speaker may have no role.
+spec fn is_label(interview: Interview, label: Text) -> Bool {
+  interview.roles.has(label) or any turn in interview.turns { turn.speaker == label }
+}
+
 fn labels_of(id: InterviewId, interview: Interview) -> Texts {
+  claim every label: Text {
+    if is_label(interview, label) { result.get(:label(id, label)) == label }
+  }
+
   var found = Texts()
   for label, _ in interview.roles { found[:label(id, label)] = label }
   for turn in interview.turns { found[:label(id, turn.speaker)] = turn.speaker }
@@ -71,7 +102,32 @@ pub fn Rewording.text(self, field: Field, was: Str) -> Text { @texts.get(field) 
 // Two fields of one kind, which now read `first` and `second`, would have the same name.
 pub data Clash { key field: Field, first: Text, second: Text }
 
+pub spec fn Rewording.keeps_people_apart(self, interviews: Interviews) -> Bool {
+  every a: Text {
+    every b: Text {
+      if a != b and is_participant(interviews, a) and is_participant(interviews, b) {
+        person(@name(a)) != person(@name(b))
+      }
+    }
+  }
+}
+
+spec fn Rewording.keeps_labels_apart(self, id: InterviewId, interview: Interview) -> Bool {
+  every a: Text {
+    every b: Text {
+      if a != b and is_label(interview, a) and is_label(interview, b) {
+        @label(id, a) != @label(id, b)
+      }
+    }
+  }
+}
+
 pub fn Rewording.clashes(self, within: Study) -> List<Clash> {
+  claim if result.is_empty() { @keeps_people_apart(within.interviews) }
+  claim if result.is_empty() {
+    every id, interview in within.interviews { @keeps_labels_apart(id, interview) }
+  }
+
   var found = @clashes_among(participants_of(within.interviews))
   for id, interview in within.interviews { found.append(@clashes_among(labels_of(id, interview))) }
   codes = Map.of_pairs(within.codebook.codes.map((id, code) => (Field.code_name(id), code.name)))
@@ -80,8 +136,23 @@ pub fn Rewording.clashes(self, within: Study) -> List<Clash> {
 
 // Two that are alike already don't clash unless one of them changes.
 fn Rewording.clashes_among(self, named: Texts) -> List<Clash> {
+  claim if result.is_empty() {
+    every a, first in named {
+      every b, second in named {
+        if a != b and @texts.has(a) { person(@text(a, first)) != person(@text(b, second)) }
+      }
+    }
+  }
+
   var found = List<Clash>(), holders = Map<Person, Field>()
   for field, was in named {
+    invariant every it, text in named {
+      if found.is_empty() and not _rest.has(it) {
+        holders.get(person(@text(it, text))) is some(first)
+          and (first == it or not (@texts.has(first) or @texts.has(it)))
+      }
+    }
+
     holder = holders.get_or_insert(person(@text(field, was)), field)
     if holder != field and (@texts.has(holder) or @texts.has(field)) {
       found.push(Clash { field, first: named[holder], second: was })
@@ -93,13 +164,42 @@ fn Rewording.clashes_among(self, named: Texts) -> List<Clash> {
 
 fn Rewording.label(self, id: InterviewId, was: Str) -> Text { @text(:label(id, was), was) }
 
+fn Rewording.name(self, was: Str) -> Text { @text(:participant(was), was) }
+
 fn Rewording.role(self, was: Role) -> Role {
-  if was is :participant(name) { :participant(@text(:participant(name), name)) } else { was }
+  if was is :participant(name) { :participant(@name(name)) } else { was }
+}
+
+// Each turn has the same words, and its speaker has the same role, under any new name.
+pub spec fn Rewording.keeps_who_spoke(self, was: Interview, now: Interview) -> Bool {
+  now.turns.size == was.turns.size and every turn, said in was.turns {
+    now.turns[turn].text == said.text
+      and now.roles.get(now.turns[turn].speaker) == was.roles.get(said.speaker).map(it => @role(it))
+  }
 }
 
 pub fn Rewording.interview(self, id: InterviewId, was: Interview) -> Interview {
+  proved require @keeps_labels_apart(id, was)
+  claim @keeps_who_spoke(was, result)
+  claim every _, now in result.roles {
+    any _, role in was.roles { now == @role(role) }
+  }
+
   var roles = Roles()
-  for label, role in was.roles { roles[@label(id, label)] = @role(role) }
+  for label, role in was.roles {
+    invariant every it: Text {
+      if is_label(was, it) {
+        if was.roles.get(it) is some(had) and not _rest.has(it) {
+          roles.get(@label(id, it)) == @role(had)
+        } else {
+          not roles.has(@label(id, it))
+        }
+      }
+    }
+
+    roles[@label(id, label)] = @role(role)
+  }
+
   Interview {
     title: @text(:title(id), was.title),
     turns: was.turns.map(turn => Turn { ..turn, speaker: @label(id, turn.speaker) }),
@@ -107,7 +207,16 @@ pub fn Rewording.interview(self, id: InterviewId, was: Interview) -> Interview {
   }
 }
 
+// The code has the same parent and the same memos, but for the text of those that change.
+pub spec fn Rewording.keeps_code(self, id: CodeId, was: Code, now: Code) -> Bool {
+  now.parent == was.parent and now.memos.size == was.memos.size and every index, memo in was.memos {
+    now.memos[index].text == @text(:code_memo(id, index), memo.text)
+  }
+}
+
 pub fn Rewording.code(self, id: CodeId, was: Code) -> Code {
+  claim @keeps_code(id, was, result)
+
   var memos = List<Memo>()
   for index, memo in was.memos {
     memos.push(Memo {

@@ -257,6 +257,32 @@ pub fn Study.revise(edit self, changes: Revision) {
 
 // Changes titles, names and memos. It fails with the first clash, if there is one.
 pub fn Study.reword(edit self, changes: Rewording) {
+  claim if fails { identical(self, old self) } else { changes.keeps_people_apart(old @interviews) }
+  claim if succeeds {
+    every id, was in old @interviews {
+      @interviews.get(id) is some(now) and changes.keeps_who_spoke(was, now)
+    }
+  }
+
+  // No code or memo is lost, and every passage has just the codes that it had.
+  claim if succeeds {
+    every id, was in old @codebook.codes {
+      @codebook.codes.get(id) is some(now) and changes.keeps_code(id, was, now)
+    }
+  }
+
+  claim if succeeds {
+    every passage, was in old @codings {
+      @codings.get(passage)?.memo == changes.text(:passage_memo(passage), was.memo)
+    }
+  }
+
+  claim every passage: Passage {
+    every code: CodeId {
+      @has_code(passage, code) == (old self).has_code(passage, code)
+    }
+  }
+
   if changes.clashes(self).first() is some(clash) { fail clash }
   @title = changes.text(:study_title, @title)
   for id, edit interview in @interviews { interview = changes.interview(id, interview) }

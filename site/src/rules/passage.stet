@@ -1,6 +1,7 @@
 // Places in a transcript.
 import json { Json }
 import ./interview { InterviewId }
+import ./transcript { Turn }
 
 // `offset` counts bytes from the start of the turn's text.
 pub data Point { turn: Size, offset: Size }
@@ -20,6 +21,16 @@ pub fn Passage.order(self) -> (Int, Int, Int, Int, Int) {
 pub spec fn Passage.covers(self, turn: Int, offset: Int) -> Bool {
   (@start.turn < turn or (@start.turn == turn and @start.offset <= offset))
     and (turn < @end.turn or (turn == @end.turn and offset < @end.offset))
+}
+
+// Only in a backup that was edited by hand can a passage of one turn end before it has begun.
+pub spec fn Passage.runs_forward(self) -> Bool {
+  @start.turn != @end.turn or @start.offset < @end.offset
+}
+
+// Whether it has any of this turn's text.
+pub spec fn Passage.reaches(self, turns: [Turn], turn: Int) -> Bool {
+  turns.get(turn) is some(said) and @span_in(turn, said.text.size) is not none
 }
 
 // The part of a turn, which has `size` bytes, that's in the passage.

@@ -75,12 +75,15 @@ pub data Plan { turns: Revision = Revision {}, fields: Rewording = Rewording {} 
 
 // The ticked matches are some of this study's, in the order that they were found.
 pub fn Plan.new(within: Study, ticked: [Match], replacement: Str) -> Plan {
+  claim replacement.is_empty() or result.turns.only_replaces()
+
   var by_place = Map<Place, List<Splice>>()
   for it in ticked {
-    for span in it.spans {
-      by_place.get_or_insert(it.place, [])
-        .push(Splice { start: span.start, end: span.end, text: replacement })
-    }
+    invariant replacement.is_empty()
+      or every _, splices in by_place { splice.only_replace(splices) }
+
+    added = it.spans.map(span => Splice { start: span.start, end: span.end, text: replacement })
+    by_place.get_or_insert(it.place, []).append(added)
   }
 
   texts = rewording.texts_of(within)
@@ -106,6 +109,25 @@ fn tidied(field: Field, text: Str) -> Text {
 
 // The memos change first, while their passages are still where they were found.
 pub fn replace_in(edit within: Study, plan: Plan) {
+  // A theme's participants depend only on who spoke each turn, the tree, and each code's turns.
+  claim if succeeds {
+    plan.fields.keeps_people_apart(old within.interviews)
+      and every id, was in old within.interviews {
+        within.interviews.get(id) is some(now) and plan.fields.keeps_who_spoke(was, now)
+      }
+  }
+
+  claim if succeeds {
+    every id, was in old within.codebook.codes {
+      within.codebook.codes.get(id) is some(now) and now.parent == was.parent
+    }
+  }
+
+  claim if plan.turns.only_replaces()
+      and (every passage, _ in old within.codings { passage.runs_forward() }) {
+    within.codes_the_same_turns(old within)
+  }
+
   within.reword(plan.fields)
   within.revise(plan.turns)
 }

@@ -49,8 +49,36 @@ pub spec fn Revision.kept_at(self, revised: Interviews, id: InterviewId, was: Po
   if 0 <= at < text.size and not snapping.is_spacing(text, at) { at } else { none }
 }
 
+pub spec fn Revision.only_replaces(self) -> Bool {
+  every _, splices in @splices { splice.only_replace(splices) }
+}
+
+// Whether the passage, with its ends moved, has any of this turn's text.
+spec fn Revision.would_reach(self, passage: Passage, revised: [Turn], turn: Int) -> Bool {
+  size = revised.get(turn)?.text.size else return false
+  splices = @splices_in(passage.interview, turn)
+  start =
+    splice.start_after(if turn == passage.start.turn { passage.start.offset } else { 0 }, splices)
+  passage.start.turn <= turn <= passage.end.turn
+    and start < size
+    and (turn < passage.end.turn or start < splice.end_after(passage.end.offset, splices))
+}
+
+spec fn Revision.keeps_reach(self, id: InterviewId, before: [Turn], after: [Turn]) -> Bool {
+  every passage: Passage {
+    if passage.interview == id and passage.runs_forward() {
+      every turn: Int {
+        @would_reach(passage, after, turn) == passage.reaches(before, turn)
+      }
+    }
+  }
+}
+
 pub fn Revision.revised(self, interviews: Interviews) -> Interviews {
   claim @keeps_the_rest(interviews, result)
+  claim if @only_replaces() {
+    every id, was in interviews { @keeps_reach(id, was.turns, result[id].turns) }
+  }
 
   var changed = copy interviews
   for id, edit interview in changed { interview.turns = @revised_turns(id, interview.turns) }
@@ -59,9 +87,12 @@ pub fn Revision.revised(self, interviews: Interviews) -> Interviews {
 
 fn Revision.revised_turns(self, id: InterviewId, turns: [Turn]) -> List<Turn> {
   claim @keeps_the_rest_of(id, turns, result)
+  claim if @only_replaces() { @keeps_reach(id, turns, result) }
 
   var changed = List<Turn>()
   for turn, said in turns {
+    invariant if @only_replaces() { @keeps_reach(id, turns[..turn], changed) }
+
     changed.push(Turn { ..said, text: splice.applied(said.text, @splices_in(id, turn)) })
   }
 
@@ -74,6 +105,16 @@ spec fn Revision.carries(self, revised: Interviews, from: Passage, to: Passage) 
     if @kept_at(revised, from.interview, was) is some(at) {
       to.covers(was.turn, at) == from.covers(was.turn, was.offset)
     }
+  }
+}
+
+spec fn Revision.reaches_as_moved(self, revised: Interviews, from: Passage, to: Passage) -> Bool {
+  if @only_replaces() and revised.get(from.interview) is some(it) {
+    every turn: Int {
+      to.reaches(it.turns, turn) == @would_reach(from, it.turns, turn)
+    }
+  } else {
+    true
   }
 }
 
@@ -102,6 +143,10 @@ pub fn Revision.places(self, codings: Codings, revised: Interviews) -> Places {
     result.get(passage) is some(place) and @carries(revised, passage, place)
   }
 
+  claim every passage, _ in codings {
+    result.get(passage) is some(place) and @reaches_as_moved(revised, passage, place)
+  }
+
   var reached = Set<Passage>(), places = Places()
   for passage, _ in codings {
     if @meets_an_end(passage, (it, offset) => it.start <= offset <= it.end) {
@@ -109,13 +154,16 @@ pub fn Revision.places(self, codings: Codings, revised: Interviews) -> Places {
     }
   }
 
-  for passage, _ in codings {
-    moved = @moved(passage)
-    trimmed = snapping.trimmed(moved, revised[passage.interview].turns)
-    places[passage] = if reached.has(trimmed) { trimmed } else { moved }
-  }
-
+  for passage, _ in codings { places[passage] = @place(passage, revised, reached) }
   places
+}
+
+fn Revision.place(self, passage: Passage, revised: Interviews, reached: Set<Passage>) -> Passage {
+  claim @carries(revised, passage, result) and @reaches_as_moved(revised, passage, result)
+
+  moved = @moved(passage)
+  trimmed = snapping.trimmed(moved, revised[passage.interview].turns)
+  if reached.has(trimmed) { trimmed } else { moved }
 }
 
 // Passages that go to one place become one.

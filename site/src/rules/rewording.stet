@@ -167,20 +167,24 @@ fn Rewording.label(self, id: InterviewId, was: Str) -> Text { @text(:label(id, w
 fn Rewording.name(self, was: Str) -> Text { @text(:participant(was), was) }
 
 fn Rewording.role(self, was: Role) -> Role {
+  // Nobody becomes a participant, or stops being one.
+  claim was is :participant(_) or result == was
+  claim if was is :participant(name) { result == :participant(@name(name)) }
+
   if was is :participant(name) { :participant(@name(name)) } else { was }
 }
 
-// Each turn has the same words, and its speaker has the same role, under any new name.
+// Each turn's speaker has the same role, under any new name.
 pub spec fn Rewording.keeps_who_spoke(self, was: Interview, now: Interview) -> Bool {
   now.turns.size == was.turns.size and every turn, said in was.turns {
-    now.turns[turn].text == said.text
-      and now.roles.get(now.turns[turn].speaker) == was.roles.get(said.speaker).map(it => @role(it))
+    now.roles.get(now.turns[turn].speaker) == was.roles.get(said.speaker).map(it => @role(it))
   }
 }
 
 pub fn Rewording.interview(self, id: InterviewId, was: Interview) -> Interview {
   proved require @keeps_labels_apart(id, was)
   claim @keeps_who_spoke(was, result)
+  claim every turn, said in was.turns { result.turns[turn].text == said.text }
   claim every _, now in result.roles {
     any _, role in was.roles { now == @role(role) }
   }

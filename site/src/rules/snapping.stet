@@ -24,6 +24,7 @@ pub fn to_whole_words(rough: Passage, turns: [Turn]) -> Passage? {
 // The passage without the spacing at its ends, or a first or last turn of which it has nothing.
 pub fn trimmed(loose: Passage, turns: [Turn]) -> Passage {
   claim result.interview == loose.interview
+  claim every turn: Int { result.reaches(turns, turn) == loose.reaches(turns, turn) }
   claim every turn, said in turns {
     every offset in 0..said.text.size {
       result.covers(turn, offset) == loose.covers(turn, offset) or is_spacing(said.text, offset)
@@ -45,6 +46,12 @@ pub fn trimmed(loose: Passage, turns: [Turn]) -> Passage {
           (start is some(it) and Passage { ..loose, start: it, end }.covers(earlier, offset))
             or is_spacing(said.text, offset)
         }
+      }
+    }
+
+    invariant every earlier in 0..turn {
+      if loose.reaches(turns, earlier) {
+        start is some(it) and Passage { ..loose, start: it, end }.reaches(turns, earlier)
       }
     }
 

@@ -23,14 +23,64 @@ pub proof fn a_byte_outside_every_splice_is_kept(offset: Int, splices: [Splice])
   if not splices.is_empty() { a_byte_outside_every_splice_is_kept(offset, splices[1..]) }
 }
 
+// None of them only inserts, or only deletes.
+pub spec fn only_replace(splices: [Splice]) -> Bool {
+  every it in splices { it.start < it.end and not it.text.is_empty() }
+}
+
+pub spec fn start_after(offset: Int, splices: [Splice]) -> Int {
+  claim if offset == 0 and only_replace(splices) { result == 0 }
+
+  it = splices.first() else return offset
+  at = start_after(offset, splices[1..])
+  if at <= it.start and at < it.end {
+    at
+  } else if at < it.end {
+    it.start
+  } else {
+    at + it.text.size - (it.end - it.start)
+  }
+}
+
+pub spec fn end_after(offset: Int, splices: [Splice]) -> Int {
+  claim if offset == 0 { result == 0 }
+  claim if only_replace(splices) {
+    every start: Int {
+      if start < offset { start_after(start, splices) < result }
+    }
+  }
+
+  it = splices.first() else return offset
+  at = end_after(offset, splices[1..])
+  if at <= it.start {
+    at
+  } else if at < it.end {
+    it.start + it.text.size
+  } else {
+    at + it.text.size - (it.end - it.start)
+  }
+}
+
 // Splices are listed from left to right and made from right to left, so none moves the next.
 pub fn applied(text: Str, splices: [Splice]) -> Text {
   claim every offset in 0..text.size {
     if followed(offset, splices) is some(at) { result.get(at) == text[offset] }
   }
 
+  claim if only_replace(splices) {
+    every offset: Int {
+      (start_after(offset, splices) < result.size) == (offset < text.size)
+    }
+  }
+
   var changed: Text = text
   for index, it in reverse splices {
+    invariant if only_replace(splices) {
+      every offset: Int {
+        (start_after(offset, splices[index..]) < changed.size) == (offset < text.size)
+      }
+    }
+
     invariant every offset in 0..text.size {
       if followed(offset, splices[index..]) is some(at) { changed.get(at) == text[offset] }
     }
@@ -43,6 +93,7 @@ pub fn applied(text: Str, splices: [Splice]) -> Text {
 
 // A start that's among the old bytes goes before the new ones. One at an insertion goes after it.
 pub fn moved_start(offset: Size, splices: [Splice]) -> Size {
+  claim result == start_after(offset, splices)
   claim every byte: Int {
     if followed(byte, splices) is some(now) { (result <= now) == (offset <= byte) }
   }
@@ -53,6 +104,8 @@ pub fn moved_start(offset: Size, splices: [Splice]) -> Size {
       if followed(byte, splices[index..]) is some(now) { (at <= now) == (offset <= byte) }
     }
 
+    invariant at == start_after(offset, splices[index..])
+
     at = if at < it.end { min(at, it.start) } else { it.start + it.text.size + at - it.end }
   }
 
@@ -61,6 +114,7 @@ pub fn moved_start(offset: Size, splices: [Splice]) -> Size {
 
 // An end that's among the old bytes goes after the new ones. One at an insertion stays before it.
 pub fn moved_end(offset: Size, splices: [Splice]) -> Size {
+  claim result == end_after(offset, splices)
   claim every byte: Int {
     if followed(byte, splices) is some(now) { (now < result) == (byte < offset) }
   }
@@ -70,6 +124,8 @@ pub fn moved_end(offset: Size, splices: [Splice]) -> Size {
     invariant every byte: Int {
       if followed(byte, splices[index..]) is some(now) { (now < at) == (byte < offset) }
     }
+
+    invariant at == end_after(offset, splices[index..])
 
     if at > it.start { at = it.start + it.text.size + max(at, it.end) - it.end }
   }

@@ -115,6 +115,25 @@ spec fn Study.has_code_at(self, id: InterviewId, turn: Int, offset: Int, code: C
   }
 }
 
+spec fn Study.has_code_in(self, id: InterviewId, turn: Int, code: CodeId) -> Bool {
+  any passage, coding in @codings {
+    coding.codes.has(code)
+      and passage.interview == id
+      and passage.reaches(@interviews[id].turns, turn)
+  }
+}
+
+// Each code has words in just the turns that it did.
+pub spec fn Study.codes_the_same_turns(self, before: Study) -> Bool {
+  every id: InterviewId {
+    every turn: Int {
+      every code: CodeId {
+        @has_code_in(id, turn, code) == before.has_code_in(id, turn, code)
+      }
+    }
+  }
+}
+
 // Whether the passage counts toward a theme, by that code or by one under it.
 pub spec fn Study.falls_under(self, passage: Passage, theme: CodeId) -> Bool {
   any code: CodeId {
@@ -249,9 +268,24 @@ pub fn Study.revise(edit self, changes: Revision) {
     }
   }
 
+  claim if changes.only_replaces()
+      and (every passage, _ in old @codings { passage.runs_forward() }) {
+    @codes_the_same_turns(old self)
+  }
+
   if changes.effects(self).is_refused() { fail NoWords {} }
   revised = changes.revised(@interviews)
-  @codings = revision.gathered(@codings, changes.places(@codings, revised))
+  places = changes.places(@codings, revised)
+  prove every passage, _ in @codings {
+    if changes.only_replaces() and passage.runs_forward() {
+      every turn: Int {
+        places[passage].reaches(revised[passage.interview].turns, turn)
+          == passage.reaches(@interviews[passage.interview].turns, turn)
+      }
+    }
+  }
+
+  @codings = revision.gathered(@codings, places)
   @interviews = revised
 }
 
@@ -260,7 +294,9 @@ pub fn Study.reword(edit self, changes: Rewording) {
   claim if fails { identical(self, old self) } else { changes.keeps_people_apart(old @interviews) }
   claim if succeeds {
     every id, was in old @interviews {
-      @interviews.get(id) is some(now) and changes.keeps_who_spoke(was, now)
+      @interviews.get(id) is some(now)
+        and changes.keeps_who_spoke(was, now)
+        and every turn, said in was.turns { now.turns[turn].text == said.text }
     }
   }
 
@@ -282,6 +318,9 @@ pub fn Study.reword(edit self, changes: Rewording) {
       @has_code(passage, code) == (old self).has_code(passage, code)
     }
   }
+
+  claim every passage, _ in @codings { (old @codings).has(passage) }
+  claim @codes_the_same_turns(old self)
 
   if changes.clashes(self).first() is some(clash) { fail clash }
   @title = changes.text(:study_title, @title)

@@ -17,15 +17,16 @@ It's written in Stet, whose pages are experimental. It has only been tried in Ch
    interviewer. Select any words, then pick a code or type a new one. `Money > Rent` makes one inside
    another. Passages can overlap, and each can have a memo. Without a mouse, code a whole turn from
    its speaker's menu, or a sentence from the search. If someone else said part of a turn, select it
-   and choose **Give to another speaker**.
+   and choose **Give to another speaker**. If it was misheard, choose **Correct these words**.
 2. **Themes.** Drag codes to arrange the tree. Read a theme's quotes, write memos on it, **merge** it
    into another, or **split** it by sorting its passages into piles. **Export** gives its quotes as
    Markdown or CSV.
 3. **Overlaps** counts the answers in which two themes meet, and shows the words.
 4. **Participants** counts each theme's quotes by person.
 
-The menu at the top right exports every theme, and downloads or opens a backup. Undo (Ctrl+Z) goes
-back 100 changes, until you reload or another tab changes the study.
+The menu at the top right exports every theme, downloads or opens a backup, and has **Replace across
+the study**, for taking out real names. Undo (Ctrl+Z) goes back 100 changes, until you reload or
+another tab changes the study.
 
 ## The rules, and how they're checked
 
@@ -95,6 +96,34 @@ lines, times and colons in speech, and remarks in brackets, check that each word
 speaker. They leave out the forms under "Text that can be read two ways". So the page asks you to
 check the speakers, and you can correct a speaker's role, or who said any words, later.
 
+### Changing words loses no code or memo
+
+Proved:
+
+- After a turn's words change, each passage's codes and the whole of its memo are still together on a
+  passage of its interview.
+- Outside the stretches that are changed, the text keeps its spelling, its turn and its speaker, and,
+  spacing apart, has just the codes that it had.
+- Replacing in titles, names and memos keeps every code with its parent, and every passage with its
+  codes. Each memo is still there, with its new text if it was given one, or else its old.
+
+Only tested, against plain models: which stretches a correction changes, what a phrase matches, which
+passages get the new words, the order of joined memos, and when a change is refused or warned about.
+So is that replacing every match leaves none, even in a backup.
+
+### Replacing changes nobody's evidence
+
+Proved, for a replacement that goes through:
+
+- Each turn's speaker has the role that they had, under any new name, so an interviewer's words don't
+  become evidence.
+- No two participants become one, and nobody becomes two.
+- Each code has the same parent, and text in just the same turns. That leaves out a backup that was
+  edited by hand to have an empty passage.
+
+Only tested: that each theme's number of participants then comes out the same, and that two codes
+can't get one name.
+
 ### Where the proofs stop
 
 They end at the lists and figures that the page draws and exports. The exports of drawn studies are
@@ -110,24 +139,42 @@ its transcript, a speaker with no role, or two codes with one name.
 ## Changing words
 
 Each correction, and each whole replacement, is one step of Undo. If Undo or another tab changes the
-study meanwhile, no words are changed that you weren't shown.
+study meanwhile, no words are changed that you weren't shown. A correction can't be saved once its
+turn has changed or may have moved. Matches have to be found again after any change, and those that
+are just as they were keep their ticks.
 
 ### Correcting
 
 - You retype words of one turn. The change runs from the first word that differs to the last,
   comparing from the front and then from the back. What you type isn't read for labels.
 - Deleting words leaves no doubled space, and none at the edge of a turn or a quote.
-- A change is refused if it would leave a turn or a passage with no words.
+- A word includes its punctuation. Spacing can be corrected too. In what you type, several spaces or
+  line breaks become one, and a space is added if a word would run into one that wasn't selected.
+- A change is refused if it would leave a turn or a passage with no words. A passage can be left with
+  only the interviewer's.
 
 ### Replacing across the study
 
-- It looks in turns, memos, titles, codes' names, speakers' labels and participants' names.
+- It looks in turns, memos, titles, codes' names, speakers' labels and participants' names. It also
+  looks in the name of a merged code that's shown under its memos.
 - A phrase is compared as names are, so capitals, spacing and the kind of apostrophe don't matter, but
   accents do. A match has no letter or digit touching it, except in scripts that use no spaces, and
   never crosses turns.
-- Matches are taken left to right. The replacement goes in as typed, and isn't searched again.
+- Matches are taken left to right. The replacement goes in as typed, and isn't searched again. Even
+  spaces at its ends go in, but a name or a title is then tidied, as it is in its own dialog.
 - A participant is one match, and so is a label of one interview.
 - Nothing changes if two participants, two codes, or two labels of one interview would get one name.
+
+**Replacing doesn't reach everything, so read the quotes before you share them.** It misses:
+
+- nicknames, initials, misspellings, other accents ("Perez" for "Pérez"), and names with an ending
+  joined on ("Anas", or "민수는" for "민수");
+- a phrase that's divided between turns, and details that identify someone without a name;
+- a match that the replacement itself makes, with the words beside it or by joining two memos;
+- earlier backups, exports and copied quotes, your original transcripts, and one that's pasted but not
+  yet added;
+- an unreadable study that the browser has set aside, and the old words that Undo keeps until you
+  reload.
 
 ### Passages, in both
 
@@ -162,8 +209,9 @@ study meanwhile, no words are changed that you weren't shown.
 - The "Said by" menus show a participant's name, and add the label where two choices would read alike.
 - Punctuation that touches the given words goes with them. In text with no spaces, a mark that closes
   the word before ("。") or opens the word after ("「") stays with that word.
-- If Undo or another tab divides or joins turns, an editor that's open on words that moved closes, and
-  saves nothing more. In an open split, their cards go back to the first pile.
+- If Undo or another tab divides, joins or rewords turns, or replaces labels, an editor that's open on
+  words that may have moved or changed closes, and saves nothing more. In an open split, the cards of
+  passages that moved go back to the first pile.
 - A browser keeps one study, of up to about 5 MB. A dozen hour-long interviews take about 1 MB. If a
   save fails, the page says so and offers a backup.
 - If another tab saves after that, the failed tab saves nothing, not even an Undo, until you choose
@@ -177,8 +225,8 @@ study meanwhile, no words are changed that you weren't shown.
 ## Limits
 
 - The keyboard selects a whole turn, or a sentence from the search, and nothing finer.
-- A transcript's words can't be edited once it's added, and nor can a passage's ends. It isn't read
-  again, even if a later version of the page would find other turns.
+- A passage's ends can't be edited, and a turn can't be deleted. A transcript isn't read again, even
+  if a later version of the page would find other turns.
 - Some text can be read two ways, and the page reads it as below.
 
 Wherever words have gone to the wrong person, select them and choose **Give to another speaker**.
@@ -204,6 +252,9 @@ views/ has what it draws, and sample/ has the invented study. Start with rules/s
 rules/evidence.stet. rules/promises.stet states what's counted and quoted in terms of the study.
 
 The page uses Stet's look, panes, tree view, data table, sortable board, uploads, avatars, icons and
-widgets. It leaves out two parts that might have fitted. The code picker is a `Combobox` and not a
+widgets. It leaves out three parts that might have fitted. The code picker is a `Combobox` and not a
 `MultiSelect`, so that the tree stays open for one click, and so that leaving the field never makes a
-code. The tables don't use the data table's `grid`, since their squares aren't edited.
+code. The tables don't use the data table's `grid`, since their squares aren't edited. A correction
+isn't drawn by `diff_view`, which finds changes in its own way, and so could mark other words than the
+one stretch that the passages follow. The table of matches has its own ticks in place of the data
+table's selection, since they start ticked and outlast a new search.

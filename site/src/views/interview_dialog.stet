@@ -100,7 +100,9 @@ view RenameQuestion(id: InterviewId, asked: Rename, on.answer: Bool, on.close) {
         </li>
       }
     </ul>
-    <p>"Titles and spoken words stay as they are."</p>
+    <p>
+      "Titles and spoken words stay as they are. To change those too, use “Replace across the study”."
+    </p>
     <footer>
       <button on.click={on.close()}>"Cancel"</button>
       <button on.click={on.answer(false)}>"Only here, as a different person"</button>

@@ -24,7 +24,7 @@ pub view Reader(id: InterviewId) {
       <header>
         <hgroup>
           <h2>{shown.title}</h2>
-          <p>"Select any words to code them. Click an underline to change it."</p>
+          <p>"Select any words to code or correct them. Click an underline to change it."</p>
         </hgroup>
         <button class="ghost" on.click={@is_describing = true}>
           <Icon name={icons.pencil}/>"Edit"

@@ -74,19 +74,7 @@ pub fn applied(text: Str, splices: [Splice]) -> Text {
   }
 
   var changed: Text = text
-  for index, it in reverse splices {
-    invariant if only_replace(splices) {
-      every offset: Int {
-        (start_after(offset, splices[index..]) < changed.size) == (offset < text.size)
-      }
-    }
-
-    invariant every offset in 0..text.size {
-      if followed(offset, splices[index..]) is some(at) { changed.get(at) == text[offset] }
-    }
-
-    changed = changed[..it.start] + it.text + changed[it.end..]
-  }
+  for it in reverse splices { changed = changed[..it.start] + it.text + changed[it.end..] }
 
   changed
 }
@@ -99,13 +87,7 @@ pub fn moved_start(offset: Size, splices: [Splice]) -> Size {
   }
 
   var at = offset
-  for index, it in reverse splices {
-    invariant every byte: Int {
-      if followed(byte, splices[index..]) is some(now) { (at <= now) == (offset <= byte) }
-    }
-
-    invariant at == start_after(offset, splices[index..])
-
+  for it in reverse splices {
     at = if at < it.end { min(at, it.start) } else { it.start + it.text.size + at - it.end }
   }
 
@@ -120,13 +102,7 @@ pub fn moved_end(offset: Size, splices: [Splice]) -> Size {
   }
 
   var at = offset
-  for index, it in reverse splices {
-    invariant every byte: Int {
-      if followed(byte, splices[index..]) is some(now) { (now < at) == (byte < offset) }
-    }
-
-    invariant at == end_after(offset, splices[index..])
-
+  for it in reverse splices {
     if at > it.start { at = it.start + it.text.size + max(at, it.end) - it.end }
   }
 

@@ -20,7 +20,7 @@ It's written in Stet, whose pages are experimental. It has only been tried in Ch
    and choose **Give to another speaker**. If it was misheard, choose **Correct these words**.
 2. **Themes.** Drag codes to arrange the tree. Read a theme's quotes, write memos on it, **merge** it
    into another, or **split** it by sorting its passages into piles. **Export** gives its quotes as
-   Markdown or CSV.
+   Markdown or CSV. **With context** adds a sentence at each end of them.
 3. **Overlaps** counts the answers in which two themes meet, and shows the words.
 4. **Participants** counts each theme's quotes by person.
 
@@ -135,6 +135,26 @@ A backup, or the browser's saved study, is checked each time that it's read. It'
 has a loop, or if it refers to a code or an interview that isn't there. If it spells a name in several
 ways, it opens with the first. One that was edited by hand can still have a passage past the end of
 its transcript, a speaker with no role, or two codes with one name.
+
+## Quotes with context
+
+**A question for the owner:** should context ever show what someone else said? The ticket lets the
+added sentence come from the neighboring turn, which is usually the interviewer's. But a widened quote
+is exported as plain words under the participant's name, and the interviewer's words must never be a
+participant's evidence. So that rule wins, and **context stops at anyone else's turn**: an
+interviewer's, another participant's, or one that isn't counted. It doesn't skip over that turn either.
+
+- The switch widens a theme's quotes on the Themes screen and in that theme's Export menu, and nowhere
+  else. It starts off, lasts until you reload, isn't a step of Undo, and changes no count and nothing
+  that's saved.
+- A quote gains the rest of its first and last sentences, and one more sentence at each end. The
+  original is always there, unchanged and in one piece, so nothing is added around a "[…]".
+- The added sentence can be in the neighboring turn if that's the same participant's, under any label.
+  It's joined by a space.
+- Sentences end as they do in the search: at a line break, at a space after ".", "?" or "!", and at the
+  end of a turn. So "Dr." ends one, and "。" or a stop inside quotation marks doesn't. Spacing alone
+  isn't a sentence.
+- Two quotes stay two, even if they come to read alike.
 
 ## Changing words
 

@@ -2,6 +2,7 @@
 import text_search
 import ./evidence { Quote }
 import ./passage { Passage, Point, Span }
+import ./sentences
 import ./study { Study }
 
 // The words are cut from one turn, which that participant spoke.
@@ -38,17 +39,11 @@ pub fn sentences_with(within: Study, phrase: Str) -> List<Quote> {
 }
 
 fn matching_sentences(text: Str, phrase: Str) -> List<Span> {
-  var sentences = List<Span>()
+  var found = List<Span>()
   for hit in text_search.find_all(text, phrase) {
-    var start = hit.start, end = hit.end
-    while start > 0 and not is_between_sentences(text, start - 1) { start -= 1 }
-    while end < text.size and not is_between_sentences(text, end) { end += 1 }
-    if start < end { sentences.push_unique(Span { start, end }) }
+    (start, end) = (sentences.start_of(text, hit.start), sentences.end_of(text, hit.end))
+    if start < end { found.push_unique(Span { start, end }) }
   }
 
-  sentences
-}
-
-fn is_between_sentences(text: Str, at: Int) -> Bool {
-  text[at] == '\n' or (text[at] == ' ' and at > 0 and text[at - 1] is '.' | '?' | '!')
+  found
 }

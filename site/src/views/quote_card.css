@@ -1,5 +1,6 @@
 .speaker-quotes { margin-top: 1.25rem; }
 h4 { display: flex; gap: 0.5rem; align-items: center; margin: 0; font-size: 0.95rem; }
+.context { color: var(--muted-foreground); }
 
 .memo {
   margin: 0.35rem 0 0;

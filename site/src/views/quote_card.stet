@@ -1,25 +1,33 @@
 import avatar { Avatar }
 import icons { Icon }
+import ../rules/context { Context }
 import ../rules/evidence { Quote }
 import ../rules/passage { Passage }
 import ../state/desk
 import ../state/editing
 import ./code_chip { CodeChip }
 
-pub view QuotesByParticipant(quotes: [Quote]) {
+pub view QuotesByParticipant(quotes: [Quote], with_context: Bool = false) {
   for name in Set.of(quotes.map(quote => quote.participant)) {
     <section class="speaker-quotes">
       <h4><Avatar name={name} aria-hidden="true"/><span class="who">{name}</span></h4>
-      for quote in quotes if quote.participant == name { <QuoteCard quote={quote}/> }
+      for quote in quotes if quote.participant == name {
+        <QuoteCard quote={quote} with_context={with_context}/>
+      }
     </section>
   }
 }
 
-view QuoteCard(quote: Quote) {
+view QuoteCard(quote: Quote, with_context: Bool) {
   coding = desk.current.coding_of(quote.passage)
+  added = if with_context { context.around(desk.current, quote) } else { Context {} }
 
   <figure class="quote">
-    <blockquote>{quote.text}</blockquote>
+    <blockquote>
+      if not added.before.is_empty() { <span class="context">{added.before}</span> }
+      {quote.text}
+      if not added.after.is_empty() { <span class="context">{added.after}</span> }
+    </blockquote>
     if not coding.memo.is_empty() {
       <p class="memo"><Icon name={icons.sticky_note}/>" {coding.memo}"</p>
     }

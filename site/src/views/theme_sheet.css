@@ -19,7 +19,8 @@
   background: var(--code-tint);
 }
 
-h3.eyebrow {
+.quotes-heading {
+  justify-content: space-between;
   margin: 2rem 0 0.75rem;
   padding-bottom: 0.4rem;
   border-bottom: 1px solid var(--border);

@@ -15,6 +15,9 @@ import ./quote_card { QuotesByParticipant }
 
 type Job = editing | merging | splitting
 
+// It's outside the sheet, so that it stays as it is from theme to theme.
+var with_context = false
+
 pub view ThemeSheet(id: CodeId) {
   live quotes = evidence.quotes_for(desk.excerpts, id)
 
@@ -33,11 +36,17 @@ pub view ThemeSheet(id: CodeId) {
       </header>
       <Reach id={id} quote_count={@quotes.size}/>
       <CodeMemos id={id} saved={code.memos}/>
-      <h3 class="eyebrow">"Quotes"</h3>
+      <div class="row quotes-heading">
+        <h3 class="eyebrow">"Quotes"</h3>
+        <label>
+          <input type="checkbox" role="switch" checked={edit @with_context}/>
+          "With context"
+        </label>
+      </div>
       if @quotes.is_empty() {
         <p class="muted">"No participant’s words have this code yet."</p>
       }
-      <QuotesByParticipant quotes={@quotes}/>
+      <QuotesByParticipant quotes={@quotes} with_context={@with_context}/>
     </article>
   </div>
 }

@@ -85,3 +85,20 @@ test "words can be corrected, and 1,200 matches replaced, in a study of full siz
   saved = try tab.stored(:unsent, "study")
   expect saved.count("What next?") == 1199 and saved.count("And then?") == 1
 }
+
+test "1,200 quotes are shown and exported with context" with test_tabs {
+  set_time_limit(3m)
+  var study = large_study()
+  themes = study.codebook.children(none)
+  for theme in themes[1..] { study.move_code(theme, themes[0]) }
+  tab = open_study(study, screen: "themes")
+  for control in ["With context", "Export", "Download quotes as CSV"] { tab.click(control) }
+  expect tab.texts(css(".reach")) == ["Raised by 12 of 12 participants, in 1,200 quotes."]
+
+  // Each passage is three sentences. Half of them start an answer, and so gain just one more.
+  sentence = "It’s hard to say, but the rent went up."
+  shown = tab.texts(css("blockquote"))
+  expect shown.count(quote => quote == "{sentence} ".repeat(4).trim()) == 600
+  expect shown.count(quote => quote == "{sentence} ".repeat(5).trim()) == 600
+  expect tab.downloads()[0].text().count(sentence) == 600 * 9
+}

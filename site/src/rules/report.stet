@@ -1,20 +1,29 @@
 // Writes themes and their quotes as files for other programs.
 import csv
 import ./codebook { CodeId }
+import ./context
 import ./evidence { Excerpt, Quote }
 import ./study { Study }
 import ./tally { Tally }
 
 const decimal_digits = ascii_set("0123456789")
 
-pub fn markdown(study: Study, themes: [CodeId]) -> Text {
+pub fn markdown(study: Study, themes: [CodeId], with_context: Bool = false) -> Text {
   excerpts = evidence.excerpts(study)
   var blocks: List<Text> = ["# {escape(study.title)}"]
-  for theme in themes { blocks.append(theme_blocks(study, excerpts, theme)) }
+  for theme in themes {
+    blocks.append(theme_blocks(study, excerpts, theme, with_context))
+  }
+
   blocks.join("\n\n") + "\n"
 }
 
-fn theme_blocks(study: Study, excerpts: [Excerpt], theme: CodeId) -> List<Text> {
+fn theme_blocks(
+  study: Study,
+  excerpts: [Excerpt],
+  theme: CodeId,
+  with_context: Bool,
+) -> List<Text> {
   everyone = study.participants().size.with_noun("participant", "participants")
   var blocks: List<Text> = [
     "## {escape(study.codebook.path(theme))}",
@@ -25,12 +34,16 @@ fn theme_blocks(study: Study, excerpts: [Excerpt], theme: CodeId) -> List<Text> 
   }
 
   for quote in evidence.quotes_for(excerpts, theme) {
-    blocks.push(quote_block(study, quote))
+    blocks.push(quote_block(study, as_exported(study, quote, with_context)))
     memo = study.codings[quote.passage].memo
     if not memo.is_empty() { blocks.push(memo_block(memo)) }
   }
 
   blocks
+}
+
+fn as_exported(study: Study, quote: Quote, with_context: Bool) -> Quote {
+  if with_context { context.widened(study, quote) } else { quote }
 }
 
 // Two spaces keep a line break.
@@ -67,14 +80,15 @@ fn escape_line(line: Str) -> Text {
 }
 
 // Has one row for each quote, even if it belongs to several of the themes.
-pub fn quotes_csv(study: Study, themes: [CodeId]) -> Text {
+pub fn quotes_csv(study: Study, themes: [CodeId], with_context: Bool = false) -> Text {
   wanted = Set.of(themes)
   var rows: List<List<Text>> = [["Participant", "Interview", "Quote", "Codes", "Memo"]]
   for quote in evidence.quotes(evidence.excerpts(study).filter(it => it.themes.has_any(wanted))) {
     coding = study.codings[quote.passage]
     source = study.interviews[quote.passage.interview].title
     codes = coding.codes.map(id => study.codebook.path(id)).join("; ")
-    rows.push([quote.participant, source, quote.text, codes, coding.memo])
+    words = as_exported(study, quote, with_context).text
+    rows.push([quote.participant, source, words, codes, coding.memo])
   }
 
   spreadsheet(rows)

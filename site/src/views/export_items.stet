@@ -6,16 +6,22 @@ import ../rules/report
 import ../state/desk
 
 // The items of a menu that exports these themes' quotes, in files called `name`.
-pub view ExportItems(themes: [CodeId], name: Str) {
-  <menus.MenuItem on.click={download("{name}.md", report.markdown(desk.current, themes))}>
+pub view ExportItems(themes: [CodeId], name: Str, with_context: Bool = false) {
+  fn markdown() -> Text {
+    report.markdown(desk.current, themes, with_context: with_context)
+  }
+
+  fn spreadsheet() -> Text {
+    report.quotes_csv(desk.current, themes, with_context: with_context)
+  }
+
+  <menus.MenuItem on.click={download("{name}.md", markdown())}>
     "Download quotes as Markdown"
   </menus.MenuItem>
-  <menus.MenuItem on.click={download("{name}.csv", report.quotes_csv(desk.current, themes))}>
+  <menus.MenuItem on.click={download("{name}.csv", spreadsheet())}>
     "Download quotes as CSV"
   </menus.MenuItem>
-  <menus.MenuItem on.click={copy_text(report.markdown(desk.current, themes))}>
-    "Copy quotes"
-  </menus.MenuItem>
+  <menus.MenuItem on.click={copy_text(markdown())}>"Copy quotes"</menus.MenuItem>
 }
 
 pub fn download(name: Str, text: Str) { Files.download(File([text], name)) }

@@ -77,7 +77,7 @@ view Tools(id: CodeId, name: Str) {
     }
     <menus.Menu>
       view label() { <Icon name={icons.download}/> "Export" }
-      <ExportItems themes={[id]} name={name}/>
+      <ExportItems themes={[id]} name={name} with_context={@with_context}/>
     </menus.Menu>
     <menus.Menu class="ghost icon" aria-label="More">
       view label() { <Icon name={icons.ellipsis}/> }

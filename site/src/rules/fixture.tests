@@ -86,11 +86,15 @@ pub fn clinic_study() -> Study {
 // The last line had the wrong label, so Ana has two turns in a row.
 pub fn homes_study() -> Study {
   var study = Study("Homes")
-  visit = paste(edit study, "Visit", """
-    Sam: What is home like?
-    Ana: We moved in May. The flat is damp. The rent is high, and it keeps rising. I work Sundays now. Nobody sleeps.
-    Sam: My son coughs! Is it the walls? We may leave.
-    """)
+  visit = paste(
+    edit study,
+    "Visit",
+    """
+      Sam: What is home like?
+      Ana: We moved in May. The flat is damp. The rent is high, and it keeps rising. I work Sundays now. Nobody sleeps.
+      Sam: My son coughs! Is it the walls? We may leave.
+      """,
+  )
   study.set_speaker(visit, 2, "Ana")
   tag(edit study, visit, "it keeps", "rising.", "Rent", memo: "Firm")
   study

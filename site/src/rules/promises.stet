@@ -8,7 +8,7 @@ import ./passage { Passage, Span }
 import ./study { Study }
 
 // The part of a turn that's in the passage, if that turn's speaker is marked as this participant.
-spec fn said(study: Study, name: Text, passage: Passage, index: Int) -> Span? {
+pub spec fn said(study: Study, name: Text, passage: Passage, index: Int) -> Span? {
   interview = try study.interviews.get(passage.interview)
   turn = try interview.turns.get(index)
   if interview.roles.get(turn.speaker) != :participant(name) { return none }

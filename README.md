@@ -96,6 +96,18 @@ lines, times and colons in speech, and remarks in brackets, check that each word
 speaker. They leave out the forms under "Text that can be read two ways". So the page asks you to
 check the speakers, and you can correct a speaker's role, or who said any words, later.
 
+### Context keeps the quote, and adds nobody else's words
+
+Proved:
+
+- A widened quote has all of the original, unchanged and in one piece, and the same participant and
+  passage.
+- What's added runs on, with no gap, from that participant's first and last words in the passage. It
+  comes from those turns, and from a neighboring turn only if that's marked as theirs too.
+
+Only tested: how much is added, which is compared with a plain model on drawn interviews. So is that
+the switch changes no count, nothing that's saved, and no other screen or export.
+
 ### Changing words loses no code or memo
 
 Proved:
@@ -138,7 +150,7 @@ its transcript, a speaker with no role, or two codes with one name.
 
 ## Quotes with context
 
-**A question for the owner:** should context ever show what someone else said? The ticket lets the
+**An open question:** should context ever show what someone else said? The ticket lets the
 added sentence come from the neighboring turn, which is usually the interviewer's. But a widened quote
 is exported as plain words under the participant's name, and the interviewer's words must never be a
 participant's evidence. So that rule wins, and **context stops at anyone else's turn**: an
@@ -154,6 +166,7 @@ interviewer's, another participant's, or one that isn't counted. It doesn't skip
 - Sentences end as they do in the search: at a line break, at a space after ".", "?" or "!", and at the
   end of a turn. So "Dr." ends one, and "。" or a stop inside quotation marks doesn't. Spacing alone
   isn't a sentence.
+- A turn with no sentence ends is one sentence, so each of its quotes takes in all of it.
 - Two quotes stay two, even if they come to read alike.
 
 ## Changing words

@@ -30,23 +30,30 @@ another tab changes the study.
 
 ## The rules, and how they're checked
 
+**Every proof starts from turns whose speakers are already marked.** Finding the turns in pasted text,
+and guessing who's the interviewer, are only tested and can be wrong. A missed label gives someone's
+words to the speaker before, and two people can be read as one. The counts, the quotes and their
+context then follow that mistake. The known cases are under "Text that can be read two ways" and in
+REVIEWS.md. So check the speakers when you add a transcript, and read the quotes before you share them.
+
 ### A parent theme counts each participant once
 
 Proved:
 
 - A theme's participants are just those who spoke in a passage with that code or one under it, and
-  nobody is among them twice, under any spelling.
-- No change to a study leaves one name spelled in two ways. Respelling never changes who's a
-  participant, or makes one person into another.
-- Renaming someone everywhere changes only participants' names. If nobody had the new name, the same
-  speakers are participants afterward, and two of them are one person just if they were before.
+  no name is among them twice.
+- A study keeps one spelling of each name. Choosing it never changes who's a participant, or makes one
+  person into another.
+- Renaming someone everywhere changes only participants' names. If nobody had the new name, no two
+  people become one, and nobody becomes two.
 - No change puts a code inside itself, and the walk up the tree always ends.
-- A theme's figures count its participants and its quotes, and its squares add up to its total.
+- A theme's figures count its participants and its quotes, and each person's quotes add up to the
+  total.
 
-Only tested: which spellings are the same name, which is that "ANA" is "Ana", "O’Neil" is "O'Neil"
-and "Perez" isn't "Pérez", and that the tree lists every code once. So are when the page asks about a
-new name, how the answers are saved with the rest of the form, and that every figure is the same
-after a renaming.
+Only tested: which spellings are the same name. "ANA" is "Ana" and "O’Neil" is "O'Neil". But "Perez"
+isn't "Pérez", and the Turkish "IŞIK" isn't "Işık", so someone who's spelled both ways counts twice.
+Also only tested: that the tree lists every code once, that the page asks about a new name and saves
+your answer, and that renaming changes no figure.
 
 ### Merging codes loses no passage or memo
 
@@ -56,9 +63,9 @@ Proved:
   the memos of both, and other codes keep their own.
 - The merged code's children go to the code that stays, which takes its place if it was inside it. No
   other code gets a new parent.
-- Counting the codes under it, the code that stays has just the passages that either had. A theme that
-  held neither code, or both, has just those that it had. One that held only one of them can gain or
-  lose the two codes' branches, and nothing else.
+- Counting the codes under it, the code that stays has just the passages that either had. Another
+  theme's passages can change only if it held one of the two codes and not the other. It can then gain
+  or lose only those of the two codes and the codes under them.
 - A split, with any number of piles, keeps every passage with its memo and its other codes. If it
   succeeds, each of the code's passages has its pile's new code or else the old one. No earlier
   theme then gains or loses a passage, apart from the split code if the piles go beside it.
@@ -84,17 +91,14 @@ Proved:
   can't meet in anyone else's turn.
 - A sentence that the search finds is cut from a turn of the participant that it names. That it finds
   them all is only tested.
-- Giving words to another speaker adds no text, makes no empty turn, and keeps everything in order
-  but for what's dropped at the two cuts. Only the part between the cuts changes speaker. Every
-  passage keeps its codes and its memo, and of the text that's kept, covers just what it did. Where
-  the cuts fall is only tested: that they take the selected words with their punctuation, and drop
-  nothing but spacing.
+- Giving words to another speaker cuts a turn in two places, and only the part between them changes
+  speaker. No text is added or reordered, and no empty turn is made. Every passage keeps its codes, its
+  memo and its text, but for anything that's dropped at a cut.
 
-The proofs start from turns whose speakers are marked. Finding the turns in pasted text, and guessing
-who's the interviewer, are only tested and can be wrong. Drawn transcripts, with turns of several
-lines, times and colons in speech, and remarks in brackets, check that each word stays with its
-speaker. They leave out the forms under "Text that can be read two ways". So the page asks you to
-check the speakers, and you can correct a speaker's role, or who said any words, later.
+Only tested: that the cuts take the selected words with their punctuation, and drop nothing but
+spacing. Reading labels is tested on generated transcripts, with turns of several lines, times and
+colons in speech, and remarks in brackets. Later, you can correct a speaker's role, or give words to
+another of the interview's speakers.
 
 ### Context keeps the quote, and adds nobody else's words
 
@@ -105,8 +109,8 @@ Proved:
 - What's added runs on, with no gap, from that participant's first and last words in the passage. It
   comes from those turns, and from a neighboring turn only if that's marked as theirs too.
 
-Only tested: how much is added, which is compared with a plain model on drawn interviews. So is that
-the switch changes no count, nothing that's saved, and no other screen or export.
+Only tested: how much is added, if anything, and that the switch changes no count, nothing that's
+saved, and no other screen or export.
 
 ### Changing words loses no code or memo
 
@@ -119,29 +123,30 @@ Proved:
 - Replacing in titles, names and memos keeps every code with its parent, and every passage with its
   codes. Each memo is still there, with its new text if it was given one, or else its old.
 
-Only tested, against plain models: which stretches a correction changes, what a phrase matches, which
+**That a real name has gone isn't proved.** What a phrase matches is only tested, and so is that the
+new words take the place of the old, even in a backup. What it's known to miss is under "Replacing
+across the study" and in REVIEWS.md. Also only tested: which stretches a correction changes, which
 passages get the new words, the order of joined memos, and when a change is refused or warned about.
-So is that replacing every match leaves none, even in a backup.
 
-### Replacing changes nobody's evidence
+### Replacing doesn't change who raised a theme
 
 Proved, for a replacement that goes through:
 
 - Each turn's speaker has the role that they had, under any new name, so an interviewer's words don't
   become evidence.
 - No two participants become one, and nobody becomes two.
-- Each code has the same parent, and text in just the same turns. That leaves out a backup that was
-  edited by hand to have an empty passage.
+- Each code keeps its parent, and is on words in just the same turns as before. That leaves out a
+  backup that was edited by hand to have an empty passage.
 
 Only tested: that each theme's number of participants then comes out the same, and that two codes
 can't get one name.
 
 ### Where the proofs stop
 
-They end at the lists and figures that the page draws and exports. The exports of drawn studies are
-compared with a plain model, and page tests read the screens back. Reading a selection, saving and
-Undo are only tested too, and selecting with a real finger hasn't been tried. The proofs are about
-calls that return, and assume that comparing two names doesn't run out of memory.
+They cover working out the lists and figures. Showing and exporting those is only tested: page tests
+read the screens back, and the exports of generated studies are compared with a plain model. Reading a
+selection, saving and Undo are only tested too, and selecting with a real finger hasn't been tried.
+The proofs don't rule out a crash, and assume that comparing two names doesn't run out of memory.
 
 A backup, or the browser's saved study, is checked each time that it's read. It's refused if its tree
 has a loop, or if it refers to a code or an interview that isn't there. If it spells a name in several

@@ -77,3 +77,92 @@ README.md names the first four. I tried each, and it's as described.
   words become the interviewer's, and so aren't counted.
 - **A second file keeps the first one's title.** Drop Ana.txt by mistake, and then Bo.txt. The title
   stays "Ana", and a participant labeled "P" is named Ana. The form does show both.
+
+## 2027-01-08, a second review, at aaa422c
+
+I looked where the first review didn't, and drove the built site in Chromium with mouse, key and touch
+events. I tried two tabs, double clicks, dragging selections, codes and cards, Ctrl+Z in fields and
+dialogs, the code picker, corrections, the search, odd text in exports, more kinds of file, and a
+backup that was edited by hand.
+
+These all held: coding, splitting and replacing on an emulated phone; a 5 MB study that then outgrew
+the browser's real limit; and killing the browser a second after a change. After each of 16 random
+merges and splits, every passage and memo was there, and the counts agreed with a model of my own.
+I didn't try another browser, or a finger's own selection, for which a script stood in.
+
+I found six more bugs, and none in a proved rule. The page gives no warning for any of them. The Undo
+button takes back the first three, if she notices before she reloads. " / " stands for a line break.
+Where no transcript is given, it's one called "Visit", in which Ana says "The flat is damp. The rent is
+high, and it keeps rising."
+
+### Bugs, worst first
+
+1. **Ctrl+Z after picking a wrong code erases the memo, and keeps the code.**
+   - Input: with a code Damp in the study, select "rent is high,", type the memo "very firm", and wait
+     a second. Click Damp in the list, and press Ctrl+Z.
+   - Right: Damp comes off and the memo stays. README.md gives Ctrl+Z as Undo, and the code was the
+     last change.
+   - Seen: the passage is saved with Damp and no memo. That's so even if she clicks in "Find or make a
+     code" first, and so has left the memo. With no memo, Ctrl+Z there just leaves the code on.
+
+2. **"Delete “Visit”?" can delete another study's interview.**
+   - Input: in one tab, choose Edit and then "Delete interview" on Visit, the study's first interview,
+     and leave the question open. In a second tab, open the backup of another study, whose first
+     interview is "Shift". Go back and press Delete.
+   - Right: nothing is deleted, since Visit has gone. She agreed to lose Visit alone.
+   - Seen: the question still names Visit, and Shift is deleted with its passages and memos.
+   - Likewise "Delete “Rent”?" deleted Sleep, once the second tab had opened the sample.
+
+3. **A double click on a memo's ✕ deletes two memos.**
+   - Input: give a theme the memos "one", "two" and "three". Double-click the ✕ of the first.
+   - Right: "two" and "three" are left. She pointed at one memo, and nothing asks before it goes.
+   - Seen: only "three" is left.
+
+4. **Line numbers, Markdown's marks and a caption's notes are quoted as the participant's words.**
+   - Input: `1 Sam: What do you pay? / 2 Ana: I pay / 3 hundreds, and it keeps / 4 rising. / 5 Sam:
+     Why? / 6 Ana: No idea.` Code turn 2.
+   - Right: "I pay hundreds, and it keeps rising." Every line is numbered, and the page does drop the
+     numbers before the labels.
+   - Seen in the CSV: "I pay 3 hundreds, and it keeps 4 rising."
+   - The page offers to open .md files, but `*Sam:* Why? / *Ana:* Rent. / *Sam:* And? / *Ana:* Bills.`
+     gives the quote `* Rent.` from the participant `*Ana`. With the transcript above, Rent then counts
+     Ana twice.
+   - In a WEBVTT file, the comment `NOTE he seems to be lying`, after the cue `<v Bo>Rent.</v>`, becomes
+     part of Bo's turn.
+
+5. **A selection that overshoots onto a note in the margin takes other words.**
+   - Input: `Sam: Why? / Ana: My son coughs. We may leave. / Sam: Oh? / Ana: Yes.`, in a window 1280
+     wide. Code "My son coughs." Health. Drag rightward from "We" past the end of the line, and let go
+     over the Health note. Type "Moving" and press Enter.
+   - Right: "We may leave.", which she dragged across. Letting go just short of the note, or past it,
+     does select to the end of the line.
+   - Seen: "My son coughs. We" is highlighted and coded Moving, so it overlaps Health.
+
+6. **A brisk second try at a selection selects nothing.**
+   - Input: select from "flat" to "keeps", and give it no code. With its editor still open, drag from
+     "rent" to "high,", with a first move of about 7 pixels or more.
+   - Right: the editor opens on "rent is high,", as it does for that drag when none is open.
+   - Seen: the editor closes and nothing is selected, in 18 tries of 18. A slow start works.
+
+### For the owner to decide
+
+README.md names the first five. I tried each, and it's as described.
+
+- **A correction can leave a quote saying the opposite of the transcript.** In "We are safe here.",
+  code "safe here." Open that passage, and correct it to "not safe here." The transcript gains the
+  "not", but the passage is still "safe here.", and the dialog doesn't say so.
+- **A correction can lower a count without warning.** Code from "rent" in Sam's "Is the rent high?" to
+  "Yes." in Ana's "Yes. Anyway we stay." Delete "Yes.", and Rent goes from 1 participant to 0.
+- **Speakers who differ only by a leading number become one.** `01 F:` and `02 F:` are both read as
+  "F", and their neighboring turns are joined. As with the first review's first bug, it can't be put
+  right in the page.
+- **A typed path can code another theme.** After "Barriers > Time", typing "Benefits > Time" and Enter
+  puts the passage under Barriers, and makes no Benefits.
+- **An interviewer's "Mm-hm." hides an overlap.** In "The rent is high. Mm-hm. So I work Sundays.", Rent
+  and Work meet in one answer. Give "Mm-hm." to Sam, and they meet in none.
+- **Enter prefers any code that contains the typed letters to a new one.** "Trust" and Enter codes the
+  passage Distrust, and "Rent" codes it Parenting. The list does highlight that row.
+- **The CSV puts an apostrophe before a leading dash,** to keep it from being run as a formula. The
+  quote "-Yes." is exported as `'-Yes.`, and each line of a memo's list as `'- first`.
+- **A .txt file in UTF-16 is refused** as not "a plain text file", and so is one in Windows-1252 that has
+  a curly apostrophe. The message does say to paste its words.

@@ -15,6 +15,22 @@ pub fn open_small_study(screen: Str = "transcripts") -> BrowserTab {
   open_study(small_study(), screen: screen)
 }
 
+// A new study, whose one interview was pasted. " / " stands for a line break.
+pub fn open_visit(pasted: Str) -> BrowserTab {
+  tab = open_study(Study("Empty"))
+  tab.click("Paste a transcript")
+  tab.type("Title", "Visit")
+  tab.paste(css("textarea"), pasted.replace(" / ", "\n"))
+  tab.click("Add interview")
+  tab
+}
+
+// Gives the passage that's open a code, which is made if it's new.
+pub fn give_code(tab: BrowserTab, name: Str) {
+  tab.type("Find or make a code", name)
+  tab.press("enter")
+}
+
 // Each code in the tree, with its number of participants.
 pub fn tree_rows(tab: BrowserTab) -> List<Text> {
   (names, counts) = (tab.texts(css(".code-label .name")), tab.texts(css(".code-label .count")))

@@ -81,3 +81,16 @@ test "a note can be all that tells two people apart" {
   expect guessed("I: Why?|Jo (York): Rent.|Jo (Hull): Bills.")
     == "I=asks Jo (York)=Jo (York) Jo (Hull)=Jo (Hull)"
 }
+
+test "an interviewer and a participant can differ only in their brackets" {
+  pasted = "Speaker (male): Who pays?|Speaker (female): I do.|Speaker (male): Why?|Speaker (female): It rose."
+  expect guessed(pasted) == "Speaker (male)=asks Speaker (female)=Tuesday"
+}
+
+test "asides and times in brackets tell nobody apart" {
+  pasted = each(
+    "Sam: Why?|Ana (quietly): Rent.|Sam (laughs): And?|Ana: Bills.|Sam: And?|Ana (crying): No.",
+    "Sam (00:03): Why?|Ana (00:09): Rent.|Sam (00:20): And?|Ana (00:25): Bills.",
+  )
+  expect guessed(pasted) == "Sam=asks Ana=Ana"
+}

@@ -1,5 +1,5 @@
 import test_tabs { css }
-import ../browsing { open_small_study, open_study }
+import ../browsing { give_code, open_small_study, open_study, open_visit }
 import ../rules/study { Study }
 
 with test_tabs
@@ -57,4 +57,17 @@ test "two nameless speakers who are made participants are two people" {
   tab.type(css(field), "Speaker 1: Rent.\nSpeaker 2: Bills.")
   tab.type("Role of Speaker 1", "Participant")
   expect tab.value("Name of Speaker 1") != tab.value("Name of Speaker 2")
+}
+
+test "two parents who differ only in their brackets are counted and quoted apart" {
+  tab = open_visit(
+    "Sam: Who pays the rent? / Parent (mother): I do. / Parent (father): I never do. / Sam: Is it hard? / Parent (mother): Very. / Sam: And for you? / Parent (father): Not at all."
+  )
+  (mother, father) = ("Parent (mother)", "Parent (father)")
+  expect tab.texts(css(".speaker")) == ["Sam", mother, father, "Sam", mother, "Sam", father]
+  for control in ["{mother}, turn 2", "Code this whole turn"] { tab.click(control) }
+  give_code(tab, "Rent")
+  tab.click("Themes")
+  expect tab.texts(css(".reach")) == ["Raised by 1 of 2 participants, in 1 quote."]
+  expect tab.texts(css("blockquote")) == ["I do."]
 }

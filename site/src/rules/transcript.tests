@@ -1,3 +1,5 @@
+import ./interview { Interview, guess_roles }
+
 fn read_back(pasted: Str) -> Text {
   parse(pasted).map(turn => "{turn.speaker}={turn.text}").join("|")
 }
@@ -352,4 +354,64 @@ test "a known speaker is found, whatever is in brackets beside their name" {
 
 test "a label that can't be seen doesn't make one of every blank line" {
   expect read_back("\u{200b}:\nAna: One.\n\nTwo.") == "Unlabeled=\u{200b}:|Ana=One.\nTwo."
+}
+
+// What follows a name. Brackets that `say` the same aren't different.
+table Note | text: Str         | says: Str      | is_small: Bool {
+  mother   | " (mother)"       | "mother"       | true
+  father   | " (father)"       | "father"       | true
+  phrase   | " [birth mother]" | "birth mother" | true
+  capitals | " (Father)"       | "father"       | false
+  nothing  | ""                | ""             | false
+}
+
+table Stamp | text: Str {
+  nothing   | ""
+  minutes   | " (00:0#)"
+  clock     | " (10:3# AM)"
+}
+
+type Position = own_line | after_sentence | remark
+type Three = Size where it < 3
+
+test "brackets tell speakers apart just if they differ, and the name never comes without one" (
+  notes: [Note; 3],
+  script: List<(Three, Position, Stamp)>,
+) {
+  are_apart = Set.of(notes.map(it => it.says)).size > 1 and not notes.has(:nothing)
+  labels = notes.map(it => if are_apart or not it.is_small { "Parent{it.text}" } else { "Parent" })
+  style = each(LabelStyle.all).pattern
+  var pasted = "", said = List<Text>()
+  for who in [0, 1, 2, 0, 1, 2] {
+    pasted.add("\nSam: Why?\n{style.replace("#", "Parent{notes[who].text}")}Yes.")
+    said += ["Sam: Why?", "{labels[who]}: Yes."]
+  }
+
+  for number, (who, position, stamp) in script {
+    // A time on the clock hides a capitalized aside, such as "(Laughs)".
+    time = if stamp == :clock and not (are_apart or notes[who].is_small) { "" } else { stamp.text }
+    label = "Parent{notes[who].text}{time.replace("#", "{number % 10}")}"
+    pasted.add(match position {
+      :own_line => "\nSam: Why?\n{label}: word{number}"
+      :after_sentence => "\nSam: Why? {label}: word{number}"
+      :remark => "\nSam: Why? \{{label}: word{number}}"
+    })
+
+    said += ["Sam: Why?", "{labels[who]}: word{number}"]
+  }
+
+  turns = parse(pasted)
+  expect turns.flat_map(turn => credited(turn.speaker, turn.text)).join("|").lower_ascii()
+    == said.join("|").lower_ascii()
+}
+
+test "two people who are told apart are two participants, whatever they say" {
+  notes = Note.all.filter(it => it != :nothing)
+  (one, other) = (each(notes), each(notes))
+  if one.says == other.says { return }
+  words = each("I do.", "I'm the only\nparent\nwho pays.", "It's the\nparent - teacher evening.")
+  turns = parse("Sam: Who?\nParent{one.text}: {words}\nParent{other.text}: Not me.\n".repeat(2))
+  visit = Interview { title: "Visit", roles: guess_roles("Visit", turns), turns }
+  expect visit.participants() == ["Parent{one.text}", "Parent{other.text}"]
+  expect turns[1].text == words.replace("\n", " ")
 }

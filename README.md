@@ -153,6 +153,15 @@ has a loop, or if it refers to a code or an interview that isn't there. If it sp
 ways, it opens with the first. One that was edited by hand can still have a passage past the end of
 its transcript, a speaker with no role, or two codes with one name.
 
+## Reading a transcript
+
+- If a name comes with two or more different brackets, and never without one, each whole label is its
+  own speaker: "Parent (mother)" and "Parent (father)". Times don't count, and nor do capitals, the
+  shape of the brackets, or a later aside, as in "Parent (mother) (laughs)". Otherwise a bracket that
+  starts with a small letter is an aside, and is dropped. So one plain "Parent:" anywhere makes them
+  one person, and someone who's only ever "Ana (laughs)" and "Ana (sighs)" is two, until you give both
+  one name.
+
 ## Quotes with context
 
 **An open question:** should context ever show what someone else said? The ticket lets the

@@ -15,8 +15,9 @@ pub const of_interviewers: List<Text> = [
 // Unlike "I" or "question", these mean an interviewer wherever they are in a label.
 const interviewer_titles: List<Text> = ["interviewer", "moderator", "facilitator", "researcher"]
 
-// A label that `is_certain` counts even if its speaker has no other turn.
-pub data Labeled { label: Text, words: Text, is_certain: Bool = false }
+// `whole` is the label with any asides, but no times. One that `is_certain` counts even if its
+// speaker has no other turn.
+pub data Labeled { label: Text, whole: Text, words: Text, is_certain: Bool = false }
 
 pub fn has_interviewer_title(label: Str) -> Bool {
   unicode
@@ -30,13 +31,19 @@ pub fn reads_like_name(label: Str) -> Bool {
   words.size == 1 or not ends_in_small_word(label)
 }
 
-pub fn ends_in_small_word(label: Str) -> Bool { starts_small(label.cut_last(' ').1 else label) }
+pub fn ends_in_small_word(label: Str) -> Bool {
+  name = without_asides(label)
+  starts_small(name.cut_last(' ').1 else name)
+}
 
 // "Sam (Laughs)", "[Sam]" and "- Sam" all give "Sam".
 pub fn undecorated(label: Str) -> Str {
-  rest = label[label.skip(0, decorations)..]
-  name = rest[..rest.find_in(note_openings) else rest.size]
-  unicode.trim_where(name, c => c is ' ' | '*' | '_' | ']')
+  rest = without_decorations(label)
+  without_decorations(rest[..rest.find_in(note_openings) else rest.size])
+}
+
+pub fn without_decorations(label: Str) -> Str {
+  unicode.trim_where(label[label.skip(0, decorations)..], c => c is ' ' | '*' | '_' | ']')
 }
 
 pub fn starts_small(text: Str) -> Bool {
@@ -62,13 +69,8 @@ pub fn read_explicit(text: Str) -> Labeled? {
 fn read_voice_tag(line: Str) -> Labeled? {
   if not starts_with_voice_tag(line) { return none }
   (tag, rest) = line.cut('>')
-  label = bare_name(unicode.trim(try tag.cut(' ').1))
-  words = (try rest).replace("</v>", "")
-  if label.is_empty() {
-    none
-  } else {
-    Labeled { label, words: unicode.trim(words), is_certain: true }
-  }
+  found = as_label(try tag.cut(' ').1, (try rest).replace("</v>", ""))
+  if found.label.is_empty() { none } else { Labeled { ..found, is_certain: true } }
 }
 
 pub fn starts_with_voice_tag(text: Str) -> Bool {
@@ -94,7 +96,8 @@ fn read_heading(line: Str) -> Labeled? {
 }
 
 fn labeled(label: Str, words: Str) -> Labeled? {
-  name = bare_name(unicode.trim(label))
+  found = as_label(label, words)
+  name = found.label
   if name.is_empty() or is_long_clause(name) or name.bytes.count(byte => byte == '"') % 2 == 1 {
     return none
   }
@@ -102,7 +105,7 @@ fn labeled(label: Str, words: Str) -> Labeled? {
   if name.find_in(sentence_marks) is not none or name.has(':') { return none }
   if name.has('[') != name.has(']') or name.has('(') != name.has(')') { return none }
   if leaves_bracket_open(label) { return none }
-  Labeled { label: name, words: unicode.trim(words) }
+  found
 }
 
 // A name with a job title can be as long as a clause, but most of its words have capitals.
@@ -143,17 +146,48 @@ pub fn find_closing(text: Str) -> Int? {
 }
 
 // "12 Sam" and "Sam (laughing)" are both Sam, and not new speakers who might count as participants.
-// But "Sam (interviewer)" may be there to tell two Sams apart.
-fn bare_name(label: Str) -> Str {
+fn as_label(written: Str, words: Str) -> Labeled {
+  label = unicode.trim(written)
   (first, rest) = label.cut(' ')
   name = if is_line_number(first) { rest else label } else { label }
-  if not (name.ends_with(")") or name.ends_with("]")) { return name }
-  for at in 2..name.size {
-    is_aside = name.bytes[at - 2..] is [' ', '(' | '[', 'a'..='z', ..]
-    if is_aside and not has_interviewer_title(name[at..]) { return name[..at - 2] }
+  Labeled { label: without_asides(name), whole: without_times(name), words: unicode.trim(words) }
+}
+
+fn without_asides(label: Str) -> Str {
+  for at in 1..label.size {
+    if label[at - 1] == ' ' and is_aside(label[at..]) { return label[..at - 1] }
   }
 
-  name
+  label
+}
+
+// "(interviewer)" isn't one, since it may be there to tell two Sams apart.
+pub fn is_aside(brackets: Str) -> Bool {
+  brackets.bytes is ['(' | '[', 'a'..='z', .., ')' | ']'] and not has_interviewer_title(brackets)
+}
+
+// "Ana (softly, 10:32 AM)" and "Ana (softly) [10:32]" both give "Ana (softly)".
+fn without_times(label: Str) -> Text {
+  var kept = "", rest = label
+  while rest.find_in(note_openings) is some(at) and find_closing(rest[at..]) is some(size) {
+    (before, bracket) = (rest[..at], rest[at..at + size + 1])
+    rest = rest[at + size + 1..]
+    words = bracket[1..size].words().list().filter(word => not is_part_of_time(word))
+    if not bracket.has(':') {
+      kept.add("{before}{bracket}")
+    } else if words.is_empty() {
+      kept.add(before.trim_end())
+    } else {
+      kept.add("{before}{bracket[..1]}{words.join(" ").trim_suffix(",")}{bracket[size..]}")
+    }
+  }
+
+  kept + rest
+}
+
+fn is_part_of_time(word: Str) -> Bool {
+  letters = unicode.split_where(word, c => not unicode.is_letter(c)).join("")
+  word.has(':') or letters.lower_ascii() is "" | "am" | "pm"
 }
 
 // Reads "Sam - Hello", "Sam; Hello" and "I1:20 pounds?". Prose looks like that too, so it only
@@ -164,14 +198,14 @@ pub fn read_mistyped(line: Str) -> Labeled? {
 }
 
 // Reads "Sam (10:32 AM): Hello" and "[10:32]Sam: Hello".
-fn read_past_brackets(line: Str) -> Labeled? {
+pub fn read_past_brackets(line: Str) -> Labeled? {
   colon = try find_label_colon(line)
   head = line[..colon]
   start = if head[0] is '[' | '(' { (try find_closing(head)) + 1 } else { 0 }
   (rest, name) = (head[start..], undecorated(head[start..]))
   is_whole = name == rest or rest.ends_with(")") or rest.ends_with("]")
   if is_whole and head.has(':') and not leaves_bracket_open(head) {
-    labeled(name, line[colon + 1..])
+    Labeled { ..try labeled(name, line[colon + 1..]), whole: as_label(rest, "").whole }
   } else {
     none
   }

@@ -3,6 +3,7 @@
 import json { Json }
 import unicode
 import ./labels { Labeled }
+import ./namesakes { Namesakes }
 import ./typed_name
 
 // The speaker of whatever comes before the first label, such as a title.
@@ -25,28 +26,40 @@ pub data Turn { speaker: Text, text: Text }
 pub Turn is Json
 
 // The words from one label to the next. `gap` joins them to the turn before, if it's the same
-// speaker's.
-data Stretch { speaker: Text, gap: Text, text: Text }
+// speaker's. `label` is as it was written, if there surely was one.
+data Stretch { speaker: Text, label: Text? = none, gap: Text, text: Text }
 
 pub fn parse(pasted: Str) -> List<Turn> {
   lines = spoken_lines(pasted)
   speakers = find_speakers(lines)
-  var turns = List<Turn>(), open = List<Bracket>()
+  var stretches = divide(lines, speakers), turns = List<Turn>()
+  parted = with_namesakes_parted(speakers, stretches.filter_map(it => it.label))
+  if parted != speakers { stretches = divide(lines, parted) }
+  for stretch in stretches { add_words(edit turns, stretch) }
+  turns
+}
+
+fn divide(lines: [Text], speakers: Map<Text, Text>) -> List<Stretch> {
+  var stretches = List<Stretch>(), open = List<Bracket>()
   for stretch in divide_at_labels(lines, speakers) {
-    add_stretch(edit turns, edit open, stretch, speakers)
+    add_stretch(edit stretches, edit open, stretch, speakers)
   }
 
-  turns
+  stretches
 }
 
 fn divide_at_labels(lines: [Text], speakers: Map<Text, Text>) -> List<Stretch> {
   var stretches: List<Stretch> = [Stretch { speaker: no_speaker, gap: " ", text: "" }], gap = " "
   for line in lines.flat_map(whole => split_before_labels(whole, speakers)) {
     var words = copy line
-    is_first_line = stretches.size > 1 and stretches[stretches.size - 1].text.is_empty()
+    so_far = stretches[stretches.size - 1].text
+    is_first_line = stretches.size > 1 and so_far.is_empty()
     if read_label(line, speakers) is some(found)
         and not (is_first_line and is_address(line, found)) {
-      stretches.push(Stretch { speaker: found.label, gap, text: "" })
+      // A name with no colon, in the middle of a sentence, is too doubtful to join two namesakes.
+      is_doubtful = (line == found.whole or is_address(line, found)) and stops_mid_sentence(so_far)
+      label: Text? = if is_doubtful { none } else { found.whole }
+      stretches.push(Stretch { speaker: found.label, label, gap, text: "" })
       words = found.words
     }
 
@@ -84,7 +97,7 @@ fn Bracket.closes_at(self, text: Str, at: Int) -> Bool {
 // Transcribers put a short remark in the middle of someone else's turn, as in "[Sam: Really?]". It
 // can have brackets and labels of its own, so those that are `open` outlast a stretch.
 fn add_stretch(
-  edit turns: List<Turn>,
+  edit stretches: List<Stretch>,
   edit open: List<Bracket>,
   stretch: Stretch,
   speakers: Map<Text, Text>,
@@ -92,35 +105,40 @@ fn add_stretch(
   for edit bracket in open { bracket.has_outlasted_label = true }
   var rest = copy stretch, at = 0
   while rest.text.bytes.get(at) is some(byte) {
-    var next: Labeled? = none
+    var next: Stretch? = none
     if labels.closing_for(byte) is some(closing) {
       next = read_remark(rest.text[at..], speakers)
       open.push(Bracket { closing, interrupted: if next is none { none } else { rest.speaker } })
     } else if open.find_last_where(bracket => bracket.closes_at(rest.text, at)) is some(index) {
-      if open.remove(index).interrupted is some(label) {
-        next = Labeled { label, words: rest.text[at + 1..] }
+      if open.remove(index).interrupted is some(speaker) {
+        next = Stretch { speaker, gap: " ", text: rest.text[at + 1..] }
       }
     }
 
     if next is some(found) {
-      add_words(edit turns, rest.speaker, rest.gap, rest.text[..at].trim())
-      (rest, at) = (Stretch { speaker: found.label, gap: " ", text: found.words }, 0)
+      stretches.push(Stretch { ..rest, text: rest.text[..at] })
+      (rest, at) = (found, 0)
     } else {
       at += 1
     }
   }
 
-  add_words(edit turns, rest.speaker, rest.gap, rest.text.trim())
+  stretches.push(rest)
 }
 
 // Reads the label in the bracket that `text` starts with. The words are all the rest of the text.
-fn read_remark(text: Str, speakers: Map<Text, Text>) -> Labeled? {
+fn read_remark(text: Str, speakers: Map<Text, Text>) -> Stretch? {
   end = labels.find_closing(text) else text.size
   remark = try (read_label(text[1..end], speakers) else read_interviewer(text[..end]))
   if remark.words.is_empty() {
     none
   } else {
-    Labeled { ..remark, words: remark.words + text[end..] }
+    Stretch {
+      speaker: remark.label,
+      label: remark.whole,
+      gap: " ",
+      text: remark.words + text[end..],
+    }
   }
 }
 
@@ -130,10 +148,11 @@ fn read_interviewer(text: Str) -> Labeled? {
   if labels.of_interviewers.has(found.label.lower_ascii()) { found } else { none }
 }
 
-fn add_words(edit turns: List<Turn>, speaker: Str, gap: Str, words: Str) {
+fn add_words(edit turns: List<Turn>, stretch: Stretch) {
+  (speaker, words) = (stretch.speaker, stretch.text.trim())
   if words.is_empty() { return }
   if turns.last()?.speaker == speaker {
-    turns[turns.size - 1].text.add("{gap}{words}")
+    turns[turns.size - 1].text.add("{stretch.gap}{words}")
   } else {
     turns.push(Turn { speaker, text: words })
   }
@@ -200,6 +219,20 @@ fn find_speakers(lines: [Text]) -> Map<Text, Text> {
   speakers
 }
 
+// "Parent (mother)" and "Parent (father)" take the place of "Parent".
+fn with_namesakes_parted(speakers: Map<Text, Text>, written: [Text]) -> Map<Text, Text> {
+  distinct = Set.of(written).into_list()
+  namesakes = Namesakes(distinct)
+  var parted = speakers.filter((name, _) => not namesakes.share(name))
+  for label in distinct {
+    speaker = namesakes.speaker(label) else continue
+    spelling = copy parted.get_or_insert(typed_name.key(speaker), speaker)
+    parted[typed_name.key(label)] = spelling
+  }
+
+  parted
+}
+
 // "until 6:30" has the form of the heading "Ana 6:30". It's speech if it carries on a turn whose
 // own label had no such time.
 fn possible_labels(lines: [Text]) -> List<Text> {
@@ -220,16 +253,19 @@ fn carries_on(previous: Str, line: Str) -> Bool {
 }
 
 fn speaker_of(found: Labeled, speakers: Map<Text, Text>) -> Text? {
-  if speakers.get(typed_name.key(found.label)) is some(known) { return known }
+  for label in [found.label, found.whole] {
+    if speakers.get(typed_name.key(label)) is some(known) { return known }
+  }
+
   if found.is_certain { found.label } else { none }
 }
 
 // A speaker's label also counts if it has a line to itself, with no colon.
 fn read_label(line: Str, speakers: Map<Text, Text>) -> Labeled? {
-  alone: Labeled? = Labeled { label: line, words: "" }
+  alone: Labeled? = Labeled { label: line, whole: line, words: "" }
   for reading in [labels.read(line), labels.read_mistyped(line), alone] {
     found = reading else continue
-    if speaker_of(found, speakers) is some(label) { return Labeled { label, words: found.words } }
+    if speaker_of(found, speakers) is some(label) { return Labeled { ..found, label } }
   }
 
   none
@@ -259,7 +295,8 @@ fn starts_turn(before: Str, after: Str, speakers: Map<Text, Text>) -> Bool {
   if not (ends_sentence(before) or labels.starts_with_voice_tag(after)) { return false }
   is_still_ending = not before.ends_with(" ") and sentence_ends.any(mark => after.starts_with(mark))
   if is_still_ending or after.starts_with(" ") { return false }
-  found = labels.read_explicit(after.first_bytes(max_label_bytes)) else return false
+  start = after.first_bytes(max_label_bytes)
+  found = labels.read_explicit(start) else labels.read_past_brackets(start) else return false
   known = speaker_of(found, speakers) else return false
 
   // One letter may well be an initial, or an item of a list.

@@ -380,11 +380,12 @@ test "brackets tell speakers apart just if they differ, and the name never comes
 ) {
   are_apart = Set.of(notes.map(it => it.says)).size > 1 and not notes.has(:nothing)
   labels = notes.map(it => if are_apart or not it.is_small { "Parent{it.text}" } else { "Parent" })
-  style = each(LabelStyle.all).pattern
   var pasted = "", said = List<Text>()
-  for who in [0, 1, 2, 0, 1, 2] {
-    pasted.add("\nSam: Why?\n{style.replace("#", "Parent{notes[who].text}")}Yes.")
-    said += ["Sam: Why?", "{labels[who]}: Yes."]
+  for style in [each(LabelStyle.all), LabelStyle.plain] {
+    for who, note in notes {
+      pasted.add("\nSam: Why?\n{style.pattern.replace("#", "Parent{note.text}")}Yes.")
+      said += ["Sam: Why?", "{labels[who]}: Yes."]
+    }
   }
 
   for number, (who, position, stamp) in script {
@@ -403,6 +404,10 @@ test "brackets tell speakers apart just if they differ, and the name never comes
   turns = parse(pasted)
   expect turns.flat_map(turn => credited(turn.speaker, turn.text)).join("|").lower_ascii()
     == said.join("|").lower_ascii()
+}
+
+test "a time in an unusual form doesn't hide a label after a sentence" {
+  expect after_question("Rent. (Ha) Sam (10:32 AM): Lonely?") == "Ana=Rent. (Ha)|Sam=Lonely?"
 }
 
 test "two people who are told apart are two participants, whatever they say" {

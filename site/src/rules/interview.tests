@@ -94,3 +94,10 @@ test "asides and times in brackets tell nobody apart" {
   )
   expect guessed(pasted) == "Sam=asks Ana=Ana"
 }
+
+test "a voice that the transcriber couldn't place is nobody's evidence" {
+  pasted = "Sam: Who pays?|P1: I do.|P?: I never do.|Sam: Why?|P1: It rose.|P?: Not mine."
+  expect guessed(pasted) == "Sam=asks P1=P1 P?=out"
+  turns = transcript.parse(pasted.replace("|", "\n"))
+  expect turns.filter(it => it.speaker == "P1").map(it => it.text) == ["I do.", "It rose."]
+}

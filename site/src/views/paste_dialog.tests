@@ -1,5 +1,5 @@
 import test_tabs { css }
-import ../browsing { give_code, open_small_study, open_study, open_visit }
+import ../browsing { drag, give_code, open_small_study, open_study, open_visit }
 import ../rules/study { Study }
 
 with test_tabs
@@ -70,4 +70,24 @@ test "two parents who differ only in their brackets are counted and quoted apart
   tab.click("Themes")
   expect tab.texts(css(".reach")) == ["Raised by 1 of 2 participants, in 1 quote."]
   expect tab.texts(css("blockquote")) == ["I do."]
+}
+
+test "a label with a ? or a ! isn't quoted as the participant's words" {
+  tab = open_visit(
+    "Sam: Who pays? / Ana: I do. / Sam?: Is the rent too high? / Ana: Yes. / Sam: Why? / Ana: It rose. / Sam (Laughs!): That's robbery. / Ana: It is."
+  )
+  expect tab.texts(css(".speaker"))
+    == ["Sam", "Ana", "Sam?", "Ana", "Sam", "Ana", "Sam (Laughs!)", "Ana"]
+  tab.click("Edit")
+  expect tab.value("Role of Sam?") == "left_out"
+  expect tab.value("Role of Sam (Laughs!)") == "interviewer"
+  tab.click("Cancel")
+  last = css(".run", text: "It is.")
+  drag(tab, css(".run", text: "I do."), 1.0, last, tab.bounding_box(last).width - 1.0)
+  give_code(tab, "Rent")
+  tab.click("Themes")
+  for _ in 0..2 {
+    expect tab.texts(css("blockquote")) == ["I do. […] Yes. […] It rose. […] It is."]
+    tab.click("With context")
+  }
 }

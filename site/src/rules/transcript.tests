@@ -1,4 +1,4 @@
-import ./interview { Interview, guess_roles }
+import ./interview { Interview, Role, guess_roles }
 
 fn read_back(pasted: Str) -> Text {
   parse(pasted).map(turn => "{turn.speaker}={turn.text}").join("|")
@@ -419,4 +419,65 @@ test "two people who are told apart are two participants, whatever they say" {
   visit = Interview { title: "Visit", roles: guess_roles("Visit", turns), turns }
   expect visit.participants() == ["Parent{one.text}", "Parent{other.text}"]
   expect turns[1].text == words.replace("\n", " ")
+}
+
+// Each word, with what its speaker counts as.
+fn with_roles(pasted: Str) -> List<(Role, Text)> {
+  turns = parse(pasted)
+  roles = guess_roles("Visit", turns)
+  turns.flat_map(turn => turn.text.words().list().map(word => (roles[turn.speaker], "{word}")))
+}
+
+fn Position.written(self, label: Str, words: Str) -> Text {
+  match self {
+    :own_line => "\n{label}: {words}"
+    :after_sentence => " {label}: {words}"
+    :remark => " [{label}: {words}]"
+  }
+}
+
+table Exclamation | text: Str {
+  nothing         | ""
+  question        | "?"
+  shout           | "!"
+  both            | "?!"
+}
+
+test "a ? or a ! in a label's brackets doesn't change whose its words are" (
+  script: List<(Speaker, Note, Exclamation, Position)>,
+) {
+  var plain = "interviewer: Go on.\nana: Yes.\nbo (mother): Yes.\n".repeat(2), marked = copy plain
+  for number, (speaker, note, mark, position) in script {
+    label = "{speaker.name}{note.text}"
+    with_mark = label.replace(")", "{mark.text})").replace("]", "{mark.text}]")
+    plain.add(position.written(label, "word{number}."))
+    marked.add(position.written(with_mark, "word{number}."))
+  }
+
+  unmarked = with_roles(marked).map(((role, word)) => match role {
+    :participant(name) => (Role.participant(name.replace("?", "").replace("!", "")), word)
+    else => (role, word)
+  })
+
+  expect unmarked == with_roles(plain)
+}
+
+test "a label that ends in ? is a speaker of its own, who isn't counted" {
+  name = each("Sam", "Ana", "Interviewer", "Parent", "Parent (mother)", "Ana (Laughs)")
+  written = each(
+    "\n{each(LabelStyle.all).pattern.replace("#", "{name}?")}Oh?",
+    each(Position.all).written("{name}?", "Oh?"),
+  )
+  cast = ["Interviewer", "Sam", "Parent (mother)", "Parent (father)", "Ana (Laughs)", "Ana"]
+  opening = cast.map(label => "\n{label}: Yes.").join("")
+  pasted = "{opening}{written}".repeat(3)
+  expect parse(pasted).count(it => it == Turn { speaker: "{name}?", text: "Oh?" }) == 3
+  expect with_roles(pasted)
+    == (with_roles(opening.repeat(3))[..cast.size] + [(Role.left_out, "Oh?")]).repeat(3)
+}
+
+test "a question that's only a name isn't a label" {
+  words = each("Sam?", "Sam!", "Sam? - no.", "Sam?; no.", "When? 6:30", "Is it the rent?: no.")
+  expect read_back("Sam: Who?\nSam?: Who?\nAna: Well.\n{words}")
+    == "Sam=Who?|Sam?=Who?|Ana=Well. {words}"
 }

@@ -161,6 +161,10 @@ its transcript, a speaker with no role, or two codes with one name.
   starts with a small letter is an aside, and is dropped. So one plain "Parent:" anywhere makes them
   one person, and someone who's only ever "Ana (laughs)" and "Ana (sighs)" is two, until you give both
   one name.
+- A "?", "!" or ";" in a label's brackets doesn't change how it's read, so "Sam (Laughs!)" starts out
+  with Sam's role. A label that ends in "?" is a speaker of its own, who starts out as not counted,
+  however often it comes. It needs its colon, since "Sam?" alone on a line is a question. One of those
+  marks anywhere else, as in "Sam!:", makes it speech.
 
 ## Quotes with context
 

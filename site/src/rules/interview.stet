@@ -71,21 +71,31 @@ const nameless_labels: List<Text> = [
 const word_ends = ascii_set(" 0123456789")
 
 // A first guess, for the researcher to correct. "Sam (Laughs)" gets Sam's role, but stays a speaker
-// of its own in case it's someone else.
+// of its own in case it's someone else. "Sam?" may be anyone, and so isn't counted.
 pub fn guess_roles(title: Str, turns: [Turn]) -> Map<Text, Role> {
-  speakers = speakers_of(turns)
+  placed = turns.filter(turn => not labels.is_guess(turn.speaker))
+  speakers = speakers_of(placed)
   usual = Map.of(speakers, speaker => (speaker, usual_label(speaker, speakers)))
-  roles =
-    guess_distinct_roles(title, turns.map(turn => Turn { ..turn, speaker: usual[turn.speaker] }))
-  Map.of(speakers, speaker => (speaker, roles[usual[speaker]]))
+  guessed =
+    guess_distinct_roles(title, placed.map(turn => Turn { ..turn, speaker: usual[turn.speaker] }))
+  var roles = Map.of(turns, turn => (turn.speaker, Role.left_out))
+  for speaker in speakers { roles[speaker] = guessed[usual[speaker]] }
+  roles
 }
 
 fn speakers_of(turns: [Turn]) -> List<Text> { Set.of(turns.map(turn => turn.speaker)).into_list() }
 
 fn usual_label(speaker: Str, speakers: [Text]) -> Text {
   plain = labels.undecorated(speaker)
-  if plain == speaker or labels.has_interviewer_title(speaker) { return speaker }
-  speakers.first_where(other => unicode.equals_no_case(other, plain)) else speaker
+  if plain == speaker { return speaker }
+  if not labels.has_interviewer_title(speaker)
+      and speakers.first_where(other => unicode.equals_no_case(other, plain)) is some(found) {
+    return found
+  }
+
+  unmarked = labels.with_plain_brackets(speaker)
+  speakers.first_where(it => unicode.equals_no_case(labels.with_plain_brackets(it), unmarked))
+    else speaker
 }
 
 fn guess_distinct_roles(title: Str, turns: [Turn]) -> Map<Text, Role> {

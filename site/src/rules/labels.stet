@@ -7,6 +7,7 @@ const time_characters = ascii_set("0123456789:.,")
 const decorations = ascii_set(" -*_>[")
 const note_openings = ascii_set("([")
 const sentence_marks = ascii_set("?!;")
+const doubtful_end = ascii_set("? *_")
 
 pub const of_interviewers: List<Text> = [
   "interviewer", "int", "i", "q", "question", "moderator", "facilitator", "researcher", "me",
@@ -44,6 +45,23 @@ pub fn undecorated(label: Str) -> Str {
 
 pub fn without_decorations(label: Str) -> Str {
   unicode.trim_where(label[label.skip(0, decorations)..], c => c is ' ' | '*' | '_' | ']')
+}
+
+// "Sam?" and "Sam? (Laughs)" are a transcriber's guess at who spoke.
+pub fn is_guess(label: Str) -> Bool {
+  [label, undecorated(label)].any(it => it.ends_with("?") or it.ends_with("？"))
+}
+
+// "Sam (Laughs!)" gives "Sam (Laughs)".
+pub fn with_plain_brackets(label: Str) -> Text {
+  var plain = "", depth = 0
+  for character in label.chars {
+    if character is '(' | '[' { depth += 1 }
+    if character is ')' | ']' { depth -= 1 }
+    if depth <= 0 or character is not '?' | '!' | ';' { plain.push_char(character) }
+  }
+
+  plain
 }
 
 pub fn starts_small(text: Str) -> Bool {
@@ -102,10 +120,19 @@ fn labeled(label: Str, words: Str) -> Labeled? {
     return none
   }
 
-  if name.find_in(sentence_marks) is not none or name.has(':') { return none }
+  if has_sentence_mark(name) or name.has(':') { return none }
   if name.has('[') != name.has(']') or name.has('(') != name.has(')') { return none }
   if leaves_bracket_open(label) { return none }
   found
+}
+
+// A mark in brackets doesn't count, and nor does the one that ends a guess.
+fn has_sentence_mark(label: Str) -> Bool {
+  plain = with_plain_brackets(label)
+  end = plain.find_in(note_openings) else plain.size
+  [plain[..end], plain[end..]].any(
+    part => part.trim_end_chars(doubtful_end).find_in(sentence_marks) is not none
+  )
 }
 
 // A name with a job title can be as long as a clause, but most of its words have capitals.
@@ -212,7 +239,9 @@ pub fn read_past_brackets(line: Str) -> Labeled? {
 }
 
 pub fn read_dashed(line: Str) -> Labeled? {
-  [" - ", " – ", " — ", "; "].filter_map(mark => read_before(mark, line)).first()
+  [" - ", " – ", " — ", "; "]
+    .filter_map(mark => read_before(mark, line))
+    .first_where(found => not is_guess(found.label))
 }
 
 fn read_before(mark: Str, line: Str) -> Labeled? {

@@ -46,5 +46,5 @@ fn name_ends(label: Str) -> List<Int> {
 fn name_key(name: Str) -> Text { typed_name.key(labels.without_decorations(name)) }
 
 fn brackets_key(brackets: Str) -> Text {
-  typed_name.key(brackets.replace("[", "(").replace("]", ")"))
+  typed_name.key(labels.with_plain_brackets(brackets).replace("[", "(").replace("]", ")"))
 }

@@ -145,7 +145,7 @@ fn read_remark(text: Str, speakers: Map<Text, Text>) -> Stretch? {
 // "[Int: Really?]" is an interviewer's remark, even if their turns have another label.
 fn read_interviewer(text: Str) -> Labeled? {
   found = try labels.read(try text.strip_prefix("["))
-  if labels.of_interviewers.has(found.label.lower_ascii()) { found } else { none }
+  if labels.of_interviewers.has(found.label.trim_suffix("?").lower_ascii()) { found } else { none }
 }
 
 fn add_words(edit turns: List<Turn>, stretch: Stretch) {
@@ -215,8 +215,17 @@ fn find_speakers(lines: [Text]) -> Map<Text, Text> {
     }
   }
 
+  add_variants(edit speakers)
   speakers.swap_remove("")
   speakers
+}
+
+// "Sam?" is a label wherever "Sam" would be, and "Sam (Laughs)" wherever "Sam (Laughs!)" would.
+fn add_variants(edit speakers: Map<Text, Text>) {
+  for name, label in copy speakers {
+    _ = speakers.get_or_insert(labels.with_plain_brackets(name), label)
+    if not labels.is_guess(label) { _ = speakers.get_or_insert("{name}?", "{label}?") }
+  }
 }
 
 // "Parent (mother)" and "Parent (father)" take the place of "Parent".
@@ -224,23 +233,28 @@ fn with_namesakes_parted(speakers: Map<Text, Text>, written: [Text]) -> Map<Text
   distinct = Set.of(written).into_list()
   namesakes = Namesakes(distinct)
   var parted = speakers.filter((name, _) => not namesakes.share(name))
+  var spellings = Map<Text, Text>()
   for label in distinct {
     speaker = namesakes.speaker(label) else continue
-    spelling = copy parted.get_or_insert(typed_name.key(speaker), speaker)
-    parted[typed_name.key(label)] = spelling
+    parted[typed_name.key(label)] = spellings.get_or_insert(typed_name.key(speaker), speaker)
   }
 
+  add_variants(edit parted)
   parted
 }
 
 // "until 6:30" has the form of the heading "Ana 6:30". It's speech if it carries on a turn whose
-// own label had no such time.
+// own label had no such time, and so is "When? 6:30".
 fn possible_labels(lines: [Text]) -> List<Text> {
   var found = List<Text>(), was_timed = true
   for index, line in lines {
     label = labels.read(line)?.label else continue
     is_timed = labels.has_time_of_day(line, label)
-    if is_timed and not was_timed and carries_on(lines[index - 1], line) { continue }
+    is_out_of_style = is_timed and not was_timed
+    if is_out_of_style and (labels.is_guess(label) or carries_on(lines[index - 1], line)) {
+      continue
+    }
+
     found.push(label)
     if labels.reads_like_name(label) { was_timed = is_timed }
   }
@@ -253,16 +267,22 @@ fn carries_on(previous: Str, line: Str) -> Bool {
 }
 
 fn speaker_of(found: Labeled, speakers: Map<Text, Text>) -> Text? {
-  for label in [found.label, found.whole] {
+  for label in [found.label, found.whole].flat_map(it => [it, labels.with_plain_brackets(it)]) {
     if speakers.get(typed_name.key(label)) is some(known) { return known }
   }
 
   if found.is_certain { found.label } else { none }
 }
 
-// A speaker's label also counts if it has a line to itself, with no colon.
+// A speaker's label also counts if it has a line to itself, with no colon. But "Sam?" is a
+// question.
 fn read_label(line: Str, speakers: Map<Text, Text>) -> Labeled? {
-  alone: Labeled? = Labeled { label: line, whole: line, words: "" }
+  alone: Labeled? = if labels.is_guess(line) {
+    none
+  } else {
+    Labeled { label: line, whole: line, words: "" }
+  }
+
   for reading in [labels.read(line), labels.read_mistyped(line), alone] {
     found = reading else continue
     if speaker_of(found, speakers) is some(label) { return Labeled { ..found, label } }

@@ -450,16 +450,11 @@ test "a ? or a ! in a label's brackets doesn't change whose its words are" (
   for number, (speaker, note, mark, position) in script {
     label = "{speaker.name}{note.text}"
     with_mark = label.replace(")", "{mark.text})").replace("]", "{mark.text}]")
-    plain.add(position.written(label, "word{number}."))
-    marked.add(position.written(with_mark, "word{number}."))
+    plain.add("\nQ: Go on." + position.written(label, "word{number}."))
+    marked.add("\nQ: Go on." + position.written(with_mark, "word{number}."))
   }
 
-  unmarked = with_roles(marked).map(((role, word)) => match role {
-    :participant(name) => (Role.participant(name.replace("?", "").replace("!", "")), word)
-    else => (role, word)
-  })
-
-  expect unmarked == with_roles(plain)
+  expect "{with_roles(marked)}".replace("?", "").replace("!", "") == "{with_roles(plain)}"
 }
 
 test "a label that ends in ? is a speaker of its own, who isn't counted" {

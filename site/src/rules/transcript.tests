@@ -476,3 +476,14 @@ test "a question that's only a name isn't a label" {
   expect read_back("Sam: Who?\nSam?: Who?\nAna: Well.\n{words}")
     == "Sam=Who?|Sam?=Who?|Ana=Well. {words}"
 }
+
+test "a range of times before a label is dropped" {
+  pasted = """
+    [00:00:01 - 00:00:04] Interviewer: Why?
+    [00:00:05 - 00:00:09] Ana: Rent.
+    [00:00:10 - 00:00:14] Interviewer: And?
+    [00:00:15 - 00:00:19] Ana: Bills.
+    """
+  expect read_back(pasted) == "Interviewer=Why?|Ana=Rent.|Interviewer=And?|Ana=Bills."
+  expect guess_roles("Visit", parse(pasted))["Ana"] == :participant("Ana")
+}

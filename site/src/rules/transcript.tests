@@ -487,3 +487,32 @@ test "a range of times before a label is dropped" {
   expect read_back(pasted) == "Interviewer=Why?|Ana=Rent.|Interviewer=And?|Ana=Bills."
   expect guess_roles("Visit", parse(pasted))["Ana"] == :participant("Ana")
 }
+
+// One time, and then each way of writing a range.
+const time_patterns: List<Text> = [
+  "#", "# - #", "#-#", "# – #", "#–#", "# — #", "# --> #", "# -> #", "# to #",
+]
+
+test "the times before a label are dropped, however they're written" {
+  time = each("0:05", "00:00:05", "00:05.250", "00:00:05,250")
+  pattern = each(time_patterns)
+  stamp =
+    each(pattern, "[{pattern}]", "({pattern})", pattern.replace("#", "[#]")).replace("#", time)
+  layout = each("\n{stamp} #: ", "\n{stamp} #:\n", "\n{stamp}\n#: ", "\n{stamp} **#:** ")
+  (sam, ana) = (layout.replace("#", "Sam"), layout.replace("#", "Ana"))
+  expect read_back("{sam}Why?{ana}Rent.{sam}And? {stamp} Ana: Bills.")
+    == "Sam=Why?|Ana=Rent.|Sam=And?|Ana=Bills."
+}
+
+test "a range of times that's spoken stays in its turn" {
+  range = each(time_patterns[1..].filter(it => it != "# --> #")).replace("#", "9:00")
+  words = each(
+    "I work\n#",
+    "I work\n#\nor so.",
+    "Long.\n#\nor so.",
+    "\n#",
+    "Long.\n#.",
+    "Long.\n# or so.",
+  ).replace("#", range)
+  expect after_question("{words}\nSam: Oh.") == "Ana={words.trim().replace("\n", " ")}|Sam=Oh."
+}

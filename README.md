@@ -165,6 +165,9 @@ its transcript, a speaker with no role, or two codes with one name.
   with Sam's role. A label that ends in "?" is a speaker of its own, who starts out as not counted,
   however often it comes. It needs its colon, since "Sam?" alone on a line is a question. One of those
   marks anywhere else, as in "Sam!:", makes it speech.
+- A time or a range of times before a label is dropped, as in "[00:00:05 - 00:00:09] Ana:". A range is
+  two times with a dash, an arrow or "to" between them. One that comes after the name only leaves the
+  label readable if it's in brackets, and that speaker has an ordinary label too.
 
 ## Quotes with context
 
@@ -292,7 +295,8 @@ Wherever words have gone to the wrong person, select them and choose **Give to a
 - A line of speech that reads as a label gets a speaker of its own, since a missed label would be
   worse. One is "thing: the rent". Another is "Around 6:30", unless it's a turn's first line.
 - A time alone on a line is dropped as a time stamp, unless it carries on a sentence, ends one, or is
-  the whole answer. A number that starts a line just before a label is dropped as a line number.
+  the whole answer. So is a range, but one like "9:00 - 17:00" also stays if the turn goes on after it.
+  A number that starts a line just before a label is dropped as a line number.
 - "[Sam: Really?]" and "(Sam - really?)" are Sam's if Sam has a turn somewhere, and so is "(Sam - my
   brother)". "[Int: Really?]" needs no such turn. A remark that's never closed runs to the next label.
 

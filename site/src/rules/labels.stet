@@ -4,6 +4,7 @@ import unicode
 
 const max_name_words = 5
 const time_characters = ascii_set("0123456789:.,")
+const range_marks: List<Text> = ["-->", "->", "-", "–", "—", "to"]
 const decorations = ascii_set(" -*_>[")
 const note_openings = ascii_set("([")
 const sentence_marks = ascii_set("?!;")
@@ -271,9 +272,22 @@ pub fn is_time(word: Str) -> Bool {
   bare.size >= 4 and bare.has(':') and bare.skip(0, time_characters) == bare.size
 }
 
-// Whether the line is a time and nothing more. "6:30." and "6:30)" end something that was said.
+// The one time that the text is, or the two of a range such as "[00:05 - 00:09]". Otherwise it's
+// empty.
+pub fn times_of(text: Str) -> List<Text> {
+  if is_time(text) { return [text] }
+  for mark in range_marks {
+    (from, some(to)) = text.cut_text(mark) else continue
+    if is_time(from.trim()) and is_time(to.trim()) { return [from.trim(), to.trim()] }
+  }
+
+  []
+}
+
+// Whether the line is a time or a range, and nothing more. "6:30." and "6:30)" end something that
+// was said.
 pub fn is_stamp(line: Str) -> Bool {
-  is_time(line) and (line[0] is '[' | '(' or line[line.size - 1] is '0'..='9' | ':')
+  not times_of(line).is_empty() and (line[0] is '[' | '(' or line[line.size - 1] is '0'..='9' | ':')
 }
 
 // Whether a word is a time as someone would say it, which has no brackets or seconds.
@@ -286,10 +300,19 @@ pub fn has_time_of_day(line: Str, label: Str) -> Bool {
   is_time_of_day(word.strip_suffix(":") else word)
 }
 
-fn without_leading_time(line: Str) -> Str {
-  (first, rest) = line.cut(' ')
-  if is_time(first) { (rest else "").trim() } else { line }
+// The size of the time or the range that the line starts with, which is up to three words.
+pub fn leading_time_size(line: Str) -> Size {
+  var size: Size = 0, end = -1
+  words = line.split_n(' ', 4)
+  for word in words[..min(words.size, 3)] {
+    end += 1 + word.size
+    if not times_of(line[..end]).is_empty() { size = end }
+  }
+
+  size
 }
+
+fn without_leading_time(line: Str) -> Str { line[leading_time_size(line)..].trim() }
 
 fn without_trailing_time(line: Str) -> Text {
   (start, last) = line.trim().cut_last(' ')

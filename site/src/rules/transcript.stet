@@ -180,8 +180,10 @@ fn is_spoken(previous: Str, line: Str, next: Str) -> Bool {
   }
 
   if not labels.is_stamp(line) { return true }
-  is_whole_answer = previous.ends_with(":") and (next.is_empty() or labels.read(next) is not none)
-  labels.is_time_of_day(line) and (stops_mid_sentence(previous) or is_whole_answer)
+  times = labels.times_of(line)
+  ends_turn = next.is_empty() or labels.read(next) is not none
+  fits_turn = if ends_turn { previous.ends_with(":") } else { times.size > 1 }
+  times.all(it => labels.is_time_of_day(it)) and (stops_mid_sentence(previous) or fits_turn)
 }
 
 fn stops_mid_sentence(line: Str) -> Bool {
@@ -191,7 +193,7 @@ fn stops_mid_sentence(line: Str) -> Bool {
 // Only settings, such as "align:start", follow a caption's times.
 fn is_cue_time(line: Str) -> Bool {
   (from, some(rest)) = line.cut_text(" --> ") else return false
-  labels.is_time(from) and rest.words().list().all(word => word.has(':'))
+  labels.is_time(from) and rest.words().list().all(word => word.trim_suffix(":").has(':'))
 }
 
 // Each speaker's label as it's first spelled, by a key that ignores case. A label has to read like
@@ -294,8 +296,10 @@ fn read_label(line: Str, speakers: Map<Text, Text>) -> Labeled? {
 // Text that's copied from a PDF can lose its line breaks, so a speaker's label also counts just
 // after the end of a sentence.
 fn split_before_labels(line: Str, speakers: Map<Text, Text>) -> List<Text> {
-  var parts = List<Text>(), start = 0
+  var parts = List<Text>(), start = 0, time_end = labels.leading_time_size(line)
   for at in 1..line.size {
+    // The stop in "00:05.250" and the dash in "0:05 — 0:09" end no sentence.
+    if at < time_end { continue }
     if not (line.is_boundary(at) and starts_turn(line[..at], line[at..], speakers)) { continue }
 
     // A time stamp or a line number can end as a sentence does, but nobody said it.
@@ -304,7 +308,7 @@ fn split_before_labels(line: Str, speakers: Map<Text, Text>) -> List<Text> {
       parts.push(part)
     }
 
-    start = at
+    (start, time_end) = (at, at + labels.leading_time_size(line[at..]))
   }
 
   parts.push(line[start..])

@@ -185,3 +185,29 @@ test "a passage that another tab has just made isn't stretched without a word" {
   tab.click("Save")
   expect quotes(tab, "Worry") == ["leave us"]
 }
+
+test "a passage that's corrected gets the words that are added at its ends" {
+  set_time_limit(2m)
+  var study = Study("Safe")
+  visit = paste(edit study, "Visit", "Sam: Why?\nAna: We are safe here.\nSam: Oh?\nAna: Yes.")
+  tag(edit study, visit, "We", "are", "Home")
+  tag(edit study, visit, "safe", "here.", "Safety", memo: "Firm")
+  tab = open_wide(study)
+  tab.click(css(".margin-note", showing: "Safety"))
+  tab.click("Correct these words")
+  tab.type(field, "not safe here.")
+  expect tab.count(css(".alert")) == 0
+  tab.click("Save")
+  expect quotes(tab, "Safety") == ["not safe here.", "Firm"] and quotes(tab, "Home") == ["We are"]
+  tab.click("Undo")
+  expect tab.stored(:unsent, "study") == json.encode(study)
+  for (words, typed, quote) in [
+    ("safe", "not safe", "not safe here."),
+    ("here.", "here. Not yet.", "not safe here. Not yet."),
+  ] {
+    tab.click("Transcripts")
+    retype(tab, words, typed)
+    tab.click("Save")
+    expect quotes(tab, "Safety") == [quote, "Firm"] and quotes(tab, "Home") == ["We are"]
+  }
+}

@@ -10,12 +10,7 @@ import ./transcript { Turn }
 fn corrected(marked: Str, typed: Str) -> Text {
   [before, selected, _] = marked.split('*').list() else panic("it needs two stars")
   text = marked.replace("*", "")
-  selection = Passage {
-    interview: InterviewId(1),
-    start: Point { turn: 0, offset: before.size },
-    end: Point { turn: 0, offset: before.size + selected.size },
-  }
-
+  selection = first_turn(before.size, before.size + selected.size)
   splice.applied(text, retype(selection, text, typed).splices.values().flat_map(it => it))
 }
 
@@ -107,7 +102,9 @@ test "a correction changes the words, codes and memos that the ticket says, and 
   var is_refused = not now.any(it => it.turn == turn)
   for number, tag in tags {
     old_words = List.filled_by(to - from, at => from + at).count(at => tag.first <= at <= tag.last)
-    gets_added = if from == to { tag.first < from <= tag.last } else { old_words > 0 }
+    has_selection = tag.first <= selection.first and last <= tag.last
+    gets_added = has_selection
+      or if from == to { tag.first < from <= tag.last } else { old_words > 0 }
     if 0 < old_words < to - from and not added.is_empty() { stretched += 1 }
     had = List.filled_by(word_count, at => tag.first <= at <= tag.last)
     has = had[..from] + List.filled(added.size, gets_added) + had[to..]
@@ -133,4 +130,57 @@ test "a correction changes the words, codes and memos that the ticket says, and 
   study.revise(changes)
   expect study.interviews[InterviewId(1)].turns == turns_of(now)
   expect study.codings == expected
+}
+
+// Unlike the model's words, these can have any spacing or none.
+table Scrap | text: Str {
+  word      | "a"
+  space     | " "
+  other     | "not"
+  line      | "\n"
+  unspaced  | "京"
+  dash      | "—"
+  wide      | "\u{3000}"
+}
+
+type Between = Size where it <= word_count
+
+fn written(scraps: [Scrap]) -> Text { scraps.map(it => it.text).join("") }
+
+fn without_spacing(text: Str) -> Text { unicode.words(text).join("") }
+
+test "a passage that has all of the selected words has all of the correction, and gains no more" (
+  scraps: [Scrap; word_count],
+  places: [Between; 4],
+  front: List<Scrap>,
+  back: List<Scrap>,
+  keeps_selection: Bool,
+) {
+  text = written(scraps)
+  said = Turn { speaker: "Ana", text }
+  [from, first, last, to] =
+    places.map(it => written(scraps[..it]).size).sorted() else panic("there are four")
+  selection = snapping.to_whole_words(first_turn(first, last), [said]) else return
+  (start, end) = (selection.start.offset, selection.end.offset)
+  (before, selected, after) =
+    (text[min(from, start)..start], text[start..end], text[end..max(to, end)])
+  typed = "{written(front)}{if keeps_selection { selected } else { "a" }}{written(back)}"
+
+  var study = Study("Drawn")
+  _ = study.add_interview(Interview { title: "Visit", turns: [said], roles: Map() })
+  coding = Coding { codes: Set.of([study.add_code("Safety")]), memo: "Firm" }
+  study.set_coding(first_turn(start - before.size, end + after.size), coding)
+  study.revise(retype(selection, text, typed))
+  expect study.codings.values() == [coding]
+  now = study.codings.keys()[0]
+  quote = study.interviews[now.interview].turns[0].text[now.start.offset..now.end.offset]
+  expect without_spacing(quote) == without_spacing("{before}{typed}{after}")
+}
+
+fn first_turn(start: Size, end: Size) -> Passage {
+  Passage {
+    interview: InterviewId(1),
+    start: Point { turn: 0, offset: start },
+    end: Point { turn: 0, offset: end },
+  }
 }

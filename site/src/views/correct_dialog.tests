@@ -79,7 +79,7 @@ test "one word of a whole turn is corrected, in one step of Undo, and the findin
   expect quotes(tab, "Rent") == ["The café rent is high", "Firm"]
 }
 
-test "inserted words join only the passages around them, and aren't read for labels" {
+test "inserted words join only the passages that they're in, and aren't read for labels" {
   set_time_limit(2m)
   tab = open_wide(misheard_study())
   retype(tab, "is high", "is far too high", aim: "t is")
@@ -90,7 +90,7 @@ test "inserted words join only the passages around them, and aren't read for lab
   expect saved_turn(tab, 3) == "I nap. Rule one: sleep."
   expect quotes(tab, "Rent") == ["The rnet is far too high", "Firm"]
   expect quotes(tab, "Bills") == ["high and the bills"]
-  expect quotes(tab, "Sleep") == ["awake. […] I nap."]
+  expect quotes(tab, "Sleep") == ["awake. […] I nap. Rule one: sleep."]
 }
 
 test "words can be deleted, but not the last of a passage or a turn" {

@@ -232,8 +232,11 @@ are just as they were keep their ticks.
 
 ### Passages, in both
 
-- A passage that had any of a change's old words gets all of its new ones. Words that are only
-  inserted join just the passages that have the words on both sides.
+- A passage that has all of the words that you selected to correct gets all that you type in their
+  place, even words that are only added at an end. That isn't warned about as stretching.
+- Any other passage that had any of a change's old words gets all of its new ones. Words that are only
+  inserted join it just if it has the words on both sides. So if you select "safe here." and add "not"
+  in front, a passage that's just "safe" doesn't gain it.
 - Passages that come to cover the same words become one, with all their codes. Their memos are joined
   by a blank line, in their earlier reading order.
 - The page says beforehand if passages will be stretched or joined.

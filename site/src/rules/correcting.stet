@@ -11,7 +11,7 @@ pub fn retype(selection: Passage, text: Str, typed: Str) -> Revision {
   require selection.start.offset < selection.end.offset <= text.size
 
   selected = Span { start: selection.start.offset, end: selection.end.offset }
-  var changes = Revision {}
+  var changes = Revision { retyped: selection }
   if typed == selected.cut_from(text) { return changes }
   found = splices(text, selected, if typed_name.key(typed).is_empty() { "" } else { typed })
   if not found.is_empty() {

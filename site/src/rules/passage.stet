@@ -18,6 +18,12 @@ pub fn Passage.order(self) -> (Int, Int, Int, Int, Int) {
   (Int(@interview), @start.turn, @start.offset, @end.turn, @end.offset)
 }
 
+pub fn Passage.contains(self, other: Passage) -> Bool {
+  @interview == other.interview
+    and (@start.turn, @start.offset) <= (other.start.turn, other.start.offset)
+    and (other.end.turn, other.end.offset) <= (@end.turn, @end.offset)
+}
+
 pub spec fn Passage.covers(self, turn: Int, offset: Int) -> Bool {
   (@start.turn < turn or (@start.turn == turn and @start.offset <= offset))
     and (turn < @end.turn or (turn == @end.turn and offset < @end.offset))

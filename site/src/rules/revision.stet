@@ -13,8 +13,12 @@ type Codings = Map<Passage, Coding>
 // Where each passage goes.
 type Places = Map<Passage, Passage>
 
-// The splices for each turn that changes.
-pub data Revision { splices: Map<(InterviewId, Int), List<Splice>> = Map() }
+// The splices for each turn that changes. A passage that has all of the words that were `retyped`
+// also gets what's inserted at their ends.
+pub data Revision {
+  splices: Map<(InterviewId, Int), List<Splice>> = Map(),
+  retyped: Passage? = none,
+}
 
 fn Revision.splices_in(self, interview: InterviewId, turn: Int) -> List<Splice> {
   @splices.get((interview, turn)) else []
@@ -120,13 +124,21 @@ spec fn Revision.reaches_as_moved(self, revised: Interviews, from: Passage, to: 
 
 fn Revision.moved(self, passage: Passage) -> Passage {
   (interview, start, end) = (passage.interview, passage.start, passage.end)
+  takes_insertions = @retyped is some(words) and passage.contains(words)
   Passage {
     interview,
     start: Point {
       ..start,
-      offset: splice.moved_start(start.offset, @splices_in(interview, start.turn)),
+      offset: splice.moved_start(
+        start.offset,
+        @splices_in(interview, start.turn),
+        takes_insertions,
+      ),
     },
-    end: Point { ..end, offset: splice.moved_end(end.offset, @splices_in(interview, end.turn)) },
+    end: Point {
+      ..end,
+      offset: splice.moved_end(end.offset, @splices_in(interview, end.turn), takes_insertions),
+    },
   }
 }
 

@@ -79,31 +79,36 @@ pub fn applied(text: Str, splices: [Splice]) -> Text {
   changed
 }
 
-// A start that's among the old bytes goes before the new ones. One at an insertion goes after it.
-pub fn moved_start(offset: Size, splices: [Splice]) -> Size {
-  claim result == start_after(offset, splices)
+// A start that's among the old bytes goes before the new ones. One at an insertion goes after it,
+// unless the passage `takes_insertions`.
+pub fn moved_start(offset: Size, splices: [Splice], takes_insertions: Bool) -> Size {
+  claim if not takes_insertions or only_replace(splices) { result == start_after(offset, splices) }
   claim every byte: Int {
     if followed(byte, splices) is some(now) { (result <= now) == (offset <= byte) }
   }
 
   var at = offset
   for it in reverse splices {
+    if takes_insertions and at == it.start { continue }
     at = if at < it.end { min(at, it.start) } else { it.start + it.text.size + at - it.end }
   }
 
   at
 }
 
-// An end that's among the old bytes goes after the new ones. One at an insertion stays before it.
-pub fn moved_end(offset: Size, splices: [Splice]) -> Size {
-  claim result == end_after(offset, splices)
+// An end that's among the old bytes goes after the new ones. One at an insertion stays before it,
+// unless the passage `takes_insertions`.
+pub fn moved_end(offset: Size, splices: [Splice], takes_insertions: Bool) -> Size {
+  claim if not takes_insertions or only_replace(splices) { result == end_after(offset, splices) }
   claim every byte: Int {
     if followed(byte, splices) is some(now) { (now < result) == (byte < offset) }
   }
 
   var at = offset
   for it in reverse splices {
-    if at > it.start { at = it.start + it.text.size + max(at, it.end) - it.end }
+    if at > it.start or (takes_insertions and at == it.end) {
+      at = it.start + it.text.size + max(at, it.end) - it.end
+    }
   }
 
   at

@@ -206,7 +206,7 @@ test "a passage that's corrected gets the words that are added at its ends" {
     ("here.", "here. Not yet.", "not safe here. Not yet."),
   ] {
     tab.click("Transcripts")
-    retype(tab, words, typed)
+    retype(tab, words, typed, aim: words[..2])
     tab.click("Save")
     expect quotes(tab, "Safety") == [quote, "Firm"] and quotes(tab, "Home") == ["We are"]
   }

@@ -1,5 +1,7 @@
 import test_tabs { BrowserTab, css, role, wait }
-import ../browsing { open_small_study, tree_rows }
+import ../browsing { give_code, open_small_study, open_study, select_words, tree_rows }
+import ../rules/fixture { paste }
+import ../rules/study { Study }
 
 with test_tabs
 
@@ -94,4 +96,45 @@ test "a code is found by its name, even if that has a > in it" {
   open_note(tab, "Bills")
   tab.type(picker, "Shifts > 12 hours")
   expect tab.texts(role(:option)) == ["Shifts > 12 hours"]
+}
+
+// The words "rent is high." are selected, and there's a code called Damp.
+fn open_editor() -> BrowserTab {
+  var study = Study("Homes")
+  _ = paste(
+    edit study,
+    "Visit",
+    "Sam: Why?\nAna: The flat is damp. The rent is high.\nSam: Oh?\nAna: Yes.",
+  )
+  _ = study.add_code("Damp")
+  tab = open_study(study)
+  select_words(tab, "rent", "high.")
+  tab
+}
+
+// Each saved passage's codes and memo.
+fn saved_codings(tab: BrowserTab) -> List<Text> {
+  study = Study.from_json(tab.stored(:unsent, "study") else "") else panic("it was saved")
+  study.codings.map(
+    (_, it) => "{it.codes.keys().map(id => study.codebook.codes[id].name).join(", ")}: {it.memo}"
+  )
+}
+
+test "Ctrl+Z takes back a code that was just picked, and leaves the memo" {
+  tab = open_editor()
+  tab.type(memo, "very firm")
+  wait(1s)
+  tab.click(role(:option, name: "Damp"))
+  tab.press("ctrl+z")
+  wait(1s)
+  expect saved_codings(tab) == [": very firm"] and tab.value(memo) == "very firm"
+  tab.press("ctrl+shift+z")
+  tab.reload()
+  expect saved_codings(tab) == ["Damp: very firm"] and margin(tab) == ["Damp"]
+  select_words(tab, "fl", "flat")
+  expect tab.texts(css(".run.lit")) == ["flat"]
+  tab.click(role(:option, name: "Damp"))
+  expect margin(tab) == ["Damp", "Damp"]
+  tab.press("ctrl+z")
+  expect saved_codings(tab) == ["Damp: very firm"] and margin(tab) == ["Damp"]
 }

@@ -138,3 +138,42 @@ test "Ctrl+Z takes back a code that was just picked, and leaves the memo" {
   tab.press("ctrl+z")
   expect saved_codings(tab) == ["Damp: very firm"] and margin(tab) == ["Damp"]
 }
+
+type Recoding = click | enter | make | untick | take_off
+
+test "however a code is changed after a memo, and however soon, Undo takes back just the code" {
+  set_time_limit(3m)
+  (recoding, pause, uses_keys) = (each(Recoding.all), each(0s, 1s), each(true, false))
+  tab = open_editor()
+  give_code(tab, "Rent")
+  tab.type(memo, "very firm")
+  wait(pause)
+  match recoding {
+    :click => tab.click(role(:option, name: "Damp"))
+    :enter => give_code(tab, "Damp")
+    :make => give_code(tab, "Mold")
+    :untick => tab.click(role(:option, name: "Rent"))
+    :take_off => tab.click("Take off Rent")
+  }
+
+  wait(1s)
+  changed = saved_codings(tab)
+  expect changed != ["Rent: very firm"]
+  if uses_keys { tab.press("ctrl+z") } else { tab.click("Undo") }
+  wait(1s)
+  expect saved_codings(tab) == ["Rent: very firm"]
+  if uses_keys { tab.press("ctrl+shift+z") } else { tab.click("Redo") }
+  expect saved_codings(tab) == changed
+}
+
+test "in a field that's being typed in, the keys take back and restore just the typing" {
+  field = each(picker, memo)
+  tab = open_editor()
+  give_code(tab, "Rent")
+  tab.focus(field)
+  tab.press("d")
+  tab.press("ctrl+z")
+  expect tab.value(field) == "" and margin(tab) == ["Rent"]
+  tab.press("ctrl+shift+z")
+  expect tab.value(field) == "d" and margin(tab) == ["Rent"]
+}

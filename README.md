@@ -28,6 +28,11 @@ The menu at the top right exports every theme, downloads or opens a backup, and 
 the study**, for taking out real names. Undo (Ctrl+Z) goes back 100 changes, until you reload or
 another tab changes the study.
 
+Picking a code leaves you in **Find or make a code**. While that's empty, Ctrl+Z does what Undo does,
+and Ctrl+Shift+Z what Redo does. A memo that you typed first is an earlier step, so undoing the code
+leaves it. In any other field, and in that one once it has text, the keys take back and restore the
+typing. If you've just emptied it, Ctrl+Shift+Z restores the typing only if Redo has nothing to do.
+
 ## The rules, and how they're checked
 
 **Every proof starts from turns whose speakers are already marked.** Finding the turns in pasted text,

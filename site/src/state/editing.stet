@@ -31,7 +31,7 @@ pub fn finish() {
 
 pub fn toggle(code: CodeId) {
   held = @bookmark else return
-  desk.change_at(
+  change_at(
     held,
     (edit study, passage) => study.set_code(passage, code, not study.has_code(passage, code)),
   )
@@ -39,19 +39,23 @@ pub fn toggle(code: CodeId) {
 
 pub fn add_new_code(path: Str) {
   held = @bookmark else return
-  desk.change_at(held, (edit study, passage) => {
+  change_at(held, (edit study, passage) => {
     if study.find_or_add_code(path) is some(code) { study.set_code(passage, code, true) }
   })
 }
 
 pub fn remove() {
   held = @bookmark.take() else return
-  memos.save()
-  desk.change_at(held, (edit study, passage) => study.set_coding(passage, Coding {}))
+  change_at(held, (edit study, passage) => study.set_coding(passage, Coding {}))
 }
 
 pub fn give_to(speaker: Str) {
   held = @bookmark.take() else return
+  change_at(held, (edit study, passage) => study.give_words(passage, speaker))
+}
+
+// A memo that's still being typed is the earlier step, so that undoing this one leaves it.
+fn change_at(held: Bookmark, make_change: fn(edit Study, Passage)) {
   memos.save()
-  desk.change_at(held, (edit study, passage) => study.give_words(passage, speaker))
+  desk.change_at(held, make_change)
 }

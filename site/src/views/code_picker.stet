@@ -4,12 +4,13 @@ import text_search
 import widgets/combobox
 import ../rules/codebook { CodeId, Codebook, Route }
 import ../state/desk
+import ../state/undo_keys
 import ./code_chip { hue_of }
 
 type Choice = existing(CodeId) | new(Text)
 
 pub view CodePicker(checked: [CodeId], on.toggle: CodeId, on.create: Text) {
-  var typed = ""
+  var typed = "", was_typed_in = false
   live choices = choices_for(desk.codebook, @typed)
 
   fn pick(choice: Choice) {
@@ -18,7 +19,10 @@ pub view CodePicker(checked: [CodeId], on.toggle: CodeId, on.create: Text) {
       :new(_) => on.create(@typed)
     }
 
-    @typed = ""
+    (@typed, @was_typed_in) = ("", false)
+
+    // A click on the list doesn't move the focus, and in the memo Ctrl+Z would erase the memo.
+    Window.focus("code-picker")
   }
 
   <div class="code-picker">
@@ -31,7 +35,8 @@ pub view CodePicker(checked: [CodeId], on.toggle: CodeId, on.create: Text) {
       text={@typed}
       options={@choices}
       checked={checked.map(id => Choice.existing(id))}
-      on.input={@typed = value}
+      on.input={(@typed, @was_typed_in) = (value, true)}
+      on.keydown={if @typed.is_empty() { undo_keys.press_in_empty_field(event, @was_typed_in) }}
       on.pick={pick(value)}
     >
       view row(choice) {

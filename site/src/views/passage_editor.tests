@@ -143,27 +143,31 @@ type Recoding = click | enter | make | untick | take_off
 
 test "however a code is changed after a memo, and however soon, Undo takes back just the code" {
   set_time_limit(3m)
-  (recoding, pause, uses_keys) = (each(Recoding.all), each(0s, 1s), each(true, false))
+  (pause, uses_keys) = (each(0s, 1s), each(true, false))
   tab = open_editor()
   give_code(tab, "Rent")
-  tab.type(memo, "very firm")
-  wait(pause)
-  match recoding {
-    :click => tab.click(role(:option, name: "Damp"))
-    :enter => give_code(tab, "Damp")
-    :make => give_code(tab, "Mold")
-    :untick => tab.click(role(:option, name: "Rent"))
-    :take_off => tab.click("Take off Rent")
-  }
+  for recoding in Recoding.all {
+    tab.type(memo, recoding.name)
+    wait(pause)
+    match recoding {
+      :click => tab.click(role(:option, name: "Damp"))
+      :enter => give_code(tab, "Damp")
+      :make => give_code(tab, "Mold")
+      :untick => tab.click(role(:option, name: "Rent"))
+      :take_off => tab.click("Take off Rent")
+    }
 
-  wait(1s)
-  changed = saved_codings(tab)
-  expect changed != ["Rent: very firm"]
-  if uses_keys { tab.press("ctrl+z") } else { tab.click("Undo") }
-  wait(1s)
-  expect saved_codings(tab) == ["Rent: very firm"]
-  if uses_keys { tab.press("ctrl+shift+z") } else { tab.click("Redo") }
-  expect saved_codings(tab) == changed
+    wait(1s)
+    (before, after) = ("Rent: {recoding.name}", saved_codings(tab))
+    expect after != [before]
+    if uses_keys { tab.press("ctrl+z") } else { tab.click("Undo") }
+    wait(1s)
+    expect saved_codings(tab) == [before]
+    if uses_keys { tab.press("ctrl+shift+z") } else { tab.click("Redo") }
+    expect saved_codings(tab) == after
+    tab.click("Undo")
+    open_note(tab, "Rent")
+  }
 }
 
 test "in a field that's being typed in, the keys take back and restore just the typing" {

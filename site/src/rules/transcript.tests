@@ -516,3 +516,8 @@ test "a range of times that's spoken stays in its turn" {
   ).replace("#", range)
   expect after_question("{words}\nSam: Oh.") == "Ana={words.trim().replace("\n", " ")}|Sam=Oh."
 }
+
+test "a transcript that isn't captions keeps their markup as typed" {
+  words = each("I typed &amp; by mistake.", "It's <i>high</i>.", "Well.\n\nNOTE this.")
+  expect after_question(words) == "Ana={words.replace("\n\n", "\n")}"
+}

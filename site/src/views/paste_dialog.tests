@@ -91,3 +91,30 @@ test "a label with a ? or a ! isn't quoted as the participant's words" {
     tab.click("With context")
   }
 }
+
+test "a caption's markup and comments aren't anyone's words" {
+  tab = open_visit("""
+    WEBVTT
+
+    00:01.000 --> 00:02.000
+    <v Sam>Why?</v>
+
+    00:03.000 --> 00:05.000
+    <v Ana>The rent is <i>high</i> and
+    it keeps rising.</v>
+
+    00:06.000 --> 00:08.000
+    <v Ana>Gas &amp; light too.</v>
+
+    NOTE she seems tired
+
+    00:09.000 --> 00:10.000
+    <v Sam>And?</v>
+
+    00:11.000 --> 00:12.000
+    <v Ana>No.</v>
+    """)
+  expect tab.texts(css(".speaker")) == ["Sam", "Ana", "Sam", "Ana"]
+  expect tab.texts(css(".words"))
+    == ["Why?", "The rent is high and it keeps rising. Gas & light too.", "And?", "No."]
+}

@@ -173,6 +173,11 @@ its transcript, a speaker with no role, or two codes with one name.
 - A time or a range of times before a label is dropped, as in "[00:00:05 - 00:00:09] Ana:". A range is
   two times with a dash, an arrow or "to" between them. One that comes after the name only leaves the
   label readable if it's in brackets, and that speaker has an ordinary label too.
+- A transcript is captions if it starts with "WEBVTT", or has a line of times with fractions, such as
+  "00:01.000 --> 00:02.000". Their voice and style tags are dropped, and so is a NOTE or a STYLE block,
+  which has to come after a blank line. `&amp;`, `&lt;`, `&gt;` and `&nbsp;` become their characters,
+  the last a plain space. Other codes, such as `&quot;`, stay, and so does `<laughs>`. Other transcripts
+  keep all such text as typed, but for a voice tag that's read as a label, and its end on that line.
 
 ## Quotes with context
 

@@ -1,0 +1,90 @@
+// Takes the markup out of a file of captions, WEBVTT or SRT. It leaves the tags that open a voice,
+// since those are labels.
+import ./labels
+
+const style_tags: List<Text> = ["i", "b", "u", "c", "v", "ruby", "rt"]
+const tags_with_settings: List<Text> = ["font", "lang"]
+
+// No text has this character. After a "<" that was spoken, it keeps that from starting a voice tag.
+const not_a_tag = "\u{fdd0}"
+
+// Only settings, such as "align:start", follow a caption's times.
+pub fn is_cue_time(line: Str) -> Bool {
+  (from, some(rest)) = line.cut_text(" --> ") else return false
+  labels.is_time(from) and rest.words().list().all(word => word.trim_suffix(":").has(':'))
+}
+
+// A caption's times have fractions of a second, which "22:00 --> 06:00" in an answer doesn't.
+pub fn are_captions(lines: [Text]) -> Bool {
+  lines.first_where(line => not line.is_empty())?.cut(' ').0 == "WEBVTT"
+    or lines.any(line => is_cue_time(line) and (line.has('.') or line.has(',')))
+}
+
+// A comment or a style sheet starts after a blank line, and runs to the next.
+pub fn without_comments(lines: [Text]) -> List<Text> {
+  var kept = List<Text>(), is_comment = false
+  for line in lines {
+    if is_cue_time(line) {
+      is_comment = false
+    } else if (kept.last() else "").is_empty() and (line.cut(' ').0 == "NOTE" or line == "STYLE") {
+      is_comment = true
+    }
+
+    if not is_comment { kept.push(line) }
+    if line.is_empty() { is_comment = false }
+  }
+
+  kept
+}
+
+pub fn without_markup(lines: [Text]) -> List<Text> {
+  var plain = List<Text>()
+  for line in lines {
+    words = unescaped(without_tags(line)).words().list().join(" ")
+    if words.is_empty() and not line.is_empty() { continue }
+
+    // The end of a voice is speech, even if it's only a name or a time.
+    if line.contains("</v>") and labels.read_explicit(words) is none and not plain.is_empty() {
+      plain[plain.size - 1] = "{plain[plain.size - 1]} {words}".trim()
+    } else {
+      plain.push(words)
+    }
+  }
+
+  plain
+}
+
+// For text whose labels have been read.
+pub fn as_spoken(text: Str) -> Text { text.replace("<{not_a_tag}", "<") }
+
+fn without_tags(line: Str) -> Text {
+  parts = line.split('<').list()
+  var plain: Text = parts[0]
+  for part in parts[1..] {
+    if part.cut('>') is (tag, some(rest)) and is_dropped(tag) {
+      plain.add(rest)
+    } else {
+      plain.add("<{part}")
+    }
+  }
+
+  plain
+}
+
+// "<laughs>" and "<I mean>" are the transcriber's words, and not tags.
+fn is_dropped(tag: Str) -> Bool {
+  (start, settings) = tag.trim_prefix("/").cut(' ')
+  name = start.cut('.').0.lower_ascii()
+  tags_with_settings.has(name)
+    or (settings is none and (style_tags.has(name) or labels.is_time(tag)))
+}
+
+// "&amp;" goes last, so that "&amp;lt;" gives "&lt;".
+fn unescaped(text: Str) -> Text {
+  var plain: Text = text
+  for tag in ["v ", "v&nbsp;", "v.", "/v"] {
+    plain = plain.replace("&lt;{tag}", "<{not_a_tag}{tag}")
+  }
+
+  plain.replace("&lt;", "<").replace("&gt;", ">").replace("&nbsp;", " ").replace("&amp;", "&")
+}

@@ -2,6 +2,7 @@
 // to a participant, so a doubtful line starts a turn of its own.
 import json { Json }
 import unicode
+import ./captions { is_cue_time }
 import ./labels { Labeled }
 import ./namesakes { Namesakes }
 import ./typed_name
@@ -149,7 +150,7 @@ fn read_interviewer(text: Str) -> Labeled? {
 }
 
 fn add_words(edit turns: List<Turn>, stretch: Stretch) {
-  (speaker, words) = (stretch.speaker, stretch.text.trim())
+  (speaker, words) = (captions.as_spoken(stretch.speaker), captions.as_spoken(stretch.text.trim()))
   if words.is_empty() { return }
   if turns.last()?.speaker == speaker {
     turns[turns.size - 1].text.add("{stretch.gap}{words}")
@@ -158,11 +159,17 @@ fn add_words(edit turns: List<Turn>, stretch: Stretch) {
   }
 }
 
-// The lines, with single spaces, and without the numbers and times that a file of captions has.
+// The lines, with single spaces, and without the numbers, times and markup that a file of captions
+// has.
 fn spoken_lines(pasted: Str) -> List<Text> {
   var plain = pasted.replace("\u{a0}", " ")
   for mark in line_breaks { plain = plain.replace(mark, "\n") }
   lines = plain.lines().map(line => unicode.trim(line).words().list().join(" "))
+  if not captions.are_captions(lines) { return without_stamps(lines) }
+  captions.without_markup(without_stamps(captions.without_comments(lines)))
+}
+
+fn without_stamps(lines: [Text]) -> List<Text> {
   var spoken = List<Text>()
   for index, line in lines {
     if is_spoken(lines.get(index - 1) else "", line, lines.get(index + 1) else "") {
@@ -188,12 +195,6 @@ fn is_spoken(previous: Str, line: Str, next: Str) -> Bool {
 
 fn stops_mid_sentence(line: Str) -> Bool {
   not (line.is_empty() or line.ends_with(":") or sentence_ends.any(mark => line.ends_with(mark)))
-}
-
-// Only settings, such as "align:start", follow a caption's times.
-fn is_cue_time(line: Str) -> Bool {
-  (from, some(rest)) = line.cut_text(" --> ") else return false
-  labels.is_time(from) and rest.words().list().all(word => word.trim_suffix(":").has(':'))
 }
 
 // Each speaker's label as it's first spelled, by a key that ignores case. A label has to read like
@@ -324,7 +325,7 @@ fn starts_turn(before: Str, after: Str, speakers: Map<Text, Text>) -> Bool {
   known = speaker_of(found, speakers) else return false
 
   // One letter may well be an initial, or an item of a list.
-  known.size > 1 or (found.label == known and not before.ends_with("."))
+  found.is_certain or known.size > 1 or (found.label == known and not before.ends_with("."))
 }
 
 fn ends_sentence(text: Str) -> Bool {

@@ -521,3 +521,12 @@ test "a transcript that isn't captions keeps their markup as typed" {
   words = each("I typed &amp; by mistake.", "It's <i>high</i>.", "Well.\n\nNOTE this.")
   expect after_question(words) == "Ana={words.replace("\n\n", "\n")}"
 }
+
+test "a wrapped line that ends in a time stays whole, but a transcript's headings don't" {
+  pasted = "Sam: When do you start?\nAna: It depends.\nUsually 6:30\nbut it can be earlier.\nSam: And?\nAna: That is all."
+  expect read_back(pasted)
+    == "Sam=When do you start?|Ana=It depends.|Usually=Usually 6:30 but it can be earlier.|Sam=And?|Ana=That is all."
+  expect read_back(
+    "Sam Lee 0:03\nWhy?\nAna Ruiz 0:09\nRent.\nSam Lee 0:20\nAnd?\nAna Ruiz 0:25\nBills."
+  ) == "Sam Lee=Why?|Ana Ruiz=Rent.|Sam Lee=And?|Ana Ruiz=Bills."
+}

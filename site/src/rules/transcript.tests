@@ -114,7 +114,8 @@ test "headings count in a transcript that has no capitals or full stops" {
 // A missed label is the worse mistake, and the researcher is shown each speaker that was found.
 test "speech that can't be told from a label gets a speaker of its own" {
   expect read_back("Ana: Just one\nthing: rent.") == "Ana=Just one|thing=rent."
-  expect read_back("Ana: I left.\nAround 6:30\nit rained.") == "Ana=I left.|Around=it rained."
+  expect read_back("Ana: I left.\nAround 6:30\nit rained.")
+    == "Ana=I left.|Around=Around 6:30 it rained."
 }
 
 // What a turn is made of. A line can break at each "~", and "#" is a number that comes only once.
@@ -529,4 +530,35 @@ test "a wrapped line that ends in a time stays whole, but a transcript's heading
   expect read_back(
     "Sam Lee 0:03\nWhy?\nAna Ruiz 0:09\nRent.\nSam Lee 0:20\nAnd?\nAna Ruiz 0:25\nBills."
   ) == "Sam Lee=Why?|Ana Ruiz=Rent.|Sam Lee=And?|Ana Ruiz=Bills."
+}
+
+// Lines of an answer that have the form of a label with a time.
+table TimedLine | text: Str {
+  usually       | "Usually 6:30\nbut it varies."
+  last          | "Sometimes 7:15"
+  name          | "Sam 8:00\nand Bo later."
+  seconds       | "Finished 1:02:33\nor so."
+  bracketed     | "Mondays (9:45)\nas a rule."
+  colon         | "Around 5:00: no bus."
+  new_sentence  | "Maybe 4:00\nI think."
+}
+
+test "where no label has a time, no word of an answer is lost" (answers: List<List<TimedLine>>) {
+  var pasted = "", said = List<Text>()
+  for number, lines in answers {
+    // One name can't have a time and then a new sentence twice, since headings do that.
+    answer = Set.of(lines).keys().map(it => it.text.replace("Maybe", "Maybe{number}")).join("\n")
+    pasted.add("Sam: When?\nAna: It depends.\n{answer}\n")
+    said += "When? It depends. {answer}".words().list().map(word => "{word}")
+  }
+
+  expect parse(pasted).flat_map(turn => turn.text.words().list().map(word => "{word}")) == said
+}
+
+test "where other labels have times, a heading isn't speech" {
+  header = each("", "Date: 3 May\nPlace: Leeds\n")
+  sam = each("Sam 0:03\n", "Sam 00:00:03\n", "Sam (0:03): ", "[0:03 - 0:05] Sam: ", "Sam: ")
+  rounds = if sam == "Sam: " { 2 } else { each(1, 2) }
+  expect read_back(header + "{sam}Why?\nAna 0:09\nRent.\n".repeat(rounds))
+    .ends_with("Sam=Why?|Ana=Rent.|".repeat(rounds).trim_suffix("|"))
 }

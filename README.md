@@ -178,6 +178,10 @@ its transcript, a speaker with no role, or two codes with one name.
   which has to come after a blank line. `&amp;`, `&lt;`, `&gt;` and `&nbsp;` become their characters,
   the last a plain space. Other codes, such as `&quot;`, stay, and so does `<laughs>`. Other transcripts
   keep all such text as typed, but for a voice tag that's read as a label, and its end on that line.
+- Where no other label has a time, a line such as "Usually 6:30" stays whole in the turn's words, though
+  it may get a speaker of its own. Where one has, it's read as a heading such as "Ana Ruiz 0:09", and
+  loses its time. So it does if it's the first label, or if two such lines look like headings in two
+  of three ways: no other label is between them, they have one name, or each is followed by a capital.
 
 ## Quotes with context
 

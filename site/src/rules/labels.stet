@@ -293,7 +293,17 @@ pub fn is_stamp(line: Str) -> Bool {
 // Whether a word is a time as someone would say it, which has no brackets or seconds.
 pub fn is_time_of_day(word: Str) -> Bool { is_time(word) and word.size <= 5 and word[0].is_digit() }
 
-// Whether the label is followed by such a time. "Ana 6:30" is, and so is "until 6:30".
+// Whether the line has any time before its words.
+pub fn has_time(line: Str, found: Labeled) -> Bool {
+  head = line.trim_suffix(found.words).bytes
+  for at in 0..head.size {
+    if head[at..] is ['0'..='9', ':', '0'..='9', ..] { return true }
+  }
+
+  false
+}
+
+// Whether the label is followed by a time of day. "Ana 6:30" is, and so is "until 6:30".
 pub fn has_time_of_day(line: Str, label: Str) -> Bool {
   rest = line.strip_prefix("{label} ") else return false
   word = rest.cut(' ').0

@@ -51,17 +51,20 @@ fn divide(lines: [Text], speakers: Map<Text, Text>) -> List<Stretch> {
 
 fn divide_at_labels(lines: [Text], speakers: Map<Text, Text>) -> List<Stretch> {
   var stretches: List<Stretch> = [Stretch { speaker: no_speaker, gap: " ", text: "" }], gap = " "
-  for line in lines.flat_map(whole => split_before_labels(whole, speakers)) {
+  parts = lines.flat_map(whole => split_before_labels(whole, speakers))
+  spoken_times = find_spoken_times(parts, speakers)
+  for line in parts {
     var words = copy line
     so_far = stretches[stretches.size - 1].text
     is_first_line = stretches.size > 1 and so_far.is_empty()
     if read_label(line, speakers) is some(found)
         and not (is_first_line and is_address(line, found)) {
-      // A name with no colon, in the middle of a sentence, is too doubtful to join two namesakes.
-      is_doubtful = (line == found.whole or is_address(line, found)) and stops_mid_sentence(so_far)
+      // What may well be speech is too doubtful to join two namesakes.
+      is_doubtful = spoken_times.has(line)
+        or ((line == found.whole or is_address(line, found)) and stops_mid_sentence(so_far))
       label: Text? = if is_doubtful { none } else { found.whole }
       stretches.push(Stretch { speaker: found.label, label, gap, text: "" })
-      words = found.words
+      if not spoken_times.has(line) { words = found.words }
     }
 
     if words.is_empty() {
@@ -76,6 +79,51 @@ fn divide_at_labels(lines: [Text], speakers: Map<Text, Text>) -> List<Stretch> {
   }
 
   stretches
+}
+
+// A line that reads as a label with a time, but may be speech. `turn` counts the labels with no
+// time that came before it.
+data TimedLine { line: Text, label: Text, turn: Int, begins_sentence: Bool }
+
+// Real headings follow one another, repeat a name, and begin sentences. Speech may do one of those.
+fn are_headings(a: TimedLine, b: TimedLine) -> Bool {
+  [a.turn == b.turn, a.label == b.label, a.begins_sentence and b.begins_sentence].count(it => it)
+    > 1
+}
+
+// The lines such as "Usually 6:30", which have to stay whole. There are none if the transcript's
+// labels do have times.
+fn find_spoken_times(lines: [Text], speakers: Map<Text, Text>) -> Set<Text> {
+  var timed = List<TimedLine>(), untimed = List<Text>()
+  for index, line in lines {
+    found = read_label(line, speakers) else continue
+    if not labels.has_time(line, found) {
+      untimed.push(found.label)
+      continue
+    }
+
+    is_heading =
+      found.words.is_empty() and labels.read_explicit(line) is none and not line.ends_with(":")
+    is_clause = labels.has_time_of_day(line, found.label) and not untimed.has(found.label)
+    words = if is_heading { words_under(lines[index + 1..], speakers) } else { found.words }
+    begins_sentence = not (words.is_empty() or labels.starts_small(words))
+    latest = TimedLine { line, label: found.label, turn: untimed.size, begins_sentence }
+    opens_transcript = untimed.is_empty() and not words.is_empty()
+    if not (is_heading or is_clause)
+        or opens_transcript
+        or timed.any(it => are_headings(it, latest)) {
+      return Set()
+    }
+
+    timed.push(latest)
+  }
+
+  Set.of(timed.filter(it => it.turn > 0).map(it => it.line))
+}
+
+fn words_under(later: [Text], speakers: Map<Text, Text>) -> Text {
+  next = later.first_where(line => not line.is_empty()) else return ""
+  if read_label(next, speakers) is none { next } else { "" }
 }
 
 // As a turn's first words, "Ana - why?" is said to Ana, and isn't her label mistyped.
@@ -297,10 +345,9 @@ fn read_label(line: Str, speakers: Map<Text, Text>) -> Labeled? {
 // Text that's copied from a PDF can lose its line breaks, so a speaker's label also counts just
 // after the end of a sentence.
 fn split_before_labels(line: Str, speakers: Map<Text, Text>) -> List<Text> {
-  var parts = List<Text>(), start = 0, time_end = labels.leading_time_size(line)
+  var parts = List<Text>(), start = 0, earliest = past_leading_time(line)
   for at in 1..line.size {
-    // The stop in "00:05.250" and the dash in "0:05 — 0:09" end no sentence.
-    if at < time_end { continue }
+    if at < earliest { continue }
     if not (line.is_boundary(at) and starts_turn(line[..at], line[at..], speakers)) { continue }
 
     // A time stamp or a line number can end as a sentence does, but nobody said it.
@@ -309,11 +356,17 @@ fn split_before_labels(line: Str, speakers: Map<Text, Text>) -> List<Text> {
       parts.push(part)
     }
 
-    (start, time_end) = (at, at + labels.leading_time_size(line[at..]))
+    (start, earliest) = (at, at + past_leading_time(line[at..]))
   }
 
   parts.push(line[start..])
   parts
+}
+
+// The stop in "00:05.250" ends no sentence, and a stamp stays with the label after it.
+fn past_leading_time(text: Str) -> Int {
+  size = labels.leading_time_size(text)
+  if labels.is_stamp(text[..size]) { size + 2 } else { size }
 }
 
 fn starts_turn(before: Str, after: Str, speakers: Map<Text, Text>) -> Bool {

@@ -415,7 +415,12 @@ test "two people who are told apart are two participants, whatever they say" {
   notes = Note.all.filter(it => it != :nothing)
   (one, other) = (each(notes), each(notes))
   if one.says == other.says { return }
-  words = each("I do.", "I'm the only\nparent\nwho pays.", "It's the\nparent - teacher evening.")
+  words = each(
+    "I do.",
+    "I'm the only\nparent\nwho pays.",
+    "It's the\nparent - teacher evening.",
+    "Late.\nParent 6:30\nor so.",
+  )
   turns = parse("Sam: Who?\nParent{one.text}: {words}\nParent{other.text}: Not me.\n".repeat(2))
   visit = Interview { title: "Visit", roles: guess_roles("Visit", turns), turns }
   expect visit.participants() == ["Parent{one.text}", "Parent{other.text}"]
@@ -533,17 +538,17 @@ test "a wrapped line that ends in a time stays whole, but a transcript's heading
 }
 
 // Lines of an answer that have the form of a label with a time.
-table TimedLine | text: Str {
-  usually       | "Usually 6:30\nbut it varies."
-  last          | "Sometimes 7:15"
-  name          | "Sam 8:00\nand Bo later."
-  seconds       | "Finished 1:02:33\nor so."
-  bracketed     | "Mondays (9:45)\nas a rule."
-  colon         | "Around 5:00: no bus."
-  new_sentence  | "Maybe 4:00\nI think."
+table SpokenTime | text: Str {
+  usually        | "Usually 6:30\nbut it varies."
+  last           | "Sometimes 7:15"
+  name           | "Sam 8:00\nand Bo later."
+  seconds        | "Finished 1:02:33\nor so."
+  bracketed      | "Mondays (9:45)\nas a rule."
+  colon          | "Around 5:00: no bus."
+  new_sentence   | "Maybe 4:00\nI think."
 }
 
-test "where no label has a time, no word of an answer is lost" (answers: List<List<TimedLine>>) {
+test "where no label has a time, no word of an answer is lost" (answers: List<List<SpokenTime>>) {
   var pasted = "", said = List<Text>()
   for number, lines in answers {
     // One name can't have a time and then a new sentence twice, since headings do that.
@@ -555,9 +560,21 @@ test "where no label has a time, no word of an answer is lost" (answers: List<Li
   expect parse(pasted).flat_map(turn => turn.text.words().list().map(word => "{word}")) == said
 }
 
+test "a spoken time that comes again, under another, isn't a heading" {
+  answer = "Usually 6:30\nor so.\nSam: And?\nAna: Well.\nMaybe 4:00\nI think.\nUsually 6:30\nor so."
+  expect after_question("Well.\n{answer}").count("=Usually 6:30 or so.") == 2
+}
+
 test "where other labels have times, a heading isn't speech" {
   header = each("", "Date: 3 May\nPlace: Leeds\n")
-  sam = each("Sam 0:03\n", "Sam 00:00:03\n", "Sam (0:03): ", "[0:03 - 0:05] Sam: ", "Sam: ")
+  sam = each(
+    "Sam 0:03\n",
+    "Sam 00:00:03\n",
+    "Sam (0:03): ",
+    "**Sam (0:03):**\n",
+    "[0:03 - 0:05] Sam: ",
+    "Sam: ",
+  )
   rounds = if sam == "Sam: " { 2 } else { each(1, 2) }
   expect read_back(header + "{sam}Why?\nAna 0:09\nRent.\n".repeat(rounds))
     .ends_with("Sam=Why?|Ana=Rent.|".repeat(rounds).trim_suffix("|"))

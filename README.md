@@ -171,7 +171,7 @@ its transcript, a speaker with no role, or two codes with one name.
   however often it comes. It needs its colon, since "Sam?" alone on a line is a question. One of those
   marks anywhere else, as in "Sam!:", makes it speech.
 - A time or a range of times before a label is dropped, as in "[00:00:05 - 00:00:09] Ana:". A range is
-  two times with a dash, an arrow or "to" between them. One that comes after the name only leaves the
+  two times with a space, a dash, an arrow or "to" between them. One that comes after the name only leaves the
   label readable if it's in brackets, and that speaker has an ordinary label too.
 - A transcript is captions if it starts with "WEBVTT", or has a line of times with fractions, such as
   "00:01.000 --> 00:02.000". Their voice and style tags are dropped, and so is a NOTE or a STYLE block,

@@ -4,7 +4,7 @@ import unicode
 
 const max_name_words = 5
 const time_characters = ascii_set("0123456789:.,")
-const range_marks: List<Text> = ["-->", "->", "-", "–", "—", "to"]
+const range_marks: List<Text> = ["-->", "->", "-", "–", "—", "to", " "]
 const decorations = ascii_set(" -*_>[")
 const note_openings = ascii_set("([")
 const sentence_marks = ascii_set("?!;")

@@ -94,11 +94,18 @@ fn are_headings(a: TimedLine, b: TimedLine) -> Bool {
 // The lines such as "Usually 6:30", which have to stay whole. There are none if the transcript's
 // labels do have times.
 fn find_spoken_times(lines: [Text], speakers: Map<Text, Text>) -> Set<Text> {
-  var timed = List<TimedLine>(), untimed = List<Text>()
+  var labeled = List<(Int, Labeled)>(), untimed = Set<Text>()
   for index, line in lines {
     found = read_label(line, speakers) else continue
+    if not labels.has_time(line, found) { untimed.add(found.label) }
+    labeled.push((index, found))
+  }
+
+  var timed = List<TimedLine>(), turn = 0
+  for (index, found) in labeled {
+    line = lines[index]
     if not labels.has_time(line, found) {
-      untimed.push(found.label)
+      turn += 1
       continue
     }
 
@@ -107,8 +114,8 @@ fn find_spoken_times(lines: [Text], speakers: Map<Text, Text>) -> Set<Text> {
     is_clause = labels.has_time_of_day(line, found.label) and not untimed.has(found.label)
     words = if is_heading { words_under(lines[index + 1..], speakers) } else { found.words }
     begins_sentence = not (words.is_empty() or labels.starts_small(words))
-    latest = TimedLine { line, label: found.label, turn: untimed.size, begins_sentence }
-    opens_transcript = untimed.is_empty() and not words.is_empty()
+    latest = TimedLine { line, label: found.label, turn, begins_sentence }
+    opens_transcript = turn == 0 and not words.is_empty()
     if not (is_heading or is_clause)
         or opens_transcript
         or timed.any(it => are_headings(it, latest)) {
@@ -295,19 +302,17 @@ fn with_namesakes_parted(speakers: Map<Text, Text>, written: [Text]) -> Map<Text
 }
 
 // "until 6:30" has the form of the heading "Ana 6:30". It's speech if it carries on a turn whose
-// own label had no such time, and so is "When? 6:30".
+// own label had no such time. So is "Really? [12:03]", unless that turn had a heading.
 fn possible_labels(lines: [Text]) -> List<Text> {
-  var found = List<Text>(), was_timed = true
+  var found = List<Text>(), was_timed = true, was_heading = true
   for index, line in lines {
     label = labels.read(line)?.label else continue
     is_timed = labels.has_time_of_day(line, label)
-    is_out_of_style = is_timed and not was_timed
-    if is_out_of_style and (labels.is_guess(label) or carries_on(lines[index - 1], line)) {
-      continue
-    }
-
+    is_heading = labels.read_explicit(line) is none
+    if is_timed and not was_timed and carries_on(lines[index - 1], line) { continue }
+    if is_heading and not was_heading and labels.is_guess(label) { continue }
     found.push(label)
-    if labels.reads_like_name(label) { was_timed = is_timed }
+    if labels.reads_like_name(label) { (was_timed, was_heading) = (is_timed, is_heading) }
   }
 
   found
@@ -318,7 +323,8 @@ fn carries_on(previous: Str, line: Str) -> Bool {
 }
 
 fn speaker_of(found: Labeled, speakers: Map<Text, Text>) -> Text? {
-  for label in [found.label, found.whole].flat_map(it => [it, labels.with_plain_brackets(it)]) {
+  spellings = [found.label, found.whole].flat_map(it => [it, labels.with_plain_brackets(it)])
+  for label in Set.of(spellings) {
     if speakers.get(typed_name.key(label)) is some(known) { return known }
   }
 

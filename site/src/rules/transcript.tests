@@ -478,7 +478,15 @@ test "a label that ends in ? is a speaker of its own, who isn't counted" {
 }
 
 test "a question that's only a name isn't a label" {
-  words = each("Sam?", "Sam!", "Sam? - no.", "Sam?; no.", "When? 6:30", "Is it the rent?: no.")
+  words = each(
+    "Sam?",
+    "Sam!",
+    "Sam? - no.",
+    "Sam?; no.",
+    "When? 6:30",
+    "Really? [00:12:03]",
+    "Is it the rent?: no.",
+  )
   expect read_back("Sam: Who?\nSam?: Who?\nAna: Well.\n{words}")
     == "Sam=Who?|Sam?=Who?|Ana=Well. {words}"
 }
@@ -496,7 +504,7 @@ test "a range of times before a label is dropped" {
 
 // One time, and then each way of writing a range.
 const time_patterns: List<Text> = [
-  "#", "# - #", "#-#", "# – #", "#–#", "# — #", "# --> #", "# -> #", "# to #",
+  "#", "# - #", "#-#", "# – #", "#–#", "# — #", "# --> #", "# -> #", "# to #", "# #",
 ]
 
 test "the times before a label are dropped, however they're written" {
@@ -563,6 +571,15 @@ test "where no label has a time, no word of an answer is lost" (answers: List<Li
 test "a spoken time that comes again, under another, isn't a heading" {
   answer = "Usually 6:30\nor so.\nSam: And?\nAna: Well.\nMaybe 4:00\nI think.\nUsually 6:30\nor so."
   expect after_question("Well.\n{answer}").count("=Usually 6:30 or so.") == 2
+}
+
+test "a label keeps no time if it has a colon, and its speaker has another" {
+  expect read_back("Sam: Why?\nAna 0:09: Rent.\nSam: And?\nAna: Bills.")
+    == "Sam=Why?|Ana=Rent.|Sam=And?|Ana=Bills."
+}
+
+test "a guess at a speaker can be a heading" {
+  expect read_back("Ana 0:03\nRent.\nP? 0:09\nBills.") == "Ana=Rent.|P?=Bills."
 }
 
 test "where other labels have times, a heading isn't speech" {

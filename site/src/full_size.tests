@@ -1,7 +1,7 @@
 // A dozen interviews of an hour each, with 1,200 passages under 60 codes.
 import json
 import test_tabs { css }
-import ./browsing { open_study, tree_rows }
+import ./browsing { open_study, open_visit, tree_rows }
 import ./rules/fixture { paste }
 import ./rules/passage { Passage, Point }
 import ./rules/study { Study }
@@ -101,4 +101,15 @@ test "1,200 quotes are shown and exported with context" with test_tabs {
   expect shown.count(quote => quote == "{sentence} ".repeat(4).trim()) == 600
   expect shown.count(quote => quote == "{sentence} ".repeat(5).trim()) == 600
   expect tab.downloads()[0].text().count(sentence) == 600 * 9
+}
+
+test "three hours of captions can be added, with speakers who share a name" with test_tabs {
+  set_time_limit(3m)
+  cue =
+    "00:01.000 --> 00:02.000\n<v #>It’s <i>hard</i> to say, but gas &amp;\nrent went up.</v>\n\n"
+  round = ["Sam", "Parent (mother)", "Parent (father)"].map(it => cue.replace("#", it).repeat(4))
+  tab = open_visit("WEBVTT\n\n" + "{round.join("")}NOTE a pause\n\n".repeat(200))
+  expect tab.count(css(".turn")) == 600 and tab.count(css(".turn.uncounted")) == 200
+  expect tab.texts(css("#turn-599 :is(.speaker, .words)"))
+    == ["Parent (father)", "It’s hard to say, but gas & rent went up. ".repeat(4).trim()]
 }

@@ -38,8 +38,9 @@ typing. If you've just emptied it, Ctrl+Shift+Z restores the typing only if Redo
 **Every proof starts from turns whose speakers are already marked.** Finding the turns in pasted text,
 and guessing who's the interviewer, are only tested and can be wrong. A missed label gives someone's
 words to the speaker before, and two people can be read as one. The counts, the quotes and their
-context then follow that mistake. The known cases are under "Text that can be read two ways" and in
-REVIEWS.md. So check the speakers when you add a transcript, and read the quotes before you share them.
+context then follow that mistake. The known cases are under "Reading a transcript" and "Text that can
+be read two ways", and in REVIEWS.md. So check the speakers when you add a transcript, and read the
+quotes before you share them.
 
 ### A parent theme counts each participant once
 
@@ -102,8 +103,8 @@ Proved:
 
 Only tested: that the cuts take the selected words with their punctuation, and drop nothing but
 spacing. Reading labels is tested on generated transcripts, with turns of several lines, times and
-colons in speech, and remarks in brackets. Later, you can correct a speaker's role, or give words to
-another of the interview's speakers.
+colons in speech, remarks in brackets, speakers who share a name, and captions. Later, you can correct
+a speaker's role, or give words to another of the interview's speakers.
 
 ### Context keeps the quote, and adds nobody else's words
 
@@ -131,7 +132,8 @@ Proved:
 **That a real name has gone isn't proved.** What a phrase matches is only tested, and so is that the
 new words take the place of the old, even in a backup. What it's known to miss is under "Replacing
 across the study" and in REVIEWS.md. Also only tested: which stretches a correction changes, which
-passages get the new words, the order of joined memos, and when a change is refused or warned about.
+passages get the new words (even one that has all that you selected), the order of joined memos, and
+when a change is refused or warned about.
 
 ### Replacing doesn't change who raised a theme
 
@@ -160,6 +162,8 @@ its transcript, a speaker with no role, or two codes with one name.
 
 ## Reading a transcript
 
+These rules apply as a transcript is added. One that's already saved isn't read again.
+
 - If a name comes with two or more different brackets, and never without one, each whole label is its
   own speaker: "Parent (mother)" and "Parent (father)". Times don't count, and nor do capitals, the
   shape of the brackets, or a later aside, as in "Parent (mother) (laughs)". Otherwise a bracket that
@@ -168,29 +172,27 @@ its transcript, a speaker with no role, or two codes with one name.
   one name.
 - A "?", "!" or ";" in a label's brackets doesn't change how it's read, so "Sam (Laughs!)" starts out
   with Sam's role. A label that ends in "?" is a speaker of its own, who starts out as not counted,
-  however often it comes. It needs its colon, since "Sam?" alone on a line is a question. One of those
-  marks anywhere else, as in "Sam!:", makes it speech.
+  however often it comes. But "Sam?" alone on a line is a question, and one of those marks anywhere
+  else, as in "Sam!:", makes the label speech.
 - A time or a range of times before a label is dropped, as in "[00:00:05 - 00:00:09] Ana:". A range is
-  two times with a space, a dash, an arrow or "to" between them. One that comes after the name only leaves the
-  label readable if it's in brackets, and that speaker has an ordinary label too.
+  two times with a space, a dash, an arrow or "to" between them. A label with a range after the name
+  is missed, unless the range is in brackets and that speaker has an ordinary label too.
 - A transcript is captions if it starts with "WEBVTT", or has a line of times with fractions, such as
-  "00:01.000 --> 00:02.000". Their voice and style tags are dropped, and so is a NOTE or a STYLE block,
-  which has to come after a blank line. `&amp;`, `&lt;`, `&gt;` and `&nbsp;` become their characters,
-  the last a plain space. Other codes, such as `&quot;`, stay, and so does `<laughs>`. Other transcripts
-  keep all such text as typed, but for a voice tag that's read as a label, and its end on that line.
-- Where no other label has a time, a line such as "Usually 6:30" stays whole in the turn's words, though
-  it may get a speaker of its own. Where one has, it's read as a heading such as "Ana Ruiz 0:09", and
-  loses its time. So it does if it's the first label, or if two such lines look like headings in two
-  of three ways: no other label is between them, they have one name, or each is followed by a capital.
+  "00:01.000 --> 00:02.000". Their voice and style tags are dropped, and so is a NOTE or a STYLE
+  block, which has to come after a blank line. `&amp;`, `&lt;`, `&gt;` and `&nbsp;` become their
+  characters, the last a plain space. Other codes, such as `&quot;`, stay, and so does `<laughs>`.
+  Other transcripts keep all such text as typed, but for a voice tag that's read as a label, and its
+  end on that line.
+- Where no other label has a time, a line such as "Usually 6:30" stays whole in the turn's words,
+  though it may get a speaker of its own. Where one has, the line is read as a heading, like "Ana Ruiz
+  0:09", and its words are lost to the label. That also happens if it's the first label, or if two
+  such lines look like headings in two of three ways: no other label is between them, they have one
+  name, or each is followed by a new sentence.
 
 ## Quotes with context
 
-**An open question:** should context ever show what someone else said? The ticket lets the
-added sentence come from the neighboring turn, which is usually the interviewer's. But a widened quote
-is exported as plain words under the participant's name, and the interviewer's words must never be a
-participant's evidence. So that rule wins, and **context stops at anyone else's turn**: an
-interviewer's, another participant's, or one that isn't counted. It doesn't skip over that turn either.
-
+- **Context stops at anyone else's turn**: an interviewer's, another participant's, or one that isn't
+  counted. It doesn't skip over that turn either.
 - The switch widens a theme's quotes on the Themes screen and in that theme's Export menu, and nowhere
   else. It starts off, lasts until you reload, isn't a step of Undo, and changes no count and nothing
   that's saved.
@@ -311,6 +313,8 @@ Wherever words have gone to the wrong person, select them and choose **Give to a
   of a line ("Ana - why?"), starts their turn. The dash doesn't on a turn's first line.
 - A line of speech that reads as a label gets a speaker of its own, since a missed label would be
   worse. One is "thing: the rent". Another is "Around 6:30", unless it's a turn's first line.
+- After a sentence or inside a remark, "Sam (Laughs):" is only a label if it also starts a line
+  somewhere. "Sam (laughs):" and "Sam?:" need only a line that starts with Sam's label.
 - A time alone on a line is dropped as a time stamp, unless it carries on a sentence, ends one, or is
   the whole answer. So is a range, but one like "9:00 - 17:00" also stays if the turn goes on after it.
   A number that starts a line just before a label is dropped as a line number.

@@ -1,5 +1,9 @@
 # Reviews
 
+Since these were written, the first review's bugs 1, 2 and 5 have been fixed. So have the second's bug
+1, the caption's NOTE in its bug 4, and the correction that left a quote saying the opposite. The owner
+has decided that context stops at anyone else's turn. The rest are still open.
+
 ## 2027-01-08, at 6c3a7d5
 
 I read the rules, the state and the views, and drove the page in Chromium from tests that aren't

@@ -8,7 +8,7 @@ const range_marks: List<Text> = ["-->", "->", "-", "–", "—", "to", " "]
 const decorations = ascii_set(" -*_>[")
 const note_openings = ascii_set("([")
 const sentence_marks = ascii_set("?!;")
-const doubtful_end = ascii_set("? *_")
+const guess_endings = ascii_set("? *_")
 
 pub const of_interviewers: List<Text> = [
   "interviewer", "int", "i", "q", "question", "moderator", "facilitator", "researcher", "me",
@@ -132,7 +132,7 @@ fn has_sentence_mark(label: Str) -> Bool {
   plain = with_plain_brackets(label)
   end = plain.find_in(note_openings) else plain.size
   [plain[..end], plain[end..]].any(
-    part => part.trim_end_chars(doubtful_end).find_in(sentence_marks) is not none
+    part => part.trim_end_chars(guess_endings).find_in(sentence_marks) is not none
   )
 }
 
@@ -324,7 +324,8 @@ pub fn leading_time_size(line: Str) -> Size {
 
 fn without_leading_time(line: Str) -> Str { line[leading_time_size(line)..].trim() }
 
+// The time in "Ana (softly, 0:03)" stays, since it's part of the aside.
 fn without_trailing_time(line: Str) -> Text {
   (start, last) = line.trim().cut_last(' ')
-  if is_time(last else "") { start.trim() } else { line }
+  if is_time(last else "") and not leaves_bracket_open(start) { start.trim() } else { line }
 }

@@ -411,6 +411,12 @@ test "a time in an unusual form doesn't hide a label after a sentence" {
   expect after_question("Rent. (Ha) Sam (10:32 AM): Lonely?") == "Ana=Rent. (Ha)|Sam=Lonely?"
 }
 
+test "a time inside the brackets neither hides a label nor tells speakers apart" {
+  pasted = "Jo (mother, 0:03): I do.\nJo (father, 0:09): Not me.\nJo (mother, 0:12): No."
+  expect read_back(pasted) == "Jo (mother)=I do.|Jo (father)=Not me.|Jo (mother)=No."
+  expect read_back(pasted.replace("father", "mother")) == "Jo=I do. Not me. No."
+}
+
 test "two people who are told apart are two participants, whatever they say" {
   notes = Note.all.filter(it => it != :nothing)
   (one, other) = (each(notes), each(notes))

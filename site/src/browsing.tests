@@ -15,8 +15,15 @@ pub fn open_small_study(screen: Str = "transcripts") -> BrowserTab {
   open_study(small_study(), screen: screen)
 }
 
-// A new study, whose one interview was pasted. " / " stands for a line break.
-pub fn open_visit(pasted: Str) -> BrowserTab {
+// No turn wraps in a window this wide, which `select_words` needs.
+pub fn open_wide(saved: Study) -> BrowserTab {
+  tab = open_study(saved)
+  tab.resize(1600, 900)
+  tab
+}
+
+// Adds the interview "Visit" through its dialog. " / " stands for a line break.
+pub fn paste_into_empty_study(pasted: Str) -> BrowserTab {
   tab = open_study(Study("Empty"))
   tab.click("Paste a transcript")
   tab.type("Title", "Visit")
@@ -24,6 +31,26 @@ pub fn open_visit(pasted: Str) -> BrowserTab {
   tab.click("Add interview")
   tab
 }
+
+pub fn saved_study(tab: BrowserTab) -> Study {
+  Study.from_json(tab.stored(:unsent, "study") else "") else panic("no study is saved")
+}
+
+// Makes a code in the tree, and puts it on no passage.
+pub fn add_code(tab: BrowserTab, name: Str) {
+  tab.click("New code")
+  tab.type("Name", name)
+  tab.click("Save")
+}
+
+// `menu` names the turn, as in "Ana, turn 2".
+pub fn open_whole_turn(tab: BrowserTab, menu: Str) {
+  tab.click(menu)
+  tab.click("Code this whole turn")
+}
+
+// Opens the passage whose note in the margin shows this code.
+pub fn open_note(tab: BrowserTab, code: Str) { tab.click(css(".margin-note", showing: code)) }
 
 // Gives the passage that's open a code, which is made if it's new.
 pub fn give_code(tab: BrowserTab, name: Str) {
@@ -38,6 +65,14 @@ pub fn tree_rows(tab: BrowserTab) -> List<Text> {
 }
 
 pub fn pick_theme(tab: BrowserTab, name: Str) { tab.click(css(".code-label .name", text: name)) }
+
+// The quotes that are showing, each followed by its memo if it has one.
+pub fn quotes(tab: BrowserTab) -> List<Text> { tab.texts(css("blockquote, .quote .memo")) }
+
+pub fn quotes_of(tab: BrowserTab, theme: Str) -> List<Text> {
+  pick_theme(tab, theme)
+  quotes(tab)
+}
 
 // The press is on a whole pixel. From half of one, Chromium sometimes selects nothing, on any page.
 pub fn drag(tab: BrowserTab, from: Str, from_x: F64, to: Str, to_x: F64) {

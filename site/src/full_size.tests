@@ -1,7 +1,7 @@
 // A dozen interviews of an hour each, with 1,200 passages under 60 codes.
 import json
 import test_tabs { css }
-import ./browsing { open_study, open_visit, tree_rows }
+import ./browsing { give_code, open_study, open_whole_turn, paste_into_empty_study, tree_rows }
 import ./rules/fixture { paste }
 import ./rules/passage { Passage, Point }
 import ./rules/study { Study }
@@ -33,10 +33,8 @@ test "every screen works on a study of full size" with test_tabs {
   set_time_limit(3m)
   tab = open_study(large_study())
   expect tree_rows(tab)[0] == "Theme 0 12"
-  tab.click("P0, turn 4")
-  tab.click("Code this whole turn")
-  tab.type("Find or make a code", "Code 0")
-  tab.press("enter")
+  open_whole_turn(tab, "P0, turn 4")
+  give_code(tab, "Code 0")
   tab.click("Done")
   tab.click("Themes")
   expect tab.texts(css(".reach")) == ["Raised by 12 of 12 participants, in 121 quotes."]
@@ -68,10 +66,8 @@ test "speakers can be corrected in a study of full size, and after a failed save
 test "words can be corrected, and 1,200 matches replaced, in a study of full size" with test_tabs {
   set_time_limit(3m)
   tab = open_study(large_study())
-  for control in ["P0, turn 2", "Code this whole turn", "Correct these words"] {
-    tab.click(control)
-  }
-
+  open_whole_turn(tab, "P0, turn 2")
+  tab.click("Correct these words")
   tab.type("Change them to", "[removed]")
   for control in ["Save", "Study menu", "Replace across the study"] { tab.click(control) }
   tab.type("Phrase", "and then")
@@ -108,7 +104,7 @@ test "three hours of captions can be added, with speakers who share a name" with
   cue =
     "00:01.000 --> 00:02.000\n<v #>It’s <i>hard</i> to say, but gas &amp;\nrent went up.</v>\n\n"
   round = ["Sam", "Parent (mother)", "Parent (father)"].map(it => cue.replace("#", it).repeat(4))
-  tab = open_visit("WEBVTT\n\n" + "{round.join("")}NOTE a pause\n\n".repeat(200))
+  tab = paste_into_empty_study("WEBVTT\n\n" + "{round.join("")}NOTE a pause\n\n".repeat(200))
   expect tab.count(css(".turn")) == 600 and tab.count(css(".turn.uncounted")) == 200
   expect tab.texts(css("#turn-599 :is(.speaker, .words)"))
     == ["Parent (father)", "It’s hard to say, but gas & rent went up. ".repeat(4).trim()]

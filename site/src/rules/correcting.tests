@@ -72,7 +72,7 @@ fn end_of(words: [Said], word: Int) -> Point {
   Point { turn, offset: turns_of(words[..word + 1])[turn].text.size }
 }
 
-test "a correction changes the words, codes and memos that the ticket says, and no others" (
+test "a correction changes just the words that differ, and their passages follow as in the model" (
   spellings: [Spelling; word_count],
   drawn: List<Words>,
   selection: Words,

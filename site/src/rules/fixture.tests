@@ -17,6 +17,13 @@ pub fn paste(edit study: Study, title: Str, pasted: Str) -> InterviewId {
   study.add_interview(Interview { title, roles: guess_roles(title, turns), turns })
 }
 
+// Its one interview is called "Visit", and nothing is coded.
+pub fn visit_study(pasted: Str) -> Study {
+  var study = Study("Visits")
+  _ = paste(edit study, "Visit", pasted)
+  study
+}
+
 pub fn code(study: Study, name: Str) -> CodeId {
   study.codebook.find(name) else panic("there's no such code")
 }

@@ -1,5 +1,5 @@
 import ./evidence
-import ./fixture { between, code, paste, tag }
+import ./fixture { between, code, tag, visit_study }
 import ./study { NoWords }
 
 const first = InterviewId(1)
@@ -16,14 +16,8 @@ fn revision_of(study: Study, changes: [(Str, Str)]) -> Revision {
   revision
 }
 
-fn study_of(pasted: Str) -> Study {
-  var study = Study("Revised")
-  _ = paste(edit study, "Visit", pasted)
-  study
-}
-
 test "passages that several splices join have their memos in the earlier reading order" {
-  var study = study_of("Sam: Where?\nAna: Mill Road or Park Lane")
+  var study = visit_study("Sam: Where?\nAna: Mill Road or Park Lane")
   tag(edit study, first, "Road", "Lane", "Work", memo: "Third")
   tag(edit study, first, "Road", "Park", "Time")
   tag(edit study, first, "Mill", "Lane", "Place", memo: "Second")
@@ -38,7 +32,7 @@ test "passages that several splices join have their memos in the earlier reading
 }
 
 test "a passage that loses its part of a turn starts or ends in the next one along" {
-  var study = study_of("Sam: Why?\nAna: Wide awake.\nSam: And then?\nAna: I nap.")
+  var study = visit_study("Sam: Why?\nAna: Wide awake.\nSam: And then?\nAna: I nap.")
   tag(edit study, first, "awake.", "I", "Sleep")
   study.revise(revision_of(study, [(" awake.", ""), ("I ", "")]))
   expect study.codings.keys() == [between(study, first, "And", "then?")]
@@ -46,7 +40,7 @@ test "a passage that loses its part of a turn starts or ends in the next one alo
 }
 
 test "passages that differ only in spacing are joined just if a change reaches them" {
-  var study = study_of("Sam: Why?\nAna: Well, the\u{3000}rent is high.")
+  var study = visit_study("Sam: Why?\nAna: Well, the\u{3000}rent is high.")
   tag(edit study, first, "\u{3000}rent", "rent", "Rent", memo: "Spaced")
   tag(edit study, first, "rent", "rent", "Rent", memo: "Tight")
   tag(edit study, first, "rent", "is", "Rent", memo: "Long")
@@ -57,7 +51,7 @@ test "passages that differ only in spacing are joined just if a change reaches t
 }
 
 test "a revision that would leave a turn or a passage with no words changes nothing" {
-  var study = study_of("Sam: Why?\nAna: The rent is high.")
+  var study = visit_study("Sam: Why?\nAna: The rent is high.")
   tag(edit study, first, "rent", "rent", "Rent")
   before = copy study
   expect study.revise(revision_of(before, [each(("Why?", ""), (" rent ", " "))])) fails NoWords {}

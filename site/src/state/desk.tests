@@ -1,16 +1,10 @@
 import json
 import random
 import test_tabs { BrowserTab, becomes_true, css, open_tab }
-import ../browsing { open_study, tree_rows }
+import ../browsing { add_code, open_study, saved_study, tree_rows }
 import ../rules/fixture { paste, small_study }
 
 with test_tabs
-
-fn add_code(tab: BrowserTab, name: Str) {
-  tab.click("New code")
-  tab.type("Name", name)
-  tab.click("Save")
-}
 
 test "two tabs that work at once keep each other's changes" {
   first = open_study(Study("Shared"))
@@ -71,7 +65,7 @@ test "nothing that saves the study writes over work that the tab hasn't heard of
   add_code(tab, "One")
   add_code(tab, "Two")
   tab.click("Undo")
-  var theirs = try Study.from_json(try tab.stored(:unsent, "study"))
+  var theirs = saved_study(tab)
   _ = theirs.add_code("Theirs")
   tab.store(:unsent, "study", json.encode(theirs), is_heard: false)
   tab.click(each("Undo", "Redo", "Add a memo"))
@@ -112,10 +106,7 @@ test "no dialog that was left open takes back what another tab has changed" {
 const keep_this = "Keep this tab’s version"
 const keep_other = "Keep the other tab’s version"
 
-fn code_names(text: Str?) -> List<Text> {
-  found = Study.from_json(text else "") else panic("that isn't a study")
-  found.codebook.codes.map((_, code) => code.name)
-}
+fn code_names(study: Study) -> List<Text> { study.codebook.codes.map((_, code) => code.name) }
 
 test "a tab whose save failed asks before it replaces another tab's work" {
   set_time_limit(2m)
@@ -126,11 +117,11 @@ test "a tab whose save failed asks before it replaces another tab's work" {
   second = open_tab("/")
   add_code(second, "Theirs")
   add_code(first, "Later")
-  expect code_names(first.stored(:unsent, "study")) == ["Theirs"]
+  expect code_names(saved_study(first)) == ["Theirs"]
   first.click("Download this tab’s version")
   first.click("Download the other tab’s version")
-  expect first.downloads().map(file => code_names(file.text()).join(" "))
-    == ["Mine Later", "Theirs"]
+  versions = first.downloads().map(file => Study.from_json(file.text()) else panic("it's a backup"))
+  expect versions.map(it => code_names(it).join(" ")) == ["Mine Later", "Theirs"]
   (choice, rows) = each((keep_other, "Theirs 0"), (keep_this, "Mine 0, Later 0"))
   first.click(choice)
   for tab in [first, second] {
@@ -261,7 +252,7 @@ test "the question stays open, and either answer works, after both tabs take bac
   second = open_tab("/")
   add_code(second, "Theirs")
   for tab in [second, first] { tab.click("Undo") }
-  expect code_names(first.stored(:unsent, "study")).is_empty()
+  expect code_names(saved_study(first)).is_empty()
   (choice, rows) = each((keep_other, ""), (keep_this, "Mine 0"))
   first.click(choice)
   for tab in [first, second] {

@@ -1,5 +1,5 @@
 import test_tabs { BrowserTab, role }
-import ../browsing { open_study }
+import ../browsing { open_study, open_whole_turn }
 import ../rules/fixture { paste }
 import ../rules/study { Study }
 
@@ -10,8 +10,7 @@ fn open_picker(code_count: Int) -> BrowserTab {
   _ = paste(edit study, "Di", "I: Why?\nDi: Rent.")
   for number in 0..code_count { _ = study.add_code("Code {number}") }
   tab = open_study(study)
-  tab.click("Di, turn 2")
-  tab.click("Code this whole turn")
+  open_whole_turn(tab, "Di, turn 2")
   tab
 }
 

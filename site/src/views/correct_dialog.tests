@@ -1,6 +1,6 @@
 import json
 import test_tabs { BrowserTab, css }
-import ../browsing { open_study, pick_theme, select_words }
+import ../browsing { open_note, open_whole_turn, open_wide, quotes_of, saved_study, select_words }
 import ../rules/correcting
 import ../rules/fixture { between, clinic_study, paste, tag }
 import ../rules/interview { InterviewId }
@@ -24,13 +24,6 @@ fn misheard_study() -> Study {
   study
 }
 
-// No turn wraps in a window this wide.
-fn open_wide(study: Study) -> BrowserTab {
-  tab = open_study(study)
-  tab.resize(1600, 900)
-  tab
-}
-
 // `select_words` takes letters to be of one width, so a narrow first word needs a place to aim at.
 fn retype(tab: BrowserTab, words: Str, typed: Str, aim: Str? = none) {
   select_words(tab, aim else words.cut(' ').0, words.cut_last(' ').1 else words)
@@ -40,20 +33,13 @@ fn retype(tab: BrowserTab, words: Str, typed: Str, aim: Str? = none) {
 }
 
 fn retype_turn(tab: BrowserTab, menu: Str, typed: Str) {
-  for control in [menu, "Code this whole turn", "Correct these words"] { tab.click(control) }
+  open_whole_turn(tab, menu)
+  tab.click("Correct these words")
   tab.type(field, typed)
 }
 
-// With their memos.
-fn quotes(tab: BrowserTab, theme: Str) -> List<Text> {
-  pick_theme(tab, theme)
-  tab.texts(css("blockquote, .quote .memo"))
-}
-
-fn saved_turn(tab: BrowserTab, turn: Int) -> Text? {
-  (try Study.from_json(try tab.stored(:unsent, "study"))).interviews[InterviewId(
-    1
-  )].turns[turn].text
+fn saved_turn(tab: BrowserTab, turn: Int) -> Text {
+  saved_study(tab).interviews[InterviewId(1)].turns[turn].text
 }
 
 test "one word of a whole turn is corrected, in one step of Undo, and the findings follow" {
@@ -67,16 +53,16 @@ test "one word of a whole turn is corrected, in one step of Undo, and the findin
     expect tab.count(css(".hits li")) == hits
   }
 
-  expect quotes(tab, "Rent") == ["The café rent is high", "Firm"]
-  expect quotes(tab, "Bills") == ["high and the bills"]
-  expect quotes(tab, "Sleep") == ["awake. […] I nap."]
+  expect quotes_of(tab, "Rent") == ["The café rent is high", "Firm"]
+  expect quotes_of(tab, "Bills") == ["high and the bills"]
+  expect quotes_of(tab, "Sleep") == ["awake. […] I nap."]
   tab.click("Overlaps")
   expect tab.is_visible("Rent with Bills: 1") and not tab.is_visible("Rent with Sleep: 1")
   for control in ["Undo", "Transcripts"] { tab.click(control) }
-  expect quotes(tab, "Rent") == ["The rnet is high", "Firm"] and tab.is_disabled("Undo")
+  expect quotes_of(tab, "Rent") == ["The rnet is high", "Firm"] and tab.is_disabled("Undo")
   tab.click("Redo")
   tab.reload()
-  expect quotes(tab, "Rent") == ["The café rent is high", "Firm"]
+  expect quotes_of(tab, "Rent") == ["The café rent is high", "Firm"]
 }
 
 test "inserted words join only the passages that they're in, and aren't read for labels" {
@@ -88,9 +74,9 @@ test "inserted words join only the passages that they're in, and aren't read for
   tab.click("Save")
   expect tab.texts(css(".speaker")) == ["Sam", "Ana", "Sam", "Ana"]
   expect saved_turn(tab, 3) == "I nap. Rule one: sleep."
-  expect quotes(tab, "Rent") == ["The rnet is far too high", "Firm"]
-  expect quotes(tab, "Bills") == ["high and the bills"]
-  expect quotes(tab, "Sleep") == ["awake. […] I nap. Rule one: sleep."]
+  expect quotes_of(tab, "Rent") == ["The rnet is far too high", "Firm"]
+  expect quotes_of(tab, "Bills") == ["high and the bills"]
+  expect quotes_of(tab, "Sleep") == ["awake. […] I nap. Rule one: sleep."]
 }
 
 test "words can be deleted, but not the last of a passage or a turn" {
@@ -107,7 +93,8 @@ test "words can be deleted, but not the last of a passage or a turn" {
     tab.click("Cancel")
   }
 
-  expect quotes(tab, "Rent") == ["The rnet is", "Firm"] and quotes(tab, "Bills") == ["the bills"]
+  expect quotes_of(tab, "Rent") == ["The rnet is", "Firm"]
+    and quotes_of(tab, "Bills") == ["the bills"]
   tab.click("Overlaps")
   expect not tab.is_visible("Rent with Bills: 1")
   tab.click("In the same answer")
@@ -125,12 +112,12 @@ test "the page says first that passages will be stretched and joined" {
   ]
   tab.click("Save")
   expect tab.count(css(".margin-note")) == 2
-  tab.click(css(".margin-note", showing: "Place"))
+  open_note(tab, "Place")
   expect tab.texts(css(".applied .code-chip")) == ["Place", "Work"]
   expect tab.value("Memo on this passage") == "First\n\nSecond"
   expect tab.texts(css(".run.lit")) == ["[clinic]"]
   tab.click("Done")
-  expect quotes(tab, "Time") == ["[clinic] now."]
+  expect quotes_of(tab, "Time") == ["[clinic] now."]
 }
 
 test "the keys alone can correct the interviewer's turn" {
@@ -147,15 +134,15 @@ test "the keys alone can correct the interviewer's turn" {
 
 test "a passage of one turn can be corrected, and keeps a memo that's only just been typed" {
   tab = open_wide(misheard_study())
-  tab.click(css(".margin-note", showing: "Sleep"))
+  open_note(tab, "Sleep")
   expect not tab.is_visible("Correct these words")
   tab.click("Done")
-  tab.click(css(".margin-note", showing: "Bills"))
+  open_note(tab, "Bills")
   tab.type("Memo on this passage", "Gas")
   tab.click("Correct these words")
   tab.type(field, "high and the gas bills")
   tab.click("Save")
-  expect quotes(tab, "Bills") == ["high and the gas bills", "Gas"]
+  expect quotes_of(tab, "Bills") == ["high and the gas bills", "Gas"]
 }
 
 test "words that another tab has changed are left alone, even if this tab didn't hear" {
@@ -183,7 +170,7 @@ test "a passage that another tab has just made isn't stretched without a word" {
   expect tab.has_text(css(".alert"), "1 passage (Worry) will be stretched")
     and saved_turn(tab, 1) == misheard
   tab.click("Save")
-  expect quotes(tab, "Worry") == ["leave us"]
+  expect quotes_of(tab, "Worry") == ["leave us"]
 }
 
 test "a passage that's corrected gets the words that are added at its ends" {
@@ -193,12 +180,13 @@ test "a passage that's corrected gets the words that are added at its ends" {
   tag(edit study, visit, "We", "are", "Home")
   tag(edit study, visit, "safe", "here.", "Safety", memo: "Firm")
   tab = open_wide(study)
-  tab.click(css(".margin-note", showing: "Safety"))
+  open_note(tab, "Safety")
   tab.click("Correct these words")
   tab.type(field, "not safe here.")
   expect tab.count(css(".alert")) == 0
   tab.click("Save")
-  expect quotes(tab, "Safety") == ["not safe here.", "Firm"] and quotes(tab, "Home") == ["We are"]
+  expect quotes_of(tab, "Safety") == ["not safe here.", "Firm"]
+    and quotes_of(tab, "Home") == ["We are"]
   tab.click("Undo")
   expect tab.stored(:unsent, "study") == json.encode(study)
   for (words, typed, quote) in [
@@ -208,6 +196,6 @@ test "a passage that's corrected gets the words that are added at its ends" {
     tab.click("Transcripts")
     retype(tab, words, typed, aim: words[..2])
     tab.click("Save")
-    expect quotes(tab, "Safety") == [quote, "Firm"] and quotes(tab, "Home") == ["We are"]
+    expect quotes_of(tab, "Safety") == [quote, "Firm"] and quotes_of(tab, "Home") == ["We are"]
   }
 }

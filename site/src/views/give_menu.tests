@@ -1,8 +1,10 @@
 import csv
 import json
 import test_tabs { BrowserTab, css, in_row, role, wait }
-import ../browsing { open_study, pick_theme, select_words, tree_rows }
-import ../rules/fixture { between, paste, tag }
+import ../browsing {
+  open_note, open_study, open_wide, pick_theme, quotes_of, select_words, tree_rows,
+}
+import ../rules/fixture { between, paste, tag, visit_study }
 import ../rules/interview { InterviewId }
 import ../rules/study { Study }
 
@@ -27,19 +29,6 @@ fn coded_study() -> Study {
   tag(edit study, ana, "feel", "trapped", "Trapped")
   tag(edit study, ana, "I nap", "nap.", "Sleep")
   study
-}
-
-// No turn wraps in a window this wide.
-fn open_wide(study: Study) -> BrowserTab {
-  tab = open_study(study)
-  tab.resize(1600, 900)
-  tab
-}
-
-fn open_pasted(pasted: Str) -> BrowserTab {
-  var study = Study("Pasted")
-  _ = paste(edit study, "Visit", pasted)
-  open_wide(study)
 }
 
 fn give(tab: BrowserTab, speaker: Str) {
@@ -72,9 +61,7 @@ test "words that are given to the interviewer stop being evidence" {
   ]
   expect tab.texts(css(".margin-note .code-chip")) == ["Rent", "Trapped", "Sleep"]
   expect tree_rows(tab) == ["Rent 1", "Trapped 0", "Sleep 1"]
-  pick_theme(tab, "Rent")
-  expect tab.texts(css("blockquote, .quote .memo"))
-    == ["The rent is high. […] No, I manage.", "Firm"]
+  expect quotes_of(tab, "Rent") == ["The rent is high. […] No, I manage.", "Firm"]
   pick_theme(tab, "Trapped")
   expect tab.count(css("blockquote")) == 0
   pick_theme(tab, "Sleep")
@@ -100,7 +87,9 @@ test "the parts of a turn are separate answers, until one Undo joins them" {
 }
 
 test "given words aren't joined to their speaker's turn, and two turns can't be given" {
-  tab = open_pasted("Sam: Hello.\nAna: Hi.\nSam: Last one. Ana: why did you stay?\nAna: The pay.")
+  tab = open_wide(
+    visit_study("Sam: Hello.\nAna: Hi.\nSam: Last one. Ana: why did you stay?\nAna: The pay.")
+  )
   tab.type("Search what participants said", "stay")
   expect tab.count(css(".hits li")) == 1
   select_words(tab, "why", "stay")
@@ -132,7 +121,7 @@ test "a quote has no gap between neighboring turns, on the page or in an export"
 
 test "a coded passage can be given away, with a memo that's only just been typed" {
   tab = open_wide(coded_study())
-  tab.click(css(".margin-note", showing: "Trapped"))
+  open_note(tab, "Trapped")
   tab.type("Memo on this passage", "Leading")
   give(tab, "Interviewer")
   expect turns(tab)[2] == "Interviewer: feel trapped|?"
@@ -141,7 +130,7 @@ test "a coded passage can be given away, with a memo that's only just been typed
 
 test "an interview with no interviewer gets a new one, who takes nobody's label" {
   (label, added) = each(("Ana", "Interviewer"), ("INTERVIEWER", "Interviewer 2"))
-  tab = open_pasted("{label}: Tired today. Lonely too? Never.")
+  tab = open_wide(visit_study("{label}: Tired today. Lonely too? Never."))
   tab.click("Edit")
   tab.type("Role of {label}", "Participant")
   tab.click("Save")
@@ -152,7 +141,9 @@ test "an interview with no interviewer gets a new one, who takes nobody's label"
 }
 
 test "the menus offer a participant by her new name" {
-  tab = open_pasted("Sam: Where?\nAna: At St Mary’s with Pérez.\nSam: And now?\nAna: 我住在北京。")
+  tab = open_wide(
+    visit_study("Sam: Where?\nAna: At St Mary’s with Pérez.\nSam: And now?\nAna: 我住在北京。")
+  )
   tab.click("Edit")
   tab.type("Name of Ana", "Rosa")
   for control in ["Save", "Sam, turn 1"] { tab.click(control) }
@@ -163,7 +154,7 @@ test "the menus offer a participant by her new name" {
 }
 
 test "the menus add a label only where two choices would read alike" {
-  tab = open_pasted("Sam: Why?\nAna: Rent.\nDi: Bills.\nBo: Pay.\nCy: Sleep.")
+  tab = open_wide(visit_study("Sam: Why?\nAna: Rent.\nDi: Bills.\nBo: Pay.\nCy: Sleep."))
   tab.click("Edit")
   for (label, name) in [("Di", "Ana"), ("Bo", "SAM"), ("Cy", "Rosa")] {
     tab.type("Name of {label}", name)
@@ -175,7 +166,7 @@ test "the menus add a label only where two choices would read alike" {
 }
 
 test "the keys can give away a sentence from the search" {
-  tab = open_pasted(misread)
+  tab = open_wide(visit_study(misread))
   tab.type("Search what participants said", "trapped")
   tab.press_in(css(".hits button"), "enter")
   for key in ["shift+tab", "enter", "escape"] { tab.press(key) }
@@ -197,7 +188,7 @@ test "a tab that missed a division doesn't change the words that are now in a pa
   set_time_limit(2m)
   tab = open_wide(coded_study())
   act = each(Act.all)
-  tab.click(if act == :whole_turn { "Ana, turn 4" } else { css(".margin-note", showing: "Sleep") })
+  if act == :whole_turn { tab.click("Ana, turn 4") } else { open_note(tab, "Sleep") }
   tab.store(:unsent, "study", divided_elsewhere(), is_heard: false)
   match act {
     :code => tab.click(role(:option, "Rent"))

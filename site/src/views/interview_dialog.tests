@@ -1,5 +1,5 @@
 import test_tabs { BrowserTab, css }
-import ../browsing { open_study, tree_rows }
+import ../browsing { open_study, saved_study, tree_rows }
 import ../rules/fixture { paste, tag }
 import ../rules/study { Study }
 
@@ -54,7 +54,7 @@ test "canceling the question saves nothing, and goes back to the form" {
   rename(tab, "Ana", "Rosa")
   each(tab.click(css(".rename-question button", text: "Cancel")), tab.press("escape"))
   expect tab.value("Name of Ana") == "Rosa" and not tab.is_visible(everywhere)
-  expect Study.from_json(try tab.stored(:unsent, "study")) == ana_twice()
+  expect saved_study(tab) == ana_twice()
 }
 
 test "each person who's renamed gets a question, even one who only has a second label" {
@@ -71,5 +71,5 @@ test "each person who's renamed gets a question, even one who only has a second 
   tab.click(everywhere)
   expect tab.texts(css(".speaker"))[..4] == ["I", "Rosa", "Mia", "Mia"]
   tab.click("Undo")
-  expect Study.from_json(try tab.stored(:unsent, "study")) == study
+  expect saved_study(tab) == study
 }

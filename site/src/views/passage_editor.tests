@@ -1,7 +1,9 @@
 import test_tabs { BrowserTab, css, role, wait }
-import ../browsing { give_code, open_small_study, open_study, select_words, tree_rows }
-import ../rules/fixture { paste }
-import ../rules/study { Study }
+import ../browsing {
+  add_code, give_code, open_note, open_small_study, open_study, open_whole_turn, saved_study,
+  select_words, tree_rows,
+}
+import ../rules/fixture { visit_study }
 
 with test_tabs
 
@@ -10,13 +12,10 @@ const memo = "Memo on this passage"
 
 fn margin(tab: BrowserTab) -> List<Text> { tab.texts(css(".margin-note .code-chip")) }
 
-fn open_note(tab: BrowserTab, code: Str) { tab.click(css(".margin-note", showing: code)) }
-
 test "a whole turn gets a new nested code, which Undo takes back" {
   tab = open_small_study()
   tab.click("Cy at work")
-  tab.click("Cy, turn 2")
-  tab.click("Code this whole turn")
+  open_whole_turn(tab, "Cy, turn 2")
   expect tab.is_focused(picker)
   tab.type(picker, "Mood>Calm")
   expect tab.texts(role(:option)) == ["New code “Mood > Calm”"]
@@ -90,9 +89,7 @@ test "the picker says where a new code will really go, and makes no other" {
 
 test "a code is found by its name, even if that has a > in it" {
   tab = open_small_study()
-  tab.click("New code")
-  tab.type("Name", "Shifts > 12 hours")
-  tab.click("Save")
+  add_code(tab, "Shifts > 12 hours")
   open_note(tab, "Bills")
   tab.type(picker, "Shifts > 12 hours")
   expect tab.texts(role(:option)) == ["Shifts > 12 hours"]
@@ -100,12 +97,8 @@ test "a code is found by its name, even if that has a > in it" {
 
 // The words "rent is high." are selected, and there's a code called Damp.
 fn open_editor() -> BrowserTab {
-  var study = Study("Homes")
-  _ = paste(
-    edit study,
-    "Visit",
-    "Sam: Why?\nAna: The flat is damp. The rent is high.\nSam: Oh?\nAna: Yes.",
-  )
+  var study =
+    visit_study("Sam: Why?\nAna: The flat is damp. The rent is high.\nSam: Oh?\nAna: Yes.")
   _ = study.add_code("Damp")
   tab = open_study(study)
   select_words(tab, "rent", "high.")
@@ -114,7 +107,7 @@ fn open_editor() -> BrowserTab {
 
 // Each saved passage's codes and memo.
 fn saved_codings(tab: BrowserTab) -> List<Text> {
-  study = Study.from_json(tab.stored(:unsent, "study") else "") else panic("it was saved")
+  study = saved_study(tab)
   study.codings.map(
     (_, it) => "{it.codes.keys().map(id => study.codebook.codes[id].name).join(", ")}: {it.memo}"
   )

@@ -1,5 +1,7 @@
 import test_tabs { css }
-import ../browsing { drag, give_code, open_small_study, open_study, open_visit }
+import ../browsing {
+  drag, give_code, open_small_study, open_study, open_whole_turn, paste_into_empty_study,
+}
 import ../rules/study { Study }
 
 with test_tabs
@@ -60,12 +62,12 @@ test "two nameless speakers who are made participants are two people" {
 }
 
 test "two parents who differ only in their brackets are counted and quoted apart" {
-  tab = open_visit(
+  tab = paste_into_empty_study(
     "Sam: Who pays the rent? / Parent (mother): I do. / Parent (father): I never do. / Sam: Is it hard? / Parent (mother): Very. / Sam: And for you? / Parent (father): Not at all."
   )
   (mother, father) = ("Parent (mother)", "Parent (father)")
   expect tab.texts(css(".speaker")) == ["Sam", mother, father, "Sam", mother, "Sam", father]
-  for control in ["{mother}, turn 2", "Code this whole turn"] { tab.click(control) }
+  open_whole_turn(tab, "{mother}, turn 2")
   give_code(tab, "Rent")
   tab.click("Themes")
   expect tab.texts(css(".reach")) == ["Raised by 1 of 2 participants, in 1 quote."]
@@ -73,7 +75,7 @@ test "two parents who differ only in their brackets are counted and quoted apart
 }
 
 test "a label with a ? or a ! isn't quoted as the participant's words" {
-  tab = open_visit(
+  tab = paste_into_empty_study(
     "Sam: Who pays? / Ana: I do. / Sam?: Is the rent too high? / Ana: Yes. / Sam: Why? / Ana: It rose. / Sam (Laughs!): That's robbery. / Ana: It is."
   )
   expect tab.texts(css(".speaker"))
@@ -93,7 +95,7 @@ test "a label with a ? or a ! isn't quoted as the participant's words" {
 }
 
 test "a caption's markup and comments aren't anyone's words" {
-  tab = open_visit("""
+  tab = paste_into_empty_study("""
     WEBVTT
 
     00:01.000 --> 00:02.000

@@ -1,6 +1,6 @@
 import json
 import test_tabs { BrowserTab, css }
-import ../browsing { open_study, pick_theme, tree_rows }
+import ../browsing { open_study, pick_theme, saved_study, tree_rows }
 import ../rules/fixture { clinic_study, paste, tag }
 import ../rules/replacing
 import ../rules/study { Study }
@@ -11,7 +11,8 @@ const button = "Replace ticked"
 const participant = "Match 1: Participant, everywhere"
 const lines = "Sam: Why, Ana?\nAna: Ana’s rent is high, said ANA to Anabel."
 
-fn homes() -> Study {
+// Her name is in titles, labels, turns and a memo.
+fn ana_everywhere() -> Study {
   var study = Study("Homes")
   for (title, memo) in [("Ana at home", "Ask Ana"), ("Ana at work", "")] {
     id = paste(edit study, title, lines)
@@ -30,11 +31,9 @@ fn find(tab: BrowserTab, phrase: Str, replacement: Str) {
 
 fn count(tab: BrowserTab) -> Text { tab.texts(css("dialog strong.count")).join("") }
 
-fn saved(tab: BrowserTab) -> Study? { Study.from_json(try tab.stored(:unsent, "study")) }
-
 test "every match is listed, then replaced in the page and its files, and one Undo brings all back" {
   set_time_limit(2m)
-  tab = open_study(homes())
+  tab = open_study(ana_everywhere())
   find(tab, "ana", "Rosa")
   (places, words) = (tab.texts(css(".place")), tab.texts(css(".around")))
   expect count(tab) == "12 matches, 12 ticked."
@@ -65,11 +64,11 @@ test "every match is listed, then replaced in the page and its files, and one Un
   files = tab.downloads().map(file => file.text())
   expect files.map(text => (text.lower_ascii().count("ana"), text.count("Anabel"))) == [(2, 2); 3]
   tab.click("Undo")
-  expect saved(tab) == homes() and tab.is_disabled("Undo")
+  expect saved_study(tab) == ana_everywhere() and tab.is_disabled("Undo")
 }
 
 test "matches that are unticked stay, and the replacement isn't searched again" {
-  tab = open_study(homes())
+  tab = open_study(ana_everywhere())
   find(tab, "Ana", "Ana Maria")
   for control in [participant, "Match 9: Ana at home, turn 2 (Ana)"] { tab.click(control) }
   expect count(tab) == "12 matches, 10 ticked."
@@ -84,26 +83,26 @@ test "matches that are unticked stay, and the replacement isn't searched again" 
 }
 
 // Each clash has the start of what the page says, and the match that causes it.
-fn refuses_until_unticked(phrase: Str, replacement: Str, clashes: [(Str, Str)]) -> Study? {
-  var study = homes()
+fn refuses_until_unticked(phrase: Str, replacement: Str, clashes: [(Str, Str)]) -> Study {
+  var study = ana_everywhere()
   _ = study.add_code("Costs")
   _ = paste(edit study, "Phone", "Sam: Why?\nBo: Bills.")
   tab = open_study(study)
   find(tab, phrase, replacement)
   for (clash, cause) in clashes {
     expect tab.texts(css("dialog .alert"))[0].starts_with("{clash} would have the same name.")
-    expect tab.is_disabled(button) and saved(tab) == study
+    expect tab.is_disabled(button) and saved_study(tab) == study
     tab.click(cause)
   }
 
   tab.click(button)
-  expect saved(tab) != study and tree_rows(tab) == ["Rent 1", "Costs 0"]
-  saved(tab)
+  expect saved_study(tab) != study and tree_rows(tab) == ["Rent 1", "Costs 0"]
+  saved_study(tab)
 }
 
 test "two participants can't get one name" {
   after = refuses_until_unticked("Ana", "bo", [("The participants “Ana” and “Bo”", participant)])
-  expect (try after).participants() == ["Ana", "Bo"]
+  expect after.participants() == ["Ana", "Bo"]
 }
 
 test "two labels of one interview can't get one name" {
@@ -111,7 +110,7 @@ test "two labels of one interview can't get one name" {
     ("In “Ana at home”, the labels “Sam” and “Ana”", "Match 3: Ana at home, speaker’s label"),
     ("In “Ana at work”, the labels “Sam” and “Ana”", "Match 5: Ana at work, speaker’s label"),
   ])
-  expect (try after).participants() == ["Sam", "Bo"]
+  expect after.participants() == ["Sam", "Bo"]
 }
 
 test "two codes can't get one name" {
@@ -141,7 +140,7 @@ test "the keys alone can replace, and the page says first what happens to passag
 }
 
 test "nothing is replaced with a blank, without matches, or before they've been listed" {
-  tab = open_study(homes())
+  tab = open_study(ana_everywhere())
   find(tab, "Ana", " \u{a0}")
   expect tab.is_disabled(button) and tab.has_text(css("dialog .alert"), "Type a replacement")
   tab.type("Replacement", "Rosa")
@@ -155,16 +154,16 @@ test "nothing is replaced with a blank, without matches, or before they've been 
 
 test "after another tab's change, the matches have to be found again, and keep their ticks" {
   set_time_limit(2m)
-  var theirs = homes()
+  var theirs = ana_everywhere()
   _ = paste(edit theirs, "Phone", "Sam: Why?\nBo: Ask Ana.")
-  tab = open_study(homes())
+  tab = open_study(ana_everywhere())
   find(tab, "Ana", "Rosa")
   tab.click(participant)
   is_heard = each(true, false)
   tab.store(:unsent, "study", json.encode(theirs), is_heard: is_heard)
   if not is_heard { tab.click(button) }
   expect tab.has_text(css("dialog .alert"), "The study has changed") and tab.is_disabled(button)
-  expect saved(tab) == theirs
+  expect saved_study(tab) == theirs
   tab.click("Find matches")
   expect count(tab) == "13 matches, 12 ticked." and not tab.is_checked(participant)
 }
@@ -173,10 +172,10 @@ type Act = edit_interview | give_turn | give_words
 
 test "a tab that missed a replacement doesn't bring an old label back" {
   set_time_limit(2m)
-  var theirs = homes()
+  var theirs = ana_everywhere()
   names = replacing.matches(theirs, "Ana").filter(it => it.place is :field(_))
-  replacing.replace_in(edit theirs, Plan(homes(), names, "Eva"))
-  tab = open_study(homes())
+  replacing.replace_in(edit theirs, Plan(ana_everywhere(), names, "Eva"))
+  tab = open_study(ana_everywhere())
   controls: List<Text> = match each(Act.all) {
     :edit_interview => ["Edit", "Save"]
     :give_turn => ["Sam, turn 1", "Said by Ana"]
@@ -186,5 +185,5 @@ test "a tab that missed a replacement doesn't bring an old label back" {
   for control in controls[..controls.size - 1] { tab.click(control) }
   tab.store(:unsent, "study", json.encode(theirs), is_heard: false)
   tab.click(controls[controls.size - 1])
-  expect saved(tab) == theirs and tab.texts(css(".speaker")) == ["Sam", "Eva"]
+  expect saved_study(tab) == theirs and tab.texts(css(".speaker")) == ["Sam", "Eva"]
 }

@@ -1,5 +1,5 @@
 import test_tabs { BrowserTab, css, open_tab, role, wait }
-import ../browsing { open_small_study, tree_rows }
+import ../browsing { add_code, open_small_study, tree_rows }
 
 with test_tabs
 
@@ -58,9 +58,7 @@ test "a saved study that can't be read can be downloaded, even after other work 
   tab.reload()
   expect tab.has_text(css(".banner"), "can’t be read")
   tab.click("Download its text")
-  tab.click("New code")
-  tab.type("Name", "One")
-  tab.click("Save")
+  add_code(tab, "One")
   tab.reload()
   tab.click("Study menu")
   tab.click("Download the unreadable study")

@@ -1,6 +1,6 @@
 import json
 import test_tabs { BrowserTab, css }
-import ../browsing { open_study, pick_theme, select_words, tree_rows }
+import ../browsing { open_study, quotes, quotes_of, select_words, tree_rows }
 import ../rules/fixture { homes_study, tag }
 import ../rules/interview { InterviewId }
 import ../rules/study { Study }
@@ -16,9 +16,6 @@ fn open_with_context(study: Study) -> BrowserTab {
   tab.click(switch)
   tab
 }
-
-// With their memos.
-fn quotes(tab: BrowserTab) -> List<Text> { tab.texts(css("blockquote, .quote .memo")) }
 
 test "the switch widens a quote from the keyboard, saves nothing, and is off after a reload" {
   tab = open_study(homes_study(), screen: "themes")
@@ -40,14 +37,10 @@ test "the switch stays on from theme to theme, and context can be in the speaker
   tag(edit study, visit, "My son", "My son", "Health")
   tag(edit study, visit, "may leave.", "leave.", "Moving")
   tab = open_with_context(study)
-  pick_theme(tab, "Home")
-  expect quotes(tab) == ["We moved in May. {widened_rent}"]
-  pick_theme(tab, "Sleep")
-  expect quotes(tab) == ["I work Sundays now. Nobody sleeps. My son coughs!"]
-  pick_theme(tab, "Health")
-  expect quotes(tab) == ["Nobody sleeps. My son coughs! Is it the walls?"]
-  pick_theme(tab, "Moving")
-  expect quotes(tab) == ["Is it the walls? We may leave."]
+  expect quotes_of(tab, "Home") == ["We moved in May. {widened_rent}"]
+  expect quotes_of(tab, "Sleep") == ["I work Sundays now. Nobody sleeps. My son coughs!"]
+  expect quotes_of(tab, "Health") == ["Nobody sleeps. My son coughs! Is it the walls?"]
+  expect quotes_of(tab, "Moving") == ["Is it the walls? We may leave."]
   tab.click("Visit")
   expect tab.texts(css(".run.lit")) == ["may leave."]
 }

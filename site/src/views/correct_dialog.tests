@@ -1,8 +1,10 @@
 import json
 import test_tabs { BrowserTab, css }
-import ../browsing { open_note, open_whole_turn, open_wide, quotes_of, saved_study, select_words }
+import ../browsing {
+  open_note, open_study, open_whole_turn, open_wide, quotes_of, saved_study, select_words,
+}
 import ../rules/correcting
-import ../rules/fixture { between, clinic_study, paste, tag }
+import ../rules/fixture { between, clinic_study, paste, tag, visit_study }
 import ../rules/interview { InterviewId }
 import ../rules/study { Study }
 
@@ -198,4 +200,40 @@ test "a passage that's corrected gets the words that are added at its ends" {
     tab.click("Save")
     expect quotes_of(tab, "Safety") == [quote, "Firm"] and quotes_of(tab, "Home") == ["We are"]
   }
+}
+
+test "words that are added at both ends stretch and join the passages that had a part" {
+  var study = visit_study("Sam: Why?\nAna: We are safe here.\nSam: Oh?\nAna: Yes.")
+  tag(edit study, InterviewId(1), "safe", "here.", "Safety", memo: "Firm")
+  tag(edit study, InterviewId(1), "safe", "safe", "Word")
+  tag(edit study, InterviewId(1), "here.", "Yes.", "Place")
+  tab = open_wide(study)
+  open_note(tab, "Safety")
+  tab.click("Correct these words")
+  tab.type(field, "not safe here. Ever.")
+  expect tab.texts(css(".alert")) == [
+    "2 passages (Word, Place) will be stretched to take in all the new words.",
+    "2 passages (Word, Safety) will be joined where they cover the same words, with all their codes and memos.",
+  ]
+  tab.click("Save")
+  for theme in ["Safety", "Word"] {
+    expect quotes_of(tab, theme) == ["not safe here. Ever.", "Firm"]
+  }
+
+  expect quotes_of(tab, "Place") == ["not safe here. Ever. […] Yes."]
+}
+
+test "a passage that has outlasted its code is named by its memo, and can't be emptied" {
+  var study = visit_study("Sam: Where?\nAna: At Mill Road now.\nSam: Oh?\nAna: Yes.")
+  tag(edit study, InterviewId(1), "Mill", "Mill", "Place", memo: "Check")
+  tag(edit study, InterviewId(1), "Yes.", "Yes.", "Place")
+  tab = open_study(study, screen: "themes")
+  for control in ["More", "Delete code"] { tab.click(control) }
+  expect tab.has_text(css("dialog"), "It comes off 2 passages")
+  for control in ["Delete", "Transcripts"] { tab.click(control) }
+  expect tab.texts(css(".margin-note")) == ["Check"]
+  retype_turn(tab, "Ana, turn 2", "At Road now.")
+  expect tab.is_disabled("Save")
+  expect tab.texts(css(".alert"))
+    == ["That would leave 1 passage (memo “Check”) with no words. Type “[removed]” instead."]
 }

@@ -1,7 +1,7 @@
 import test_tabs { BrowserTab, css, role, wait }
 import ../browsing {
-  add_code, give_code, open_note, open_small_study, open_study, open_whole_turn, saved_study,
-  select_words, tree_rows,
+  add_code, give_code, open_note, open_small_study, open_study, open_whole_turn,
+  paste_into_empty_study, saved_study, select_words, tree_rows,
 }
 import ../rules/fixture { visit_study }
 
@@ -173,4 +173,20 @@ test "in a field that's being typed in, the keys take back and restore just the 
   expect tab.value(field) == "" and margin(tab) == ["Rent"]
   tab.press("ctrl+shift+z")
   expect tab.value(field) == "d" and margin(tab) == ["Rent"]
+}
+
+test "in a field that has just been emptied, Redo comes before restoring the typing" {
+  tab = paste_into_empty_study("Sam: Why? / Ana: Rent. / Sam: Oh? / Ana: Yes.")
+  open_whole_turn(tab, "Ana, turn 2")
+  tab.type(memo, "very firm")
+  give_code(tab, "Rent")
+  tab.press("ctrl+z")
+  expect saved_codings(tab) == [": very firm"] and tab.value(memo) == "very firm"
+  tab.press("d")
+  expect tab.value(picker) == "d"
+  tab.press("ctrl+z")
+  expect tab.value(picker) == "" and saved_codings(tab) == [": very firm"]
+  tab.press("ctrl+shift+z")
+  expect tab.value(picker) == "" and saved_codings(tab) == ["Rent: very firm"]
+  expect tab.value(memo) == "very firm"
 }

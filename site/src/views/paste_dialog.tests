@@ -1,7 +1,9 @@
 import test_tabs { css }
 import ../browsing {
   drag, give_code, open_small_study, open_study, open_whole_turn, paste_into_empty_study,
+  saved_study,
 }
+import ../rules/interview { InterviewId }
 import ../rules/study { Study }
 
 with test_tabs
@@ -119,4 +121,62 @@ test "a caption's markup and comments aren't anyone's words" {
   expect tab.texts(css(".speaker")) == ["Sam", "Ana", "Sam", "Ana"]
   expect tab.texts(css(".words"))
     == ["Why?", "The rent is high and it keeps rising. Gas & light too.", "And?", "No."]
+}
+
+test "a later aside doesn't make a third parent" {
+  tab = paste_into_empty_study(
+    "Sam: Who? / Parent (mother): Me. / Parent (father): No. / Sam: Why? / Parent (mother) (laughs): Habit. / Parent (father): True."
+  )
+  (mother, father) = ("Parent (mother)", "Parent (father)")
+  expect tab.texts(css(".speaker")) == ["Sam", mother, father, "Sam", mother, father]
+  expect tab.texts(css(".words")) == ["Who?", "Me.", "No.", "Why?", "Habit.", "True."]
+  expect saved_study(tab).participants() == [mother, father]
+}
+
+test "numbered captions lose their style tags, and keep other tags and codes" {
+  tab = paste_into_empty_study("""
+    1
+    00:00:01,000 --> 00:00:02,000
+    Sam: Why?
+
+    2
+    00:00:03,000 --> 00:00:05,000
+    Ana: <i>Rent</i> &amp; &quot;bills&quot;
+    <laughs> mostly.
+
+    3
+    00:00:06,000 --> 00:00:07,000
+    Sam: And?
+
+    4
+    00:00:08,000 --> 00:00:09,000
+    Ana: No.
+    """)
+  expect tab.texts(css(".speaker")) == ["Sam", "Ana", "Sam", "Ana"]
+  expect tab.texts(css(".words"))
+    == ["Why?", "Rent & &quot;bills&quot; <laughs> mostly.", "And?", "No."]
+}
+
+test "a numbered speaker is named after the interview, and a stamp in her turn is dropped" {
+  tab = paste_into_empty_study("""
+    Speaker 1 (00:03):
+    Why?
+
+    Speaker 2 (00:09):
+    Rent.
+
+    (00:15)
+    It rose.
+
+    Speaker 1 (01:00:20):
+    And?
+
+    Speaker 2 (01:00:25):
+    Bills.
+    """)
+  expect tab.texts(css(".speaker")) == ["Speaker 1", "Visit", "Speaker 1", "Visit"]
+  visit = saved_study(tab).interviews[InterviewId(1)]
+  expect visit.roles["Speaker 1"] == :interviewer
+  expect visit.roles["Speaker 2"] == :participant("Visit")
+  expect visit.turns.map(turn => turn.text) == ["Why?", "Rent.\nIt rose.", "And?", "Bills."]
 }

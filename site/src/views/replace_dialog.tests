@@ -1,6 +1,8 @@
 import json
 import test_tabs { BrowserTab, css }
-import ../browsing { open_study, pick_theme, saved_study, tree_rows }
+import ../browsing {
+  add_code, open_study, paste_into_empty_study, pick_theme, saved_study, tree_rows,
+}
 import ../rules/fixture { clinic_study, paste, tag }
 import ../rules/replacing
 import ../rules/study { Study }
@@ -186,4 +188,19 @@ test "a tab that missed a replacement doesn't bring an old label back" {
   tab.store(:unsent, "study", json.encode(theirs), is_heard: false)
   tab.click(controls[controls.size - 1])
   expect saved_study(tab) == theirs and tab.texts(css(".speaker")) == ["Sam", "Eva"]
+}
+
+test "a merged code's name is replaced under its memo, and tidied" {
+  tab = paste_into_empty_study("Sam: Why? / Ana: Rent. / Sam: Oh? / Ana: Yes.")
+  for name in ["Leeds", "Place"] { add_code(tab, name) }
+  pick_theme(tab, "Leeds")
+  tab.click("Add a memo")
+  tab.type("Memo 1", "Ask again")
+  tab.click("Merge")
+  tab.type("Merge into", "Place")
+  tab.click("Merge codes")
+  find(tab, "leeds", " City ")
+  expect tab.texts(css(".place")) == ["Merged code’s name, under a memo on “Place”"]
+  tab.click(button)
+  expect tab.value("Memo 1") == "Ask again" and tab.is_visible("First written on “City”")
 }

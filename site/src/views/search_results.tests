@@ -1,5 +1,5 @@
 import test_tabs { css }
-import ../browsing { open_small_study }
+import ../browsing { open_small_study, paste_into_empty_study }
 
 with test_tabs
 
@@ -15,4 +15,11 @@ test "a search finds participants' sentences, each once, and opens one for codin
   expect tab.texts(css(".hits mark")) == ["café"]
   tab.click(css(".hits button"))
   expect tab.texts(css(".run.lit")) == ["I nap at the café."]
+}
+
+test "a search counts every sentence, and lists the first 100" {
+  tab = paste_into_empty_study("Sam: Why? / Ana: The rent rose. / ".repeat(101))
+  tab.type(field, "rent")
+  expect tab.is_visible("101 sentences from 1 participant. These are the first 100.")
+  expect tab.count(css(".hits li")) == 100
 }

@@ -1,7 +1,8 @@
 // An interview is its turns, and what each of its speakers counts as.
 import json { Json }
 import unicode
-import ./labels
+import ./reading/brackets
+import ./reading/labels
 import ./transcript { Turn, no_speaker }
 import ./typed_name
 
@@ -93,8 +94,8 @@ fn usual_label(speaker: Str, speakers: [Text]) -> Text {
     return found
   }
 
-  unmarked = labels.with_plain_brackets(speaker)
-  speakers.first_where(it => unicode.equals_no_case(labels.with_plain_brackets(it), unmarked))
+  unmarked = brackets.with_plain_notes(speaker)
+  speakers.first_where(it => unicode.equals_no_case(brackets.with_plain_notes(it), unmarked))
     else speaker
 }
 

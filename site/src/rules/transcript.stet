@@ -2,9 +2,11 @@
 // to a participant, so a doubtful line starts a turn of its own.
 import json { Json }
 import unicode
-import ./captions { is_cue_time }
-import ./labels { Labeled }
-import ./namesakes { Namesakes }
+import ./reading/brackets
+import ./reading/times
+import ./reading/captions { is_cue_time }
+import ./reading/labels { Labeled }
+import ./reading/namesakes { Namesakes }
 import ./typed_name
 
 // The speaker of whatever comes before the first label, such as a title.
@@ -97,21 +99,21 @@ fn find_spoken_times(lines: [Text], speakers: Map<Text, Text>) -> Set<Text> {
   var labeled = List<(Int, Labeled)>(), untimed = Set<Text>()
   for index, line in lines {
     found = read_label(line, speakers) else continue
-    if not labels.has_time(line, found) { untimed.add(found.label) }
+    if not is_timed(line, found) { untimed.add(found.label) }
     labeled.push((index, found))
   }
 
   var timed = List<TimedLine>(), turn = 0
   for (index, found) in labeled {
     line = lines[index]
-    if not labels.has_time(line, found) {
+    if not is_timed(line, found) {
       turn += 1
       continue
     }
 
     is_heading =
       found.words.is_empty() and labels.read_explicit(line) is none and not line.ends_with(":")
-    is_clause = labels.has_time_of_day(line, found.label) and not untimed.has(found.label)
+    is_clause = reads_as_clause(line, found.label) and not untimed.has(found.label)
     words = if is_heading { words_under(lines[index + 1..], speakers) } else { found.words }
     begins_sentence = not (words.is_empty() or labels.starts_small(words))
     latest = TimedLine { line, label: found.label, turn, begins_sentence }
@@ -162,7 +164,7 @@ fn add_stretch(
   var rest = copy stretch, at = 0
   while rest.text.bytes.get(at) is some(byte) {
     var next: Stretch? = none
-    if labels.closing_for(byte) is some(closing) {
+    if brackets.closing_for(byte) is some(closing) {
       next = read_remark(rest.text[at..], speakers)
       open.push(Bracket { closing, interrupted: if next is none { none } else { rest.speaker } })
     } else if open.find_last_where(bracket => bracket.closes_at(rest.text, at)) is some(index) {
@@ -184,7 +186,7 @@ fn add_stretch(
 
 // Reads the label in the bracket that `text` starts with. The words are all the rest of the text.
 fn read_remark(text: Str, speakers: Map<Text, Text>) -> Stretch? {
-  end = labels.find_closing(text) else text.size
+  end = brackets.find_closing(text) else text.size
   remark = try (read_label(text[1..end], speakers) else read_interviewer(text[..end]))
   if remark.words.is_empty() {
     none
@@ -241,11 +243,11 @@ fn is_spoken(previous: Str, line: Str, next: Str) -> Bool {
     return not (line.is_empty() or previous.is_empty() or labels.is_line_number(line))
   }
 
-  if not labels.is_stamp(line) { return true }
-  times = labels.times_of(line)
+  if not is_stamp(line) { return true }
+  written = times.read(line)
   ends_turn = next.is_empty() or labels.read(next) is not none
-  fits_turn = if ends_turn { previous.ends_with(":") } else { times.size > 1 }
-  times.all(it => labels.is_time_of_day(it)) and (stops_mid_sentence(previous) or fits_turn)
+  fits_turn = if ends_turn { previous.ends_with(":") } else { written.size > 1 }
+  written.all(it => times.is_time_of_day(it)) and (stops_mid_sentence(previous) or fits_turn)
 }
 
 fn stops_mid_sentence(line: Str) -> Bool {
@@ -281,7 +283,7 @@ fn find_speakers(lines: [Text]) -> Map<Text, Text> {
 // "Sam?" is a label wherever "Sam" would be, and "Sam (Laughs)" wherever "Sam (Laughs!)" would.
 fn add_variants(edit speakers: Map<Text, Text>) {
   for name, label in copy speakers {
-    _ = speakers.get_or_insert(labels.with_plain_brackets(name), label)
+    _ = speakers.get_or_insert(brackets.with_plain_notes(name), label)
     if not labels.is_guess(label) { _ = speakers.get_or_insert("{name}?", "{label}?") }
   }
 }
@@ -304,15 +306,15 @@ fn with_namesakes_parted(speakers: Map<Text, Text>, written: [Text]) -> Map<Text
 // "until 6:30" has the form of the heading "Ana 6:30". It's speech if it carries on a turn whose
 // own label had no such time. So is "Really? [12:03]", unless that turn had a heading.
 fn possible_labels(lines: [Text]) -> List<Text> {
-  var found = List<Text>(), was_timed = true, was_heading = true
+  var found = List<Text>(), was_clause = true, was_heading = true
   for index, line in lines {
     label = labels.read(line)?.label else continue
-    is_timed = labels.has_time_of_day(line, label)
+    is_clause = reads_as_clause(line, label)
     is_heading = labels.read_explicit(line) is none
-    if is_timed and not was_timed and carries_on(lines[index - 1], line) { continue }
+    if is_clause and not was_clause and carries_on(lines[index - 1], line) { continue }
     if is_heading and not was_heading and labels.is_guess(label) { continue }
     found.push(label)
-    if labels.reads_like_name(label) { (was_timed, was_heading) = (is_timed, is_heading) }
+    if labels.reads_like_name(label) { (was_clause, was_heading) = (is_clause, is_heading) }
   }
 
   found
@@ -323,7 +325,7 @@ fn carries_on(previous: Str, line: Str) -> Bool {
 }
 
 fn speaker_of(found: Labeled, speakers: Map<Text, Text>) -> Text? {
-  spellings = [found.label, found.whole].flat_map(it => [it, labels.with_plain_brackets(it)])
+  spellings = [found.label, found.whole].flat_map(it => [it, brackets.with_plain_notes(it)])
   for label in Set.of(spellings) {
     if speakers.get(typed_name.key(label)) is some(known) { return known }
   }
@@ -358,9 +360,7 @@ fn split_before_labels(line: Str, speakers: Map<Text, Text>) -> List<Text> {
 
     // A time stamp or a line number can end as a sentence does, but nobody said it.
     part = line[start..at].trim()
-    if not (labels.is_stamp(part) or (start == 0 and labels.is_line_number(part))) {
-      parts.push(part)
-    }
+    if not (is_stamp(part) or (start == 0 and labels.is_line_number(part))) { parts.push(part) }
 
     (start, earliest) = (at, at + past_leading_time(line[at..]))
   }
@@ -371,8 +371,8 @@ fn split_before_labels(line: Str, speakers: Map<Text, Text>) -> List<Text> {
 
 // The stop in "00:05.250" ends no sentence, and a stamp stays with the label after it.
 fn past_leading_time(text: Str) -> Int {
-  size = labels.leading_time_size(text)
-  if labels.is_stamp(text[..size]) { size + 2 } else { size }
+  size = times.leading_size(text)
+  if is_stamp(text[..size]) { size + 2 } else { size }
 }
 
 fn starts_turn(before: Str, after: Str, speakers: Map<Text, Text>) -> Bool {
@@ -392,4 +392,20 @@ fn ends_sentence(text: Str) -> Bool {
   if titles.any(title => words.ends_with(title)) { return false }
   is_cut_off = words.ends_with("-") and not words.ends_with(" -") and words != "-"
   is_cut_off or sentence_ends.any(mark => words.ends_with(mark))
+}
+
+// Whether the line is a time or a range, and nothing more. "6:30." and "6:30)" end something that
+// was said.
+fn is_stamp(line: Str) -> Bool {
+  not times.read(line).is_empty()
+    and (line[0] is '[' | '(' or line[line.size - 1] is '0'..='9' | ':')
+}
+
+// Whether the line has any time before its words.
+fn is_timed(line: Str, found: Labeled) -> Bool { times.appear_in(line.trim_suffix(found.words)) }
+
+// Whether the label is followed by a time of day. "Ana 6:30" is, and so is "until 6:30".
+fn reads_as_clause(line: Str, label: Str) -> Bool {
+  rest = line.strip_prefix("{label} ") else return false
+  times.is_time_of_day(rest.cut(' ').0.trim_suffix(":"))
 }

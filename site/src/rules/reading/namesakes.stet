@@ -1,26 +1,27 @@
 // A bracket after a name may be an aside, as in "Sam (laughs)", or may be all that tells "Parent
 // (mother)" from "Parent (father)". It takes all of a transcript's labels to know which.
+import ./brackets
 import ./labels
-import ./typed_name
+import ../typed_name
 
-// The different brackets that follow each name, with "" for a name that comes without one.
-pub type Namesakes { brackets: Map<Text, Set<Text>> }
+// The different notes that follow each name, with "" for a name that comes without one.
+pub type Namesakes { notes: Map<Text, Set<Text>> }
 
 pub fn Namesakes.new(whole_labels: [Text]) -> Namesakes {
-  var brackets = Map<Text, Set<Text>>()
+  var notes = Map<Text, Set<Text>>()
   for label in whole_labels {
     for end in name_ends(label) {
-      brackets.get_or_insert(name_key(label[..end]), Set()).add(brackets_key(label[end..]))
+      notes.get_or_insert(name_key(label[..end]), Set()).add(notes_key(label[end..]))
     }
   }
 
-  Namesakes { brackets }
+  Namesakes { notes }
 }
 
 // Whether several speakers have this name. They don't if its labels only add to the shortest of
 // them, as they all do to one with no bracket.
 pub fn Namesakes.share(self, name: Str) -> Bool {
-  found = (@brackets.get(name_key(name)) else return false).keys()
+  found = (@notes.get(name_key(name)) else return false).keys()
   found.min_by(it => it.size) is some(shortest) and found.any(it => not it.starts_with(shortest))
 }
 
@@ -45,6 +46,6 @@ fn name_ends(label: Str) -> List<Int> {
 
 fn name_key(name: Str) -> Text { typed_name.key(labels.without_decorations(name)) }
 
-fn brackets_key(brackets: Str) -> Text {
-  typed_name.key(labels.with_plain_brackets(brackets).replace("[", "(").replace("]", ")"))
+fn notes_key(notes: Str) -> Text {
+  typed_name.key(brackets.with_plain_notes(notes).replace("[", "(").replace("]", ")"))
 }

@@ -1,6 +1,7 @@
 // Takes the markup out of a file of captions, WEBVTT or SRT. It leaves the tags that open a voice,
 // since those are labels.
 import ./labels
+import ./times
 
 const style_tags: List<Text> = ["i", "b", "u", "c", "v", "ruby", "rt"]
 const tags_with_settings: List<Text> = ["font", "lang"]
@@ -11,7 +12,7 @@ const not_a_tag = "\u{fdd0}"
 // Only settings, such as "align:start", follow a caption's times.
 pub fn is_cue_time(line: Str) -> Bool {
   (from, some(rest)) = line.cut_text(" --> ") else return false
-  labels.is_time(from) and rest.words().list().all(word => word.trim_suffix(":").has(':'))
+  times.is_time(from) and rest.words().list().all(word => word.trim_suffix(":").has(':'))
 }
 
 // A caption's times have fractions of a second, which "22:00 --> 06:00" in an answer doesn't.
@@ -76,7 +77,7 @@ fn is_dropped(tag: Str) -> Bool {
   (start, settings) = tag.trim_prefix("/").cut(' ')
   name = start.cut('.').0.lower_ascii()
   tags_with_settings.has(name)
-    or (settings is none and (style_tags.has(name) or labels.is_time(tag)))
+    or (settings is none and (style_tags.has(name) or times.is_time(tag)))
 }
 
 // "&amp;" goes last, so that "&amp;lt;" gives "&lt;".

@@ -1,5 +1,5 @@
 // Writes drawn words as captions, and reads them back.
-import ./transcript { Turn }
+import ../transcript { Turn }
 
 table Markup | written: Str                      | meant: Str {
   word       | "rent"                            | "rent"
@@ -41,7 +41,7 @@ data Cue {
   after: Comment,
 }
 
-const times = "00:01.000 --> 00:02.000"
+const cue_time = "00:01.000 --> 00:02.000"
 
 test "captions give just the words that were said, each to its speaker" (cues: List<Cue>) {
   var pasted = each("WEBVTT\n\n", "\u{feff}WEBVTT\n\nSTYLE\n::cue \{\ncolor: red }\n\n", "")
@@ -55,7 +55,7 @@ test "captions give just the words that were said, each to its speaker" (cues: L
       meant.add(" {it.meant}")
     }
 
-    pasted.add("{times}\n{written}{cue.voice.closing}\n\n{cue.after.text}")
+    pasted.add("{cue_time}\n{written}{cue.voice.closing}\n\n{cue.after.text}")
     if said.last()?.speaker == speaker {
       said[said.size - 1].text.add(" {meant}")
     } else {
@@ -69,7 +69,7 @@ test "captions give just the words that were said, each to its speaker" (cues: L
 }
 
 fn read_cue(cue: Str) -> Text {
-  turns = transcript.parse("1\n{times}\n<v Sam>Why?</v>\n\n2\n{times}\n{cue}")
+  turns = transcript.parse("1\n{cue_time}\n<v Sam>Why?</v>\n\n2\n{cue_time}\n{cue}")
   turns[1..].map(turn => "{turn.speaker}={turn.text}").join("|")
 }
 

@@ -1,12 +1,11 @@
 // Finds the speaker's label at the start of a line, in the forms that people and transcription
 // tools write.
 import unicode
+import ./brackets
+import ./times
 
 const max_name_words = 5
-const time_characters = ascii_set("0123456789:.,")
-const range_marks: List<Text> = ["-->", "->", "-", "–", "—", "to", " "]
 const decorations = ascii_set(" -*_>[")
-const note_openings = ascii_set("([")
 const sentence_marks = ascii_set("?!;")
 const guess_endings = ascii_set("? *_")
 
@@ -41,7 +40,7 @@ pub fn ends_in_small_word(label: Str) -> Bool {
 // "Sam (Laughs)", "[Sam]" and "- Sam" all give "Sam".
 pub fn undecorated(label: Str) -> Str {
   rest = without_decorations(label)
-  without_decorations(rest[..rest.find_in(note_openings) else rest.size])
+  without_decorations(rest[..brackets.find_note(rest) else rest.size])
 }
 
 pub fn without_decorations(label: Str) -> Str {
@@ -53,18 +52,6 @@ pub fn is_guess(label: Str) -> Bool {
   [label, undecorated(label)].any(it => it.ends_with("?") or it.ends_with("？"))
 }
 
-// "Sam (Laughs!)" gives "Sam (Laughs)".
-pub fn with_plain_brackets(label: Str) -> Text {
-  var plain = "", depth = 0
-  for character in label.chars {
-    if character is '(' | '[' { depth += 1 }
-    if character is ')' | ']' { depth -= 1 }
-    if depth <= 0 or character is not '?' | '!' | ';' { plain.push_char(character) }
-  }
-
-  plain
-}
-
 pub fn starts_small(text: Str) -> Bool {
   not unicode.split_prefix_where(text, unicode.is_lower).0.is_empty()
 }
@@ -72,12 +59,12 @@ pub fn starts_small(text: Str) -> Bool {
 // The line may only look labeled, as "The thing is: it rained" does. That's for the caller to
 // judge, since it takes the whole transcript to tell.
 pub fn read(line: Str) -> Labeled? {
-  read_explicit(line) else read_heading(without_leading_time(line))
+  read_explicit(line) else read_heading(times.drop_leading(line))
 }
 
 // Reads a label whose end is marked, which doesn't need a line to itself.
 pub fn read_explicit(text: Str) -> Labeled? {
-  plain = without_leading_time(text)
+  plain = times.drop_leading(text)
   if read_voice_tag(plain) is some(tagged) { return tagged }
   found = try read_before_colon(plain)
   is_certain = found.label.words().list().size <= 2 and has_interviewer_title(found.label)
@@ -104,12 +91,12 @@ fn read_before_colon(line: Str) -> Labeled? {
 
   colon = try find_label_colon(line)
   (label, words) = (line[..colon], line[colon + 1..])
-  labeled(without_trailing_time(label.replace("**", "")), words.strip_prefix("**") else words)
+  labeled(times.drop_trailing(label.replace("**", "")), words.strip_prefix("**") else words)
 }
 
 // Reads "Ana  12:03", whose words follow on the next line.
 fn read_heading(line: Str) -> Labeled? {
-  label = without_trailing_time(line)
+  label = times.drop_trailing(line)
   if label.size == line.size or line.bytes.last() is some('.' | ',') { return none }
   labeled(label, "")
 }
@@ -123,14 +110,14 @@ fn labeled(label: Str, words: Str) -> Labeled? {
 
   if has_sentence_mark(name) or name.has(':') { return none }
   if name.has('[') != name.has(']') or name.has('(') != name.has(')') { return none }
-  if leaves_bracket_open(label) { return none }
+  if brackets.any_left_open(label) { return none }
   found
 }
 
 // A mark in brackets doesn't count, and nor does the one that ends a guess.
 fn has_sentence_mark(label: Str) -> Bool {
-  plain = with_plain_brackets(label)
-  end = plain.find_in(note_openings) else plain.size
+  plain = brackets.with_plain_notes(label)
+  end = brackets.find_note(plain) else plain.size
   [plain[..end], plain[end..]].any(
     part => part.trim_end_chars(guess_endings).find_in(sentence_marks) is not none
   )
@@ -144,41 +131,16 @@ fn is_long_clause(text: Str) -> Bool {
   words.size > max_name_words and capitalized <= small
 }
 
-// The colon in "and [sighs] so [Sam: Really?]" is the remark's, and not the line's.
-fn leaves_bracket_open(text: Str) -> Bool {
-  for at, byte in text.bytes {
-    if closing_for(byte) is not none and find_closing(text[at..]) is none { return true }
-  }
-
-  false
-}
-
-pub table closing_for(opening: u8) -> u8? {
-  '['  => ']'
-  '('  => ')'
-  '{'  => '}'
-  '<'  => '>'
-  else => none
-}
-
-// Where the bracket that `text` starts with is closed.
-pub fn find_closing(text: Str) -> Int? {
-  var depth = 0
-  for at, byte in text.bytes {
-    if byte == text[0] { depth += 1 }
-    if byte == closing_for(text[0]) { depth -= 1 }
-    if depth == 0 { return at }
-  }
-
-  none
-}
-
 // "12 Sam" and "Sam (laughing)" are both Sam, and not new speakers who might count as participants.
 fn as_label(written: Str, words: Str) -> Labeled {
   label = unicode.trim(written)
   (first, rest) = label.cut(' ')
   name = if is_line_number(first) { rest else label } else { label }
-  Labeled { label: without_asides(name), whole: without_times(name), words: unicode.trim(words) }
+  Labeled {
+    label: without_asides(name),
+    whole: times.drop_from_notes(name),
+    words: unicode.trim(words),
+  }
 }
 
 fn without_asides(label: Str) -> Str {
@@ -190,32 +152,8 @@ fn without_asides(label: Str) -> Str {
 }
 
 // "(interviewer)" isn't one, since it may be there to tell two Sams apart.
-pub fn is_aside(brackets: Str) -> Bool {
-  brackets.bytes is ['(' | '[', 'a'..='z', .., ')' | ']'] and not has_interviewer_title(brackets)
-}
-
-// "Ana (softly, 10:32 AM)" and "Ana (softly) [10:32]" both give "Ana (softly)".
-fn without_times(label: Str) -> Text {
-  var kept = "", rest = label
-  while rest.find_in(note_openings) is some(at) and find_closing(rest[at..]) is some(size) {
-    (before, bracket) = (rest[..at], rest[at..at + size + 1])
-    rest = rest[at + size + 1..]
-    words = bracket[1..size].words().list().filter(word => not is_part_of_time(word))
-    if not bracket.has(':') {
-      kept.add("{before}{bracket}")
-    } else if words.is_empty() {
-      kept.add(before.trim_end())
-    } else {
-      kept.add("{before}{bracket[..1]}{words.join(" ").trim_suffix(",")}{bracket[size..]}")
-    }
-  }
-
-  kept + rest
-}
-
-fn is_part_of_time(word: Str) -> Bool {
-  letters = unicode.split_where(word, c => not unicode.is_letter(c)).join("")
-  word.has(':') or letters.lower_ascii() is "" | "am" | "pm"
+pub fn is_aside(note: Str) -> Bool {
+  note.bytes is ['(' | '[', 'a'..='z', .., ')' | ']'] and not has_interviewer_title(note)
 }
 
 // Reads "Sam - Hello", "Sam; Hello" and "I1:20 pounds?". Prose looks like that too, so it only
@@ -229,10 +167,10 @@ pub fn read_mistyped(line: Str) -> Labeled? {
 pub fn read_past_brackets(line: Str) -> Labeled? {
   colon = try find_label_colon(line)
   head = line[..colon]
-  start = if head[0] is '[' | '(' { (try find_closing(head)) + 1 } else { 0 }
+  start = if head[0] is '[' | '(' { (try brackets.find_closing(head)) + 1 } else { 0 }
   (rest, name) = (head[start..], undecorated(head[start..]))
   is_whole = name == rest or rest.ends_with(")") or rest.ends_with("]")
-  if is_whole and head.has(':') and not leaves_bracket_open(head) {
+  if is_whole and head.has(':') and not brackets.any_left_open(head) {
     Labeled { ..try labeled(name, line[colon + 1..]), whole: as_label(rest, "").whole }
   } else {
     none
@@ -263,69 +201,4 @@ fn find_label_colon(line: Str) -> Int? {
 
 pub fn is_line_number(word: Str) -> Bool {
   (word.strip_suffix(".") else word).parse_digits(10) is not none
-}
-
-// Whether a word is a time stamp, such as 12:03, (12:03) or [00:12:03.5].
-pub fn is_time(word: Str) -> Bool {
-  opened = word.strip_prefix("[") else word.strip_prefix("(") else word
-  bare = opened.strip_suffix("]") else opened.strip_suffix(")") else opened
-  bare.size >= 4 and bare.has(':') and bare.skip(0, time_characters) == bare.size
-}
-
-// The one time that the text is, or the two of a range such as "[00:05 - 00:09]". Otherwise it's
-// empty.
-pub fn times_of(text: Str) -> List<Text> {
-  if is_time(text) { return [text] }
-  for mark in range_marks {
-    (from, some(to)) = text.cut_text(mark) else continue
-    if is_time(from.trim()) and is_time(to.trim()) { return [from.trim(), to.trim()] }
-  }
-
-  []
-}
-
-// Whether the line is a time or a range, and nothing more. "6:30." and "6:30)" end something that
-// was said.
-pub fn is_stamp(line: Str) -> Bool {
-  not times_of(line).is_empty() and (line[0] is '[' | '(' or line[line.size - 1] is '0'..='9' | ':')
-}
-
-// Whether a word is a time as someone would say it, which has no brackets or seconds.
-pub fn is_time_of_day(word: Str) -> Bool { is_time(word) and word.size <= 5 and word[0].is_digit() }
-
-// Whether the line has any time before its words.
-pub fn has_time(line: Str, found: Labeled) -> Bool {
-  head = line.trim_suffix(found.words).bytes
-  for at in 0..head.size {
-    if head[at..] is ['0'..='9', ':', '0'..='9', ..] { return true }
-  }
-
-  false
-}
-
-// Whether the label is followed by a time of day. "Ana 6:30" is, and so is "until 6:30".
-pub fn has_time_of_day(line: Str, label: Str) -> Bool {
-  rest = line.strip_prefix("{label} ") else return false
-  word = rest.cut(' ').0
-  is_time_of_day(word.strip_suffix(":") else word)
-}
-
-// The size of the time or the range that the line starts with, which is up to three words.
-pub fn leading_time_size(line: Str) -> Size {
-  var size: Size = 0, end = -1
-  words = line.split_n(' ', 4)
-  for word in words[..min(words.size, 3)] {
-    end += 1 + word.size
-    if not times_of(line[..end]).is_empty() { size = end }
-  }
-
-  size
-}
-
-fn without_leading_time(line: Str) -> Str { line[leading_time_size(line)..].trim() }
-
-// The time in "Ana (softly, 0:03)" stays, since it's part of the aside.
-fn without_trailing_time(line: Str) -> Text {
-  (start, last) = line.trim().cut_last(' ')
-  if is_time(last else "") and not leaves_bracket_open(start) { start.trim() } else { line }
 }

@@ -6,8 +6,7 @@ import ./reading/brackets
 import ./reading/times
 import ./reading/captions { is_cue_time }
 import ./reading/labels { Labeled }
-import ./reading/namesakes { Namesakes }
-import ./typed_name
+import ./reading/speakers { Speakers }
 
 // The speaker of whatever comes before the first label, such as a title.
 pub const no_speaker = "Unlabeled"
@@ -29,20 +28,20 @@ pub data Turn { speaker: Text, text: Text }
 pub Turn is Json
 
 // The words from one label to the next. `gap` joins them to the turn before, if it's the same
-// speaker's. `label` is as it was written, if there surely was one.
-data Stretch { speaker: Text, label: Text? = none, gap: Text, text: Text }
+// speaker's. `whole_label` is none unless it surely began with a label.
+data Stretch { speaker: Text, whole_label: Text? = none, gap: Text, text: Text }
 
 pub fn parse(pasted: Str) -> List<Turn> {
   lines = spoken_lines(pasted)
-  speakers = find_speakers(lines)
+  speakers = Speakers(possible_labels(lines))
   var stretches = divide(lines, speakers), turns = List<Turn>()
-  parted = with_namesakes_parted(speakers, stretches.filter_map(it => it.label))
+  parted = speakers.with_namesakes_parted(stretches.filter_map(it => it.whole_label))
   if parted != speakers { stretches = divide(lines, parted) }
   for stretch in stretches { add_words(edit turns, stretch) }
   turns
 }
 
-fn divide(lines: [Text], speakers: Map<Text, Text>) -> List<Stretch> {
+fn divide(lines: [Text], speakers: Speakers) -> List<Stretch> {
   var stretches = List<Stretch>(), open = List<Bracket>()
   for stretch in divide_at_labels(lines, speakers) {
     add_stretch(edit stretches, edit open, stretch, speakers)
@@ -51,7 +50,7 @@ fn divide(lines: [Text], speakers: Map<Text, Text>) -> List<Stretch> {
   stretches
 }
 
-fn divide_at_labels(lines: [Text], speakers: Map<Text, Text>) -> List<Stretch> {
+fn divide_at_labels(lines: [Text], speakers: Speakers) -> List<Stretch> {
   var stretches: List<Stretch> = [Stretch { speaker: no_speaker, gap: " ", text: "" }], gap = " "
   parts = lines.flat_map(whole => split_before_labels(whole, speakers))
   spoken_times = find_spoken_times(parts, speakers)
@@ -59,13 +58,13 @@ fn divide_at_labels(lines: [Text], speakers: Map<Text, Text>) -> List<Stretch> {
     var words = copy line
     so_far = stretches[stretches.size - 1].text
     is_first_line = stretches.size > 1 and so_far.is_empty()
-    if read_label(line, speakers) is some(found)
+    if speakers.read_label(line) is some(found)
         and not (is_first_line and is_address(line, found)) {
       // What may well be speech is too doubtful to join two namesakes.
       is_doubtful = spoken_times.has(line)
-        or ((line == found.whole or is_address(line, found)) and stops_mid_sentence(so_far))
-      label: Text? = if is_doubtful { none } else { found.whole }
-      stretches.push(Stretch { speaker: found.label, label, gap, text: "" })
+        or ((line == found.whole_label or is_address(line, found)) and stops_mid_sentence(so_far))
+      whole_label: Text? = if is_doubtful { none } else { found.whole_label }
+      stretches.push(Stretch { speaker: found.label, whole_label, gap, text: "" })
       if not spoken_times.has(line) { words = found.words }
     }
 
@@ -95,10 +94,10 @@ fn are_headings(a: TimedLine, b: TimedLine) -> Bool {
 
 // The lines such as "Usually 6:30", which have to stay whole. There are none if the transcript's
 // labels do have times.
-fn find_spoken_times(lines: [Text], speakers: Map<Text, Text>) -> Set<Text> {
+fn find_spoken_times(lines: [Text], speakers: Speakers) -> Set<Text> {
   var labeled = List<(Int, Labeled)>(), untimed = Set<Text>()
   for index, line in lines {
-    found = read_label(line, speakers) else continue
+    found = speakers.read_label(line) else continue
     if not is_timed(line, found) { untimed.add(found.label) }
     labeled.push((index, found))
   }
@@ -130,9 +129,9 @@ fn find_spoken_times(lines: [Text], speakers: Map<Text, Text>) -> Set<Text> {
   Set.of(timed.filter(it => it.turn > 0).map(it => it.line))
 }
 
-fn words_under(later: [Text], speakers: Map<Text, Text>) -> Text {
+fn words_under(later: [Text], speakers: Speakers) -> Text {
   next = later.first_where(line => not line.is_empty()) else return ""
-  if read_label(next, speakers) is none { next } else { "" }
+  if speakers.read_label(next) is none { next } else { "" }
 }
 
 // As a turn's first words, "Ana - why?" is said to Ana, and isn't her label mistyped.
@@ -158,7 +157,7 @@ fn add_stretch(
   edit stretches: List<Stretch>,
   edit open: List<Bracket>,
   stretch: Stretch,
-  speakers: Map<Text, Text>,
+  speakers: Speakers,
 ) {
   for edit bracket in open { bracket.has_outlasted_label = true }
   var rest = copy stretch, at = 0
@@ -185,15 +184,15 @@ fn add_stretch(
 }
 
 // Reads the label in the bracket that `text` starts with. The words are all the rest of the text.
-fn read_remark(text: Str, speakers: Map<Text, Text>) -> Stretch? {
+fn read_remark(text: Str, speakers: Speakers) -> Stretch? {
   end = brackets.find_closing(text) else text.size
-  remark = try (read_label(text[1..end], speakers) else read_interviewer(text[..end]))
+  remark = try (speakers.read_label(text[1..end]) else read_interviewer(text[..end]))
   if remark.words.is_empty() {
     none
   } else {
     Stretch {
       speaker: remark.label,
-      label: remark.whole,
+      whole_label: remark.whole_label,
       gap: " ",
       text: remark.words + text[end..],
     }
@@ -254,55 +253,6 @@ fn stops_mid_sentence(line: Str) -> Bool {
   not (line.is_empty() or line.ends_with(":") or sentence_ends.any(mark => line.ends_with(mark)))
 }
 
-// Each speaker's label as it's first spelled, by a key that ignores case. A label has to read like
-// a name, or else come twice.
-fn find_speakers(lines: [Text]) -> Map<Text, Text> {
-  // A blank line is nobody's label.
-  claim not result.has("")
-
-  found = possible_labels(lines)
-  var speakers = Map<Text, Text>()
-  for label in Set.of(found) {
-    if labels.reads_like_name(label) or found.count(other => other == label) > 1 {
-      _ = speakers.get_or_insert(typed_name.key(label), label)
-    }
-  }
-
-  // "Sam (interviewer)" is also just "Sam", unless someone else is.
-  for label in speakers.values() {
-    if labels.has_interviewer_title(label) {
-      _ = speakers.get_or_insert(typed_name.key(labels.undecorated(label)), label)
-    }
-  }
-
-  add_variants(edit speakers)
-  speakers.swap_remove("")
-  speakers
-}
-
-// "Sam?" is a label wherever "Sam" would be, and "Sam (Laughs)" wherever "Sam (Laughs!)" would.
-fn add_variants(edit speakers: Map<Text, Text>) {
-  for name, label in copy speakers {
-    _ = speakers.get_or_insert(brackets.with_plain_notes(name), label)
-    if not labels.is_guess(label) { _ = speakers.get_or_insert("{name}?", "{label}?") }
-  }
-}
-
-// "Parent (mother)" and "Parent (father)" take the place of "Parent".
-fn with_namesakes_parted(speakers: Map<Text, Text>, written: [Text]) -> Map<Text, Text> {
-  distinct = Set.of(written).into_list()
-  namesakes = Namesakes(distinct)
-  var parted = speakers.filter((name, _) => not namesakes.share(name))
-  var spellings = Map<Text, Text>()
-  for label in distinct {
-    speaker = namesakes.speaker(label) else continue
-    parted[typed_name.key(label)] = spellings.get_or_insert(typed_name.key(speaker), speaker)
-  }
-
-  add_variants(edit parted)
-  parted
-}
-
 // "until 6:30" has the form of the heading "Ana 6:30". It's speech if it carries on a turn whose
 // own label had no such time. So is "Really? [12:03]", unless that turn had a heading.
 fn possible_labels(lines: [Text]) -> List<Text> {
@@ -324,35 +274,9 @@ fn carries_on(previous: Str, line: Str) -> Bool {
   previous.ends_with(":") or (stops_mid_sentence(previous) and labels.starts_small(line))
 }
 
-fn speaker_of(found: Labeled, speakers: Map<Text, Text>) -> Text? {
-  spellings = [found.label, found.whole].flat_map(it => [it, brackets.with_plain_notes(it)])
-  for label in Set.of(spellings) {
-    if speakers.get(typed_name.key(label)) is some(known) { return known }
-  }
-
-  if found.is_certain { found.label } else { none }
-}
-
-// A speaker's label also counts if it has a line to itself, with no colon. But "Sam?" is a
-// question.
-fn read_label(line: Str, speakers: Map<Text, Text>) -> Labeled? {
-  alone: Labeled? = if labels.is_guess(line) {
-    none
-  } else {
-    Labeled { label: line, whole: line, words: "" }
-  }
-
-  for reading in [labels.read(line), labels.read_mistyped(line), alone] {
-    found = reading else continue
-    if speaker_of(found, speakers) is some(label) { return Labeled { ..found, label } }
-  }
-
-  none
-}
-
 // Text that's copied from a PDF can lose its line breaks, so a speaker's label also counts just
 // after the end of a sentence.
-fn split_before_labels(line: Str, speakers: Map<Text, Text>) -> List<Text> {
+fn split_before_labels(line: Str, speakers: Speakers) -> List<Text> {
   var parts = List<Text>(), start = 0, earliest = past_leading_time(line)
   for at in 1..line.size {
     if at < earliest { continue }
@@ -375,13 +299,13 @@ fn past_leading_time(text: Str) -> Int {
   if is_stamp(text[..size]) { size + 2 } else { size }
 }
 
-fn starts_turn(before: Str, after: Str, speakers: Map<Text, Text>) -> Bool {
+fn starts_turn(before: Str, after: Str, speakers: Speakers) -> Bool {
   if not (ends_sentence(before) or labels.starts_with_voice_tag(after)) { return false }
   is_still_ending = not before.ends_with(" ") and sentence_ends.any(mark => after.starts_with(mark))
   if is_still_ending or after.starts_with(" ") { return false }
   start = after.first_bytes(max_label_bytes)
   found = labels.read_explicit(start) else labels.read_past_brackets(start) else return false
-  known = speaker_of(found, speakers) else return false
+  known = speakers.find(found) else return false
 
   // One letter may well be an initial, or an item of a list.
   found.is_certain or known.size > 1 or (found.label == known and not before.ends_with("."))

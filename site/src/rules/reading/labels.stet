@@ -16,9 +16,9 @@ pub const of_interviewers: List<Text> = [
 // Unlike "I" or "question", these mean an interviewer wherever they are in a label.
 const interviewer_titles: List<Text> = ["interviewer", "moderator", "facilitator", "researcher"]
 
-// `whole` is the label with any asides, but no times. One that `is_certain` counts even if its
-// speaker has no other turn.
-pub data Labeled { label: Text, whole: Text, words: Text, is_certain: Bool = false }
+// In "Ana (softly, 0:03): Yes.", `label` is "Ana", and `whole_label` is "Ana (softly)". One that
+// `is_certain` counts even if its speaker has no other turn.
+pub data Labeled { label: Text, whole_label: Text, words: Text, is_certain: Bool = false }
 
 pub fn has_interviewer_title(label: Str) -> Bool {
   unicode
@@ -138,7 +138,7 @@ fn as_label(written: Str, words: Str) -> Labeled {
   name = if is_line_number(first) { rest else label } else { label }
   Labeled {
     label: without_asides(name),
-    whole: times.drop_from_notes(name),
+    whole_label: times.drop_from_notes(name),
     words: unicode.trim(words),
   }
 }
@@ -171,7 +171,7 @@ pub fn read_past_brackets(line: Str) -> Labeled? {
   (rest, name) = (head[start..], undecorated(head[start..]))
   is_whole = name == rest or rest.ends_with(")") or rest.ends_with("]")
   if is_whole and head.has(':') and not brackets.any_left_open(head) {
-    Labeled { ..try labeled(name, line[colon + 1..]), whole: as_label(rest, "").whole }
+    Labeled { ..try labeled(name, line[colon + 1..]), whole_label: as_label(rest, "").whole_label }
   } else {
     none
   }

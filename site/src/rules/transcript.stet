@@ -3,18 +3,15 @@
 import json { Json }
 import unicode
 import ./reading/brackets
-import ./reading/times
 import ./reading/captions { is_cue_time }
-import ./reading/labels { Labeled }
+import ./reading/labels { Labeled, Line }
+import ./reading/punctuation
 import ./reading/speakers { Speakers }
+import ./reading/time_rules
 
 // The speaker of whatever comes before the first label, such as a title.
 pub const no_speaker = "Unlabeled"
 
-const stops: List<Text> = [".", "?", "!", "…", "。", "？", "！"]
-const closing_marks: List<Text> = ["]", ")", "\"", "'", "”", "’", "»", "—"]
-const sentence_ends = stops + closing_marks
-const titles: List<Text> = ["Dr.", "Mr.", "Mrs.", "Ms.", "Prof."]
 const list_and_smile_marks = ascii_set("0123456789iv:;-")
 
 // A word processor's soft returns and page breaks are among these.
@@ -33,7 +30,7 @@ data Stretch { speaker: Text, whole_label: Text? = none, gap: Text, text: Text }
 
 pub fn parse(pasted: Str) -> List<Turn> {
   lines = spoken_lines(pasted)
-  speakers = Speakers(possible_labels(lines))
+  speakers = Speakers(time_rules.labels_apart_from_speech(lines))
   var stretches = divide(lines, speakers), turns = List<Turn>()
   parted = speakers.with_namesakes_parted(stretches.filter_map(it => it.whole_label))
   if parted != speakers { stretches = divide(lines, parted) }
@@ -52,20 +49,23 @@ fn divide(lines: [Text], speakers: Speakers) -> List<Stretch> {
 
 fn divide_at_labels(lines: [Text], speakers: Speakers) -> List<Stretch> {
   var stretches: List<Stretch> = [Stretch { speaker: no_speaker, gap: " ", text: "" }], gap = " "
-  parts = lines.flat_map(whole => split_before_labels(whole, speakers))
-  spoken_times = find_spoken_times(parts, speakers)
-  for line in parts {
+  parts = lines
+    .flat_map(whole => split_before_labels(whole, speakers))
+    .map(text => Line { text, labeled: speakers.read_label(text) })
+  kept_whole = time_rules.lines_to_keep_whole(parts)
+  for part in parts {
+    line = part.text
     var words = copy line
     so_far = stretches[stretches.size - 1].text
     is_first_line = stretches.size > 1 and so_far.is_empty()
-    if speakers.read_label(line) is some(found)
-        and not (is_first_line and is_address(line, found)) {
+    if part.labeled is some(found) and not (is_first_line and is_address(line, found)) {
       // What may well be speech is too doubtful to join two namesakes.
-      is_doubtful = spoken_times.has(line)
-        or ((line == found.whole_label or is_address(line, found)) and stops_mid_sentence(so_far))
+      is_doubtful = kept_whole.has(line)
+        or ((line == found.whole_label or is_address(line, found))
+          and punctuation.stops_mid_sentence(so_far))
       whole_label: Text? = if is_doubtful { none } else { found.whole_label }
       stretches.push(Stretch { speaker: found.label, whole_label, gap, text: "" })
-      if not spoken_times.has(line) { words = found.words }
+      if not kept_whole.has(line) { words = found.words }
     }
 
     if words.is_empty() {
@@ -80,58 +80,6 @@ fn divide_at_labels(lines: [Text], speakers: Speakers) -> List<Stretch> {
   }
 
   stretches
-}
-
-// A line that reads as a label with a time, but may be speech. `turn` counts the labels with no
-// time that came before it.
-data TimedLine { line: Text, label: Text, turn: Int, begins_sentence: Bool }
-
-// Real headings follow one another, repeat a name, and begin sentences. Speech may do one of those.
-fn are_headings(a: TimedLine, b: TimedLine) -> Bool {
-  [a.turn == b.turn, a.label == b.label, a.begins_sentence and b.begins_sentence].count(it => it)
-    > 1
-}
-
-// The lines such as "Usually 6:30", which have to stay whole. There are none if the transcript's
-// labels do have times.
-fn find_spoken_times(lines: [Text], speakers: Speakers) -> Set<Text> {
-  var labeled = List<(Int, Labeled)>(), untimed = Set<Text>()
-  for index, line in lines {
-    found = speakers.read_label(line) else continue
-    if not is_timed(line, found) { untimed.add(found.label) }
-    labeled.push((index, found))
-  }
-
-  var timed = List<TimedLine>(), turn = 0
-  for (index, found) in labeled {
-    line = lines[index]
-    if not is_timed(line, found) {
-      turn += 1
-      continue
-    }
-
-    is_heading =
-      found.words.is_empty() and labels.read_explicit(line) is none and not line.ends_with(":")
-    is_clause = reads_as_clause(line, found.label) and not untimed.has(found.label)
-    words = if is_heading { words_under(lines[index + 1..], speakers) } else { found.words }
-    begins_sentence = not (words.is_empty() or labels.starts_small(words))
-    latest = TimedLine { line, label: found.label, turn, begins_sentence }
-    opens_transcript = turn == 0 and not words.is_empty()
-    if not (is_heading or is_clause)
-        or opens_transcript
-        or timed.any(it => are_headings(it, latest)) {
-      return Set()
-    }
-
-    timed.push(latest)
-  }
-
-  Set.of(timed.filter(it => it.turn > 0).map(it => it.line))
-}
-
-fn words_under(later: [Text], speakers: Speakers) -> Text {
-  next = later.first_where(line => not line.is_empty()) else return ""
-  if speakers.read_label(next) is none { next } else { "" }
 }
 
 // As a turn's first words, "Ana - why?" is said to Ana, and isn't her label mistyped.
@@ -242,94 +190,37 @@ fn is_spoken(previous: Str, line: Str, next: Str) -> Bool {
     return not (line.is_empty() or previous.is_empty() or labels.is_line_number(line))
   }
 
-  if not is_stamp(line) { return true }
-  written = times.read(line)
-  ends_turn = next.is_empty() or labels.read(next) is not none
-  fits_turn = if ends_turn { previous.ends_with(":") } else { written.size > 1 }
-  written.all(it => times.is_time_of_day(it)) and (stops_mid_sentence(previous) or fits_turn)
-}
-
-fn stops_mid_sentence(line: Str) -> Bool {
-  not (line.is_empty() or line.ends_with(":") or sentence_ends.any(mark => line.ends_with(mark)))
-}
-
-// "until 6:30" has the form of the heading "Ana 6:30". It's speech if it carries on a turn whose
-// own label had no such time. So is "Really? [12:03]", unless that turn had a heading.
-fn possible_labels(lines: [Text]) -> List<Text> {
-  var found = List<Text>(), was_clause = true, was_heading = true
-  for index, line in lines {
-    label = labels.read(line)?.label else continue
-    is_clause = reads_as_clause(line, label)
-    is_heading = labels.read_explicit(line) is none
-    if is_clause and not was_clause and carries_on(lines[index - 1], line) { continue }
-    if is_heading and not was_heading and labels.is_guess(label) { continue }
-    found.push(label)
-    if labels.reads_like_name(label) { (was_clause, was_heading) = (is_clause, is_heading) }
-  }
-
-  found
-}
-
-fn carries_on(previous: Str, line: Str) -> Bool {
-  previous.ends_with(":") or (stops_mid_sentence(previous) and labels.starts_small(line))
+  not time_rules.is_stamp_line(previous, line, next)
 }
 
 // Text that's copied from a PDF can lose its line breaks, so a speaker's label also counts just
 // after the end of a sentence.
 fn split_before_labels(line: Str, speakers: Speakers) -> List<Text> {
-  var parts = List<Text>(), start = 0, earliest = past_leading_time(line)
+  var parts = List<Text>(), start = 0, earliest = time_rules.earliest_new_turn(line)
   for at in 1..line.size {
     if at < earliest { continue }
     if not (line.is_boundary(at) and starts_turn(line[..at], line[at..], speakers)) { continue }
 
     // A time stamp or a line number can end as a sentence does, but nobody said it.
     part = line[start..at].trim()
-    if not (is_stamp(part) or (start == 0 and labels.is_line_number(part))) { parts.push(part) }
+    if not (time_rules.is_stamp(part) or (start == 0 and labels.is_line_number(part))) {
+      parts.push(part)
+    }
 
-    (start, earliest) = (at, at + past_leading_time(line[at..]))
+    (start, earliest) = (at, at + time_rules.earliest_new_turn(line[at..]))
   }
 
   parts.push(line[start..])
   parts
 }
 
-// The stop in "00:05.250" ends no sentence, and a stamp stays with the label after it.
-fn past_leading_time(text: Str) -> Int {
-  size = times.leading_size(text)
-  if is_stamp(text[..size]) { size + 2 } else { size }
-}
-
 fn starts_turn(before: Str, after: Str, speakers: Speakers) -> Bool {
-  if not (ends_sentence(before) or labels.starts_with_voice_tag(after)) { return false }
-  is_still_ending = not before.ends_with(" ") and sentence_ends.any(mark => after.starts_with(mark))
-  if is_still_ending or after.starts_with(" ") { return false }
+  if not (punctuation.ends_sentence(before) or labels.starts_with_voice_tag(after)) { return false }
+  if punctuation.is_still_ending(before, after) or after.starts_with(" ") { return false }
   start = after.first_bytes(max_label_bytes)
   found = labels.read_explicit(start) else labels.read_past_brackets(start) else return false
   known = speakers.find(found) else return false
 
   // One letter may well be an initial, or an item of a list.
   found.is_certain or known.size > 1 or (found.label == known and not before.ends_with("."))
-}
-
-fn ends_sentence(text: Str) -> Bool {
-  words = text.strip_suffix(" ") else return stops.any(mark => text.ends_with(mark))
-  if titles.any(title => words.ends_with(title)) { return false }
-  is_cut_off = words.ends_with("-") and not words.ends_with(" -") and words != "-"
-  is_cut_off or sentence_ends.any(mark => words.ends_with(mark))
-}
-
-// Whether the line is a time or a range, and nothing more. "6:30." and "6:30)" end something that
-// was said.
-fn is_stamp(line: Str) -> Bool {
-  not times.read(line).is_empty()
-    and (line[0] is '[' | '(' or line[line.size - 1] is '0'..='9' | ':')
-}
-
-// Whether the line has any time before its words.
-fn is_timed(line: Str, found: Labeled) -> Bool { times.appear_in(line.trim_suffix(found.words)) }
-
-// Whether the label is followed by a time of day. "Ana 6:30" is, and so is "until 6:30".
-fn reads_as_clause(line: Str, label: Str) -> Bool {
-  rest = line.strip_prefix("{label} ") else return false
-  times.is_time_of_day(rest.cut(' ').0.trim_suffix(":"))
 }

@@ -20,6 +20,9 @@ const interviewer_titles: List<Text> = ["interviewer", "moderator", "facilitator
 // `is_certain` counts even if its speaker has no other turn.
 pub data Labeled { label: Text, whole_label: Text, words: Text, is_certain: Bool = false }
 
+// A line, which is `labeled` if it starts with a speaker's label.
+pub data Line { text: Text, labeled: Labeled? }
+
 pub fn has_interviewer_title(label: Str) -> Bool {
   unicode
     .split_where(label, c => not unicode.is_letter(c))

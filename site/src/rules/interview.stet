@@ -2,8 +2,8 @@
 import json { Json }
 import unicode
 import ./reading/brackets
-import ./reading/labels
-import ./transcript { Turn, no_speaker }
+import ./reading/labels { no_speaker }
+import ./transcript { Turn }
 import ./typed_name
 
 pub type InterviewId = distinct Int

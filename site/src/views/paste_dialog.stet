@@ -4,6 +4,7 @@ import uploads
 import widgets/dialog
 import widgets/toasts
 import ../rules/interview { Interview, Role, guess_roles }
+import ../rules/reading/labels { no_speaker }
 import ../rules/transcript
 import ../state/desk
 import ../state/leaving
@@ -16,7 +17,7 @@ var pasted = ""
 var corrections = Map<Text, Role>()
 
 live turns = transcript.parse(@pasted)
-live has_labels = @turns.any(turn => turn.speaker != transcript.no_speaker)
+live has_labels = @turns.any(turn => turn.speaker != no_speaker)
 live draft = make_draft()
 
 fn make_draft() -> Interview {

@@ -1,13 +1,8 @@
-// Takes the markup out of a file of captions, WEBVTT or SRT. It leaves the tags that open a voice,
-// since those are labels.
-import ./labels
+// The form of a file of captions, WEBVTT or SRT: its times, comments, tags and escaped characters.
 import ./times
 
 const style_tags: List<Text> = ["i", "b", "u", "c", "v", "ruby", "rt"]
 const tags_with_settings: List<Text> = ["font", "lang"]
-
-// No text has this character. After a "<" that was spoken, it keeps that from starting a voice tag.
-const not_a_tag = "\u{fdd0}"
 
 // Only settings, such as "align:start", follow a caption's times.
 pub fn is_cue_time(line: Str) -> Bool {
@@ -38,27 +33,8 @@ pub fn without_comments(lines: [Text]) -> List<Text> {
   kept
 }
 
-pub fn without_markup(lines: [Text]) -> List<Text> {
-  var plain = List<Text>()
-  for line in lines {
-    words = unescaped(without_tags(line)).words().list().join(" ")
-    if words.is_empty() and not line.is_empty() { continue }
-
-    // The end of a voice is speech, even if it's only a name or a time.
-    if line.contains("</v>") and labels.read_explicit(words) is none and not plain.is_empty() {
-      plain[plain.size - 1] = "{plain[plain.size - 1]} {words}".trim()
-    } else {
-      plain.push(words)
-    }
-  }
-
-  plain
-}
-
-// For text whose labels have been read.
-pub fn as_spoken(text: Str) -> Text { text.replace("<{not_a_tag}", "<") }
-
-fn without_tags(line: Str) -> Text {
+// The tags that open a voice stay, since those are labels.
+pub fn without_tags(line: Str) -> Text {
   parts = line.split('<').list()
   var plain: Text = parts[0]
   for part in parts[1..] {
@@ -81,11 +57,6 @@ fn is_dropped(tag: Str) -> Bool {
 }
 
 // "&amp;" goes last, so that "&amp;lt;" gives "&lt;".
-fn unescaped(text: Str) -> Text {
-  var plain: Text = text
-  for tag in ["v ", "v&nbsp;", "v.", "/v"] {
-    plain = plain.replace("&lt;{tag}", "<{not_a_tag}{tag}")
-  }
-
-  plain.replace("&lt;", "<").replace("&gt;", ">").replace("&nbsp;", " ").replace("&amp;", "&")
+pub fn unescaped(text: Str) -> Text {
+  text.replace("&lt;", "<").replace("&gt;", ">").replace("&nbsp;", " ").replace("&amp;", "&")
 }

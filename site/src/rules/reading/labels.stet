@@ -4,6 +4,9 @@ import unicode
 import ./brackets
 import ./times
 
+// The speaker of whatever comes before the first label, such as a title.
+pub const no_speaker = "Unlabeled"
+
 const max_name_words = 5
 const decorations = ascii_set(" -*_>[")
 const sentence_marks = ascii_set("?!;")

@@ -1,7 +1,9 @@
-import ./transcript
+// The roles that a transcript's speakers start out with.
+import ./reading/samples { LabelStyle, Note, Position, Speaker }
+import ./transcript { parse }
 
 fn guessed(pasted: Str) -> Text {
-  roles = guess_roles("Tuesday", transcript.parse(pasted.replace("|", "\n")))
+  roles = guess_roles("Tuesday", parse(pasted.replace("|", "\n")))
   roles.map((speaker, role) => "{speaker}={describe(role)}").join(" ")
 }
 
@@ -12,6 +14,23 @@ fn describe(role: Role) -> Text {
     :left_out => "out"
   }
 }
+
+// Each word, with what its speaker counts as.
+fn with_roles(pasted: Str) -> List<(Role, Text)> {
+  turns = parse(pasted)
+  roles = guess_roles("Visit", turns)
+  turns.flat_map(turn => turn.text.words().list().map(word => (roles[turn.speaker], "{word}")))
+}
+
+fn Position.written(self, label: Str, words: Str) -> Text {
+  match self {
+    :own_line => "\n{label}: {words}"
+    :after_sentence => " {label}: {words}"
+    :remark => " [{label}: {words}]"
+  }
+}
+
+// Who's the interviewer, and what a participant is called.
 
 test guessed {
   ""                                    => ""
@@ -33,11 +52,6 @@ test "an interviewer who's named in a header isn't taken for a participant" {
 test "two nameless participants are told apart" {
   expect guessed("I: Why?|Speaker 2: Rent.|Speaker 3: Bills.")
     == "I=asks Speaker 2=Tuesday (Speaker 2) Speaker 3=Tuesday (Speaker 3)"
-}
-
-test "a note on a label doesn't make another participant" {
-  pasted = "Sam: Why?|Ana: Rent.|Sam (Laughs): So lonely.|Ana (Laughs): No.|".repeat(2)
-  expect guessed(pasted) == "Sam=asks Ana=Ana Sam (Laughs)=asks Ana (Laughs)=Ana"
 }
 
 test "a colon that comes twice in the questions doesn't make a participant" {
@@ -68,12 +82,27 @@ test "two people are an interviewer and one participant, however their labels va
     pasted.add("{variant.pattern.replace("#", speaker)} {word}.\n")
   }
 
-  turns = transcript.parse(pasted)
+  turns = parse(pasted)
   whole = Interview { title: "Tuesday", roles: guess_roles("Tuesday", turns), turns }
   expect whole.participants() == [name]
   expect not whole.turns.any(
     it => it.text.contains("asked") and whole.participant(it.speaker) == name
   )
+}
+
+// Labels with brackets.
+
+test "a note on a label doesn't make another participant" {
+  pasted = "Sam: Why?|Ana: Rent.|Sam (Laughs): So lonely.|Ana (Laughs): No.|".repeat(2)
+  expect guessed(pasted) == "Sam=asks Ana=Ana Sam (Laughs)=asks Ana (Laughs)=Ana"
+}
+
+test "asides and times in brackets tell nobody apart" {
+  pasted = each(
+    "Sam: Why?|Ana (quietly): Rent.|Sam (laughs): And?|Ana: Bills.|Sam: And?|Ana (crying): No.",
+    "Sam (00:03): Why?|Ana (00:09): Rent.|Sam (00:20): And?|Ana (00:25): Bills.",
+  )
+  expect guessed(pasted) == "Sam=asks Ana=Ana"
 }
 
 test "a note can be all that tells two people apart" {
@@ -87,17 +116,62 @@ test "an interviewer and a participant can differ only in their brackets" {
   expect guessed(pasted) == "Speaker (male)=asks Speaker (female)=Tuesday"
 }
 
-test "asides and times in brackets tell nobody apart" {
-  pasted = each(
-    "Sam: Why?|Ana (quietly): Rent.|Sam (laughs): And?|Ana: Bills.|Sam: And?|Ana (crying): No.",
-    "Sam (00:03): Why?|Ana (00:09): Rent.|Sam (00:20): And?|Ana (00:25): Bills.",
+test "two people who are told apart are two participants, whatever they say" {
+  notes = Note.all.filter(it => it != :nothing)
+  (one, other) = (each(notes), each(notes))
+  if one.says == other.says { return }
+  words = each(
+    "I do.",
+    "I'm the only\nparent\nwho pays.",
+    "It's the\nparent - teacher evening.",
+    "Late.\nParent 6:30\nor so.",
   )
-  expect guessed(pasted) == "Sam=asks Ana=Ana"
+  turns = parse("Sam: Who?\nParent{one.text}: {words}\nParent{other.text}: Not me.\n".repeat(2))
+  visit = Interview { title: "Visit", roles: guess_roles("Visit", turns), turns }
+  expect visit.participants() == ["Parent{one.text}", "Parent{other.text}"]
+  expect turns[1].text == words.replace("\n", " ")
 }
+
+// Labels with a "?" or a "!".
 
 test "a voice that the transcriber couldn't place is nobody's evidence" {
   pasted = "Sam: Who pays?|P1: I do.|P?: I never do.|Sam: Why?|P1: It rose.|P?: Not mine."
   expect guessed(pasted) == "Sam=asks P1=P1 P?=out"
-  turns = transcript.parse(pasted.replace("|", "\n"))
+  turns = parse(pasted.replace("|", "\n"))
   expect turns.filter(it => it.speaker == "P1").map(it => it.text) == ["I do.", "It rose."]
+}
+
+test "a label that ends in ? is a speaker of its own, who isn't counted" {
+  name = each("Sam", "Ana", "Interviewer", "Parent", "Parent (mother)", "Ana (Laughs)")
+  written = each(
+    "\n{each(LabelStyle.all).pattern.replace("#", "{name}?")}Oh?",
+    each(Position.all).written("{name}?", "Oh?"),
+  )
+  cast = ["Interviewer", "Sam", "Parent (mother)", "Parent (father)", "Ana (Laughs)", "Ana"]
+  opening = cast.map(label => "\n{label}: Yes.").join("")
+  pasted = "{opening}{written}".repeat(3)
+  expect parse(pasted).count(it => it == Turn { speaker: "{name}?", text: "Oh?" }) == 3
+  expect with_roles(pasted)
+    == (with_roles(opening.repeat(3))[..cast.size] + [(Role.left_out, "Oh?")]).repeat(3)
+}
+
+table Exclamation | text: Str {
+  nothing         | ""
+  question        | "?"
+  shout           | "!"
+  both            | "?!"
+}
+
+test "a ? or a ! in a label's brackets doesn't change whose its words are" (
+  script: List<(Speaker, Note, Exclamation, Position)>,
+) {
+  var plain = "interviewer: Go on.\nana: Yes.\nbo (mother): Yes.\n".repeat(2), marked = copy plain
+  for number, (speaker, note, mark, position) in script {
+    label = "{speaker.name}{note.text}"
+    with_mark = label.replace(")", "{mark.text})").replace("]", "{mark.text}]")
+    plain.add("\nQ: Go on." + position.written(label, "word{number}."))
+    marked.add("\nQ: Go on." + position.written(with_mark, "word{number}."))
+  }
+
+  expect "{with_roles(marked)}".replace("?", "").replace("!", "") == "{with_roles(plain)}"
 }

@@ -1,5 +1,6 @@
 // Writes drawn words as captions, and reads them back.
 import ../transcript { Turn }
+import ./samples { after_question, read_back }
 
 table Markup | written: Str                      | meant: Str {
   word       | "rent"                            | "rent"
@@ -82,4 +83,13 @@ test read_cue {
   "<v Jo &amp; Bo>Rent.</v>"             => "Jo & Bo=Rent."
   "Jo &amp; Bo:&nbsp;Rent."              => "Jo & Bo=Rent."
   "<v Ana>Rent &lt;Sam: oh?&gt; too."    => "Ana=Rent|Sam=oh?|Ana=too."
+}
+
+test read_back {
+  "00:01.0 --> 00:02.0\nAna: I said\nno.\n00:02.0 --> 00:03.0\nSam: Oh." => "Ana=I said no.|Sam=Oh."
+}
+
+test "a transcript that isn't captions keeps their markup as typed" {
+  words = each("I typed &amp; by mistake.", "It's <i>high</i>.", "Well.\n\nNOTE this.")
+  expect after_question(words) == "Ana={words.replace("\n\n", "\n")}"
 }

@@ -1,9 +1,10 @@
 // Retypes words of a drawn interview, against a model in which a passage is a range of numbered
 // words.
+import ./coding { Coding, Codings }
 import ./interview { Interview, InterviewId }
 import ./passage { Point }
 import ./splice
-import ./study { Coding, NoWords, Study }
+import ./study { NoWords, Study }
 import ./transcript { Turn }
 
 // The turn has the selection between two stars.
@@ -98,7 +99,7 @@ test "a correction changes just the words that differ, and their passages follow
   }
 
   now = was[..from] + added.map(spelling => Said { turn, spelling }) + was[to..]
-  var expected = Map<Passage, Coding>(), stretched = 0
+  var expected = Codings(), stretched = 0
   var is_refused = not now.any(it => it.turn == turn)
   for number, tag in tags {
     old_words = List.filled_by(to - from, at => from + at).count(at => tag.first <= at <= tag.last)
@@ -124,7 +125,7 @@ test "a correction changes just the words that differ, and their passages follow
     return
   }
 
-  effects = changes.effects(study)
+  effects = study.effects_of(changes)
   expect effects.stretched.size == stretched
   expect effects.joined.size == tags.size - expected.count((_, it) => it.codes.size == 1)
   study.revise(changes)

@@ -1,13 +1,11 @@
 // Divides a turn, so that some of its words can be someone else's. A passage is known by its place,
 // so the passages have to move with their words.
 import unicode
+import ./coding { Codings }
 import ./interview { InterviewId }
 import ./passage { Passage, Point, Span }
 import ./snapping
-import ./study { Coding }
 import ./transcript { Turn }
-
-type Codings = Map<Passage, Coding>
 
 // The parts of a turn of `size` bytes are `..before_end`, `start..end` and `after_start..`. The
 // middle one is given away, and what lies between them is dropped.

@@ -1,9 +1,10 @@
 // Gives away words of a drawn interview, against a model that only knows who said each word. A word
 // is one Chinese character, so that it needs no space beside it, and no two are the same.
 import unicode
+import ./coding { Coding }
 import ./interview { Interview, InterviewId, Role }
 import ./passage { Passage, Point }
-import ./study { Coding, Study }
+import ./study { Study }
 import ./transcript { Turn }
 
 const word_count = 8

@@ -1,7 +1,7 @@
+import ./coding { Coding }
 import ./fixture { code, paste, small_study, tag }
 import ./interview { InterviewId }
 import ./passage { Point }
-import ./study { Coding }
 
 fn who_raised(study: Study, name: Str) -> List<Text> {
   participants(excerpts(study), code(study, name))

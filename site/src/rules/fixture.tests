@@ -1,8 +1,9 @@
 // A small study whose figures can be worked out by hand.
 import ./codebook { CodeId }
+import ./coding { Coding }
 import ./interview { Interview, InterviewId, guess_roles }
 import ./passage { Passage, Point }
-import ./study { Coding, Study }
+import ./study { Study }
 import ./transcript
 
 pub const ana_transcript = """

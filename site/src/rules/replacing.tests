@@ -1,10 +1,10 @@
 import ./backup
+import ./coding { Coding }
 import ./evidence
 import ./fixture { between, clinic_study, code, paste, tag }
 import ./interview { Interview, Role }
 import ./passage { Passage, Point }
 import ./snapping
-import ./study { Coding }
 import ./transcript { Turn }
 
 fn replaced(within: Study, phrase: Str, replacement: Str) -> Study {

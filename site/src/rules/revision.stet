@@ -1,14 +1,12 @@
 // Changes the words of turns. A passage is known by its place, so the passages have to follow.
 import unicode
+import ./coding { Coding, Codings }
 import ./interview { InterviewId }
 import ./names { Interviews }
 import ./passage { Passage, Point }
 import ./snapping
 import ./splice { Splice }
-import ./study { Coding, Study }
 import ./transcript { Turn }
-
-type Codings = Map<Passage, Coding>
 
 // Where each passage goes.
 type Places = Map<Passage, Passage>
@@ -217,16 +215,16 @@ pub data Effects {
 
 pub fn Effects.is_refused(self) -> Bool { @empties_a_turn or not @emptied.is_empty() }
 
-pub fn Revision.effects(self, within: Study) -> Effects {
-  revised = @revised(within.interviews)
-  places = @places(within.codings, revised)
-  passages = within.codings.keys().sorted_by(passage => passage.order())
+pub fn Revision.effects(self, interviews: Interviews, codings: Codings) -> Effects {
+  revised = @revised(interviews)
+  places = @places(codings, revised)
+  passages = codings.keys().sorted_by(passage => passage.order())
   var arrivals = Map<Passage, Int>()
   for _, place in places { arrivals.increment(place) }
   Effects {
     empties_a_turn: @splices.any(((id, turn), _) => is_wordless(revised[id].turns[turn].text)),
     emptied: passages.filter(
-      it => has_words(it, within.interviews) and not has_words(places[it], revised)
+      it => has_words(it, interviews) and not has_words(places[it], revised)
     ),
     stretched: passages.filter(
       passage => @meets_an_end(

@@ -1,6 +1,6 @@
 import ./evidence
 import ./fixture { between, code, tag, visit_study }
-import ./study { NoWords }
+import ./study { NoWords, Study }
 
 const first = InterviewId(1)
 
@@ -23,7 +23,7 @@ test "passages that several splices join have their memos in the earlier reading
   tag(edit study, first, "Mill", "Lane", "Place", memo: "Second")
   tag(edit study, first, "Mill", "Park", "Place", memo: "First")
   revision = revision_of(study, [("Mill Road", "here"), ("Park Lane", "there")])
-  effects = revision.effects(study)
+  effects = study.effects_of(revision)
   expect effects.stretched.size == 3 and effects.joined.size == 4
   study.revise(revision)
   expect study.codings.keys() == [between(study, first, "here or", "there")]

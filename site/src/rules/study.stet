@@ -2,53 +2,20 @@
 import json { Json }
 import unicode
 import ./codebook { CodeId, Codebook, Color, Memo }
+import ./coding { Coding, Codings }
 import ./dividing
 import ./interview { Interview, InterviewId, Role }
 import ./merged_tree
 import ./names { Rename }
 import ./passage { Passage, Point }
-import ./revision { Revision }
+import ./revision { Effects, Revision }
 import ./rewording { Rewording }
-
-// What the researcher has attached to a passage.
-pub data Coding { codes: Set<CodeId> = Set(), memo: Text = "" }
-
-pub fn Coding.is_empty(self) -> Bool { @codes.is_empty() and @memo.is_empty() }
-
-// It has all of the other's codes, and the whole of its memo.
-pub spec fn Coding.holds(self, other: Coding) -> Bool {
-  (every code in other.codes { @codes.has(code) })
-    and any at: Int { appears_at(@memo.bytes, other.memo.bytes, at) }
-}
-
-pub fn Coding.join(edit self, later: Coding) {
-  claim @holds(later) and every other: Coding {
-    if (old self).holds(other) { @holds(other) }
-  }
-
-  claim every code in @codes { (old @codes).has(code) or later.codes.has(code) }
-
-  @codes.add_all(later.codes)
-  if not @memo.is_empty() and not later.memo.is_empty() { @memo.add("\n\n") }
-  @memo.add(later.memo)
-  prove appears_at(@memo.bytes, later.memo.bytes, @memo.size - later.memo.size)
-}
-
-fn Coding.swap(edit self, from: CodeId, to: CodeId) {
-  claim @memo == old @memo
-  claim every code: CodeId {
-    @codes.has(code)
-      == (code != from and (old @codes).has(code) or code == to and (old @codes).has(from))
-  }
-
-  if @codes.swap_remove(from) { @codes.add(to) }
-}
 
 pub type Study {
   pub title: Text,
   pub readonly interviews: Map<InterviewId, Interview>,
   pub readonly codebook: Codebook,
-  pub readonly codings: Map<Passage, Coding>,
+  pub readonly codings: Codings,
   next_interview: Int,
 }
   claim every id, _ in @interviews { Int(id) < @next_interview }
@@ -68,7 +35,7 @@ type LooseStudy {
   title: Text,
   interviews: Map<InterviewId, Interview>,
   codebook: Codebook,
-  codings: Map<Passage, Coding>,
+  codings: Codings,
   next_interview: Int,
 }
   claim every id, _ in @interviews { Int(id) < @next_interview }
@@ -237,6 +204,10 @@ pub fn Study.give_words(edit self, words: Passage, speaker: Str) {
   if not @interviews[id].roles.has(speaker) { @interviews[id].roles[speaker] = :interviewer }
 }
 
+pub fn Study.effects_of(self, changes: Revision) -> Effects {
+  changes.effects(@interviews, @codings)
+}
+
 // A turn or a passage would be left with no words.
 pub data NoWords {}
 
@@ -273,7 +244,7 @@ pub fn Study.revise(edit self, changes: Revision) {
     @codes_the_same_turns(old self)
   }
 
-  if changes.effects(self).is_refused() { fail NoWords {} }
+  if @effects_of(changes).is_refused() { fail NoWords {} }
   revised = changes.revised(@interviews)
   places = changes.places(@codings, revised)
   prove every passage, _ in @codings {
@@ -603,7 +574,7 @@ pub fn Study.split_off(
   added
 }
 
-fn recode(edit codings: Map<Passage, Coding>, pile: [Passage], from: CodeId, to: CodeId) {
+fn recode(edit codings: Codings, pile: [Passage], from: CodeId, to: CodeId) {
   claim every passage: Passage { codings.has(passage) == (old codings).has(passage) }
   claim every passage, was in old codings { codings[passage].memo == was.memo }
   claim every passage, was in old codings {

@@ -1,9 +1,10 @@
 // An invented study, so that there's something to explore on a first visit. In interviews.txt, each
 // interview has a title, its transcript, and then a line for each passage.
 import ../rules/codebook { CodeId }
+import ../rules/coding { Coding }
 import ../rules/interview { Interview, InterviewId, guess_roles }
 import ../rules/passage { Passage, Point }
-import ../rules/study { Coding, Study }
+import ../rules/study { Study }
 import ../rules/transcript
 
 const interviews: Str = embed "interviews.txt"

@@ -1,8 +1,9 @@
 // The passage that's being coded.
 import ../rules/bookmark { Bookmark }
 import ../rules/codebook { CodeId }
+import ../rules/coding { Coding }
 import ../rules/passage { Passage }
-import ../rules/study { Coding, Study }
+import ../rules/study { Study }
 import ./desk
 import ./memos
 import ./place

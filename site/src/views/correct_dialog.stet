@@ -43,7 +43,7 @@ view Correction(words: Passage, text: Str, held: Bookmark) {
   live effects: Effects? = if held.passage_in(desk.current) is none {
     none
   } else {
-    @changes.effects(desk.current)
+    desk.current.effects_of(@changes)
   }
 
   live can_save = not @changes.splices.is_empty() and @effects is some(it) and not it.is_refused()

@@ -1,8 +1,8 @@
 // A turn's words, with an underline for each code and a note in the margin for each passage.
 import icons { Icon }
+import ../rules/coding { Coding }
 import ../rules/marking { Mark, Run, Stripe }
 import ../rules/passage { Passage, Point }
-import ../rules/study { Coding }
 import ../state/desk
 import ../state/editing
 import ../state/selection

@@ -1,7 +1,7 @@
 // One transcript, as a sheet of paper.
 import icons { Icon }
+import ../rules/coding { Coding }
 import ../rules/interview { Interview, InterviewId }
-import ../rules/study { Coding }
 import ../state/desk
 import ../state/editing
 import ../state/selection

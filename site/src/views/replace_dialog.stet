@@ -24,7 +24,7 @@ pub view ReplaceDialog(on.close) {
   live ticked = @matches.filter(it => not @unticked.has(it))
   live plan = if is_blank(@replacement) { Plan {} } else { Plan(@searched, @ticked, @replacement) }
   live clashes = @plan.fields.clashes(@searched)
-  live effects = @plan.turns.effects(@searched)
+  live effects = @searched.effects_of(@plan.turns)
   live can_replace =
     @is_listed and @plan != Plan {} and @clashes.is_empty() and not @effects.is_refused()
 

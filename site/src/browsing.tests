@@ -1,6 +1,7 @@
 // What the page tests share.
 import json
 import test_tabs { BrowserTab, css, open_tab, wait }
+import ./rules/backup
 import ./rules/fixture { small_study }
 import ./rules/study { Study }
 
@@ -33,7 +34,7 @@ pub fn paste_into_empty_study(pasted: Str) -> BrowserTab {
 }
 
 pub fn saved_study(tab: BrowserTab) -> Study {
-  Study.from_json(tab.stored(:unsent, "study") else "") else panic("no study is saved")
+  backup.read(tab.stored(:unsent, "study") else "") else panic("no study is saved")
 }
 
 // Makes a code in the tree, and puts it on no passage.

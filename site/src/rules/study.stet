@@ -6,7 +6,7 @@ import ./coding { Coding, Codings }
 import ./dividing
 import ./interview { Interview, InterviewId, Role }
 import ./merged_tree
-import ./names { Rename }
+import ./names { Interviews, Rename }
 import ./passage { Passage, Point }
 import ./revision { Effects, Revision }
 import ./rewording { Rewording }
@@ -30,46 +30,27 @@ pub type Study {
 
 pub Study is Json
 
-// A study that may spell one person's name in several ways, as earlier versions of the page could.
-type LooseStudy {
-  title: Text,
-  interviews: Map<InterviewId, Interview>,
-  codebook: Codebook,
-  codings: Codings,
-  next_interview: Int,
-}
-  claim every id, _ in @interviews { Int(id) < @next_interview }
-  claim every passage, _ in @codings { @interviews.has(passage.interview) }
-  claim every _, coding in @codings {
-    every code in coding.codes { @codebook.codes.has(code) }
-  }
-
-LooseStudy is Json
-
-// Decoding tests a type's claims, and refuses text that breaks one. Only spellings are mended.
-pub fn Study.from_json(text: Str) -> Study? {
-  json.try_decode<Study>(text) else (try json.try_decode<LooseStudy>(text)).mended()
-}
-
-fn LooseStudy.mended(self) -> Study {
-  claim identical(result.codebook, @codebook) and identical(result.codings, @codings)
-  claim every id, was in @interviews {
-    result.interviews.get(id) is some(now)
-      and now.turns == was.turns
-      and names.are_same_roles(now.roles, was.roles)
-  }
-
-  Study {
-    title: @title,
-    interviews: names.with_first_spellings(@interviews),
-    codebook: @codebook,
-    codings: @codings,
-    next_interview: @next_interview,
-  }
-}
-
 pub fn Study.new(title: Str) -> Study {
   Study { title, interviews: Map(), codebook: Codebook(), codings: Map(), next_interview: 1 }
+}
+
+// Puts together a study that was saved.
+pub fn Study.from_parts(
+  title: Str,
+  take interviews: Interviews,
+  take codebook: Codebook,
+  take codings: Codings,
+  next_interview: Int,
+) -> Study {
+  proved require every id, _ in interviews { Int(id) < next_interview }
+  proved require every passage, _ in codings { interviews.has(passage.interview) }
+  proved require every _, coding in codings {
+    every code in coding.codes { codebook.codes.has(code) }
+  }
+
+  proved require names.are_spelled_one_way(interviews)
+
+  Study { title, interviews, codebook, codings, next_interview }
 }
 
 pub fn Study.has_code(self, passage: Passage, code: CodeId) -> Bool {

@@ -2,6 +2,7 @@
 import browser
 import storage
 import extra/undo
+import ../rules/backup
 import ../rules/bookmark { Bookmark }
 import ../rules/evidence
 import ../rules/passage { Passage }
@@ -20,7 +21,8 @@ var history = undo.History<Study>.new(max_steps: 100)
 live saved = storage.slot(
   study_key,
   @sample_study,
-  from_text: Study.from_json,
+  from_text: backup.read,
+  to_text: backup.write,
   area: :unsent,
   shows_notice: false,
   on.outside_change: @history.clear(),
@@ -104,7 +106,7 @@ pub fn keep_rival_version() {
   text = @rival_text else return
 
   // A newer version of the page may have saved what this one can't read.
-  theirs = Study.from_json(text) else return window.location.reload()
+  theirs = backup.read(text) else return window.location.reload()
   @clash = none
   @history.clear()
   save(theirs)

@@ -76,9 +76,9 @@ test "nothing that saves the study writes over work that the tab hasn't heard of
 test "a dialog that was left open doesn't give its speakers to another study's interview" {
   tab = open_study(small_study())
   tab.click("Edit")
-  var backup = Study("Other")
-  _ = paste(edit backup, "Di", "Ana: Why?\nDi: Rent.")
-  tab.store(:unsent, "study", json.encode(backup))
+  var other = Study("Other")
+  _ = paste(edit other, "Di", "Ana: Why?\nDi: Rent.")
+  tab.store(:unsent, "study", json.encode(other))
   tab.click("Save")
   expect tab.texts(css(".reader h2, .uncounted .words")) == ["Di", "Why?"]
 }
@@ -120,7 +120,7 @@ test "a tab whose save failed asks before it replaces another tab's work" {
   expect code_names(saved_study(first)) == ["Theirs"]
   first.click("Download this tab’s version")
   first.click("Download the other tab’s version")
-  versions = first.downloads().map(file => Study.from_json(file.text()) else panic("it's a backup"))
+  versions = first.downloads().map(file => backup.read(file.text()) else panic("it's a backup"))
   expect versions.map(it => code_names(it).join(" ")) == ["Mine Later", "Theirs"]
   (choice, rows) = each((keep_other, "Theirs 0"), (keep_this, "Mine 0, Later 0"))
   first.click(choice)

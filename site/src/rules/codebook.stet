@@ -2,8 +2,8 @@
 import json { Json }
 import unicode
 import ./ancestry
+import ./field_edits { FieldEdits }
 import ./merged_tree
-import ./rewording { Rewording }
 import ./typed_name
 
 pub type CodeId = distinct Int
@@ -127,7 +127,7 @@ pub fn Codebook.rename(edit self, id: CodeId, name: Str) {
 }
 
 // The names change together, since one code may take a name that another gives up.
-pub fn Codebook.reword(edit self, changes: Rewording) {
+pub fn Codebook.edit_fields(edit self, changes: FieldEdits) {
   claim every id, was in old @codes {
     @codes.get(id) is some(now) and changes.keeps_code(id, was, now)
   }

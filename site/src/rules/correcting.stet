@@ -1,17 +1,17 @@
 // Works out what has changed when some words of a turn are retyped.
 import unicode
 import ./passage { Passage, Span }
-import ./revision { Revision }
 import ./snapping
 import ./splice { Splice }
+import ./turn_edits { TurnEdits }
 import ./typed_name
 
 // The selection is whole words of one turn, which has this text.
-pub fn retype(selection: Passage, text: Str, typed: Str) -> Revision {
+pub fn retype(selection: Passage, text: Str, typed: Str) -> TurnEdits {
   require selection.start.offset < selection.end.offset <= text.size
 
   selected = Span { start: selection.start.offset, end: selection.end.offset }
-  var changes = Revision { retyped: selection }
+  var changes = TurnEdits { retyped: selection }
   if typed == selected.cut_from(text) { return changes }
   found = splices(text, selected, if typed_name.key(typed).is_empty() { "" } else { typed })
   if not found.is_empty() {

@@ -121,14 +121,14 @@ test "a correction changes just the words that differ, and their passages follow
 
   changes = retype(passage_of(was, selection.first, last), turns_of(was)[turn].text, spelled(typed))
   if is_refused {
-    expect study.revise(changes) fails NoWords {}
+    expect study.edit_turns(changes) fails NoWords {}
     return
   }
 
   effects = study.effects_of(changes)
   expect effects.stretched.size == stretched
   expect effects.joined.size == tags.size - expected.count((_, it) => it.codes.size == 1)
-  study.revise(changes)
+  study.edit_turns(changes)
   expect study.interviews[InterviewId(1)].turns == turns_of(now)
   expect study.codings == expected
 }
@@ -171,7 +171,7 @@ test "a passage that has all of the selected words has all of the correction, an
   _ = study.add_interview(Interview { title: "Visit", turns: [said], roles: Map() })
   coding = Coding { codes: Set.of([study.add_code("Safety")]), memo: "Firm" }
   study.set_coding(first_turn(start - before.size, end + after.size), coding)
-  study.revise(retype(selection, text, typed))
+  study.edit_turns(retype(selection, text, typed))
   expect study.codings.values() == [coding]
   now = study.codings.keys()[0]
   quote = study.interviews[now.interview].turns[0].text[now.start.offset..now.end.offset]

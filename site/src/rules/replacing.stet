@@ -1,12 +1,12 @@
 // Replaces a phrase across a study.
 import unicode
+import ./field_edits { Field, FieldEdits }
 import ./interview { InterviewId }
 import ./matching { Finder }
 import ./passage { Span }
-import ./revision { Revision }
-import ./rewording { Field, Rewording }
 import ./splice { Splice }
 import ./study { Study }
+import ./turn_edits { TurnEdits }
 import ./typed_name
 
 const context_bytes = 60
@@ -20,7 +20,7 @@ pub data Match { place: Place, spans: List<Span>, shown: List<Text> }
 // Names, titles and memos come first, since the turns' matches could bury them.
 pub fn matches(within: Study, phrase: Str) -> List<Match> {
   var finder = Finder(phrase), found = List<Match>()
-  for field, text in rewording.texts_of(within) {
+  for field, text in field_edits.texts_of(within) {
     found.append(matches_at(:field(field), text, finder.find_all(text)))
   }
 
@@ -71,7 +71,7 @@ fn last_words(text: Str) -> Text {
   "…{if whole.is_blank() { near } else { whole }}"
 }
 
-pub data Plan { turns: Revision = Revision {}, fields: Rewording = Rewording {} }
+pub data Plan { turns: TurnEdits = TurnEdits {}, fields: FieldEdits = FieldEdits {} }
 
 // The ticked matches are some of this study's, in the order that they were found.
 pub fn Plan.new(within: Study, ticked: [Match], replacement: Str) -> Plan {
@@ -86,7 +86,7 @@ pub fn Plan.new(within: Study, ticked: [Match], replacement: Str) -> Plan {
     by_place.get_or_insert(it.place, []).append(added)
   }
 
-  texts = rewording.texts_of(within)
+  texts = field_edits.texts_of(within)
   var plan = Plan {}
   for place, splices in by_place {
     match place {
@@ -128,6 +128,6 @@ pub fn replace_in(edit within: Study, plan: Plan) {
     within.codes_the_same_turns(old within)
   }
 
-  within.reword(plan.fields)
-  within.revise(plan.turns)
+  within.edit_fields(plan.fields)
+  within.edit_turns(plan.turns)
 }

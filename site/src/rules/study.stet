@@ -4,12 +4,12 @@ import unicode
 import ./codebook { CodeId, Codebook, Color, Memo }
 import ./coding { Coding, Codings }
 import ./dividing
+import ./field_edits { FieldEdits }
 import ./interview { Interview, InterviewId, Role }
 import ./merged_tree
 import ./names { Interviews, Rename }
 import ./passage { Passage, Point }
-import ./revision { Effects, Revision }
-import ./rewording { Rewording }
+import ./turn_edits { Effects, TurnEdits }
 
 pub type Study {
   pub title: Text,
@@ -185,7 +185,7 @@ pub fn Study.give_words(edit self, words: Passage, speaker: Str) {
   if not @interviews[id].roles.has(speaker) { @interviews[id].roles[speaker] = :interviewer }
 }
 
-pub fn Study.effects_of(self, changes: Revision) -> Effects {
+pub fn Study.effects_of(self, changes: TurnEdits) -> Effects {
   changes.effects(@interviews, @codings)
 }
 
@@ -193,7 +193,7 @@ pub fn Study.effects_of(self, changes: Revision) -> Effects {
 pub data NoWords {}
 
 // Changes the words of some turns.
-pub fn Study.revise(edit self, changes: Revision) {
+pub fn Study.edit_turns(edit self, changes: TurnEdits) {
   claim if fails {
     identical(self, old self)
   } else {
@@ -226,23 +226,23 @@ pub fn Study.revise(edit self, changes: Revision) {
   }
 
   if @effects_of(changes).is_refused() { fail NoWords {} }
-  revised = changes.revised(@interviews)
-  places = changes.places(@codings, revised)
+  edited = changes.edited(@interviews)
+  places = changes.places(@codings, edited)
   prove every passage, _ in @codings {
     if changes.only_replaces() and passage.runs_forward() {
       every turn: Int {
-        places[passage].reaches(revised[passage.interview].turns, turn)
+        places[passage].reaches(edited[passage.interview].turns, turn)
           == passage.reaches(@interviews[passage.interview].turns, turn)
       }
     }
   }
 
-  @codings = revision.gathered(@codings, places)
-  @interviews = revised
+  @codings = turn_edits.gathered(@codings, places)
+  @interviews = edited
 }
 
 // Changes titles, names and memos. It fails with the first clash, if there is one.
-pub fn Study.reword(edit self, changes: Rewording) {
+pub fn Study.edit_fields(edit self, changes: FieldEdits) {
   claim if fails { identical(self, old self) } else { changes.keeps_people_apart(old @interviews) }
   claim if succeeds {
     every id, was in old @interviews {
@@ -281,7 +281,7 @@ pub fn Study.reword(edit self, changes: Rewording) {
     coding.memo = changes.text(:passage_memo(passage), coding.memo)
   }
 
-  @codebook.reword(changes)
+  @codebook.edit_fields(changes)
 }
 
 pub fn Study.remove_interview(edit self, id: InterviewId) {

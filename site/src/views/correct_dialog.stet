@@ -5,8 +5,8 @@ import ../rules/bookmark { Bookmark }
 import ../rules/correcting
 import ../rules/interview { Interview }
 import ../rules/passage { Passage }
-import ../rules/revision { Effects }
 import ../rules/snapping
+import ../rules/turn_edits { Effects }
 import ../state/desk
 import ../state/editing
 import ./effects_notice { EffectsNotice }
@@ -59,7 +59,7 @@ view Correction(words: Passage, text: Str, held: Bookmark) {
     _ = desk.newest()
     if @effects != shown { return }
     desk.change_at(held, (edit study, _) => {
-      study.revise(@changes) catch _ { panic("its effects were checked") }
+      study.edit_turns(@changes) catch _ { panic("its effects were checked") }
     })
 
     close()

@@ -150,7 +150,7 @@ test "a passage of one turn can be corrected, and keeps a memo that's only just 
 test "words that another tab has changed are left alone, even if this tab didn't hear" {
   set_time_limit(2m)
   var theirs = misheard_study()
-  theirs.revise(
+  theirs.edit_turns(
     correcting.retype(between(theirs, InterviewId(1), "rnet", "rnet"), misheard, "rent")
   )
   tab = open_wide(misheard_study())

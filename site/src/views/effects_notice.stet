@@ -1,6 +1,6 @@
 // Says what a change of words will do to the passages, or why it can't be made.
 import ../rules/passage { Passage }
-import ../rules/revision { Effects }
+import ../rules/turn_edits { Effects }
 import ../state/desk
 
 const most_named = 8

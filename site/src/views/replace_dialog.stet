@@ -1,8 +1,8 @@
 // Replaces a phrase across the study, once the researcher has seen its matches.
 import widgets/dialog
 import widgets/toasts
+import ../rules/field_edits { Clash }
 import ../rules/replacing { Match, Plan }
-import ../rules/rewording { Clash }
 import ../rules/study { Study }
 import ../rules/typed_name
 import ../state/desk

@@ -13,17 +13,17 @@ type Places = Map<Passage, Passage>
 
 // The splices for each turn that changes. A passage that has all of the words that were `retyped`
 // also gets what's inserted at their ends.
-pub data Revision {
+pub data TurnEdits {
   splices: Map<(InterviewId, Int), List<Splice>> = Map(),
   retyped: Passage? = none,
 }
 
-fn Revision.splices_in(self, interview: InterviewId, turn: Int) -> List<Splice> {
+fn TurnEdits.splices_in(self, interview: InterviewId, turn: Int) -> List<Splice> {
   @splices.get((interview, turn)) else []
 }
 
 // Each byte that no splice takes out is still in its turn, which has the same speaker.
-pub spec fn Revision.keeps_the_rest(self, before: Interviews, after: Interviews) -> Bool {
+pub spec fn TurnEdits.keeps_the_rest(self, before: Interviews, after: Interviews) -> Bool {
   (every id, _ in after { before.has(id) }) and every id, was in before {
     after.get(id) is some(now)
       and now.title == was.title
@@ -32,7 +32,7 @@ pub spec fn Revision.keeps_the_rest(self, before: Interviews, after: Interviews)
   }
 }
 
-spec fn Revision.keeps_the_rest_of(self, id: InterviewId, before: [Turn], after: [Turn]) -> Bool {
+spec fn TurnEdits.keeps_the_rest_of(self, id: InterviewId, before: [Turn], after: [Turn]) -> Bool {
   after.size == before.size and every turn, was in before {
     after[turn].speaker == was.speaker and every offset in 0..was.text.size {
       if @followed(id, turn, offset) is some(at) { after[turn].text.get(at) == was.text[offset] }
@@ -40,24 +40,24 @@ spec fn Revision.keeps_the_rest_of(self, id: InterviewId, before: [Turn], after:
   }
 }
 
-spec fn Revision.followed(self, id: InterviewId, turn: Size, offset: Int) -> Int? {
+spec fn TurnEdits.followed(self, id: InterviewId, turn: Size, offset: Int) -> Int? {
   splice.followed(offset, @splices_in(id, turn))
 }
 
 // Where a byte of a word now is, if no splice took it out.
-pub spec fn Revision.kept_at(self, revised: Interviews, id: InterviewId, was: Point) -> Int? {
-  text = (try revised.get(id)?.turns.get(was.turn)).text
+pub spec fn TurnEdits.kept_at(self, edited: Interviews, id: InterviewId, was: Point) -> Int? {
+  text = (try edited.get(id)?.turns.get(was.turn)).text
   at = try @followed(id, was.turn, was.offset)
   if 0 <= at < text.size and not snapping.is_spacing(text, at) { at } else { none }
 }
 
-pub spec fn Revision.only_replaces(self) -> Bool {
+pub spec fn TurnEdits.only_replaces(self) -> Bool {
   every _, splices in @splices { splice.only_replace(splices) }
 }
 
 // Whether the passage, with its ends moved, has any of this turn's text.
-spec fn Revision.would_reach(self, passage: Passage, revised: [Turn], turn: Int) -> Bool {
-  size = revised.get(turn)?.text.size else return false
+spec fn TurnEdits.would_reach(self, passage: Passage, edited: [Turn], turn: Int) -> Bool {
+  size = edited.get(turn)?.text.size else return false
   splices = @splices_in(passage.interview, turn)
   start =
     splice.start_after(if turn == passage.start.turn { passage.start.offset } else { 0 }, splices)
@@ -66,7 +66,7 @@ spec fn Revision.would_reach(self, passage: Passage, revised: [Turn], turn: Int)
     and (turn < passage.end.turn or start < splice.end_after(passage.end.offset, splices))
 }
 
-spec fn Revision.keeps_reach(self, id: InterviewId, before: [Turn], after: [Turn]) -> Bool {
+spec fn TurnEdits.keeps_reach(self, id: InterviewId, before: [Turn], after: [Turn]) -> Bool {
   every passage: Passage {
     if passage.interview == id and passage.runs_forward() {
       every turn: Int {
@@ -76,18 +76,18 @@ spec fn Revision.keeps_reach(self, id: InterviewId, before: [Turn], after: [Turn
   }
 }
 
-pub fn Revision.revised(self, interviews: Interviews) -> Interviews {
+pub fn TurnEdits.edited(self, interviews: Interviews) -> Interviews {
   claim @keeps_the_rest(interviews, result)
   claim if @only_replaces() {
     every id, was in interviews { @keeps_reach(id, was.turns, result[id].turns) }
   }
 
   var changed = copy interviews
-  for id, edit interview in changed { interview.turns = @revised_turns(id, interview.turns) }
+  for id, edit interview in changed { interview.turns = @edited_turns(id, interview.turns) }
   changed
 }
 
-fn Revision.revised_turns(self, id: InterviewId, turns: [Turn]) -> List<Turn> {
+fn TurnEdits.edited_turns(self, id: InterviewId, turns: [Turn]) -> List<Turn> {
   claim @keeps_the_rest_of(id, turns, result)
   claim if @only_replaces() { @keeps_reach(id, turns, result) }
 
@@ -102,16 +102,16 @@ fn Revision.revised_turns(self, id: InterviewId, turns: [Turn]) -> List<Turn> {
 }
 
 // Of the words that are kept, a passage has the same ones at its new place.
-spec fn Revision.carries(self, revised: Interviews, from: Passage, to: Passage) -> Bool {
+spec fn TurnEdits.carries(self, edited: Interviews, from: Passage, to: Passage) -> Bool {
   to.interview == from.interview and every was: Point {
-    if @kept_at(revised, from.interview, was) is some(at) {
+    if @kept_at(edited, from.interview, was) is some(at) {
       to.covers(was.turn, at) == from.covers(was.turn, was.offset)
     }
   }
 }
 
-spec fn Revision.reaches_as_moved(self, revised: Interviews, from: Passage, to: Passage) -> Bool {
-  if @only_replaces() and revised.get(from.interview) is some(it) {
+spec fn TurnEdits.reaches_as_moved(self, edited: Interviews, from: Passage, to: Passage) -> Bool {
+  if @only_replaces() and edited.get(from.interview) is some(it) {
     every turn: Int {
       to.reaches(it.turns, turn) == @would_reach(from, it.turns, turn)
     }
@@ -120,7 +120,7 @@ spec fn Revision.reaches_as_moved(self, revised: Interviews, from: Passage, to: 
   }
 }
 
-fn Revision.moved(self, passage: Passage) -> Passage {
+fn TurnEdits.moved(self, passage: Passage) -> Passage {
   (interview, start, end) = (passage.interview, passage.start, passage.end)
   takes_insertions = @retyped is some(words) and passage.contains(words)
   Passage {
@@ -140,7 +140,7 @@ fn Revision.moved(self, passage: Passage) -> Passage {
   }
 }
 
-fn Revision.meets_an_end(self, passage: Passage, meets: fn(Splice, Size) -> Bool) -> Bool {
+fn TurnEdits.meets_an_end(self, passage: Passage, meets: fn(Splice, Size) -> Bool) -> Bool {
   [passage.start, passage.end].any(
     point => @splices_in(passage.interview, point.turn).any(it => meets(it, point.offset))
   )
@@ -148,31 +148,31 @@ fn Revision.meets_an_end(self, passage: Passage, meets: fn(Splice, Size) -> Bool
 
 // A passage that starts or ends at a splice loses the spacing at its ends, and so does any other
 // that then has the same words. The rest keep theirs, since it may be all that tells two apart.
-pub fn Revision.places(self, codings: Codings, revised: Interviews) -> Places {
+pub fn TurnEdits.places(self, codings: Codings, edited: Interviews) -> Places {
   claim every passage, _ in codings {
-    result.get(passage) is some(place) and @carries(revised, passage, place)
+    result.get(passage) is some(place) and @carries(edited, passage, place)
   }
 
   claim every passage, _ in codings {
-    result.get(passage) is some(place) and @reaches_as_moved(revised, passage, place)
+    result.get(passage) is some(place) and @reaches_as_moved(edited, passage, place)
   }
 
   var reached = Set<Passage>(), places = Places()
   for passage, _ in codings {
     if @meets_an_end(passage, (it, offset) => it.start <= offset <= it.end) {
-      reached.add(snapping.trimmed(@moved(passage), revised[passage.interview].turns))
+      reached.add(snapping.trimmed(@moved(passage), edited[passage.interview].turns))
     }
   }
 
-  for passage, _ in codings { places[passage] = @place(passage, revised, reached) }
+  for passage, _ in codings { places[passage] = @place(passage, edited, reached) }
   places
 }
 
-fn Revision.place(self, passage: Passage, revised: Interviews, reached: Set<Passage>) -> Passage {
-  claim @carries(revised, passage, result) and @reaches_as_moved(revised, passage, result)
+fn TurnEdits.place(self, passage: Passage, edited: Interviews, reached: Set<Passage>) -> Passage {
+  claim @carries(edited, passage, result) and @reaches_as_moved(edited, passage, result)
 
   moved = @moved(passage)
-  trimmed = snapping.trimmed(moved, revised[passage.interview].turns)
+  trimmed = snapping.trimmed(moved, edited[passage.interview].turns)
   if reached.has(trimmed) { trimmed } else { moved }
 }
 
@@ -215,17 +215,15 @@ pub data Effects {
 
 pub fn Effects.is_refused(self) -> Bool { @empties_a_turn or not @emptied.is_empty() }
 
-pub fn Revision.effects(self, interviews: Interviews, codings: Codings) -> Effects {
-  revised = @revised(interviews)
-  places = @places(codings, revised)
+pub fn TurnEdits.effects(self, interviews: Interviews, codings: Codings) -> Effects {
+  edited = @edited(interviews)
+  places = @places(codings, edited)
   passages = codings.keys().sorted_by(passage => passage.order())
   var arrivals = Map<Passage, Int>()
   for _, place in places { arrivals.increment(place) }
   Effects {
-    empties_a_turn: @splices.any(((id, turn), _) => is_wordless(revised[id].turns[turn].text)),
-    emptied: passages.filter(
-      it => has_words(it, interviews) and not has_words(places[it], revised)
-    ),
+    empties_a_turn: @splices.any(((id, turn), _) => is_wordless(edited[id].turns[turn].text)),
+    emptied: passages.filter(it => has_words(it, interviews) and not has_words(places[it], edited)),
     stretched: passages.filter(
       passage => @meets_an_end(
         passage,

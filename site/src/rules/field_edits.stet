@@ -1,4 +1,4 @@
-// Changes a study's titles, names and memos all at once.
+// Changes a study's titles, names and memos all at once. turn_edits.stet changes what was said.
 import ./codebook { Code, CodeId, Memo }
 import ./interview { Interview, InterviewId, Role }
 import ./names { Interviews, Person, Roles, person }
@@ -95,14 +95,14 @@ fn labels_of(id: InterviewId, interview: Interview) -> Texts {
 }
 
 // The new text of each field that changes.
-pub data Rewording { texts: Texts = Map() }
+pub data FieldEdits { texts: Texts = Map() }
 
-pub fn Rewording.text(self, field: Field, was: Str) -> Text { @texts.get(field) else was }
+pub fn FieldEdits.text(self, field: Field, was: Str) -> Text { @texts.get(field) else was }
 
 // Two fields of one kind, which now read `first` and `second`, would have the same name.
 pub data Clash { key field: Field, first: Text, second: Text }
 
-pub spec fn Rewording.keeps_people_apart(self, interviews: Interviews) -> Bool {
+pub spec fn FieldEdits.keeps_people_apart(self, interviews: Interviews) -> Bool {
   every a: Text {
     every b: Text {
       if a != b and is_participant(interviews, a) and is_participant(interviews, b) {
@@ -112,7 +112,7 @@ pub spec fn Rewording.keeps_people_apart(self, interviews: Interviews) -> Bool {
   }
 }
 
-spec fn Rewording.keeps_labels_apart(self, id: InterviewId, interview: Interview) -> Bool {
+spec fn FieldEdits.keeps_labels_apart(self, id: InterviewId, interview: Interview) -> Bool {
   every a: Text {
     every b: Text {
       if a != b and is_label(interview, a) and is_label(interview, b) {
@@ -122,7 +122,7 @@ spec fn Rewording.keeps_labels_apart(self, id: InterviewId, interview: Interview
   }
 }
 
-pub fn Rewording.clashes(self, within: Study) -> List<Clash> {
+pub fn FieldEdits.clashes(self, within: Study) -> List<Clash> {
   claim if result.is_empty() { @keeps_people_apart(within.interviews) }
   claim if result.is_empty() {
     every id, interview in within.interviews { @keeps_labels_apart(id, interview) }
@@ -135,7 +135,7 @@ pub fn Rewording.clashes(self, within: Study) -> List<Clash> {
 }
 
 // Two that are alike already don't clash unless one of them changes.
-fn Rewording.clashes_among(self, named: Texts) -> List<Clash> {
+fn FieldEdits.clashes_among(self, named: Texts) -> List<Clash> {
   claim if result.is_empty() {
     every a, first in named {
       every b, second in named {
@@ -162,11 +162,11 @@ fn Rewording.clashes_among(self, named: Texts) -> List<Clash> {
   found
 }
 
-fn Rewording.label(self, id: InterviewId, was: Str) -> Text { @text(:label(id, was), was) }
+fn FieldEdits.label(self, id: InterviewId, was: Str) -> Text { @text(:label(id, was), was) }
 
-fn Rewording.name(self, was: Str) -> Text { @text(:participant(was), was) }
+fn FieldEdits.name(self, was: Str) -> Text { @text(:participant(was), was) }
 
-fn Rewording.role(self, was: Role) -> Role {
+fn FieldEdits.role(self, was: Role) -> Role {
   // Nobody becomes a participant, or stops being one.
   claim was is :participant(_) or result == was
   claim if was is :participant(name) { result == :participant(@name(name)) }
@@ -175,13 +175,13 @@ fn Rewording.role(self, was: Role) -> Role {
 }
 
 // Each turn's speaker has the same role, under any new name.
-pub spec fn Rewording.keeps_who_spoke(self, was: Interview, now: Interview) -> Bool {
+pub spec fn FieldEdits.keeps_who_spoke(self, was: Interview, now: Interview) -> Bool {
   now.turns.size == was.turns.size and every turn, said in was.turns {
     now.roles.get(now.turns[turn].speaker) == was.roles.get(said.speaker).map(it => @role(it))
   }
 }
 
-pub fn Rewording.interview(self, id: InterviewId, was: Interview) -> Interview {
+pub fn FieldEdits.interview(self, id: InterviewId, was: Interview) -> Interview {
   proved require @keeps_labels_apart(id, was)
   claim @keeps_who_spoke(was, result)
   claim every turn, said in was.turns { result.turns[turn].text == said.text }
@@ -212,13 +212,13 @@ pub fn Rewording.interview(self, id: InterviewId, was: Interview) -> Interview {
 }
 
 // The code has the same parent and the same memos, but for the text of those that change.
-pub spec fn Rewording.keeps_code(self, id: CodeId, was: Code, now: Code) -> Bool {
+pub spec fn FieldEdits.keeps_code(self, id: CodeId, was: Code, now: Code) -> Bool {
   now.parent == was.parent and now.memos.size == was.memos.size and every index, memo in was.memos {
     now.memos[index].text == @text(:code_memo(id, index), memo.text)
   }
 }
 
-pub fn Rewording.code(self, id: CodeId, was: Code) -> Code {
+pub fn FieldEdits.code(self, id: CodeId, was: Code) -> Code {
   claim @keeps_code(id, was, result)
 
   var memos = List<Memo>()

@@ -2,14 +2,14 @@ import ./fixture { code, paste, small_study }
 
 const first = InterviewId(1)
 
-fn rewording_of(take texts: List<(Field, Text)>) -> Rewording {
-  Rewording { texts: Map.of_pairs(texts) }
+fn edits_of(take texts: List<(Field, Text)>) -> FieldEdits {
+  FieldEdits { texts: Map.of_pairs(texts) }
 }
 
 test "two labels, two participants and two codes can each swap names" {
   var study = small_study()
   (rent, bills) = (code(study, "Rent"), code(study, "Bills"))
-  study.reword(rewording_of([
+  study.edit_fields(edits_of([
     (:label(first, "Ana"), "Interviewer"),
     (:label(first, "Interviewer"), "Ana"),
     (:participant("Ana"), "BO"),
@@ -30,7 +30,7 @@ test "a name that's taken, in any spelling, changes nothing" {
     (Field.label(first, "Ana"), "INTERVIEWER"),
     (Field.code_name(code(study, "Rent")), "sleep"),
   )
-  expect study.reword(rewording_of([(:study_title, "New"), (field, name)])) fails Clash { .. }
+  expect study.edit_fields(edits_of([(:study_title, "New"), (field, name)])) fails Clash { .. }
   expect study == small_study()
 }
 
@@ -38,12 +38,12 @@ test "labels can be alike in two interviews, or if they were already" {
   var study = small_study(), twins = copy study.interviews[first]
   twins.roles["ANA"] = :left_out
   _ = study.add_interview(twins)
-  expect rewording_of([(:label(first, "Ana"), "Bo")]).clashes(study).is_empty()
+  expect edits_of([(:label(first, "Ana"), "Bo")]).clashes(study).is_empty()
 }
 
 test "a participant can't take the label of a speaker who has no role" {
   var study = Study("Edited by hand")
   _ = paste(edit study, "Visit", "Sam: Why?\nAna: Rent.")
   study.set_speaker(first, 0, "Di")
-  expect study.reword(rewording_of([(:label(first, "Ana"), "Di")])) fails Clash { .. }
+  expect study.edit_fields(edits_of([(:label(first, "Ana"), "Di")])) fails Clash { .. }
 }

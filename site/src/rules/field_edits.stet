@@ -100,7 +100,7 @@ pub data FieldEdits { texts: Texts = Map() }
 pub fn FieldEdits.text(self, field: Field, was: Str) -> Text { @texts.get(field) else was }
 
 // Two fields of one kind, which now read `first` and `second`, would have the same name.
-pub data Clash { key field: Field, first: Text, second: Text }
+pub data NameClash { key field: Field, first: Text, second: Text }
 
 pub spec fn FieldEdits.keeps_people_apart(self, interviews: Interviews) -> Bool {
   every a: Text {
@@ -122,7 +122,7 @@ spec fn FieldEdits.keeps_labels_apart(self, id: InterviewId, interview: Intervie
   }
 }
 
-pub fn FieldEdits.clashes(self, within: Study) -> List<Clash> {
+pub fn FieldEdits.clashes(self, within: Study) -> List<NameClash> {
   claim if result.is_empty() { @keeps_people_apart(within.interviews) }
   claim if result.is_empty() {
     every id, interview in within.interviews { @keeps_labels_apart(id, interview) }
@@ -135,7 +135,7 @@ pub fn FieldEdits.clashes(self, within: Study) -> List<Clash> {
 }
 
 // Two that are alike already don't clash unless one of them changes.
-fn FieldEdits.clashes_among(self, named: Texts) -> List<Clash> {
+fn FieldEdits.clashes_among(self, named: Texts) -> List<NameClash> {
   claim if result.is_empty() {
     every a, first in named {
       every b, second in named {
@@ -144,7 +144,7 @@ fn FieldEdits.clashes_among(self, named: Texts) -> List<Clash> {
     }
   }
 
-  var found = List<Clash>(), holders = Map<Person, Field>()
+  var found = List<NameClash>(), holders = Map<Person, Field>()
   for field, was in named {
     invariant every it, text in named {
       if found.is_empty() and not _rest.has(it) {
@@ -155,7 +155,7 @@ fn FieldEdits.clashes_among(self, named: Texts) -> List<Clash> {
 
     holder = holders.get_or_insert(person(@text(field, was)), field)
     if holder != field and (@texts.has(holder) or @texts.has(field)) {
-      found.push(Clash { field, first: named[holder], second: was })
+      found.push(NameClash { field, first: named[holder], second: was })
     }
   }
 

@@ -30,7 +30,7 @@ test "a name that's taken, in any spelling, changes nothing" {
     (Field.label(first, "Ana"), "INTERVIEWER"),
     (Field.code_name(code(study, "Rent")), "sleep"),
   )
-  expect study.edit_fields(edits_of([(:study_title, "New"), (field, name)])) fails Clash { .. }
+  expect study.edit_fields(edits_of([(:study_title, "New"), (field, name)])) fails NameClash { .. }
   expect study == small_study()
 }
 
@@ -45,5 +45,5 @@ test "a participant can't take the label of a speaker who has no role" {
   var study = Study("Edited by hand")
   _ = paste(edit study, "Visit", "Sam: Why?\nAna: Rent.")
   study.set_speaker(first, 0, "Di")
-  expect study.edit_fields(edits_of([(:label(first, "Ana"), "Di")])) fails Clash { .. }
+  expect study.edit_fields(edits_of([(:label(first, "Ana"), "Di")])) fails NameClash { .. }
 }

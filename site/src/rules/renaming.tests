@@ -37,13 +37,13 @@ fn study_of(cast: Cast) -> Study {
 
 // Gives every question the same answer. Returns whether there was one.
 fn save_answering(edit study: Study, roles: Roles, is_everywhere: Bool) -> Bool {
-  var answers = Answers {}
-  while next_question(study, first, roles, answers) is some(asked) {
-    if is_everywhere { answers.everywhere.push(asked) } else { answers.only_here.push(asked) }
+  var decisions = Decisions {}
+  while next_question(study, first, roles, decisions) is some(asked) {
+    if is_everywhere { decisions.everywhere.push(asked) } else { decisions.only_here.push(asked) }
   }
 
-  save(edit study, first, "ana", roles, answers)
-  answers != Answers {}
+  save(edit study, first, "ana", roles, decisions)
+  decisions != Decisions {}
 }
 
 fn overlaps(study: Study) -> List<(Pair, Int, Int)> {

@@ -106,8 +106,8 @@ pub fn Study.participants(self) -> List<Text> {
   found.into_list()
 }
 
-// The participant of another interview who has this name, however it's capitalized.
-pub fn Study.namesake(self, name: Str, apart_from: InterviewId?) -> Text? {
+// How another interview spells this person's name, if they're in one.
+pub fn Study.known_spelling(self, name: Str, apart_from: InterviewId?) -> Text? {
   names.spelling(@interviews, names.person(name), apart_from)
 }
 

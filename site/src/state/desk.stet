@@ -35,12 +35,12 @@ var left_by_failure: Text? = none
 
 // What another tab has saved since then, and this tab's own version, which is kept out of storage
 // until the researcher chooses between them.
-data Clash { theirs: Text, mine: Study }
+data TwoVersions { theirs: Text, mine: Study }
 
-var clash: Clash? = none
+var two_versions: TwoVersions? = none
 
-pub live rival_text: Text? = @clash?.theirs
-pub live current = @clash?.mine else @saved.value
+pub live rival_text: Text? = @two_versions?.theirs
+pub live current = @two_versions?.mine else @saved.value
 pub live codebook = @current.codebook
 pub live excerpts = evidence.excerpts(@current)
 pub live participants = @current.participants()
@@ -60,13 +60,8 @@ task guard_unsaved_changes {
   await leaving.ask_before_closing()
 }
 
-// A tab that the browser had frozen may have missed what another saved.
-pub fn newest() -> Study {
-  catch_up()
-  @current
-}
-
-fn catch_up() {
+// Brings `current` up to date, since a tab that was frozen may have missed what another saved.
+pub fn catch_up() {
   @saved.read_again()
   look_for_rival()
   @unreadable_texts = find_unreadable()
@@ -83,11 +78,13 @@ fn find_unreadable() -> List<Text> {
 fn look_for_rival() {
   if not @has_save_failed { return }
   theirs = Storage.get(:unsent, study_key) else return
-  if theirs != @left_by_failure or @clash is not none { @clash = Clash { theirs, mine: @current } }
+  if theirs != @left_by_failure or @two_versions is not none {
+    @two_versions = TwoVersions { theirs, mine: @current }
+  }
 }
 
 fn save(next: Study) {
-  if edit @clash is some(it) {
+  if edit @two_versions is some(it) {
     it.mine = next
     return
   }
@@ -98,7 +95,7 @@ fn save(next: Study) {
 }
 
 pub fn keep_own_version() {
-  if @clash.take() is some(settled) { save(settled.mine) }
+  if @two_versions.take() is some(settled) { save(settled.mine) }
 }
 
 pub fn keep_rival_version() {
@@ -107,14 +104,15 @@ pub fn keep_rival_version() {
 
   // A newer version of the page may have saved what this one can't read.
   theirs = backup.read(text) else return window.location.reload()
-  @clash = none
+  @two_versions = none
   @history.clear()
   save(theirs)
 }
 
 // Makes a change as one step of Undo. If it fails partway, the study stays as it was.
 pub fn change<R: Owned, E>(make_change: fn(edit Study) -> R fails E) -> R fails E {
-  var next = newest()
+  catch_up()
+  var next = copy @current
   outcome = make_change(edit next)
   if next != @current {
     @history.record(@current)
@@ -130,11 +128,13 @@ pub fn change_at(held: Bookmark, make_change: fn(edit Study, Passage)) {
 }
 
 pub fn step_back() {
-  var earlier = newest()
+  catch_up()
+  var earlier = copy @current
   if @history.undo(edit earlier) { save(earlier) }
 }
 
 pub fn step_forward() {
-  var later = newest()
+  catch_up()
+  var later = copy @current
   if @history.redo(edit later) { save(later) }
 }

@@ -32,7 +32,7 @@ pub view Banner() {
 
 view WhichVersion() {
   fn download_rival() {
-    _ = desk.newest()
+    desk.catch_up()
     if desk.rival_text is some(text) { download("Other tab’s study.json", text) }
   }
 

@@ -56,7 +56,7 @@ view Correction(words: Passage, text: Str, held: Bookmark) {
   // If the tab has missed a change that matters here, it shows that instead of saving.
   fn save() {
     shown = copy @effects
-    _ = desk.newest()
+    desk.catch_up()
     if @effects != shown { return }
     desk.change_at(held, (edit study, _) => {
       study.edit_turns(@changes) catch _ { panic("its effects were checked") }

@@ -2,14 +2,14 @@
 import widgets/dialog
 import ../rules/interview { Interview, InterviewId }
 import ../rules/names { Rename }
-import ../rules/renaming { Answers }
+import ../rules/renaming { Decisions }
 import ../state/desk
 import ./roles_field { RolesField }
 
 pub view InterviewDialog(id: InterviewId, saved: Interview, on.close) {
   var draft = saved
   var question: Rename? = none
-  var answers = Answers {}
+  var decisions = Decisions {}
 
   // Otherwise Save would take back what another tab has changed meanwhile.
   task follow_other_tabs {
@@ -20,23 +20,23 @@ pub view InterviewDialog(id: InterviewId, saved: Interview, on.close) {
   }
 
   fn submit() {
-    @answers = Answers {}
+    @decisions = Decisions {}
     ask_or_save()
   }
 
   fn answer(asked: Rename, is_everywhere: Bool) {
-    if is_everywhere { @answers.everywhere.push(asked) } else { @answers.only_here.push(asked) }
+    if is_everywhere { @decisions.everywhere.push(asked) } else { @decisions.only_here.push(asked) }
     ask_or_save()
   }
 
   fn ask_or_save() {
     // If the tab has missed a replacement of labels, the draft's roles are nobody's.
-    newest = desk.newest()
-    if newest.interviews.get(id)?.roles.keys() != @draft.roles.keys() { return }
-    @question = renaming.next_question(newest, id, @draft.roles, @answers)
+    desk.catch_up()
+    if desk.current.interviews.get(id)?.roles.keys() != @draft.roles.keys() { return }
+    @question = renaming.next_question(desk.current, id, @draft.roles, @decisions)
     if @question is not none { return }
     title = @draft.title.trim()
-    desk.change((edit study) => renaming.save(edit study, id, title, @draft.roles, @answers))
+    desk.change((edit study) => renaming.save(edit study, id, title, @draft.roles, @decisions))
     on.close()
   }
 

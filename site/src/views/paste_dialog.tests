@@ -36,7 +36,7 @@ test "a file fills the form, and a name that's already known is pointed out" {
   tab.add_file("Follow-up.txt", "text/plain", "I: And now?\nANA: Better.".bytes)
   tab.drop_files(css(field), ["Follow-up.txt"])
   expect tab.value("Title") == "Follow-up"
-  expect tab.has_text(css(".namesake"), "the same person as the Ana")
+  expect tab.has_text(css(".same-person"), "the same person as the Ana")
 }
 
 test "an interview's speakers can be corrected, and it can be deleted and brought back" {

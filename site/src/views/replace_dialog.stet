@@ -1,7 +1,7 @@
 // Replaces a phrase across the study, once the researcher has seen its matches.
 import widgets/dialog
 import widgets/toasts
-import ../rules/field_edits { Clash }
+import ../rules/field_edits { NameClash }
 import ../rules/replacing { Match, Plan }
 import ../rules/study { Study }
 import ../rules/typed_name
@@ -30,11 +30,13 @@ pub view ReplaceDialog(on.close) {
 
   fn find() {
     if @phrase != @sought { @unticked.clear() }
-    (@searched, @sought) = (desk.newest(), @phrase)
+    desk.catch_up()
+    (@searched, @sought) = (desk.current, @phrase)
   }
 
   fn save() {
-    if desk.newest() != @searched { return }
+    desk.catch_up()
+    if desk.current != @searched { return }
     desk.change((edit study) => replacing.replace_in(edit study, @plan)) catch _ {
       panic("its clashes and effects were checked")
     }
@@ -87,7 +89,7 @@ pub view ReplaceDialog(on.close) {
 
 fn is_blank(typed: Str) -> Bool { typed_name.key(typed).is_empty() }
 
-fn described(clash: Clash, within: Study) -> Text {
+fn described(clash: NameClash, within: Study) -> Text {
   kind = match clash.field {
     :participant(_) => "The participants"
     :label(id, _) => "In “{within.interviews[id].title}”, the labels"

@@ -18,7 +18,7 @@ select, input { width: 100%; min-width: 0; }
   color: var(--muted-foreground);
 }
 
-.namesake { grid-column: 1 / -1; }
+.same-person { grid-column: 1 / -1; }
 
 @media (max-width: 48rem) {
   li { grid-template-columns: 1fr 1fr; }

@@ -38,8 +38,8 @@ pub view RolesField(id: InterviewId?, draft: Interview, on.change: RoleChange) {
               value={name}
               on.input={on.change(RoleChange { speaker, role: :participant(value) })}
             />
-            if desk.current.namesake(name, id) is some(known) {
-              <small class="warning namesake">
+            if desk.current.known_spelling(name, id) is some(known) {
+              <small class="warning same-person">
                 "Counted as the same person as the {known} you already have. If they aren’t, change the name."
               </small>
             }

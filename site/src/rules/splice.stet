@@ -3,6 +3,9 @@
 // `text` takes the place of the bytes `start..end`.
 pub data Splice { start: Size, end: Size, text: Text } where start <= end
 
+// Whether a passage gets the words that are inserted just where it starts or ends.
+pub type Insertions = taken | left_out
+
 // Where the byte at this offset ends up, or none if a splice takes it out.
 pub spec fn followed(offset: Int, splices: [Splice]) -> Int? {
   it = splices.first() else return offset
@@ -28,12 +31,15 @@ pub spec fn only_replace(splices: [Splice]) -> Bool {
   every it in splices { it.start < it.end and not it.text.is_empty() }
 }
 
-pub spec fn start_after(offset: Int, splices: [Splice]) -> Int {
+// Where a passage's start goes. If it's among the old bytes, it goes before the new ones.
+pub spec fn start_after(offset: Int, splices: [Splice], insertions: Insertions) -> Int {
   claim if offset == 0 and only_replace(splices) { result == 0 }
 
   it = splices.first() else return offset
-  at = start_after(offset, splices[1..])
-  if at <= it.start and at < it.end {
+  at = start_after(offset, splices[1..], insertions)
+  if at == it.start == it.end {
+    if insertions == :taken { at } else { at + it.text.size }
+  } else if at <= it.start {
     at
   } else if at < it.end {
     it.start
@@ -42,17 +48,20 @@ pub spec fn start_after(offset: Int, splices: [Splice]) -> Int {
   }
 }
 
-pub spec fn end_after(offset: Int, splices: [Splice]) -> Int {
-  claim if offset == 0 { result == 0 }
+// Where a passage's end goes. If it's among the old bytes, it goes after the new ones.
+pub spec fn end_after(offset: Int, splices: [Splice], insertions: Insertions) -> Int {
+  claim if offset == 0 and (insertions == :left_out or only_replace(splices)) { result == 0 }
   claim if only_replace(splices) {
     every start: Int {
-      if start < offset { start_after(start, splices) < result }
+      if start < offset { start_after(start, splices, insertions) < result }
     }
   }
 
   it = splices.first() else return offset
-  at = end_after(offset, splices[1..])
-  if at <= it.start {
+  at = end_after(offset, splices[1..], insertions)
+  if at == it.start == it.end {
+    if insertions == :taken { at + it.text.size } else { at }
+  } else if at <= it.start {
     at
   } else if at < it.end {
     it.start + it.text.size
@@ -69,7 +78,9 @@ pub fn applied(text: Str, splices: [Splice]) -> Text {
 
   claim if only_replace(splices) {
     every offset: Int {
-      (start_after(offset, splices) < result.size) == (offset < text.size)
+      every insertions: Insertions {
+        (start_after(offset, splices, insertions) < result.size) == (offset < text.size)
+      }
     }
   }
 
@@ -79,36 +90,31 @@ pub fn applied(text: Str, splices: [Splice]) -> Text {
   changed
 }
 
-// A start that's among the old bytes goes before the new ones. One at an insertion goes after it,
-// unless the passage `takes_insertions`.
-pub fn moved_start(offset: Size, splices: [Splice], takes_insertions: Bool) -> Size {
-  claim if not takes_insertions or only_replace(splices) { result == start_after(offset, splices) }
+pub fn moved_start(offset: Size, splices: [Splice], insertions: Insertions) -> Size {
+  claim result == start_after(offset, splices, insertions)
   claim every byte: Int {
     if followed(byte, splices) is some(now) { (result <= now) == (offset <= byte) }
   }
 
   var at = offset
   for it in reverse splices {
-    if takes_insertions and at == it.start { continue }
-    at = if at < it.end { min(at, it.start) } else { it.start + it.text.size + at - it.end }
+    goes_before = at < it.end or (at == it.start and insertions == :taken)
+    at = if goes_before { min(at, it.start) } else { it.start + it.text.size + at - it.end }
   }
 
   at
 }
 
-// An end that's among the old bytes goes after the new ones. One at an insertion stays before it,
-// unless the passage `takes_insertions`.
-pub fn moved_end(offset: Size, splices: [Splice], takes_insertions: Bool) -> Size {
-  claim if not takes_insertions or only_replace(splices) { result == end_after(offset, splices) }
+pub fn moved_end(offset: Size, splices: [Splice], insertions: Insertions) -> Size {
+  claim result == end_after(offset, splices, insertions)
   claim every byte: Int {
     if followed(byte, splices) is some(now) { (now < result) == (byte < offset) }
   }
 
   var at = offset
   for it in reverse splices {
-    if at > it.start or (takes_insertions and at == it.end) {
-      at = it.start + it.text.size + max(at, it.end) - it.end
-    }
+    goes_after = at > it.start or (at == it.end and insertions == :taken)
+    if goes_after { at = it.start + it.text.size + max(at, it.end) - it.end }
   }
 
   at

@@ -5,14 +5,14 @@ import ./interview { InterviewId }
 import ./names { Interviews }
 import ./passage { Passage, Point }
 import ./snapping
-import ./splice { Splice }
+import ./splice { Insertions, Splice }
 import ./transcript { Turn }
 
 // Where each passage goes.
 type Places = Map<Passage, Passage>
 
-// The splices for each turn that changes. A passage that has all of the words that were `retyped`
-// also gets what's inserted at their ends.
+// The splices for each turn that changes. In a correction, `retyped` is the words that were
+// selected.
 pub data TurnEdits {
   splices: Map<(InterviewId, Int), List<Splice>> = Map(),
   retyped: Passage? = none,
@@ -20,6 +20,11 @@ pub data TurnEdits {
 
 fn TurnEdits.splices_in(self, interview: InterviewId, turn: Int) -> List<Splice> {
   @splices.get((interview, turn)) else []
+}
+
+// A passage that has all of the retyped words also gets what's inserted at their ends.
+fn TurnEdits.insertions_for(self, passage: Passage) -> Insertions {
+  if @retyped is some(words) and passage.contains(words) { :taken } else { :left_out }
 }
 
 // Each byte that no splice takes out is still in its turn, which has the same speaker.
@@ -59,11 +64,13 @@ pub spec fn TurnEdits.only_replaces(self) -> Bool {
 spec fn TurnEdits.would_reach(self, passage: Passage, edited: [Turn], turn: Int) -> Bool {
   size = edited.get(turn)?.text.size else return false
   splices = @splices_in(passage.interview, turn)
-  start =
-    splice.start_after(if turn == passage.start.turn { passage.start.offset } else { 0 }, splices)
+  insertions = @insertions_for(passage)
+  offset = if turn == passage.start.turn { passage.start.offset } else { 0 }
+  start = splice.start_after(offset, splices, insertions)
+  end = splice.end_after(passage.end.offset, splices, insertions)
   passage.start.turn <= turn <= passage.end.turn
     and start < size
-    and (turn < passage.end.turn or start < splice.end_after(passage.end.offset, splices))
+    and (turn < passage.end.turn or start < end)
 }
 
 spec fn TurnEdits.keeps_reach(self, id: InterviewId, before: [Turn], after: [Turn]) -> Bool {
@@ -122,20 +129,16 @@ spec fn TurnEdits.reaches_as_moved(self, edited: Interviews, from: Passage, to: 
 
 fn TurnEdits.moved(self, passage: Passage) -> Passage {
   (interview, start, end) = (passage.interview, passage.start, passage.end)
-  takes_insertions = @retyped is some(words) and passage.contains(words)
+  insertions = @insertions_for(passage)
   Passage {
     interview,
     start: Point {
       ..start,
-      offset: splice.moved_start(
-        start.offset,
-        @splices_in(interview, start.turn),
-        takes_insertions,
-      ),
+      offset: splice.moved_start(start.offset, @splices_in(interview, start.turn), insertions),
     },
     end: Point {
       ..end,
-      offset: splice.moved_end(end.offset, @splices_in(interview, end.turn), takes_insertions),
+      offset: splice.moved_end(end.offset, @splices_in(interview, end.turn), insertions),
     },
   }
 }
